@@ -32,8 +32,9 @@ pub fn Airspace.owner_at(self, spot: Spot) -> Int? {
   if canopy.at == spot { canopy.owner } else { none }
 }
 
-pub fn Airspace.has_room_at(self, spot: Spot) -> Bool {
-  claim result == every other: Spot { @lets_open(spot, other) }
+// Whether the owner's umbrella would be clear of everyone else's if it were here.
+pub fn Airspace.has_room_for(self, owner: Int, spot: Spot) -> Bool {
+  claim result == every other: Spot { @lets_open(owner, spot, other) }
 
   prove every other: Spot {
     not would_overlap(spot, other) or are_cells_near(spot, other)
@@ -43,14 +44,18 @@ pub fn Airspace.has_room_at(self, spot: Spot) -> Bool {
 
   (column, row) = (spot.x / cell_size, spot.y / cell_size)
   for y in max(row - 2, 0)..min(row + 3, rows) {
-    invariant every other: Spot { other.y / cell_size >= y or @lets_open(spot, other) }
+    invariant every other: Spot { other.y / cell_size >= y or @lets_open(owner, spot, other) }
 
     for x in max(column - 2, 0)..min(column + 3, columns) {
       invariant every other: Spot {
-        other.y / cell_size != y or other.x / cell_size >= x or @lets_open(spot, other)
+        other.y / cell_size != y or other.x / cell_size >= x or @lets_open(owner, spot, other)
       }
 
-      if @cells[y * columns + x] is some(canopy) and would_overlap(spot, canopy.at) { return false }
+      if @cells[y * columns + x] is some(canopy)
+          and canopy.owner != owner
+          and would_overlap(spot, canopy.at) {
+        return false
+      }
     }
   }
 
@@ -58,7 +63,7 @@ pub fn Airspace.has_room_at(self, spot: Spot) -> Bool {
 }
 
 pub fn Airspace.occupy(edit self, spot: Spot, owner: Int) {
-  proved require @has_room_at(spot)
+  proved require every other: Spot { @owner_at(other) is none or not would_overlap(spot, other) }
   claim @owner_at(spot) == owner
   claim every other: Spot {
     other == spot or @owner_at(other) == (old self).owner_at(other)
@@ -85,9 +90,9 @@ pub fn Airspace.vacate(edit self, spot: Spot) {
 
 // ## For the proofs
 
-// Whatever is at `other` leaves room for an umbrella at `spot`.
-spec fn Airspace.lets_open(self, spot: Spot, other: Spot) -> Bool {
-  @owner_at(other) is none or not would_overlap(spot, other)
+// Whatever is at `other` leaves room for the owner's umbrella at `spot`.
+spec fn Airspace.lets_open(self, owner: Int, spot: Spot, other: Spot) -> Bool {
+  @owner_at(other) is none or @owner_at(other) == owner or not would_overlap(spot, other)
 }
 
 spec fn are_cells_near(a: Spot, b: Spot) -> Bool {

@@ -8,8 +8,8 @@ test "the grid finds room just where a search of every umbrella does" (
   for owner, (x, y) in offsets {
     spot = Spot { x: left + x, y: top + y }
     is_free = taken.all(other => spot.distance_squared(other) >= 1200 * 1200)
-    expect airspace.has_room_at(spot) == is_free
-    if airspace.has_room_at(spot) {
+    expect airspace.has_room_for(owner, spot) == is_free
+    if airspace.has_room_for(owner, spot) {
       airspace.occupy(spot, owner)
       taken.push(spot)
     }

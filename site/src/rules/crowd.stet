@@ -7,10 +7,14 @@ import ./plan { Exit, exit_count }
 pub const capacity = 3000
 pub const body_radius = 220
 
+// A guest is always nearer than this to the host, so at least a shoulder is under the canopy.
+pub const guest_reach = canopy_radius + body_radius
+
 // A number that's someone's own from when they land until they leave.
 pub type Id = Int where 0 <= it < capacity
 
-pub type Cover = bare | umbrella
+// What's over someone's head: nothing, their own umbrella, or a stranger's.
+pub type Cover = bare | umbrella(guest: Id?) | guest_of(host: Id)
 
 pub data Person { at: Spot, goal: Exit, cover: Cover = :bare }
 
@@ -37,6 +41,19 @@ pub type Crowd {
       }
     }
   }
+  // A guest and a host always name each other, so an umbrella has at most one guest.
+  claim every id: Id {
+    if host_of(@people[id]) is some(host) { guest_of(@people[host]) == id }
+  }
+  claim every id: Id {
+    if guest_of(@people[id]) is some(guest) { host_of(@people[guest]) == id }
+  }
+  // A guest is always under the host's canopy.
+  claim every id: Id {
+    if @people[id] is some(guest) and guest.cover is :guest_of(host) {
+      is_in_reach(guest.at, @people[host])
+    }
+  }
   // The airspace has every open umbrella, and nothing else.
   claim every id: Id {
     if canopy_of(@people[id]) is some(spot) { @airspace.owner_at(spot) == id }
@@ -47,7 +64,20 @@ pub type Crowd {
     }
   }
 
-pub fn Person.is_open(self) -> Bool { @cover is :umbrella }
+pub fn Person.is_open(self) -> Bool { @cover is :umbrella(_) }
+
+// The other person under the same umbrella.
+pub fn Person.companion(self) -> Id? {
+  match @cover {
+    :bare => none
+    :umbrella(guest) => guest
+    :guest_of(host) => host
+  }
+}
+
+pub fn Person.is_brought_closer_by(self, to: Spot) -> Bool {
+  to.distance_squared(@goal.gate()) < @at.distance_squared(@goal.gate())
+}
 
 pub fn Crowd.new() -> Crowd {
   Crowd {
@@ -89,28 +119,62 @@ pub fn Crowd.leave(edit self, id: Id) -> Bool {
 
   person = @people[id] else return false
   if not person.goal.is_reached_from(person.at) { return false }
+  @part(id)
   @fold(id)
   @people[id] = none
   @exited[Int(person.goal)] += 1
   true
 }
 
+// ## Walking
+
 // Takes one step, or stands still if there's no pavement there. An umbrella that has no room at the
 // end of the step snaps shut.
 pub fn Crowd.step(edit self, id: Id, wish: Spot, stalls: [Shape]) {
-  claim if @people[id] is some(now) and now.is_open() {
-    are_clear_of(stalls, now.at, canopy_radius)
+  spec before = (old @people)[id]
+  claim if before is some(was) {
+    @people[id]?.goal == was.goal
+      and @people[id]?.at == (if plan.has_space_for(wish, body_radius) { wish } else { was.at })
   }
+
+  // A guest leaves as soon as a step doesn't bring them closer to their own gate.
+  claim if before is some(was) and @people[id] is some(now) and now.cover is :guest_of(_) {
+    now.at.distance_squared(was.goal.gate()) < was.at.distance_squared(was.goal.gate())
+  }
+
+  claim if canopy_of(@people[id]) is some(at) { are_clear_of(stalls, at, canopy_radius) }
 
   person = @people[id] else return
   to = if plan.has_space_for(wish, body_radius) { wish } else { person.at }
-  @fold(id)
-  if person.is_open() and fits(@airspace, to, stalls) {
-    @airspace.occupy(to, id)
-    @people[id] = Person { ..person, at: to }
-  } else {
-    @people[id] = Person { ..person, at: to, cover: :bare }
+  if person.companion() is some(other) {
+    is_worth_it = person.is_open() or person.is_brought_closer_by(to)
+    if not (is_worth_it and is_in_reach(to, @people[other])) { @part(id) }
   }
+
+  if person.is_open() and not fits(@airspace, id, to, stalls) { @fold(id) }
+  @move(id, to)
+}
+
+// Moves someone to a spot where they break no rule as they are.
+fn Crowd.move(edit self, id: Id, to: Spot) {
+  proved require plan.has_space_for(to, body_radius)
+  proved require if canopy_of(@people[id]) is not none {
+    plan.has_space_for(to, canopy_radius) and @airspace.has_room_for(id, to)
+  }
+
+  proved require if @people[id] is some(person) and person.companion() is some(other) {
+    is_in_reach(to, @people[other])
+  }
+
+  claim if (old @people)[id] is some(was) { @people[id] == Person { ..was, at: to } }
+
+  person = @people[id] else return
+  if person.is_open() {
+    @airspace.vacate(person.at)
+    @airspace.occupy(to, id)
+  }
+
+  @people[id] = Person { ..person, at: to }
 }
 
 // ## Umbrellas
@@ -121,25 +185,26 @@ pub fn Crowd.open(edit self, id: Id, stalls: [Shape]) -> Bool {
     == ((old @people)[id] is some(person)
       and person.cover is :bare
       and has_room(old @people, id, person.at, stalls))
-  claim if result { @people[id]?.cover == Cover.umbrella } else { identical(self, old self) }
+  claim if result { @people[id]?.cover == Cover.umbrella(none) } else { identical(self, old self) }
 
   person = @people[id] else return false
-  if person.cover is not :bare or not fits(@airspace, person.at, stalls) { return false }
+  if person.cover is not :bare or not fits(@airspace, id, person.at, stalls) { return false }
   if is_anyone_under(@people, id, person.at) { return false }
   @airspace.occupy(person.at, id)
-  @people[id] = Person { ..person, cover: :umbrella }
+  @people[id] = Person { ..person, cover: :umbrella(none) }
   true
 }
 
 pub fn Crowd.fold(edit self, id: Id) {
   person = @people[id] else return
   if not person.is_open() { return }
+  @part(id)
   @airspace.vacate(person.at)
   @people[id] = Person { ..person, cover: :bare }
 }
 
-fn fits(open_ones: Airspace, at: Spot, stalls: [Shape]) -> Bool {
-  open_ones.has_room_at(at)
+fn fits(open_ones: Airspace, owner: Id, at: Spot, stalls: [Shape]) -> Bool {
+  open_ones.has_room_for(owner, at)
     and plan.has_space_for(at, canopy_radius)
     and are_clear_of(stalls, at, canopy_radius)
 }
@@ -152,7 +217,66 @@ fn is_anyone_under(people: [Person?], owner: Id, at: Spot) -> Bool {
   false
 }
 
+// ## Guests
+
+// Tucks someone in under an open umbrella that has no guest yet, and returns whether it did.
+pub fn Crowd.join(edit self, guest: Id, host: Id) -> Bool {
+  claim result
+    == ((old @people)[guest] is some(person)
+      and person.cover is :bare
+      and (old @people)[host]?.cover == Cover.umbrella(none)
+      and is_in_reach(person.at, (old @people)[host]))
+  claim if result { host_of(@people[guest]) == host } else { identical(self, old self) }
+
+  newcomer = @people[guest] else return false
+  owner = @people[host] else return false
+  if newcomer.cover is not :bare or owner.cover is not :umbrella(none) { return false }
+  if not is_in_reach(newcomer.at, owner) { return false }
+  @people[guest] = Person { ..newcomer, cover: :guest_of(host) }
+  @people[host] = Person { ..owner, cover: :umbrella(guest) }
+  true
+}
+
+// Parts someone from their guest or their host. The umbrella stays open.
+pub fn Crowd.part(edit self, id: Id) {
+  claim guest_of(@people[id]) is none and host_of(@people[id]) is none
+  claim is_same_but_for_guests(self, old self)
+
+  person = @people[id] else return
+  other_id = person.companion() else return
+  other = @people[other_id] else panic("a companion is always in the square")
+  @people[id] = person.alone()
+  @people[other_id] = other.alone()
+}
+
+fn Person.alone(self) -> Person {
+  Person { ..self, cover: if @is_open() { :umbrella(none) } else { :bare } }
+}
+
+fn is_in_reach(at: Spot, companion: Person?) -> Bool {
+  companion is some(other) and at.is_within(guest_reach, other.at)
+}
+
 // ## For the claims
+
+// This is the rule as a guest would put it: nobody else is tucked in under the same umbrella.
+pub proof fn guests_never_share(crowd: Crowd, a: Id, b: Id) {
+  claim if a != b and host_of(crowd.people[a]) is some(host) { host_of(crowd.people[b]) != host }
+}
+
+spec fn host_of(slot: Person?) -> Id? {
+  if slot is some(person) and person.cover is :guest_of(host) { host } else { none }
+}
+
+spec fn guest_of(slot: Person?) -> Id? {
+  if slot is some(person) and person.cover is :umbrella(guest) { guest } else { none }
+}
+
+spec fn is_same_but_for_guests(a: Crowd, b: Crowd) -> Bool {
+  a.landed == b.landed
+    and a.exited == b.exited
+    and every id: Id { a.people[id]?.alone() == b.people[id]?.alone() }
+}
 
 spec fn canopy_of(slot: Person?) -> Spot? {
   if slot is some(person) and person.is_open() { person.at } else { none }

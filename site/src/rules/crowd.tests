@@ -58,3 +58,55 @@ test "an umbrella that's carried into another snaps shut" {
   expect crowd.people[1] == Person { at: spot(1199, 0), goal: :station }
   expect crowd.people[0]?.is_open() == true
 }
+
+// Person 0 is the host, 1 is the guest, and 2 stands just as near on the other side.
+fn sharing() -> Crowd {
+  var crowd = crowd_at([spot(0, 0), spot(700, 0), spot(-700, 0)])
+  expect crowd.open(0, []) and crowd.join(1, 0)
+  crowd
+}
+
+fn covers(crowd: Crowd) -> List<Cover> { crowd.people.filter_map(person => person?.cover) }
+
+test "an umbrella takes a second guest only once the first has gone" {
+  var crowd = sharing()
+  expect not crowd.join(2, 0)
+  expect not crowd.join(2, 1)
+  crowd.part(each(0, 1))
+  expect crowd.join(2, 0)
+  expect covers(crowd) == [:umbrella(2), :bare, :guest_of(0)]
+}
+
+test "a guest stays while the two walk toward the guest's gate" {
+  var crowd = sharing()
+  for k in 1..20 {
+    crowd.step(0, spot(0, -50 * k), [])
+    crowd.step(1, spot(700, -50 * k), [])
+  }
+
+  expect covers(crowd) == [:umbrella(1), :guest_of(0), :bare]
+}
+
+test "a guest leaves on standing still, or on a step away from the gate" {
+  var crowd = sharing()
+  crowd.step(1, each(spot(700, 0), spot(700, 1), spot(701, 0)), [])
+  expect covers(crowd) == [:umbrella(none), :bare, :bare]
+}
+
+test "a host who strides off leaves the guest behind" {
+  var crowd = sharing()
+  crowd.step(0, spot(0, -500), [])
+  expect covers(crowd) == [:umbrella(none), :bare, :bare]
+}
+
+test "folding an umbrella turns its guest out" {
+  var crowd = sharing()
+  crowd.fold(0)
+  expect covers(crowd) == [:bare, :bare, :bare]
+}
+
+test "a guest who goes out by the gate frees the place under the umbrella" {
+  var crowd = crowd_at([Spot { x: 48_000, y: 3_000 }, Spot { x: 48_000, y: 2_300 }])
+  expect crowd.open(0, []) and crowd.join(1, 0) and crowd.leave(1)
+  expect covers(crowd) == [:umbrella(none)]
+}
