@@ -1,0 +1,38 @@
+import shading { Rgb, Vec2, rgb }
+import test_tabs { BrowserTab, css, open_blank_tab, open_tab, wait }
+
+with test_tabs
+
+fn open_square() -> BrowserTab {
+  tab = open_blank_tab()
+  tab.add_gpu()
+  tab.resize(1040, 630)
+  tab.visit("/")
+  wait(50ms)
+  tab
+}
+
+// At this size of window, a meter is ten pixels.
+fn pixel_of(point: Vec2) -> (F64, F64) { (F64(point.x + 4) * 10.0, F64(point.y + 3) * 10.0) }
+
+// The color that's drawn at a place in the square, with channels from 0 to 255.
+fn seen(tab: BrowserTab, point: Vec2) -> Rgb {
+  (x, y) = pixel_of(point)
+  color = tab.color_at(css("canvas"), x, y)
+  rgb(F32(color.r), F32(color.g), F32(color.b))
+}
+
+test "a browser with no GPU is told what's missing" {
+  tab = open_tab("/")
+  expect tab.is_visible("This page needs a browser with WebGPU.")
+}
+
+test "the waterfront is drawn" {
+  tab = open_square()
+  water = seen(tab, vec2(48, 50))
+  expect water.g > water.r + 20 and water.b > water.r + 20
+  jetty = seen(tab, vec2(70, 44.2))
+  expect jetty.r > jetty.b + 20
+  wet_stone = seen(tab, vec2(62, 27))
+  expect wet_stone.b > wet_stone.r and 30 < wet_stone.b < 110
+}

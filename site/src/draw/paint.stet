@@ -1,0 +1,27 @@
+// Small tools that all the shaders use.
+import shading { Quad, Rgb, Vec2, abs, fract, srgb, vec2 }
+import ../meters { Outline }
+import ../rules/plan { Exit }
+
+// Each exit has a color, and so do the umbrellas that are bound for it.
+pub table color_of(exit: Exit) -> Rgb {
+  :trams    => srgb(0x2fd6b5)
+  :old_town => srgb(0xffc531)
+  :station  => srgb(0xff4a3d)
+  :offices  => srgb(0x3f9bff)
+  :buses    => srgb(0xf56ad8)
+}
+
+// A number from 0 to 1 that looks random, for a cell of some pattern.
+pub fn hash(cell: Vec2) -> F32 {
+  mixed = (cell * vec2(0.1031, 0.0973) + 0.37).map(fract)
+  stirred = mixed + mixed.dot(vec2(mixed.y, mixed.x) + 33.33)
+  fract((stirred.x + stirred.y) * stirred.x)
+}
+
+// How far x is from the nearest whole number, which makes joints, planks and ribs.
+pub fn from_seam(x: F32) -> F32 { 0.5 - abs(fract(x) - 0.5) }
+
+pub fn quad_around(outline: Outline, margin: F32) -> Quad {
+  Quad.rectangle(outline.center, (outline.half_size + outline.rounding + margin) * 2, 0)
+}

@@ -1,0 +1,23 @@
+// Draws a frame, from the ground up.
+import browser
+import gpu
+import graphics { Frame }
+import shading { Camera2d, Rgb, Vec2, black }
+import ./harbor
+import ./light { Light, fixed_lamps, sky_at }
+import ./pavement
+
+pub fn draw(canvas: HTMLCanvasElement, camera: Camera2d, time: F32) {
+  var frame = Frame.new(canvas)
+  pixel = camera.size.y / F32(frame.height)
+  light = Light(edit frame, sky_at(17.5), gpu.Buffer.of(fixed_lamps()), time, pixel)
+  frame.render_to_screen(black, (edit pass) => {
+    pass.camera = camera
+    pass.fill(dot => ground_color(dot.position_2d(), light))
+  })
+}
+
+fn ground_color(at: Vec2, light: Light) -> Rgb {
+  paved = pavement.color_at(at, light, 1)
+  if at.y < harbor.quay_edge - 1 { paved } else { harbor.color_at(at, light, paved, 1) }
+}

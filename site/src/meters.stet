@@ -1,0 +1,36 @@
+// The rules count in whole millimeters. Motion and drawing use meters, and convert here.
+import shading { Vec2, vec2 }
+import ./rules/geometry { Shape, Spot }
+
+// A Shape in meters.
+pub data Outline { center: Vec2, half_size: Vec2, rounding: F32 = 0 }
+
+pub fn length(millimeters: Int) -> F32 { F32(millimeters) / 1000 }
+
+pub fn point(spot: Spot) -> Vec2 { vec2(length(spot.x), length(spot.y)) }
+
+pub fn nearest_spot(at: Vec2) -> Spot {
+  Spot {
+    x: (at.x * 1000).round().to_int_clamped(0, geometry.width - 1),
+    y: (at.y * 1000).round().to_int_clamped(0, geometry.depth - 1),
+  }
+}
+
+pub fn outline(shape: Shape) -> Outline {
+  Outline {
+    center: point(shape.center),
+    half_size: vec2(length(shape.half_width), length(shape.half_depth)),
+    rounding: length(shape.rounding),
+  }
+}
+
+// How far a point is from the edge. It's negative inside.
+pub fn Outline.distance(self, at: Vec2) -> F32 {
+  box_distance(at - @center, @half_size) - @rounding
+}
+
+// The same for a rectangle whose center is the origin.
+pub fn box_distance(at: Vec2, half_size: Vec2) -> F32 {
+  beyond = at.abs() - half_size
+  beyond.max(Vec2.zero()).length() + min(max(beyond.x, beyond.y), 0)
+}
