@@ -35,4 +35,11 @@ test "the waterfront is drawn" {
   expect jetty.r > jetty.b + 20
   wet_stone = seen(tab, vec2(62, 27))
   expect wet_stone.b > wet_stone.r and 30 < wet_stone.b < 110
+  (tree, fountain, gate) =
+    (seen(tab, vec2(11.5, 12.5)), seen(tab, vec2(50.4, 23)), seen(tab, vec2(48.2, 1)))
+  expect tree.g > tree.b + 15
+  expect fountain.b > fountain.r + 40
+  expect gate.r > gate.b + 60
+  clay_roof = seen(tab, vec2(28, 4))
+  expect clay_roof.r > clay_roof.b + 10
 }

@@ -6,14 +6,22 @@ import shading { Camera2d, Rgb, Vec2, black }
 import ./harbor
 import ./light { Light, fixed_lamps, sky_at }
 import ./pavement
+import ./town { Town }
 
-pub fn draw(canvas: HTMLCanvasElement, camera: Camera2d, time: F32) {
+// What's kept on the GPU from one frame to the next.
+pub type Picture { town: Town }
+
+pub fn Picture.new() -> Picture { Picture { town: Town() } }
+
+pub fn Picture.draw(self, canvas: HTMLCanvasElement, camera: Camera2d, time: F32) {
   var frame = Frame.new(canvas)
   pixel = camera.size.y / F32(frame.height)
   light = Light(edit frame, sky_at(17.5), gpu.Buffer.of(fixed_lamps()), time, pixel)
   frame.render_to_screen(black, (edit pass) => {
     pass.camera = camera
     pass.fill(dot => ground_color(dot.position_2d(), light))
+    @town.draw_low(edit pass, light)
+    @town.draw_high(edit pass, light)
   })
 }
 

@@ -52,6 +52,24 @@ pub const trees: List<Shape> = [
   circle(88_000, 39_000, 900),
 ]
 
+// People can walk under these, and stay dry. Awnings hang from the shops on the north side, and
+// glass arcades lead up from the quay.
+pub const awnings: List<Shape> = [
+  box(8_000, 6_000, 18_500, 8_400),
+  box(25_500, 6_000, 33_500, 8_400),
+  box(34_500, 6_000, 42_500, 8_400),
+  box(53_500, 6_000, 61_500, 8_400),
+  box(62_500, 6_000, 70_000, 8_400),
+  box(78_000, 6_000, 88_000, 8_400),
+]
+
+pub const arcades: List<Shape> = [
+  box(5_000, 23_000, 8_000, 36_000),
+  box(88_000, 25_000, 91_000, 36_000),
+  box(29_500, 22_000, 32_500, 35_000),
+  box(63_500, 22_000, 66_500, 35_000),
+]
+
 pub const obstacles: List<Shape> = buildings + flower_beds + trees + [fountain] + water()
 
 // Whether a circle is on the pavement, and clear of all that's built on it.
