@@ -3,8 +3,13 @@ import browser
 import gpu
 import graphics
 import shading { vec2 }
+import site
+import ./engine
+import ./life/world { ticks_per_second }
 import ./camera { Camera }
 import ./draw/picture { Picture }
+
+const config = site.Config { wasm: ["site/src/engine"] }
 
 var screen: HTMLCanvasElement? = none
 var has_gpu: Bool? = none
@@ -26,12 +31,19 @@ task play {
   run while @has_gpu == true and @screen is some(canvas)
 
   picture = Picture()
-  var camera = Camera()
+  var camera = Camera(), square = engine.start()
+  var last_frame = await Window.next_frame(), ticks_due = 0.0
   loop {
     now = await Window.next_frame()
+
+    // A hidden tab gets no frames, so the gap is limited.
+    ticks_due += min(now - last_frame, 100.0) / 1000.0 * F64(ticks_per_second)
+    last_frame = now
+    square.advance(ticks_due.floor().to_int_clamped(0, 100))
+    ticks_due -= ticks_due.floor()
     graphics.resize_to_display(canvas)
     camera.resize(vec2(F32(canvas.client_width), F32(canvas.client_height)))
-    picture.draw(canvas, camera.view(), F32(now / 1000.0))
+    picture.draw(canvas, camera.view(), square.scene())
   }
 }
 

@@ -43,3 +43,10 @@ test "the waterfront is drawn" {
   clay_roof = seen(tab, vec2(28, 4))
   expect clay_roof.r > clay_roof.b + 10
 }
+
+test "each ferry lies at its berth, in its own colors" {
+  tab = open_square()
+  (petrel, fulmar) = (seen(tab, vec2(26, 49.9)), seen(tab, vec2(70, 49.9)))
+  expect petrel.r > petrel.b + 100
+  expect fulmar.b > fulmar.r + 80 and fulmar.b > 140
+}

@@ -1,5 +1,5 @@
 // Small tools that all the shaders use.
-import shading { Quad, Rgb, Vec2, abs, fract, srgb, vec2 }
+import shading { Quad, Rgb, Vec2, abs, cos, fract, rgb, srgb, vec2 }
 import ../meters { Outline }
 import ../rules/plan { Exit }
 
@@ -10,6 +10,16 @@ pub table color_of(exit: Exit) -> Rgb {
   :station  => srgb(0xff4a3d)
   :offices  => srgb(0x3f9bff)
   :buses    => srgb(0xf56ad8)
+}
+
+// Raincoats are muted, so that the umbrellas stand out. `luck` runs from 0 to 1.
+pub fn coat_color(luck: F32) -> Rgb {
+  hue = rgb(cos(luck * 40), cos(luck * 40 - 0.9), cos(luck * 40 - 2.4))
+  (hue * 0.45 + 0.6) * (0.2 + luck * 0.4)
+}
+
+pub fn hair_color(luck: F32) -> Rgb {
+  rgb(0.02, 0.012, 0.01).mix(rgb(0.55, 0.32, 0.12), luck.powi(3))
 }
 
 // A number from 0 to 1 that looks random, for a cell of some pattern.

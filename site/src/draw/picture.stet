@@ -3,6 +3,8 @@ import browser
 import gpu
 import graphics { Frame }
 import shading { Camera2d, Rgb, Vec2, black }
+import ../scene { Scene }
+import ./boats
 import ./harbor
 import ./light { Light, fixed_lamps, sky_at }
 import ./pavement
@@ -13,14 +15,16 @@ pub type Picture { town: Town }
 
 pub fn Picture.new() -> Picture { Picture { town: Town() } }
 
-pub fn Picture.draw(self, canvas: HTMLCanvasElement, camera: Camera2d, time: F32) {
+pub fn Picture.draw(self, canvas: HTMLCanvasElement, camera: Camera2d, scene: Scene) {
   var frame = Frame.new(canvas)
   pixel = camera.size.y / F32(frame.height)
-  light = Light(edit frame, sky_at(17.5), gpu.Buffer.of(fixed_lamps()), time, pixel)
+  lamps = gpu.Buffer.of(fixed_lamps() + scene.boats.flat_map(boats.deck_lamps))
+  light = Light(edit frame, sky_at(scene.hour), lamps, scene.time, pixel)
   frame.render_to_screen(black, (edit pass) => {
     pass.camera = camera
     pass.fill(dot => ground_color(dot.position_2d(), light))
     @town.draw_low(edit pass, light)
+    boats.draw(edit pass, gpu.Buffer.of(scene.boats), light)
     @town.draw_high(edit pass, light)
   })
 }

@@ -1,0 +1,53 @@
+// A ferry comes in full, waits until everyone is ashore, and goes back for more.
+import shading { Vec2, vec2 }
+import ../meters
+import ../rules/geometry { East }
+import ../rules/plan
+
+pub const passengers = 2000
+pub const half_size = vec2(18, 4)
+
+const sailing_seconds: F32 = 24
+const deck_overlap: F32 = 0.9
+
+pub table Berth | ferry_name: Str | seaward: F32 {
+  west          | "Petrel"        | -1
+  east          | "Fulmar"        | 1
+}
+
+// `out` runs from 0 at the berth to 1 when the ferry is well out of sight.
+pub type Voyage = arriving(out: F32) | docked | leaving(out: F32)
+
+pub data Ferry { berth: Berth, voyage: Voyage, aboard: Size = passengers }
+
+pub fn Ferry.step(edit self, seconds: F32) {
+  sailed = seconds / sailing_seconds
+  match @voyage {
+    :arriving(out) => @voyage = if out > sailed { :arriving(out - sailed) } else { :docked }
+    :docked => if @aboard == 0 { @voyage = :leaving(0) }
+    :leaving(out) if out < 1 => @voyage = :leaving(out + sailed)
+    :leaving(_) => self = Ferry { berth: @berth, voyage: :arriving(1) }
+  }
+}
+
+pub fn Ferry.is_unloading(self) -> Bool { @voyage is :docked and @aboard > 0 }
+
+pub fn Ferry.jetties(self) -> List<East> {
+  if @berth == :west { plan.jetties[..3] } else { plan.jetties[3..] }
+}
+
+pub fn Ferry.out(self) -> F32 {
+  match @voyage {
+    :arriving(out) | :leaving(out) => out
+    :docked => 0
+  }
+}
+
+pub fn Ferry.center(self) -> Vec2 {
+  berth =
+    vec2(meters.length(@jetties()[1]), meters.length(geometry.depth) + half_size.y - deck_overlap)
+  berth + vec2(@berth.seaward * 70, 36) * @out().powi(2)
+}
+
+// It turns slowly enough that neither end swings into a jetty.
+pub fn Ferry.angle(self) -> F32 { @berth.seaward * 0.47 * (@out().powi(2) * 4).tanh() }
