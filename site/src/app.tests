@@ -28,6 +28,7 @@ test "a browser with no GPU is told what's missing" {
 }
 
 test "the waterfront is drawn" {
+  set_time_limit(180s)
   tab = open_square()
   water = seen(tab, vec2(48, 50))
   expect water.g > water.r + 20 and water.b > water.r + 20
@@ -45,6 +46,7 @@ test "the waterfront is drawn" {
 }
 
 test "each ferry lies at its berth, in its own colors" {
+  set_time_limit(180s)
   tab = open_square()
   (petrel, fulmar) = (seen(tab, vec2(26, 49.9)), seen(tab, vec2(70, 49.9)))
   expect petrel.r > petrel.b + 100

@@ -24,6 +24,12 @@ pub fn outline(shape: Shape) -> Outline {
   }
 }
 
+// A quick test that's true of every point within the margin, and of a few more at the corners.
+pub fn Outline.is_near(self, at: Vec2, margin: F32) -> Bool {
+  (at.y - @center.y).abs() < @half_size.y + @rounding + margin
+    and (at.x - @center.x).abs() < @half_size.x + @rounding + margin
+}
+
 // How far a point is from the edge. It's negative inside.
 pub fn Outline.distance(self, at: Vec2) -> F32 {
   box_distance(at - @center, @half_size) - @rounding

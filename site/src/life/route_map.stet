@@ -1,0 +1,71 @@
+// A map of the effort that it takes to reach one exit from anywhere. People walk downhill on it.
+import shading { Vec2, abs, sqrt, vec2 }
+import ../meters
+import ../rules/geometry { Spot }
+
+const cell_millimeters = 500
+pub const columns = geometry.width / cell_millimeters
+pub const rows = geometry.depth / cell_millimeters
+pub const cell_count = columns * rows
+
+const unreached: F32 = 1e6
+
+pub type RouteMap { to_go: List<F32> } where to_go.size == cell_count
+
+pub fn cell_of(spot: Spot) -> Int {
+  spot.y / cell_millimeters * columns + spot.x / cell_millimeters
+}
+
+pub fn middle_of(cell: Int) -> Vec2 {
+  (vec2(F32(cell % columns), F32(cell / columns)) + 0.5) * meters.length(cell_millimeters)
+}
+
+// `effort` is what it takes to cross each cell. This is the fast sweeping method, whose routes run
+// at any angle. A sweep settles those that head one way, and two rounds are enough for the square's
+// bends.
+pub fn RouteMap.toward(gate: Spot, effort: [F32]) -> RouteMap {
+  require effort.size == cell_count
+
+  var to_go = List.filled(cell_count, unreached)
+  to_go[cell_of(gate)] = 0
+  for turn in 0..8 { sweep(edit to_go, effort, turn % 2 == 0, turn % 4 < 2) }
+  RouteMap { to_go }
+}
+
+fn sweep(edit to_go: [F32], effort: [F32], is_eastward: Bool, is_southward: Bool) {
+  for row in 1..rows - 1 {
+    start = (if is_southward { row } else { rows - 1 - row }) * columns
+    for column in 1..columns - 1 {
+      cell = start + (if is_eastward { column } else { columns - 1 - column })
+      across = lesser(to_go[cell - 1], to_go[cell + 1])
+      down = lesser(to_go[cell - columns], to_go[cell + columns])
+      if lesser(across, down) + effort[cell] * 0.7 < to_go[cell] {
+        to_go[cell] = lesser(to_go[cell], by_way_of(across, down, effort[cell]))
+      }
+    }
+  }
+}
+
+// The effort from a cell, given that from its best neighbor on each axis.
+fn by_way_of(across: F32, down: F32, effort: F32) -> F32 {
+  gap = abs(across - down)
+  if gap >= effort { return lesser(across, down) + effort }
+  (across + down + sqrt(2 * effort * effort - gap * gap)) / 2
+}
+
+// This is quicker than `min`, which has to allow for NaNs.
+fn lesser(a: F32, b: F32) -> F32 {
+  if a < b { a } else { b }
+}
+
+pub fn RouteMap.direction_at(self, spot: Spot) -> Vec2 {
+  column = (spot.x / cell_millimeters).clamp(1, columns - 2)
+  cell = (spot.y / cell_millimeters).clamp(1, rows - 2) * columns + column
+  vec2(@downhill(cell, 1), @downhill(cell, columns)).normalize_or_zero()
+}
+
+// Only the lower neighbor counts, so a wall on the other side doesn't throw the direction off.
+fn RouteMap.downhill(self, cell: Int, stride: Int) -> F32 {
+  (before, here, after) = (@to_go[cell - stride], @to_go[cell], @to_go[cell + stride])
+  if before < after { -max(here - before, 0) } else { max(here - after, 0) }
+}

@@ -1,0 +1,30 @@
+// The places that someone passes, a quarter of a meter apart, by following the route to its end.
+fn follow(routes: Routes, start: Vec2, goal: Exit) -> List<Vec2> {
+  var path = List<Vec2>(), at = start
+  while not goal.is_reached_from(meters.nearest_spot(at)) {
+    expect path.size < 500
+    at += routes.direction_for(Person { at: meters.nearest_spot(at), goal }) * 0.25
+    path.push(at)
+  }
+
+  path
+}
+
+test "every exit can be reached from every jetty, over pavement" {
+  routes = Routes()
+  for goal in Exit.all {
+    for x in plan.jetties {
+      path = follow(routes, shading.vec2(meters.length(x), 45), goal)
+      expect path.all(at => plan.has_space_for(meters.nearest_spot(at), 1))
+    }
+  }
+}
+
+test "a route bends round a throng" {
+  (start, middle) = (shading.vec2(74, 40), shading.vec2(74, 25))
+  var routes = Routes()
+  expect follow(routes, start, :offices).any(at => (at - middle).length() < 0.5)
+  throng = List.filled(40, some(Person { at: meters.nearest_spot(middle), goal: :trams }))
+  for _ in 0..20 { routes.refresh_next(throng) }
+  expect follow(routes, start, :offices).all(at => (at - middle).length() > 0.9)
+}
