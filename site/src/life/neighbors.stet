@@ -1,0 +1,53 @@
+// Everyone's body, sorted by where it is, so that each person need only look at those nearby.
+import shading { Vec2 }
+import ../rules/crowd { Id }
+import ../rules/geometry
+
+// Nobody notices anyone who's farther away than this.
+pub const sight_meters = 2
+
+const columns = geometry.width / 1000 / sight_meters
+const rows = geometry.depth / 1000 / sight_meters
+
+// What a stranger can tell about someone at a glance.
+pub data Body { id: Id, at: Vec2, velocity: Vec2 }
+
+// The bodies of cell k are `bodies[starts[k]..starts[k + 1]]`.
+pub type Neighbors { pub readonly bodies: List<Body>, starts: List<Int> }
+
+pub fn Neighbors.of(bodies: [Body]) -> Neighbors {
+  var starts = List.filled(columns * rows + 1, 0), sorted = List<Body>()
+  for body in bodies { starts[cell_of(body.at)] += 1 }
+  for cell in 1..starts.size { starts[cell] += starts[cell - 1] }
+
+  // Each cell's count now marks its end, and comes down to its start as the cell is filled.
+  sorted.extend(bodies)
+  for body in bodies {
+    cell = cell_of(body.at)
+    starts[cell] -= 1
+    sorted[starts[cell]] = body
+  }
+
+  Neighbors { bodies: sorted, starts }
+}
+
+fn cell_of(at: Vec2) -> Int {
+  (at.y / sight_meters).to_int_clamped(0, rows - 1) * columns
+    + (at.x / sight_meters).to_int_clamped(0, columns - 1)
+}
+
+// Fills a list with everyone in sight of a point. The caller lends the list, to save making
+// thousands.
+pub fn Neighbors.gather(self, at: Vec2, edit found: List<Body>, except: Id? = none) {
+  found.clear()
+  (row, column) = (cell_of(at) / columns, cell_of(at) % columns)
+  for y in max(row - 1, 0)..min(row + 2, rows) {
+    first = @starts[y * columns + max(column - 1, 0)]
+    end = @starts[y * columns + min(column + 2, columns)]
+    for body in @bodies[first..end] {
+      if (body.at - at).length_squared() < sight_meters * sight_meters and except != body.id {
+        found.push(body)
+      }
+    }
+  }
+}

@@ -1,0 +1,73 @@
+// How someone gets through a crowd. People look ahead, and the sooner a collision would come, the
+// harder they swerve, as Karamouzas, Skinner and Guy found of real crowds in 2014.
+import shading { Vec2, sqrt, vec2 }
+import ../meters { Outline }
+import ../rules/crowd
+import ./neighbors { Body }
+
+pub const body_radius = meters.length(crowd.body_radius)
+
+const look_ahead_seconds: F32 = 3
+const reaction_seconds: F32 = 0.4
+const hardest_swerve: F32 = 7
+const top_speed: F32 = 3.6
+
+// Where someone is, and how fast they're going, after trying for a moment to go at `wanted`.
+pub fn steer(me: Body, wanted: Vec2, others: [Body], seconds: F32) -> Body {
+  var swerve = Vec2.zero(), jostle = Vec2.zero()
+  for other in others {
+    (gap, offset) = (comfortable_gap(me, other), me.at - other.at)
+    if offset.length_squared() >= gap * gap {
+      swerve += anticipate(offset, me.velocity - other.velocity, gap)
+      continue
+    }
+
+    away = offset.normalize() else shading.direction(F32(me.id))
+    swerve += away * (gap - offset.length()) * 9
+    jostle += away * max(2 * body_radius - offset.length(), 0) * 0.35
+  }
+
+  push = (wanted - me.velocity) / reaction_seconds + at_most(swerve, hardest_swerve)
+  velocity = at_most(me.velocity + push * seconds + jostle * 3, top_speed)
+  Body { ..me, at: me.at + velocity * seconds + at_most(jostle, 0.08), velocity }
+}
+
+fn comfortable_gap(_a: Body, _b: Body) -> F32 { 2 * body_radius + 0.1 }
+
+// The swerve away from someone, if the two are on course to come within `gap`.
+fn anticipate(offset: Vec2, closing: Vec2, gap: F32) -> Vec2 {
+  approach = -offset.dot(closing)
+  discriminant =
+    approach * approach - closing.length_squared() * (offset.length_squared() - gap * gap)
+  if approach <= 0.001 or discriminant <= 0 { return Vec2.zero() }
+  seconds_to_go = (approach - sqrt(discriminant)) / closing.length_squared()
+  if seconds_to_go > look_ahead_seconds { return Vec2.zero() }
+
+  // Everyone leans a little to the same side, which settles who goes which way when they meet head
+  // on.
+  away = (offset + closing * seconds_to_go) / gap
+  (away + away.perpendicular() * 0.2)
+    * min(closing.length() * 1.1 / (seconds_to_go + 0.15).powi(2), 3.5)
+}
+
+// Slides someone out of whatever they've walked into.
+pub fn keep_out_of(solids: [Outline], take at: Vec2) -> Vec2 {
+  margin = body_radius + 0.02
+  for solid in solids {
+    if not solid.is_near(at, margin) { continue }
+    distance = solid.distance(at)
+    slope =
+      vec2(solid.distance(at + vec2(0.002, 0)), solid.distance(at + vec2(0, 0.002))) - distance
+    at += slope.normalize_or_zero() * shading.clamp(margin - distance, 0, 0.3)
+  }
+
+  at
+}
+
+pub fn at_most(vector: Vec2, length: F32) -> Vec2 {
+  if vector.length_squared() > length * length {
+    vector * (length / vector.length())
+  } else {
+    vector
+  }
+}
