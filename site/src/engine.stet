@@ -5,7 +5,7 @@ import ./scene { Scene }
 
 pub unique type Engine { world: World }
 
-export fn start() -> Engine { Engine { world: World() } }
+export fn start() -> Engine { Engine { world: World(1) } }
 
 export fn Engine.advance(edit self, ticks: Size) {
   for _ in 0..ticks { @world.tick() }

@@ -36,6 +36,11 @@ pub fn Ferry.jetties(self) -> List<East> {
   if @berth == :west { plan.jetties[..3] } else { plan.jetties[3..] }
 }
 
+// How many in a hundred are bound for each exit. Most took the ferry that lands nearer to theirs.
+pub fn Ferry.demand(self) -> List<F64> {
+  if @berth == :west { [27.0, 21.0, 34.0, 11.0, 7.0] } else { [7.0, 7.0, 34.0, 25.0, 27.0] }
+}
+
 pub fn Ferry.out(self) -> F32 {
   match @voyage {
     :arriving(out) | :leaving(out) => out

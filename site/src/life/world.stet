@@ -1,5 +1,14 @@
 // The whole waterfront, which moves on a tick at a time. It knows nothing of the page or the GPU.
+import random { Rng }
+import shading { vec2 }
+import ../meters
+import ../rules/crowd { Crowd, Id, Person, capacity }
+import ../rules/plan { Exit }
 import ./ferry { Ferry }
+import ./neighbors { Body, Neighbors }
+import ./routes { Routes, walls }
+import ./steering
+import ./walker { Walker }
 
 pub const ticks_per_second = 30
 pub const tick_seconds: F32 = 1 / F32(ticks_per_second)
@@ -8,10 +17,25 @@ pub const tick_seconds: F32 = 1 / F32(ticks_per_second)
 const ticks_per_hour = 20 * ticks_per_second
 const first_hour = 15
 
-pub type World { pub readonly ferries: List<Ferry>, pub readonly ticks: Int = 0 }
+const ticks_per_route = 4
 
-pub fn World.new() -> World {
+// `walkers` goes by the same ids as the crowd. `late` counts those who left after their deadlines.
+pub type World {
+  pub readonly crowd: Crowd,
+  pub readonly walkers: List<Walker>,
+  pub readonly ferries: List<Ferry>,
+  pub readonly late: Int = 0,
+  pub readonly ticks: Int = 0,
+  routes: Routes,
+  rng: Rng,
+}
+
+pub fn World.new(seed: Int) -> World {
   World {
+    crowd: Crowd(),
+    walkers: List.filled(capacity, Walker {}),
+    routes: Routes(),
+    rng: random.new(seed),
     // The Petrel is half empty to begin with, so that the two take turns to sail.
     ferries: [
       Ferry { berth: :west, voyage: :docked, aboard: ferry.passengers / 2 },
@@ -27,4 +51,52 @@ pub fn World.hour(self) -> F32 {
 pub fn World.tick(edit self) {
   @ticks += 1
   for edit boat in @ferries { boat.step(tick_seconds) }
+  if @ticks % ticks_per_route == 0 { @routes.refresh_next(@crowd.people) }
+
+  everyone = Neighbors.of(@bodies())
+  var nearby = List<Body>()
+  for me in everyone.bodies {
+    everyone.gather(me.at, edit nearby, except: me.id)
+    @walk(me, nearby)
+    if @crowd.leave(me.id) and @walkers[me.id].seconds_left < 0 { @late += 1 }
+  }
+
+  for k in 0..@ferries.size { @unload(k, everyone) }
+}
+
+fn World.bodies(self) -> List<Body> {
+  var bodies = List<Body>()
+  for id, slot in @crowd.people {
+    person = slot else continue
+    bodies.push(Body { id, at: meters.point(person.at), velocity: @walkers[id].velocity })
+  }
+
+  bodies
+}
+
+fn World.person(self, id: Id) -> Person {
+  @crowd.people[id] else panic("nobody in the square has this id")
+}
+
+fn World.walk(edit self, me: Body, nearby: [Body]) {
+  person = @person(me.id)
+  wanted = @walkers[me.id].wanted_velocity(person, @routes.direction_for(person))
+  moved = steering.steer(me, wanted, nearby, tick_seconds)
+  @crowd.step(me.id, meters.nearest_spot(steering.keep_out_of(walls, moved.at)), [])
+  @walkers[me.id].stride(meters.point(@person(me.id).at) - me.at, moved.velocity, tick_seconds)
+}
+
+// A passenger steps off only where the jetty is clear, so a jam ashore holds the ferry up.
+fn World.unload(edit self, which: Int, everyone: Neighbors) {
+  var nearby = List<Body>()
+  for jetty in @ferries[which].jetties() {
+    if not @ferries[which].is_unloading() or not @rng.chance(0.24) { continue }
+    at = vec2(meters.length(jetty + @rng.between(-1600, 1600)), 45.7)
+    everyone.gather(at, edit nearby)
+    if nearby.any(other => (other.at - at).length() < 0.55) { continue }
+    goal = Exit.all[@rng.weighted(@ferries[which].demand()) else panic("some exit is in demand")]
+    id = @crowd.land(meters.nearest_spot(at), goal) else continue
+    @walkers[id] = Walker(@person(id), edit @rng)
+    @ferries[which].aboard -= 1
+  }
 }
