@@ -1,12 +1,16 @@
-import shading { Rgb, Vec2, rgb }
+import shading { Rgb, Vec2, rgb, vec2 }
 import test_tabs { BrowserTab, css, open_blank_tab, open_tab, wait }
+import ./engine
+import ./scene { Figure, Scene }
 
 with test_tabs
 
+// Asking for reduced motion opens the page paused, so it shows exactly `engine.start()`.
 fn open_square() -> BrowserTab {
   tab = open_blank_tab()
   tab.add_gpu()
   tab.resize(1040, 630)
+  tab.set_reduced_motion(true)
   tab.visit("/")
   wait(50ms)
   tab
@@ -27,7 +31,7 @@ test "a browser with no GPU is told what's missing" {
   expect tab.is_visible("This page needs a browser with WebGPU.")
 }
 
-test "the waterfront is drawn" {
+test "the waterfront is drawn, with a ferry at each berth" {
   set_time_limit(180s)
   tab = open_square()
   water = seen(tab, vec2(48, 50))
@@ -43,12 +47,29 @@ test "the waterfront is drawn" {
   expect gate.r > gate.b + 60
   clay_roof = seen(tab, vec2(28, 4))
   expect clay_roof.r > clay_roof.b + 10
-}
-
-test "each ferry lies at its berth, in its own colors" {
-  set_time_limit(180s)
-  tab = open_square()
   (petrel, fulmar) = (seen(tab, vec2(26, 49.9)), seen(tab, vec2(70, 49.9)))
   expect petrel.r > petrel.b + 100
   expect fulmar.b > fulmar.r + 80 and fulmar.b > 140
+}
+
+fn difference(a: Rgb, b: Rgb) -> F32 { (a.r - b.r).abs() + (a.g - b.g).abs() + (a.b - b.b).abs() }
+
+// Those on a stretch of the quay that has nothing overhead.
+fn in_the_open(scene: Scene) -> List<Figure> {
+  scene.figures.filter(figure => 54 < figure.at.x < 84 and 36 < figure.at.y < 41)
+}
+
+test "people are drawn where they are, and walk on when the page is played" {
+  set_time_limit(180s)
+  tab = open_square()
+  shoulders = in_the_open(engine.start().scene())[..10]
+    .map(figure => figure.place(1) + figure.facing.perpendicular() * 0.15)
+  before = shoulders.map(at => seen(tab, at))
+  expect before.count(color => color.r + color.g + color.b > 270) >= 8
+  tab.click("Play")
+  wait(400ms)
+  expect List
+      .filled_by(10, k => difference(before[k], seen(tab, shoulders[k])))
+      .count(change => change > 40)
+    >= 8
 }

@@ -1,11 +1,16 @@
 // The page's way in to the world. This module runs as Wasm, where the World stays, so only what's
 // asked for here is copied out.
-import ./life/world { World }
+import ./life/world { World, ticks_per_second }
 import ./scene { Scene }
 
 pub unique type Engine { world: World }
 
-export fn start() -> Engine { Engine { world: World(1) } }
+// The world gets a head start, so that the first picture is of a busy square.
+export fn start() -> Engine {
+  var engine = Engine { world: World(1) }
+  engine.advance(40 * ticks_per_second)
+  engine
+}
 
 export fn Engine.advance(edit self, ticks: Size) {
   for _ in 0..ticks { @world.tick() }

@@ -1,12 +1,15 @@
 // What there is to see at one tick, as plain values that shaders can read.
-import shading { Vec2 }
+import shading { Vec2, saturate, sin }
+import ./meters
 import ./life/ferry { Ferry }
 import ./life/world { World, tick_seconds, ticks_per_second }
 
 // `speed` is along the hull, toward its east end, and `load` runs from 0 for empty to 1 for full.
 pub data Boat { center: Vec2, angle: F32, speed: F32, load: F32, is_west: Bool }
 
-pub data Scene { time: F32, hour: F32, boats: List<Boat> }
+pub data Figure { at: Vec2, last_step: Vec2, facing: Vec2, walked: F32, luck: F32 }
+
+pub data Scene { time: F32, hour: F32, boats: List<Boat>, figures: List<Figure> }
 
 // The shaders' clock starts over now and then, before an F32 gets too coarse for smooth ripples.
 const clock_ticks = 1800 * ticks_per_second
@@ -16,6 +19,7 @@ pub fn Scene.of(seen: World) -> Scene {
     time: F32(seen.ticks % clock_ticks) * tick_seconds,
     hour: seen.hour(),
     boats: seen.ferries.map(boat_of),
+    figures: figures_of(seen),
   }
 }
 
@@ -27,4 +31,29 @@ fn boat_of(boat: Ferry) -> Boat {
     load: F32(boat.aboard) / F32(ferry.passengers),
     is_west: boat.berth == :west,
   }
+}
+
+fn figures_of(seen: World) -> List<Figure> {
+  var figures = List<Figure>()
+  for id, slot in seen.crowd.people {
+    person = slot else continue
+    walker = seen.walkers[id]
+    figures.push(Figure {
+      at: meters.point(person.at),
+      last_step: walker.last_step,
+      facing: walker.facing,
+      walked: walker.walked,
+      luck: walker.luck,
+    })
+  }
+
+  figures
+}
+
+// Frames come between ticks, so each figure is drawn part of the way back along its last step.
+pub fn Figure.place(self, lag: F32) -> Vec2 { @at - @last_step * lag }
+
+// Which foot is forward, from -1 to 1. It's 0 for someone who's standing still.
+pub fn Figure.swing(self) -> F32 {
+  sin(@walked * 4.2 + @luck * 50) * saturate(@last_step.length() / tick_seconds)
 }

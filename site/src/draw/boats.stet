@@ -56,16 +56,23 @@ fn hull(boat: Boat, at: Vec2, light: Light) -> Rgba {
   local = on_deck(boat, at)
   edge = distance_to_hull(local)
   livery = if boat.is_west { rgb(0.75, 0.2, 0.025) } else { rgb(0.025, 0.2, 0.42) }
+
+  // People come ashore from under a porch at each jetty.
+  porch = box_distance(
+    vec2(min(abs(local.x), abs(abs(local.x) - 11)), local.y + 3.4),
+    vec2(1.9, 0.5),
+  ) - 0.2
   albedo = cabin(local, livery, deck(local, boat.load, light), light)
     .mix(rgb(0.6, 0.6, 0.58), light.inside(-edge - 0.45))
     .mix(livery, light.inside(-edge - 0.3))
+    .mix(livery * (0.55 + from_seam(local.x * 2) * 0.6), light.inside(porch))
   shadow = black.with_alpha(smoothstep(0.9, -0.4, distance_to_hull(local - vec2(0.5, 0.7))) * 0.7)
   shadow.mix((albedo * light.at(at)).opaque(), light.inside(edge))
 }
 
 // The passengers press toward the quay, so the deck clears from its far side and its ends.
 fn deck(local: Vec2, load: F32, light: Light) -> Rgb {
-  boards = rgb(0.17, 0.11, 0.065) * (1 - light.inside(from_seam(local.y * 3) / 3 - 0.015) * 0.4)
+  boards = rgb(0.07, 0.05, 0.04) * (1 - light.inside(from_seam(local.y * 3) / 3 - 0.015) * 0.4)
   in_rows = local * 1.8 + vec2(floor(local.y * 1.8) * 0.5, 0)
   place = in_rows.map(floor)
   turn = (place.y + 7) / 14 * 0.45 + abs(place.x - place.y * 0.5) / 32 * 0.35 + hash(place) * 0.2

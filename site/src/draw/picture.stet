@@ -8,6 +8,7 @@ import ./boats
 import ./harbor
 import ./light { Light, fixed_lamps, sky_at }
 import ./pavement
+import ./people
 import ./town { Town }
 
 // What's kept on the GPU from one frame to the next.
@@ -15,15 +16,17 @@ pub type Picture { town: Town }
 
 pub fn Picture.new() -> Picture { Picture { town: Town() } }
 
-pub fn Picture.draw(self, canvas: HTMLCanvasElement, camera: Camera2d, scene: Scene) {
+pub fn Picture.draw(self, canvas: HTMLCanvasElement, camera: Camera2d, scene: Scene, lag: F32) {
   var frame = Frame.new(canvas)
   pixel = camera.size.y / F32(frame.height)
   lamps = gpu.Buffer.of(fixed_lamps() + scene.boats.flat_map(boats.deck_lamps))
   light = Light(edit frame, sky_at(scene.hour), lamps, scene.time, pixel)
+  figures = gpu.Buffer.of(scene.figures)
   frame.render_to_screen(black, (edit pass) => {
     pass.camera = camera
     pass.fill(dot => ground_color(dot.position_2d(), light))
     @town.draw_low(edit pass, light)
+    people.draw(edit pass, figures, light, lag)
     boats.draw(edit pass, gpu.Buffer.of(scene.boats), light)
     @town.draw_high(edit pass, light)
   })

@@ -1,0 +1,71 @@
+// The page's state, and the loop that moves the world on and draws it.
+import browser
+import gpu
+import graphics
+import shading { vec2 }
+import ./camera { Camera }
+import ./draw/picture { Picture }
+import ./engine { Engine }
+import ./life/world { ticks_per_second }
+
+pub var has_gpu: Bool? = none
+pub var is_paused = Window.matches_media("(prefers-reduced-motion: reduce)")
+pub var is_fast = false
+pub var camera = Camera()
+
+var screen: HTMLCanvasElement? = none
+
+pub fn show_on(canvas: HTMLCanvasElement) { @screen = canvas }
+
+pub fn toggle_pause() { @is_paused = not @is_paused }
+
+pub fn toggle_speed() { @is_fast = not @is_fast }
+
+// A browser may take its GPU away, as after a long sleep, and then have none for a while.
+task find_gpu {
+  loop {
+    @has_gpu = await gpu.start()
+    if @has_gpu == true {
+      await gpu.lost()
+      @has_gpu = none
+    }
+
+    await sleep(2s)
+  }
+}
+
+// The world isn't on the GPU, so it carries on from where it was if that's lost and comes back.
+task play {
+  run while @screen is some(canvas)
+
+  var square = engine.start()
+  loop {
+    _ = await Window.next_frame()
+    if @has_gpu == true { await animate(edit square, canvas) }
+  }
+}
+
+fn animate(edit square: Engine, canvas: HTMLCanvasElement) {
+  picture = Picture()
+  var last_frame = await Window.next_frame(), ticks_due = 0.0
+  loop {
+    now = await Window.next_frame()
+    if @has_gpu != true { return }
+    ticks_due += ticks_in(now - last_frame)
+    last_frame = now
+    ticks = ticks_due.floor().to_int_clamped(0, ticks_per_second)
+    ticks_due -= F64(ticks)
+    square.advance(ticks)
+
+    graphics.resize_to_display(canvas)
+    @camera.resize(vec2(F32(canvas.client_width), F32(canvas.client_height)))
+    picture.draw(canvas, @camera.view(), square.scene(), F32(1.0 - ticks_due))
+  }
+}
+
+// A hidden tab gets no frames, and a slow machine can't catch up, so a long gap is cut short.
+fn ticks_in(milliseconds: F64) -> F64 {
+  if @is_paused { return 0.0 }
+  speed = if @is_fast { 3.0 } else { 1.0 }
+  min(milliseconds * speed, 135.0) / 1000.0 * F64(ticks_per_second)
+}
