@@ -24,3 +24,5 @@ canvas { position: fixed; inset: 0; width: 100%; height: 100%; touch-action: non
   padding-block: 0.3rem;
 }
 .controls .buttons { display: flex; }
+.controls label { display: flex; align-items: center; gap: 0.5rem; font-size: 0.8rem; }
+.controls input { width: 6rem; }

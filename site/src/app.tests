@@ -54,9 +54,13 @@ test "the waterfront is drawn, with a ferry at each berth" {
 
 fn difference(a: Rgb, b: Rgb) -> F32 { (a.r - b.r).abs() + (a.g - b.g).abs() + (a.b - b.b).abs() }
 
-// Those on a stretch of the quay that has nothing overhead.
+// Those on a stretch of the quay that has nothing overhead, not even a shower to dim them.
 fn in_the_open(scene: Scene) -> List<Figure> {
-  scene.figures.filter(figure => 54 < figure.at.x < 84 and 36 < figure.at.y < 41)
+  scene.figures.filter(
+    figure => 12 < figure.at.x < 84
+      and 36 < figure.at.y < 41
+      and scene.showers.all(shower => shower.rain_at(figure.at) == 0)
+  )
 }
 
 test "people are drawn where they are, and walk on when the page is played" {
@@ -72,4 +76,14 @@ test "people are drawn where they are, and walk on when the page is played" {
       .filled_by(10, k => difference(before[k], seen(tab, shoulders[k])))
       .count(change => change > 40)
     >= 8
+}
+
+test "each shower has a cloud, and the slider clears them away" {
+  set_time_limit(180s)
+  tab = open_square()
+  showers = engine.start().scene().showers
+  expect showers.count(shower => seen(tab, shower.center).r > 200) == 2
+  tab.type("Showers", "0")
+  wait(50ms)
+  expect showers.count(shower => difference(seen(tab, shower.center), rgb(240, 245, 255)) < 60) == 0
 }

@@ -1,12 +1,20 @@
 // The bar along the bottom of the window.
 import icons { Icon }
 import widgets/tooltips
+import ./life/weather { most_showers }
 import ./stage
 
 pub view Controls() {
   live pause_label = if stage.is_paused { "Play" } else { "Pause" }
 
   <footer class="panel controls">
+    <Slider label="Drizzle" level={stage.drizzle} most={100} on.slide={stage.set_drizzle(value)}/>
+    <Slider
+      label="Showers"
+      level={stage.showers}
+      most={most_showers}
+      on.slide={stage.set_showers(value)}
+    />
     <div class="buttons">
       <button
         class="ghost icon"
@@ -28,4 +36,11 @@ pub view Controls() {
     </div>
     <tooltips.Tooltips/>
   </footer>
+}
+
+view Slider(label: Str, level: Int, most: Int, on.slide: Int) {
+  <label>
+    {label}
+    <input type="range" min="0" max={most} value={level} on.input={on.slide(value)}/>
+  </label>
 }

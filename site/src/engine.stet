@@ -1,5 +1,6 @@
 // The page's way in to the world. This module runs as Wasm, where the World stays, so only what's
 // asked for here is copied out.
+import ./life/weather { Percent, ShowerCount }
 import ./life/world { World, ticks_per_second }
 import ./scene { Scene }
 
@@ -17,3 +18,7 @@ export fn Engine.advance(edit self, ticks: Size) {
 }
 
 export fn Engine.scene(self) -> Scene { Scene.of(@world) }
+
+export fn Engine.set_weather(edit self, showers: ShowerCount, drizzle: Percent) {
+  @world.weather.set(showers, drizzle)
+}

@@ -2,6 +2,7 @@
 import shading { Vec2, saturate, sin }
 import ./meters
 import ./life/ferry { Ferry }
+import ./life/weather { Shower }
 import ./life/world { World, tick_seconds, ticks_per_second }
 
 // `speed` is along the hull, toward its east end, and `load` runs from 0 for empty to 1 for full.
@@ -9,7 +10,14 @@ pub data Boat { center: Vec2, angle: F32, speed: F32, load: F32, is_west: Bool }
 
 pub data Figure { at: Vec2, last_step: Vec2, facing: Vec2, walked: F32, luck: F32 }
 
-pub data Scene { time: F32, hour: F32, boats: List<Boat>, figures: List<Figure> }
+pub data Scene {
+  time: F32,
+  hour: F32,
+  boats: List<Boat>,
+  figures: List<Figure>,
+  showers: List<Shower>,
+  drizzle: F32,
+}
 
 // The shaders' clock starts over now and then, before an F32 gets too coarse for smooth ripples.
 const clock_ticks = 1800 * ticks_per_second
@@ -20,6 +28,8 @@ pub fn Scene.of(seen: World) -> Scene {
     hour: seen.hour(),
     boats: seen.ferries.map(boat_of),
     figures: figures_of(seen),
+    showers: seen.weather.showers,
+    drizzle: seen.weather.drizzle,
   }
 }
 

@@ -6,11 +6,14 @@ import shading { vec2 }
 import ./camera { Camera }
 import ./draw/picture { Picture }
 import ./engine { Engine }
+import ./life/weather { Percent, ShowerCount }
 import ./life/world { ticks_per_second }
 
 pub var has_gpu: Bool? = none
 pub var is_paused = Window.matches_media("(prefers-reduced-motion: reduce)")
 pub var is_fast = false
+pub var showers: ShowerCount = weather.first_showers
+pub var drizzle: Percent = weather.first_drizzle
 pub var camera = Camera()
 
 var screen: HTMLCanvasElement? = none
@@ -20,6 +23,10 @@ pub fn show_on(canvas: HTMLCanvasElement) { @screen = canvas }
 pub fn toggle_pause() { @is_paused = not @is_paused }
 
 pub fn toggle_speed() { @is_fast = not @is_fast }
+
+pub fn set_showers(count: ShowerCount) { @showers = count }
+
+pub fn set_drizzle(percent: Percent) { @drizzle = percent }
 
 // A browser may take its GPU away, as after a long sleep, and then have none for a while.
 task find_gpu {
@@ -55,6 +62,7 @@ fn animate(edit square: Engine, canvas: HTMLCanvasElement) {
     last_frame = now
     ticks = ticks_due.floor().to_int_clamped(0, ticks_per_second)
     ticks_due -= F64(ticks)
+    square.set_weather(@showers, @drizzle)
     square.advance(ticks)
 
     graphics.resize_to_display(canvas)

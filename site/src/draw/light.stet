@@ -2,13 +2,18 @@
 import gpu
 import graphics { Frame, Texture }
 import math { tau }
-import shading { Camera2d, Quad, Rgb, Vec2, cos, direction, exp, rgb, smoothstep, vec2 }
+import shading {
+  Camera2d, Quad, Rgb, Vec2, cos, direction, exp, gray, rgb, smoothstep, transparent, vec2,
+}
 import ../meters
 import ../rules/plan { Exit }
+import ../scene { Scene }
 import ./paint
 
 // The part of the world that the textures of light cover.
 const lit_area = Camera2d { top_left: vec2(-16, -12), size: vec2(128, 80) }
+const map_width = 384
+const map_height = 240
 
 pub const lamplight = rgb(1, 0.6, 0.24)
 
@@ -22,9 +27,16 @@ pub data Lamp { at: Vec2, color: Rgb, reach: F32 }
 
 // `falling` is the light that reaches each place, and `mirrored` is what a puddle there reflects.
 // `pixel` is the width of one of the picture's pixels, in meters.
-pub data Light { sky: Sky, falling: Texture, mirrored: Texture, time: F32, pixel: F32 }
+pub data Light {
+  sky: Sky,
+  falling: Texture,
+  mirrored: Texture,
+  rain: Texture,
+  time: F32,
+  pixel: F32,
+}
 
-pub fn sky_at(hour: F32) -> Sky {
+fn sky_at(hour: F32) -> Sky {
   sun = 0.25 - cos(hour / 24 * tau)
   (midnight, dusk, noon) = (rgb(0.2, 0.25, 0.46), rgb(0.8, 0.62, 0.72), rgb(0.95, 1, 1.05))
   Sky {
@@ -61,35 +73,59 @@ pub fn fixed_lamps() -> List<Lamp> {
   posts + gates + shops
 }
 
-pub fn Light.new(
-  edit frame: Frame,
-  sky: Sky,
-  lamps: gpu.Buffer<Lamp>,
-  time: F32,
-  pixel: F32,
-) -> Light {
-  falling = frame.render_to_texture(384, 240, sky.color.opaque(), (edit pass) => {
+pub fn Light.new(edit frame: Frame, scene: Scene, lamps: [Lamp], pixel: F32) -> Light {
+  (sky, lit) = (sky_at(scene.hour), gpu.Buffer.of(lamps))
+  rain = map_rain(edit frame, scene)
+  falling = map_falling(edit frame, sky, lit, rain)
+  Light {
+    sky,
+    falling,
+    mirrored: map_mirrored(edit frame, sky, lit),
+    rain,
+    time: scene.time,
+    pixel,
+  }
+}
+
+fn map_rain(edit frame: Frame, scene: Scene) -> Texture {
+  frame.render_to_texture(map_width, map_height, gray(scene.drizzle).opaque(), (edit pass) => {
     pass.camera = lit_area
+    pass.draw_quads(
+      gpu.Buffer.of(scene.showers),
+      :max,
+      shower => Quad.square(shower.center, shower.radius),
+      (dot, shower) => gray(shower.rain_at(dot.position_2d())).opaque(),
+    )
+  })
+}
+
+// The daylight is warm where the rain has stopped, and blue under a shower.
+fn map_falling(edit frame: Frame, sky: Sky, lamps: gpu.Buffer<Lamp>, rain: Texture) -> Texture {
+  frame.render_to_texture(map_width, map_height, transparent, (edit pass) => {
+    pass.camera = lit_area
+    pass.fill(
+      dot => sky.color * rgb(1.2, 1.1, 0.95).mix(rgb(0.55, 0.68, 0.92), rain.sample(dot.uv).r)
+    )
     pass.draw_quads(
       lamps,
       :add,
       lamp => Quad.square(lamp.at, lamp.reach),
-      (dot, lamp) => { lamp.color.with_alpha(falloff(dot.uv, 4) * sky.night * 1.2) },
+      (dot, lamp) => lamp.color.with_alpha(falloff(dot.uv, 4) * sky.night * 1.2),
     )
   })
+}
 
-  // A wet street draws each reflection out into a streak.
-  mirrored = frame.render_to_texture(384, 240, shading.transparent, (edit pass) => {
+// A wet street draws each reflection out into a streak.
+fn map_mirrored(edit frame: Frame, sky: Sky, lamps: gpu.Buffer<Lamp>) -> Texture {
+  frame.render_to_texture(map_width, map_height, transparent, (edit pass) => {
     pass.camera = lit_area
     pass.draw_quads(
       lamps,
       :add,
       lamp => Quad.rectangle(lamp.at + vec2(0, lamp.reach * 0.25), vec2(0.6, 1.6) * lamp.reach, 0),
-      (dot, lamp) => lamp.color.with_alpha(falloff(dot.uv, 9) * (0.08 + sky.night)),
+      (dot, lamp) => lamp.color.with_alpha(falloff(dot.uv, 9) * sky.night),
     )
   })
-
-  Light { sky, falling, mirrored, time, pixel }
 }
 
 fn falloff(uv: Vec2, steepness: F32) -> F32 {
@@ -97,13 +133,13 @@ fn falloff(uv: Vec2, steepness: F32) -> F32 {
   exp(-out * out * steepness) * smoothstep(1, 0.7, out)
 }
 
-pub fn Light.at(self, point: Vec2) -> Rgb {
-  @falling.sample((point - lit_area.top_left) / lit_area.size).rgb()
-}
+pub fn Light.at(self, point: Vec2) -> Rgb { @falling.sample(on_map(point)).rgb() }
 
-pub fn Light.reflection_at(self, point: Vec2) -> Rgb {
-  @mirrored.sample((point - lit_area.top_left) / lit_area.size).rgb()
-}
+pub fn Light.reflection_at(self, point: Vec2) -> Rgb { @mirrored.sample(on_map(point)).rgb() }
+
+pub fn Light.rain_at(self, point: Vec2) -> F32 { @rain.sample(on_map(point)).r }
+
+fn on_map(point: Vec2) -> Vec2 { (point - lit_area.top_left) / lit_area.size }
 
 // How much of a pixel is inside a shape whose edge is this far away.
 pub fn Light.inside(self, distance: F32) -> F32 {

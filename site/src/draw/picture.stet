@@ -6,9 +6,10 @@ import shading { Camera2d, Rgb, Vec2, black }
 import ../scene { Scene }
 import ./boats
 import ./harbor
-import ./light { Light, fixed_lamps, sky_at }
+import ./light { Light, fixed_lamps }
 import ./pavement
 import ./people
+import ./rain
 import ./town { Town }
 
 // What's kept on the GPU from one frame to the next.
@@ -19,8 +20,8 @@ pub fn Picture.new() -> Picture { Picture { town: Town() } }
 pub fn Picture.draw(self, canvas: HTMLCanvasElement, camera: Camera2d, scene: Scene, lag: F32) {
   var frame = Frame.new(canvas)
   pixel = camera.size.y / F32(frame.height)
-  lamps = gpu.Buffer.of(fixed_lamps() + scene.boats.flat_map(boats.deck_lamps))
-  light = Light(edit frame, sky_at(scene.hour), lamps, scene.time, pixel)
+  lamps = fixed_lamps() + scene.boats.flat_map(boats.deck_lamps)
+  light = Light(edit frame, scene, lamps, pixel)
   figures = gpu.Buffer.of(scene.figures)
   frame.render_to_screen(black, (edit pass) => {
     pass.camera = camera
@@ -29,10 +30,12 @@ pub fn Picture.draw(self, canvas: HTMLCanvasElement, camera: Camera2d, scene: Sc
     people.draw(edit pass, figures, light, lag)
     boats.draw(edit pass, gpu.Buffer.of(scene.boats), light)
     @town.draw_high(edit pass, light)
+    rain.draw(edit pass, gpu.Buffer.of(scene.showers), light)
   })
 }
 
 fn ground_color(at: Vec2, light: Light) -> Rgb {
   paved = pavement.color_at(at, light, 1)
-  if at.y < harbor.quay_edge - 1 { paved } else { harbor.color_at(at, light, paved, 1) }
+  surface = if at.y < harbor.quay_edge - 1 { paved } else { harbor.color_at(at, light, paved, 1) }
+  surface + (light.at(at) * 0.16 + light.reflection_at(at)) * rain.ripples(at, light)
 }

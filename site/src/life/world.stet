@@ -9,6 +9,7 @@ import ./neighbors { Body, Neighbors }
 import ./routes { Routes, walls }
 import ./steering
 import ./walker { Walker }
+import ./weather { Weather }
 
 pub const ticks_per_second = 30
 pub const tick_seconds: F32 = 1 / F32(ticks_per_second)
@@ -26,6 +27,7 @@ pub type World {
   pub readonly ferries: List<Ferry>,
   pub readonly late: Int = 0,
   pub readonly ticks: Int = 0,
+  pub weather: Weather,
   routes: Routes,
   rng: Rng,
 }
@@ -34,6 +36,7 @@ pub fn World.new(seed: Int) -> World {
   World {
     crowd: Crowd(),
     walkers: List.filled(capacity, Walker {}),
+    weather: Weather(),
     routes: Routes(),
     rng: random.new(seed),
     // The Petrel is half empty to begin with, so that the two take turns to sail.
@@ -50,6 +53,7 @@ pub fn World.hour(self) -> F32 {
 
 pub fn World.tick(edit self) {
   @ticks += 1
+  @weather.step(tick_seconds)
   for edit boat in @ferries { boat.step(tick_seconds) }
   if @ticks % ticks_per_route == 0 { @routes.refresh_next(@crowd.people) }
 

@@ -1,0 +1,16 @@
+test "it pours under a shower, and drizzles elsewhere" {
+  var weather = Weather()
+  weather.set(1, 50)
+  expect weather.showers.size == 1
+  expect weather.rain_at(weather.showers[0].center) == 1
+  expect weather.rain_at(vec2(90, 10)) == 0.4
+}
+
+test "showers are still over the square after an hour" {
+  var weather = Weather()
+  weather.set(most_showers, 0)
+  for _ in 0..36_000 {
+    weather.step(0.1)
+    expect weather.showers.all(shower => 5 < shower.center.x < 91 and 6 < shower.center.y < 42)
+  }
+}
