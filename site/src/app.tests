@@ -16,6 +16,14 @@ fn open_square() -> BrowserTab {
   tab
 }
 
+// Drawing in software is slow, so only the last frames are drawn.
+fn let_pass(tab: BrowserTab, time: Duration) {
+  tab.set_gpu_drawing(false)
+  wait(time)
+  tab.set_gpu_drawing(true)
+  wait(40ms)
+}
+
 // At this size of window, a meter is ten pixels.
 fn pixel_of(point: Vec2) -> (F64, F64) { (F64(point.x + 4) * 10.0, F64(point.y + 3) * 10.0) }
 
@@ -38,7 +46,7 @@ test "the waterfront is drawn, with a ferry at each berth" {
   expect water.g > water.r + 20 and water.b > water.r + 20
   jetty = seen(tab, vec2(70, 44.2))
   expect jetty.r > jetty.b + 20
-  wet_stone = seen(tab, vec2(62, 27))
+  wet_stone = seen(tab, vec2(89.5, 10))  // Nobody walks in this corner.
   expect wet_stone.b > wet_stone.r and 30 < wet_stone.b < 110
   (tree, fountain, gate) =
     (seen(tab, vec2(11.5, 12.5)), seen(tab, vec2(50.4, 23)), seen(tab, vec2(48.2, 1)))
@@ -66,12 +74,13 @@ fn in_the_open(scene: Scene) -> List<Figure> {
 test "people are drawn where they are, and walk on when the page is played" {
   set_time_limit(180s)
   tab = open_square()
-  shoulders = in_the_open(engine.start().scene())[..10]
+  shoulders = in_the_open(engine.start().scene())
+    .filter(figure => figure.bloom == 0)[..10]
     .map(figure => figure.place(1) + figure.facing.perpendicular() * 0.15)
   before = shoulders.map(at => seen(tab, at))
   expect before.count(color => color.r + color.g + color.b > 270) >= 8
   tab.click("Play")
-  wait(400ms)
+  let_pass(tab, 1s)
   expect List
       .filled_by(10, k => difference(before[k], seen(tab, shoulders[k])))
       .count(change => change > 40)
@@ -86,4 +95,25 @@ test "each shower has a cloud, and the slider clears them away" {
   tab.type("Showers", "0")
   wait(50ms)
   expect showers.count(shower => difference(seen(tab, shower.center), rgb(240, 245, 255)) < 60) == 0
+}
+
+// How far apart two colors are in hue and strength, whatever light they're in.
+fn tint_difference(a: Rgb, b: Rgb) -> F32 {
+  difference(a / (a.r + a.g + a.b), b / (b.r + b.g + b.b))
+}
+
+test "each open umbrella is drawn in the color of its owner's exit" {
+  set_time_limit(180s)
+  tab = open_square()
+  open_ones = in_the_open(engine.start().scene()).filter(figure => figure.bloom == 1)
+  for hex in [0x2fd6b5, 0xffc531, 0xff4a3d, 0x3f9bff, 0xf56ad8] {
+    cloth = shading.srgb(u32(hex))
+    owner = open_ones.first_where(figure => figure.color == cloth) else panic("none is open")
+
+    // Every other panel may be pale, so this looks at three.
+    tints = [vec2(0.3, 0), vec2(0.26, 0.15), vec2(0.15, 0.26)].map(
+      offset => seen(tab, owner.place(1) + offset)
+    )
+    expect tints.any(tint => tint_difference(tint, cloth.to_srgb()) < 0.2)
+  }
 }

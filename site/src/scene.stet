@@ -1,6 +1,8 @@
 // What there is to see at one tick, as plain values that shaders can read.
-import shading { Vec2, saturate, sin }
+import shading { Rgb, Vec2, saturate, sin }
+import ./draw/paint
 import ./meters
+import ./rules/plan { Exit }
 import ./life/ferry { Ferry }
 import ./life/weather { Shower }
 import ./life/world { World, tick_seconds, ticks_per_second }
@@ -8,7 +10,17 @@ import ./life/world { World, tick_seconds, ticks_per_second }
 // `speed` is along the hull, toward its east end, and `load` runs from 0 for empty to 1 for full.
 pub data Boat { center: Vec2, angle: F32, speed: F32, load: F32, is_west: Bool }
 
-pub data Figure { at: Vec2, last_step: Vec2, facing: Vec2, walked: F32, luck: F32 }
+// `bloom` is the size of the canopy, from 0 for folded to 1 for open, and `color` is its cloth.
+pub data Figure {
+  at: Vec2,
+  last_step: Vec2,
+  facing: Vec2,
+  walked: F32,
+  luck: F32,
+  bloom: F32,
+  color: Rgb,
+  is_furled: Bool,
+}
 
 pub data Scene {
   time: F32,
@@ -21,6 +33,8 @@ pub data Scene {
 
 // The shaders' clock starts over now and then, before an F32 gets too coarse for smooth ripples.
 const clock_ticks = 1800 * ticks_per_second
+
+const exit_colors: List<Rgb> = Exit.all.map(paint.color_of)
 
 pub fn Scene.of(seen: World) -> Scene {
   Scene {
@@ -54,6 +68,9 @@ fn figures_of(seen: World) -> List<Figure> {
       facing: walker.facing,
       walked: walker.walked,
       luck: walker.luck,
+      bloom: 1 - (1 - walker.spread).powi(2),
+      color: exit_colors[Int(person.goal)],
+      is_furled: walker.has_umbrella and walker.spread == 0,
     })
   }
 

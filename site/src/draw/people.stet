@@ -1,7 +1,9 @@
-// People from above: a head, a pair of shoulders, and feet that swing out in turn.
+// People from above: a head, a pair of shoulders, feet that swing out in turn, and perhaps a furled
+// umbrella.
 import gpu
 import graphics { RenderPass }
 import shading { Quad, Rgba, Vec2, black, fract, rgb, sign, sin, smoothstep, vec2 }
+import ../meters { box_distance }
 import ../scene { Figure }
 import ./light { Light, shadow_slant }
 import ./paint
@@ -22,12 +24,14 @@ fn color_at(figure: Figure, offset: Vec2, light: Light) -> Rgba {
   shoulders = vec2((ahead + aside * swing * 0.3) * 1.65, aside).length() - 0.25
   foot = vec2((ahead - sign(aside) * swing * 0.2) * 0.55, aside.abs() - 0.08).length() - 0.06
   head = vec2(ahead - 0.03, aside).length() - 0.1
+  furled = box_distance(vec2(ahead - swing * 0.1 - 0.08, aside + 0.27), vec2(0.2, 0)) - 0.035
 
   lit = light.at(figure.at) + 0.15
   coat = paint.coat_color(figure.luck) * (0.7 - shoulders * 3)
   shadow = smoothstep(0.36, 0.08, (offset - shadow_slant * 0.8).length()) * 0.45
   black.with_alpha(shadow)
     .mix((rgb(0.03, 0.03, 0.04) * lit).opaque(), light.inside(foot))
+    .mix((figure.color * lit).opaque(), if figure.is_furled { light.inside(furled) } else { 0 })
     .mix((coat * lit).opaque(), light.inside(shoulders))
     .mix((paint.hair_color(fract(figure.luck * 37)) * lit).opaque(), light.inside(head))
 }

@@ -11,6 +11,7 @@ import ./pavement
 import ./people
 import ./rain
 import ./town { Town }
+import ./umbrellas
 
 // What's kept on the GPU from one frame to the next.
 pub type Picture { town: Town }
@@ -28,6 +29,7 @@ pub fn Picture.draw(self, canvas: HTMLCanvasElement, camera: Camera2d, scene: Sc
     pass.fill(dot => ground_color(dot.position_2d(), light))
     @town.draw_low(edit pass, light)
     people.draw(edit pass, figures, light, lag)
+    umbrellas.draw(edit pass, figures, light, lag)
     boats.draw(edit pass, gpu.Buffer.of(scene.boats), light)
     @town.draw_high(edit pass, light)
     rain.draw(edit pass, gpu.Buffer.of(scene.showers), light)

@@ -1,6 +1,6 @@
 // Everyone's body, sorted by where it is, so that each person need only look at those nearby.
 import shading { Vec2 }
-import ../rules/crowd { Id }
+import ../rules/crowd { Cover, Id }
 import ../rules/geometry
 
 // Nobody notices anyone who's farther away than this.
@@ -10,7 +10,7 @@ const columns = geometry.width / 1000 / sight_meters
 const rows = geometry.depth / 1000 / sight_meters
 
 // What a stranger can tell about someone at a glance.
-pub data Body { id: Id, at: Vec2, velocity: Vec2 }
+pub data Body { id: Id, at: Vec2, velocity: Vec2, cover: Cover = :bare }
 
 // The bodies of cell k are `bodies[starts[k]..starts[k + 1]]`.
 pub type Neighbors { pub readonly bodies: List<Body>, starts: List<Int> }

@@ -6,6 +6,11 @@ import ../rules/plan { Exit, exit_count }
 import ./route_map { RouteMap, cell_count, cell_of, columns, middle_of }
 
 pub const walls: List<Outline> = plan.obstacles.map(meters.outline)
+pub const roofs: List<Outline> = (plan.awnings + plan.arcades).map(meters.outline)
+
+pub fn is_covered(covers: [Outline], at: Vec2) -> Bool { covers.any(cover => cover.is_near(at, 0)) }
+
+const solid_effort = 300
 
 // `ground` is the effort of crossing each cell when nobody is about, and `crowding` is how many
 // people there have lately been to the square meter.
@@ -25,7 +30,7 @@ fn effort_beside(solids: [Outline], at: Vec2) -> F32 {
     if solid.is_near(at, 1) { nearest = min(nearest, solid.distance(at)) }
   }
 
-  if nearest < 0.24 { 300 } else { smoothstep(1, 0, nearest) }
+  if nearest < 0.24 { solid_effort } else { smoothstep(1, 0, nearest) }
 }
 
 // Works out one map again. They take turns, so that no frame has to wait for them all.
@@ -53,4 +58,8 @@ fn Routes.count_heads(edit self, people: [Person?]) {
 
 pub fn Routes.direction_for(self, person: Person) -> Vec2 {
   @quick[Int(person.goal)].direction_at(person.at)
+}
+
+pub fn Routes.is_blocked(self, at: Vec2) -> Bool {
+  @ground[cell_of(meters.nearest_spot(at))] >= solid_effort
 }

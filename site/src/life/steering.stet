@@ -2,10 +2,12 @@
 // harder they swerve, as Karamouzas, Skinner and Guy found of real crowds in 2014.
 import shading { Vec2, sqrt, vec2 }
 import ../meters { Outline }
-import ../rules/crowd
+import ../rules/airspace
+import ../rules/crowd { Cover }
 import ./neighbors { Body }
 
 pub const body_radius = meters.length(crowd.body_radius)
+pub const canopy_radius = meters.length(airspace.canopy_radius)
 
 const look_ahead_seconds: F32 = 3
 const reaction_seconds: F32 = 0.4
@@ -16,7 +18,7 @@ const top_speed: F32 = 3.6
 pub fn steer(me: Body, wanted: Vec2, others: [Body], seconds: F32) -> Body {
   var swerve = Vec2.zero(), jostle = Vec2.zero()
   for other in others {
-    (gap, offset) = (comfortable_gap(me, other), me.at - other.at)
+    (gap, offset) = (comfortable_gap(me.cover, other.cover), me.at - other.at)
     if offset.length_squared() >= gap * gap {
       swerve += anticipate(offset, me.velocity - other.velocity, gap)
       continue
@@ -32,7 +34,13 @@ pub fn steer(me: Body, wanted: Vec2, others: [Body], seconds: F32) -> Body {
   Body { ..me, at: me.at + velocity * seconds + at_most(jostle, 0.08), velocity }
 }
 
-fn comfortable_gap(_a: Body, _b: Body) -> F32 { 2 * body_radius + 0.1 }
+// This is what an umbrella costs everyone else.
+table comfortable_gap(mine: Cover, theirs: Cover) -> F32 {
+  :umbrella(_) | :umbrella(_) => 2 * canopy_radius + 0.22
+  :umbrella(_) | _            => canopy_radius + body_radius
+  _            | :umbrella(_) => canopy_radius + body_radius
+  _            | _            => 2 * body_radius + 0.1
+}
 
 // The swerve away from someone, if the two are on course to come within `gap`.
 fn anticipate(offset: Vec2, closing: Vec2, gap: F32) -> Vec2 {

@@ -30,3 +30,9 @@ test "someone who walks into a wall slides along it" {
   expect (keep_out_of([wall], vec2(3, 5.1)) - vec2(3, 5.24)).length() < 0.001
   expect keep_out_of([wall], vec2(3, 5.3)) == vec2(3, 5.3)
 }
+
+test "two umbrellas pass without their rims meeting" {
+  first = Body { ..walking(0, vec2(-4, 0), vec2(1.5, 0)), cover: :umbrella(none) }
+  second = Body { ..walking(1, vec2(0, 4), vec2(0, -1.5)), cover: :umbrella(none) }
+  expect nearest_pass(first, second) >= 1.2
+}

@@ -8,6 +8,13 @@ pub data Walker {
   luck: F32 = 0,            // From 0 to 1. It settles their looks and their small habits.
   pace: F32 = 1.5,          // Meters a second, when they're in no hurry.
   seconds_left: F32 = 600,  // Until their deadline. It's negative once they're late.
+  dislike: F32 = 0.5,       // Of rain, from 0 to 1.
+  has_umbrella: Bool = false,
+  rain: F32 = 0,      // How hard it's raining where they are. It's 0 under a roof.
+  soaking: F32 = 0,   // From 0 for dry to 1 for wet through.
+  press: F32 = 0,     // How many strangers have lately been within arm's reach.
+  spread: F32 = 0,    // How far the canopy has opened, from 0 to 1.
+  fumbling: F32 = 0,  // Seconds until they'll try the umbrella again.
   velocity: Vec2 = vec2(0, -1),
   facing: Vec2 = vec2(0, -1),
   last_step: Vec2 = vec2(0, 0),
@@ -18,7 +25,11 @@ pub fn Walker.new(person: Person, edit rng: Rng) -> Walker {
   (luck, vigor) = rng.float32_pair()
   pace = mix(1.2, 1.7, vigor)
   seconds_left = seconds_to_gate(person, pace) + mix(-4, 90, F32(rng.float()))
-  Walker { luck, pace, seconds_left }
+
+  // Those who mind the rain are likelier to have come prepared.
+  dislike = mix(0.2, 1, F32(rng.float()).sqrt())
+  has_umbrella = rng.chance(0.35 + F64(dislike) * 0.4)
+  Walker { luck, pace, seconds_left, dislike, has_umbrella, press: 5 }
 }
 
 // People allow a quarter more than the straight line would take.
@@ -36,7 +47,8 @@ pub fn Walker.hurry(self, person: Person) -> F32 { smoothstep(6, -4, @spare_seco
 // How they'd walk if they had the square to themselves. Nobody keeps exactly to the best route.
 pub fn Walker.wanted_velocity(self, person: Person, route: Vec2) -> Vec2 {
   wander = (noise(vec2(@walked * 0.12, @luck * 500)) - 0.5) * 0.6
-  route.rotate(vec2(1, wander).normalize_or_zero()) * (@pace * (1 + @hurry(person) * 0.9))
+  drag: F32 = if person.is_open() { 0.92 } else { 1 }
+  route.rotate(vec2(1, wander).normalize_or_zero()) * (@pace * drag * (1 + @hurry(person) * 0.9))
 }
 
 pub fn Walker.stride(edit self, step: Vec2, velocity: Vec2, seconds: F32) {
@@ -44,4 +56,17 @@ pub fn Walker.stride(edit self, step: Vec2, velocity: Vec2, seconds: F32) {
   @facing = (@facing + velocity * (seconds * 5)).normalize() else @facing
   @walked += step.length()
   @seconds_left -= seconds
+}
+
+pub fn Walker.weather(edit self, person: Person, seconds: F32) {
+  if person.cover is :bare { @soaking = min(@soaking + @rain * seconds / 25, 1) }
+
+  // An umbrella takes half a second to bloom, and snaps shut in a fraction of that.
+  if person.is_open() {
+    @spread = min(@spread + seconds * 2, 1)
+    @fumbling = 0.8 + @luck
+  } else {
+    @spread = max(@spread - seconds * 7, 0)
+    @fumbling = max(@fumbling - seconds, 0)
+  }
 }

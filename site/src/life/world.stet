@@ -5,8 +5,9 @@ import ../meters
 import ../rules/crowd { Crowd, Id, Person, capacity }
 import ../rules/plan { Exit }
 import ./ferry { Ferry }
+import ./manners
 import ./neighbors { Body, Neighbors }
-import ./routes { Routes, walls }
+import ./routes { Routes, is_covered, roofs, walls }
 import ./steering
 import ./walker { Walker }
 import ./weather { Weather }
@@ -19,6 +20,7 @@ const ticks_per_hour = 20 * ticks_per_second
 const first_hour = 15
 
 const ticks_per_route = 4
+const ticks_per_thought = 6
 
 // `walkers` goes by the same ids as the crowd. `late` counts those who left after their deadlines.
 pub type World {
@@ -61,6 +63,7 @@ pub fn World.tick(edit self) {
   var nearby = List<Body>()
   for me in everyone.bodies {
     everyone.gather(me.at, edit nearby, except: me.id)
+    if (@ticks + me.id) % ticks_per_thought == 0 { @think(me, nearby) }
     @walk(me, nearby)
     if @crowd.leave(me.id) and @walkers[me.id].seconds_left < 0 { @late += 1 }
   }
@@ -72,7 +75,12 @@ fn World.bodies(self) -> List<Body> {
   var bodies = List<Body>()
   for id, slot in @crowd.people {
     person = slot else continue
-    bodies.push(Body { id, at: meters.point(person.at), velocity: @walkers[id].velocity })
+    bodies.push(Body {
+      id,
+      at: meters.point(person.at),
+      velocity: @walkers[id].velocity,
+      cover: person.cover,
+    })
   }
 
   bodies
@@ -82,19 +90,32 @@ fn World.person(self, id: Id) -> Person {
   @crowd.people[id] else panic("nobody in the square has this id")
 }
 
+fn World.think(edit self, me: Body, nearby: [Body]) {
+  person = @person(me.id)
+  edit walker = @walkers[me.id]
+  walker.rain = if is_covered(roofs, me.at) { 0 } else { @weather.rain_at(me.at) }
+  walker.press = shading.mix(walker.press, manners.press_on(me, nearby, @routes), 0.3)
+  if not manners.wants_umbrella_up(person, walker) {
+    @crowd.fold(me.id)
+  } else if walker.fumbling == 0 {
+    _ = @crowd.open(me.id, [])
+  }
+}
+
 fn World.walk(edit self, me: Body, nearby: [Body]) {
   person = @person(me.id)
   wanted = @walkers[me.id].wanted_velocity(person, @routes.direction_for(person))
   moved = steering.steer(me, wanted, nearby, tick_seconds)
   @crowd.step(me.id, meters.nearest_spot(steering.keep_out_of(walls, moved.at)), [])
   @walkers[me.id].stride(meters.point(@person(me.id).at) - me.at, moved.velocity, tick_seconds)
+  @walkers[me.id].weather(@person(me.id), tick_seconds)
 }
 
 // A passenger steps off only where the jetty is clear, so a jam ashore holds the ferry up.
 fn World.unload(edit self, which: Int, everyone: Neighbors) {
   var nearby = List<Body>()
   for jetty in @ferries[which].jetties() {
-    if not @ferries[which].is_unloading() or not @rng.chance(0.24) { continue }
+    if not @ferries[which].is_unloading() or not @rng.chance(0.3) { continue }
     at = vec2(meters.length(jetty + @rng.between(-1600, 1600)), 45.7)
     everyone.gather(at, edit nearby)
     if nearby.any(other => (other.at - at).length() < 0.55) { continue }

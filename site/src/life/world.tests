@@ -1,3 +1,5 @@
+import ../rules/geometry
+
 fn World.run(edit self, seconds: Int) {
   for _ in 0..seconds * ticks_per_second { @tick() }
 }
@@ -12,4 +14,24 @@ test "people cross from the ferries to every exit, and none goes missing" {
       + world.crowd.present()
       + world.crowd.exited.sum()
     == 3000
+}
+
+// Of the people in an area who have umbrellas, how many in a hundred have them up.
+fn World.percent_open(self, area: geometry.Shape) -> Int {
+  owners = @bodies()
+    .filter(body => @walkers[body.id].has_umbrella and meters.outline(area).is_near(body.at, 0))
+  100 * owners.count(body => body.cover is :umbrella(_)) / owners.size
+}
+
+test "umbrellas bloom in the open, shut on the jetties, and are put away when the rain stops" {
+  set_time_limit(180s)
+  (open_ground, jetties) =
+    (plan.box(9_000, 10_000, 87_000, 36_000), plan.box(0, 43_000, 96_000, 46_000))
+  var world = World(2)
+  world.run(30)
+  expect world.percent_open(open_ground) > 50
+  expect world.percent_open(jetties) < 15
+  world.weather.set(0, 0)
+  world.run(1)
+  expect world.percent_open(open_ground) == 0
 }

@@ -1,0 +1,24 @@
+// The trade that everyone is making, between staying dry and taking up room.
+import math { tau }
+import shading { Vec2, direction, smoothstep }
+import ../rules/crowd { Person }
+import ./neighbors { Body }
+import ./routes { Routes }
+import ./walker { Walker }
+
+const feelers: List<Vec2> = List.filled_by(8, k => direction(F32(k) * tau / 8) * 2.6)
+
+// About how many strangers are within arm's reach. They count for more where walls close in.
+pub fn press_on(me: Body, nearby: [Body], routes: Routes) -> F32 {
+  strangers = nearby.sum(other => smoothstep(2, 0.5, (other.at - me.at).length()))
+  blocked = feelers.count(feeler => routes.is_blocked(me.at + feeler))
+  strangers * (1 + F32(blocked * blocked) / 8)
+}
+
+// An umbrella is worth more the harder it rains, and is more of a nuisance in a crush or at a run.
+// One that's up already gets the benefit of the doubt, or it would flap.
+pub fn wants_umbrella_up(person: Person, walker: Walker) -> Bool {
+  nuisance = 0.06 + (walker.press / 6).powi(3) + walker.hurry(person) * 0.15
+  walker.has_umbrella
+    and walker.rain * walker.dislike > nuisance * (if person.is_open() { 0.65 } else { 1 })
+}
