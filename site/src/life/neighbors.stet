@@ -9,8 +9,11 @@ pub const sight_meters = 2
 const columns = geometry.width / 1000 / sight_meters
 const rows = geometry.depth / 1000 / sight_meters
 
-// What a stranger can tell about someone at a glance.
-pub data Body { id: Id, at: Vec2, velocity: Vec2, cover: Cover = :bare }
+// What a stranger can tell about someone at a glance. `host` is whose umbrella they're under, or
+// are making for.
+pub data Body { id: Id, at: Vec2, velocity: Vec2, cover: Cover = :bare, host: Id? = none }
+
+pub fn Body.is_with(self, other: Body) -> Bool { @host == other.id or other.host == @id }
 
 // The bodies of cell k are `bodies[starts[k]..starts[k + 1]]`.
 pub type Neighbors { pub readonly bodies: List<Body>, starts: List<Int> }

@@ -18,9 +18,13 @@ const top_speed: F32 = 3.6
 pub fn steer(me: Body, wanted: Vec2, others: [Body], seconds: F32) -> Body {
   var swerve = Vec2.zero(), jostle = Vec2.zero()
   for other in others {
-    (gap, offset) = (comfortable_gap(me.cover, other.cover), me.at - other.at)
+    offset = me.at - other.at
+    gap = if me.is_with(other) { 2 * body_radius } else { comfortable_gap(me.cover, other.cover) }
     if offset.length_squared() >= gap * gap {
-      swerve += anticipate(offset, me.velocity - other.velocity, gap)
+      if not me.is_with(other) {
+        swerve += anticipate(offset, me.velocity - other.velocity, gap)
+      }
+
       continue
     }
 
@@ -29,7 +33,14 @@ pub fn steer(me: Body, wanted: Vec2, others: [Body], seconds: F32) -> Body {
     jostle += away * max(2 * body_radius - offset.length(), 0) * 0.35
   }
 
-  push = (wanted - me.velocity) / reaction_seconds + at_most(swerve, hardest_swerve)
+  // A guest leaves the steering to the host, and only tries to keep up.
+  effort = (wanted - me.velocity) / reaction_seconds
+  push = if me.cover is :guest_of(_) {
+    effort * 4
+  } else {
+    effort + at_most(swerve, hardest_swerve)
+  }
+
   velocity = at_most(me.velocity + push * seconds + jostle * 3, top_speed)
   Body { ..me, at: me.at + velocity * seconds + at_most(jostle, 0.08), velocity }
 }
@@ -56,6 +67,13 @@ fn anticipate(offset: Vec2, closing: Vec2, gap: F32) -> Vec2 {
   away = (offset + closing * seconds_to_go) / gap
   (away + away.perpendicular() * 0.2)
     * min(closing.length() * 1.1 / (seconds_to_go + 0.15).powi(2), 3.5)
+}
+
+// The velocity that brings someone to the host's nearer shoulder, and keeps them there.
+pub fn tuck_in(me: Body, host: Body) -> Vec2 {
+  side = host.velocity.normalize_or_zero().perpendicular()
+  shoulder = host.at + side * (if side.dot(me.at - host.at) < 0 { -0.46 } else { 0.46 })
+  host.velocity + at_most((shoulder - me.at) * 4, 1.2)
 }
 
 // Slides someone out of whatever they've walked into.

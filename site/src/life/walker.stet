@@ -2,7 +2,7 @@
 import random { Rng }
 import shading { Vec2, mix, noise, smoothstep, vec2 }
 import ../meters
-import ../rules/crowd { Person }
+import ../rules/crowd { Id, Person }
 
 pub data Walker {
   luck: F32 = 0,            // From 0 to 1. It settles their looks and their small habits.
@@ -15,6 +15,7 @@ pub data Walker {
   press: F32 = 0,     // How many strangers have lately been within arm's reach.
   spread: F32 = 0,    // How far the canopy has opened, from 0 to 1.
   fumbling: F32 = 0,  // Seconds until they'll try the umbrella again.
+  host: Id? = none,   // Whose umbrella they're under, or are making for.
   velocity: Vec2 = vec2(0, -1),
   facing: Vec2 = vec2(0, -1),
   last_step: Vec2 = vec2(0, 0),

@@ -80,6 +80,7 @@ fn World.bodies(self) -> List<Body> {
       at: meters.point(person.at),
       velocity: @walkers[id].velocity,
       cover: person.cover,
+      host: @walkers[id].host,
     })
   }
 
@@ -100,11 +101,38 @@ fn World.think(edit self, me: Body, nearby: [Body]) {
   } else if walker.fumbling == 0 {
     _ = @crowd.open(me.id, [])
   }
+
+  @consider_hosts(me, nearby)
+}
+
+// The rules part a guest who isn't getting closer. This has them go sooner if the host turns aside.
+fn World.consider_hosts(edit self, me: Body, nearby: [Body]) {
+  person = @person(me.id)
+  route = @routes.direction_for(person)
+  edit walker = @walkers[me.id]
+  is_keen = manners.wants_shelter(person, walker)
+  walker.host = none
+  match person.cover {
+    :umbrella(_) => {}
+    :bare => if is_keen { walker.host = manners.choose_host(me, route, nearby) }
+    :guest_of(host) => {
+      is_content = is_keen
+        and nearby.any(other => other.id == host and manners.is_worth_staying_with(other, route))
+      if is_content { walker.host = host } else { @crowd.part(me.id) }
+    }
+  }
+
+  if walker.host is some(host) { _ = @crowd.join(me.id, host) }
 }
 
 fn World.walk(edit self, me: Body, nearby: [Body]) {
   person = @person(me.id)
-  wanted = @walkers[me.id].wanted_velocity(person, @routes.direction_for(person))
+  wanted = if nearby.first_where(other => other.id == me.host) is some(host) {
+    steering.tuck_in(me, host)
+  } else {
+    @walkers[me.id].wanted_velocity(person, @routes.direction_for(person))
+  }
+
   moved = steering.steer(me, wanted, nearby, tick_seconds)
   @crowd.step(me.id, meters.nearest_spot(steering.keep_out_of(walls, moved.at)), [])
   @walkers[me.id].stride(meters.point(@person(me.id).at) - me.at, moved.velocity, tick_seconds)

@@ -35,3 +35,26 @@ test "umbrellas bloom in the open, shut on the jetties, and are put away when th
   world.run(1)
   expect world.percent_open(open_ground) == 0
 }
+
+fn distance_to_gate(person: Person) -> F64 {
+  F64(person.at.x - person.goal.x).hypot(F64(person.at.y - person.goal.y))
+}
+
+test "strangers share umbrellas for seconds at a time, and each tick brings every guest closer" {
+  set_time_limit(180s)
+  var world = World(3), shared_ticks = 0, joinings = 0
+  for _ in 0..30 * ticks_per_second {
+    before = world.crowd.people
+    world.tick()
+    for id, slot in world.crowd.people {
+      if slot is some(now) and now.cover is :guest_of(_) and before[id] is some(was) {
+        expect distance_to_gate(now) < distance_to_gate(was)
+        shared_ticks += 1
+        if was.cover != now.cover { joinings += 1 }
+      }
+    }
+  }
+
+  expect joinings > 100
+  expect shared_ticks / joinings > 2 * ticks_per_second
+}
