@@ -117,3 +117,23 @@ test "each open umbrella is drawn in the color of its owner's exit" {
     expect tints.any(tint => tint_difference(tint, cloth.to_srgb()) < 0.2)
   }
 }
+
+test "an umbrella leaves a dry streak behind it" {
+  set_time_limit(180s)
+  tab = open_square()
+  var square = engine.start()
+  first = square.scene().figures
+  square.advance(27)
+  last = square.scene().figures
+  trodden =
+    in_the_open(engine.start().scene()).filter(figure => figure.bloom == 1).map(figure => figure.at)
+  streaks = trodden.filter(at => last.all(figure => (figure.at - at).length() > 1))
+  untouched = List
+    .filled_by(200, k => vec2(12 + F32(k) * 0.3, 38))
+    .filter(at => (first + last).all(figure => (figure.at - at).length() > 1.5))
+
+  tab.set_frame_rate(10)
+  tab.click("Play")
+  wait(900ms)
+  expect seen(tab, streaks[0]).r > seen(tab, untouched[0]).r + 20
+}

@@ -67,7 +67,7 @@ fn animate(edit square: Engine, canvas: HTMLCanvasElement) {
 
     graphics.resize_to_display(canvas)
     @camera.resize(vec2(F32(canvas.client_width), F32(canvas.client_height)))
-    picture.draw(canvas, @camera.view(), square.scene(), F32(1.0 - ticks_due))
+    picture.draw(canvas, @camera.view(), square.scene(), ticks, F32(1.0 - ticks_due))
   }
 }
 

@@ -1,8 +1,9 @@
 // Draws a frame, from the ground up.
 import browser
 import gpu
-import graphics { Frame }
+import graphics { Frame, Texture }
 import shading { Camera2d, Rgb, Vec2, black }
+import ../life/routes
 import ../scene { Scene }
 import ./boats
 import ./harbor
@@ -12,21 +13,24 @@ import ./people
 import ./rain
 import ./town { Town }
 import ./umbrellas
+import ./wetness
 
 // What's kept on the GPU from one frame to the next.
 pub type Picture { town: Town }
 
 pub fn Picture.new() -> Picture { Picture { town: Town() } }
 
-pub fn Picture.draw(self, canvas: HTMLCanvasElement, camera: Camera2d, scene: Scene, lag: F32) {
+// `ticks` have passed since the last frame, and this one shows the moment `lag` ticks before the scene.
+pub fn Picture.draw(self, canvas: HTMLCanvasElement, camera: Camera2d, scene: Scene, ticks: Int, lag: F32) {
   var frame = Frame.new(canvas)
   pixel = camera.size.y / F32(frame.height)
   lamps = fixed_lamps() + scene.boats.flat_map(boats.deck_lamps)
   light = Light(edit frame, scene, lamps, pixel)
   figures = gpu.Buffer.of(scene.figures)
+  dryness = wetness.update(edit frame, figures, routes.roofs, light, F32(ticks))
   frame.render_to_screen(black, (edit pass) => {
     pass.camera = camera
-    pass.fill(dot => ground_color(dot.position_2d(), light))
+    pass.fill(dot => ground_color(dot.position_2d(), light, dryness))
     @town.draw_low(edit pass, light)
     people.draw(edit pass, figures, light, lag)
     umbrellas.draw(edit pass, figures, light, lag)
@@ -36,8 +40,9 @@ pub fn Picture.draw(self, canvas: HTMLCanvasElement, camera: Camera2d, scene: Sc
   })
 }
 
-fn ground_color(at: Vec2, light: Light) -> Rgb {
-  paved = pavement.color_at(at, light, 1)
-  surface = if at.y < harbor.quay_edge - 1 { paved } else { harbor.color_at(at, light, paved, 1) }
+fn ground_color(at: Vec2, light: Light, dryness: Texture) -> Rgb {
+  wet = wetness.level_at(dryness, at)
+  paved = pavement.color_at(at, light, wet)
+  surface = if at.y < harbor.quay_edge - 1 { paved } else { harbor.color_at(at, light, paved, wet) }
   surface + (light.at(at) * 0.16 + light.reflection_at(at)) * rain.ripples(at, light)
 }
