@@ -137,3 +137,17 @@ test "an umbrella leaves a dry streak behind it" {
   wait(900ms)
   expect seen(tab, streaks[0]).r > seen(tab, untouched[0]).r + 20
 }
+
+// The first stall's stripes are orange, and one of them is here.
+fn shows_first_stall(tab: BrowserTab, center: Vec2) -> Bool {
+  tint_difference(seen(tab, center + vec2(0.4, -0.7)), rgb(0xd9, 0x62, 0x2b)) < 0.12
+}
+
+test "stalls are drawn, and the slider packs them away" {
+  set_time_limit(180s)
+  tab = open_square()
+  expect shows_first_stall(tab, vec2(17.5, 27))
+  tab.type("Stalls", "0")
+  wait(40ms)
+  expect not shows_first_stall(tab, vec2(17.5, 27))
+}

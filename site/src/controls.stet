@@ -1,6 +1,7 @@
 // The bar along the bottom of the window.
 import icons { Icon }
 import widgets/tooltips
+import ./life/market { most_stalls }
 import ./life/weather { most_showers }
 import ./stage
 
@@ -15,6 +16,7 @@ pub view Controls() {
       most={most_showers}
       on.slide={stage.set_showers(value)}
     />
+    <Slider label="Stalls" level={stage.stalls} most={most_stalls} on.slide={stage.set_stalls(value)}/>
     <div class="buttons">
       <button
         class="ghost icon"

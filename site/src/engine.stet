@@ -1,5 +1,6 @@
 // The page's way in to the world. This module runs as Wasm, where the World stays, so only what's
 // asked for here is copied out.
+import ./life/market { StallCount }
 import ./life/weather { Percent, ShowerCount }
 import ./life/world { World, ticks_per_second }
 import ./scene { Scene }
@@ -22,3 +23,5 @@ export fn Engine.scene(self) -> Scene { Scene.of(@world) }
 export fn Engine.set_weather(edit self, showers: ShowerCount, drizzle: Percent) {
   @world.weather.set(showers, drizzle)
 }
+
+export fn Engine.set_stalls(edit self, count: StallCount) { @world.market.set(count) }

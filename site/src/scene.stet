@@ -1,7 +1,7 @@
 // What there is to see at one tick, as plain values that shaders can read.
 import shading { Rgb, Vec2, saturate, sin }
 import ./draw/paint
-import ./meters
+import ./meters { Outline }
 import ./rules/plan { Exit }
 import ./life/ferry { Ferry }
 import ./life/weather { Shower }
@@ -29,6 +29,8 @@ pub data Scene {
   figures: List<Figure>,
   showers: List<Shower>,
   drizzle: F32,
+  counters: List<Outline>,
+  roofs: List<Outline>,
 }
 
 // The shaders' clock starts over now and then, before an F32 gets too coarse for smooth ripples.
@@ -44,6 +46,8 @@ pub fn Scene.of(seen: World) -> Scene {
     figures: figures_of(seen),
     showers: seen.weather.showers,
     drizzle: seen.weather.drizzle,
+    counters: seen.market.outlines(),
+    roofs: seen.terrain.roofs,
   }
 }
 

@@ -6,6 +6,7 @@ import shading { vec2 }
 import ./camera { Camera }
 import ./draw/picture { Picture }
 import ./engine { Engine }
+import ./life/market { StallCount }
 import ./life/weather { Percent, ShowerCount }
 import ./life/world { ticks_per_second }
 
@@ -14,6 +15,7 @@ pub var is_paused = Window.matches_media("(prefers-reduced-motion: reduce)")
 pub var is_fast = false
 pub var showers: ShowerCount = weather.first_showers
 pub var drizzle: Percent = weather.first_drizzle
+pub var stalls: StallCount = market.first_stalls
 pub var camera = Camera()
 
 var screen: HTMLCanvasElement? = none
@@ -27,6 +29,8 @@ pub fn toggle_speed() { @is_fast = not @is_fast }
 pub fn set_showers(count: ShowerCount) { @showers = count }
 
 pub fn set_drizzle(percent: Percent) { @drizzle = percent }
+
+pub fn set_stalls(count: StallCount) { @stalls = count }
 
 // A browser may take its GPU away, as after a long sleep, and then have none for a while.
 task find_gpu {
@@ -63,6 +67,7 @@ fn animate(edit square: Engine, canvas: HTMLCanvasElement) {
     ticks = ticks_due.floor().to_int_clamped(0, ticks_per_second)
     ticks_due -= F64(ticks)
     square.set_weather(@showers, @drizzle)
+    square.set_stalls(@stalls)
     square.advance(ticks)
 
     graphics.resize_to_display(canvas)

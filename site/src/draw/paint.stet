@@ -1,5 +1,5 @@
 // Small tools that all the shaders use.
-import shading { Quad, Rgb, Vec2, abs, cos, fract, rgb, srgb, vec2 }
+import shading { Quad, Rgb, Vec2, abs, cos, fract, rgb, sign, srgb, vec2 }
 import ../meters { Outline }
 import ../rules/plan { Exit }
 
@@ -34,4 +34,18 @@ pub fn from_seam(x: F32) -> F32 { 0.5 - abs(fract(x) - 0.5) }
 
 pub fn quad_around(outline: Outline, margin: F32) -> Quad {
   Quad.rectangle(outline.center, (outline.half_size + outline.rounding + margin) * 2, 0)
+}
+
+// A place on a hipped roof. `rise` is measured in from the eaves and `run` along them, and `facing`
+// runs from -1 on the side that's in shade to 1 on the side that's toward the light.
+pub data Slope { rise: F32, run: F32, facing: F32 }
+
+pub fn slope_at(roof: Outline, at: Vec2) -> Slope {
+  local = at - roof.center
+  inset = roof.half_size - local.abs()
+  if inset.x < inset.y {
+    Slope { rise: inset.x, run: local.y, facing: sign(local.x) * -0.6 }
+  } else {
+    Slope { rise: inset.y, run: local.x, facing: -sign(local.y) }
+  }
 }

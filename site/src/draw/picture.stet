@@ -3,7 +3,6 @@ import browser
 import gpu
 import graphics { Frame, Texture }
 import shading { Camera2d, Rgb, Vec2, black }
-import ../life/routes
 import ../scene { Scene }
 import ./boats
 import ./harbor
@@ -11,6 +10,7 @@ import ./light { Light, fixed_lamps }
 import ./pavement
 import ./people
 import ./rain
+import ./stalls
 import ./town { Town }
 import ./umbrellas
 import ./wetness
@@ -24,10 +24,10 @@ pub fn Picture.new() -> Picture { Picture { town: Town() } }
 pub fn Picture.draw(self, canvas: HTMLCanvasElement, camera: Camera2d, scene: Scene, ticks: Int, lag: F32) {
   var frame = Frame.new(canvas)
   pixel = camera.size.y / F32(frame.height)
-  lamps = fixed_lamps() + scene.boats.flat_map(boats.deck_lamps)
+  lamps = fixed_lamps() + scene.boats.flat_map(boats.deck_lamps) + scene.counters.map(stalls.lamp_of)
   light = Light(edit frame, scene, lamps, pixel)
   figures = gpu.Buffer.of(scene.figures)
-  dryness = wetness.update(edit frame, figures, routes.roofs, light, F32(ticks))
+  dryness = wetness.update(edit frame, figures, scene.roofs, light, F32(ticks))
   frame.render_to_screen(black, (edit pass) => {
     pass.camera = camera
     pass.fill(dot => ground_color(dot.position_2d(), light, dryness))
@@ -35,6 +35,7 @@ pub fn Picture.draw(self, canvas: HTMLCanvasElement, camera: Camera2d, scene: Sc
     people.draw(edit pass, figures, light, lag)
     umbrellas.draw(edit pass, figures, light, lag)
     boats.draw(edit pass, gpu.Buffer.of(scene.boats), light)
+    stalls.draw(edit pass, scene.counters, light)
     @town.draw_high(edit pass, light)
     rain.draw(edit pass, gpu.Buffer.of(scene.showers), light)
   })

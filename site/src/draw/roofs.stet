@@ -3,7 +3,7 @@ import shading { Rgb, Rgba, Vec2, abs, floor, mix, noise, rgb, sign, smoothstep,
 import ../meters { Outline, box_distance }
 import ../rules/plan
 import ./light { Light, lamplight }
-import ./paint { from_seam, hash }
+import ./paint { Slope, from_seam, hash, slope_at }
 
 // The town goes on past the edge of the plan, to fill a window of any shape.
 pub fn houses() -> List<Outline> {
@@ -45,11 +45,7 @@ pub fn house(outline: Outline, at: Vec2, light: Light) -> Rgba {
 
 fn tiles(outline: Outline, local: Vec2, light: Light) -> Rgb {
   inset = outline.half_size - local.abs()
-  (rise, run, facing) = if inset.x < inset.y {
-    (inset.x, local.y, sign(local.x) * -0.6)
-  } else {
-    (inset.y, local.x, -sign(local.y))
-  }
+  Slope { rise, run, facing } = slope_at(outline, outline.center + local)
 
   clay = rgb(0.12, 0.042, 0.03).mix(rgb(0.12, 0.068, 0.045), hash(outline.center * 5))
   material = clay.mix(rgb(0.035, 0.05, 0.065), step(0.62, hash(outline.center * 3)))

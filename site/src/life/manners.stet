@@ -3,19 +3,19 @@ import math { tau }
 import shading { Vec2, direction, smoothstep }
 import ../rules/crowd { Id, Person }
 import ./neighbors { Body }
-import ./routes { Routes }
+import ./terrain { Terrain }
 import ./walker { Walker }
 
 const feelers: List<Vec2> = List.filled_by(8, k => direction(F32(k) * tau / 8) * 2.6)
 
 // About how many strangers are within arm's reach. They count for more where walls close in.
-pub fn press_on(me: Body, nearby: [Body], routes: Routes) -> F32 {
+pub fn press_on(me: Body, nearby: [Body], terrain: Terrain) -> F32 {
   var strangers: F32 = 0
   for other in nearby {
     if not me.is_with(other) { strangers += smoothstep(2, 0.5, (other.at - me.at).length()) }
   }
 
-  blocked = feelers.count(feeler => routes.is_blocked(me.at + feeler))
+  blocked = feelers.count(feeler => terrain.is_blocked(me.at + feeler))
   strangers * (1 + F32(blocked * blocked) / 8)
 }
 

@@ -1,3 +1,5 @@
+import ../meters
+
 // The places that someone passes, a quarter of a meter apart, by following the route to its end.
 fn follow(routes: Routes, start: Vec2, goal: Exit) -> List<Vec2> {
   var path = List<Vec2>(), at = start
@@ -11,7 +13,7 @@ fn follow(routes: Routes, start: Vec2, goal: Exit) -> List<Vec2> {
 }
 
 test "every exit can be reached from every jetty, over pavement" {
-  routes = Routes()
+  routes = Routes(Terrain())
   for goal in Exit.all {
     for x in plan.jetties {
       path = follow(routes, shading.vec2(meters.length(x), 45), goal)
@@ -22,9 +24,10 @@ test "every exit can be reached from every jetty, over pavement" {
 
 test "a route bends round a throng" {
   (start, middle) = (shading.vec2(74, 40), shading.vec2(74, 25))
-  var routes = Routes()
+  ground = Terrain()
+  var routes = Routes(ground)
   expect follow(routes, start, :offices).any(at => (at - middle).length() < 0.5)
   throng = List.filled(40, some(Person { at: meters.nearest_spot(middle), goal: :trams }))
-  for _ in 0..20 { routes.refresh_next(throng) }
+  for _ in 0..20 { routes.refresh_next(ground, throng) }
   expect follow(routes, start, :offices).all(at => (at - middle).length() > 0.9)
 }

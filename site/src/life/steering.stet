@@ -76,11 +76,12 @@ pub fn tuck_in(me: Body, host: Body) -> Vec2 {
   host.velocity + at_most((shoulder - me.at) * 4, 1.2)
 }
 
-// Slides someone out of whatever they've walked into.
-pub fn keep_out_of(solids: [Outline], take at: Vec2) -> Vec2 {
+// Slides someone out of whatever they've walked into. Someone who's inside a thing already, as when
+// a stall is dropped on them, is left to walk out.
+pub fn keep_out_of(solids: [Outline], from: Vec2, take at: Vec2) -> Vec2 {
   margin = body_radius + 0.02
   for solid in solids {
-    if not solid.is_near(at, margin) { continue }
+    if not solid.is_near(at, margin) or solid.distance(from) < 0 { continue }
     distance = solid.distance(at)
     slope =
       vec2(solid.distance(at + vec2(0.002, 0)), solid.distance(at + vec2(0, 0.002))) - distance

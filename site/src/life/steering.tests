@@ -27,8 +27,8 @@ test "nobody swerves for someone who's going to miss them" {
 
 test "someone who walks into a wall slides along it" {
   wall = Outline { center: vec2(10, 0), half_size: vec2(10, 5) }
-  expect (keep_out_of([wall], vec2(3, 5.1)) - vec2(3, 5.24)).length() < 0.001
-  expect keep_out_of([wall], vec2(3, 5.3)) == vec2(3, 5.3)
+  expect (keep_out_of([wall], vec2(2.9, 5.3), vec2(3, 5.1)) - vec2(3, 5.24)).length() < 0.001
+  expect keep_out_of([wall], vec2(2.9, 5.3), vec2(3, 5.3)) == vec2(3, 5.3)
 }
 
 test "two umbrellas pass without their rims meeting" {

@@ -6,9 +6,11 @@ import ../rules/crowd { Crowd, Id, Person, capacity }
 import ../rules/plan { Exit }
 import ./ferry { Ferry }
 import ./manners
+import ./market { Market }
 import ./neighbors { Body, Neighbors }
-import ./routes { Routes, is_covered, roofs, walls }
+import ./routes { Routes }
 import ./steering
+import ./terrain { Terrain }
 import ./walker { Walker }
 import ./weather { Weather }
 
@@ -30,16 +32,21 @@ pub type World {
   pub readonly late: Int = 0,
   pub readonly ticks: Int = 0,
   pub weather: Weather,
+  pub market: Market,
+  pub readonly terrain: Terrain,
   routes: Routes,
   rng: Rng,
 }
 
 pub fn World.new(seed: Int) -> World {
+  terrain = Terrain()
   World {
     crowd: Crowd(),
     walkers: List.filled(capacity, Walker {}),
     weather: Weather(),
-    routes: Routes(),
+    market: Market(),
+    routes: Routes(terrain),
+    terrain,
     rng: random.new(seed),
     // The Petrel is half empty to begin with, so that the two take turns to sail.
     ferries: [
@@ -57,7 +64,10 @@ pub fn World.tick(edit self) {
   @ticks += 1
   @weather.step(tick_seconds)
   for edit boat in @ferries { boat.step(tick_seconds) }
-  if @ticks % ticks_per_route == 0 { @routes.refresh_next(@crowd.people) }
+  if @ticks % ticks_per_route == 0 {
+    @terrain.set_stalls(@market.outlines())
+    @routes.refresh_next(@terrain, @crowd.people)
+  }
 
   everyone = Neighbors.of(@bodies())
   var nearby = List<Body>()
@@ -94,12 +104,12 @@ fn World.person(self, id: Id) -> Person {
 fn World.think(edit self, me: Body, nearby: [Body]) {
   person = @person(me.id)
   edit walker = @walkers[me.id]
-  walker.rain = if is_covered(roofs, me.at) { 0 } else { @weather.rain_at(me.at) }
-  walker.press = shading.mix(walker.press, manners.press_on(me, nearby, @routes), 0.3)
+  walker.rain = if @terrain.is_roofed(me.at) { 0 } else { @weather.rain_at(me.at) }
+  walker.press = shading.mix(walker.press, manners.press_on(me, nearby, @terrain), 0.3)
   if not manners.wants_umbrella_up(person, walker) {
     @crowd.fold(me.id)
   } else if walker.fumbling == 0 {
-    _ = @crowd.open(me.id, [])
+    _ = @crowd.open(me.id, @market.counters)
   }
 
   @consider_hosts(me, nearby)
@@ -134,7 +144,11 @@ fn World.walk(edit self, me: Body, nearby: [Body]) {
   }
 
   moved = steering.steer(me, wanted, nearby, tick_seconds)
-  @crowd.step(me.id, meters.nearest_spot(steering.keep_out_of(walls, moved.at)), [])
+  @crowd.step(
+    me.id,
+    meters.nearest_spot(steering.keep_out_of(@terrain.solids, me.at, moved.at)),
+    @market.counters,
+  )
   @walkers[me.id].stride(meters.point(@person(me.id).at) - me.at, moved.velocity, tick_seconds)
   @walkers[me.id].weather(@person(me.id), tick_seconds)
 }

@@ -1,0 +1,61 @@
+// What's solid and what's roofed, with the stalls where they stand now.
+import shading { Vec2, smoothstep }
+import ../meters { Outline }
+import ../rules/plan
+import ./market
+import ./route_map { cell_count, cell_of, middle_of }
+
+const walls: List<Outline> = plan.obstacles.map(meters.outline)
+const fixed_roofs: List<Outline> = (plan.awnings + plan.arcades).map(meters.outline)
+
+// A solid thing is costly but not impossible to cross, so there's a way out for someone who has had
+// a stall dropped on them.
+const solid_effort = 300
+
+// One cell of the route maps. `effort` is what it takes to cross when nobody is about.
+pub data Patch { effort: F32 = 1, is_roofed: Bool = false }
+
+// `without_stalls` is kept so that a stall can be dragged without surveying the walls again.
+pub type Terrain {
+  pub readonly solids: List<Outline>,
+  pub readonly roofs: List<Outline>,
+  pub readonly patches: List<Patch>,
+  without_stalls: List<Patch>,
+}
+
+pub fn Terrain.new() -> Terrain {
+  patches = List.filled_by(cell_count, cell => Patch {}.among(walls, fixed_roofs, middle_of(cell)))
+  Terrain { solids: walls, roofs: fixed_roofs, patches, without_stalls: patches }
+}
+
+pub fn Terrain.set_stalls(edit self, counters: List<Outline>) {
+  // The walls come last, so they win when someone is squeezed between one and a stall.
+  solids = counters + walls
+  if solids == @solids { return }
+  canopies = counters.map(market.canopy_over)
+  @patches = List.filled_by(
+    cell_count,
+    cell => @without_stalls[cell].among(counters, canopies, middle_of(cell)),
+  )
+  @solids = solids
+  @roofs = canopies + fixed_roofs
+}
+
+// Routes give corners a little room.
+fn Patch.among(self, solids: [Outline], roofs: [Outline], at: Vec2) -> Patch {
+  var nearest: F32 = 1
+  for solid in solids {
+    if solid.is_near(at, 1) { nearest = min(nearest, solid.distance(at)) }
+  }
+
+  Patch {
+    effort: @effort + (if nearest < 0.24 { solid_effort } else { smoothstep(1, 0, nearest) }),
+    is_roofed: @is_roofed or roofs.any(roof => roof.is_near(at, 0)),
+  }
+}
+
+pub fn Terrain.is_blocked(self, at: Vec2) -> Bool { @patch_at(at).effort >= solid_effort }
+
+pub fn Terrain.is_roofed(self, at: Vec2) -> Bool { @patch_at(at).is_roofed }
+
+fn Terrain.patch_at(self, at: Vec2) -> Patch { @patches[cell_of(meters.nearest_spot(at))] }
