@@ -2,24 +2,38 @@
 import shading { Vec2 }
 import ../rules/crowd { Person }
 import ../rules/plan { Exit, exit_count }
-import ./route_map { RouteMap, cell_count, cell_of, columns }
+import ./route_map { RouteMap, cell_count, cell_of, columns, middle_of }
 import ./terrain { Terrain }
+import ./weather { Weather }
+
+// The quick way to an exit goes round throngs. The dry way also goes round showers, and under
+// roofs.
+pub table Way | dread_of_rain: F32 {
+  quick       | 0
+  dry         | 5
+}
 
 // `crowding` is how many people there have lately been to the square meter, in each cell.
-pub type Routes { crowding: List<F32>, quick: List<RouteMap>, turn: Int = 0 }
+pub type Routes { crowding: List<F32>, maps: List<List<RouteMap>>, turn: Int = 0 }
 
 pub fn Routes.new(terrain: Terrain) -> Routes {
   effort = terrain.patches.map(patch => patch.effort)
-  quick = Exit.all.map(exit => RouteMap.toward(exit.gate(), effort))
-  Routes { crowding: List.filled(cell_count, F32(0)), quick }
+  shortest = Exit.all.map(exit => RouteMap.toward(exit.gate(), effort))
+  Routes { crowding: List.filled(cell_count, F32(0)), maps: List.filled(Way.all.size, shortest) }
 }
 
 // Works out one map again. They take turns, so that no frame has to wait for them all.
-pub fn Routes.refresh_next(edit self, terrain: Terrain, people: [Person?]) {
+pub fn Routes.refresh_next(edit self, terrain: Terrain, weather: Weather, people: [Person?]) {
+  (way, exit) = (Way.all[@turn / exit_count], Exit.all[@turn % exit_count])
+  @turn = (@turn + 1) % (Way.all.size * exit_count)
   @count_heads(people)
-  effort = List.filled_by(cell_count, cell => terrain.patches[cell].effort + @crowding[cell] * 0.9)
-  @quick[@turn] = RouteMap.toward(Exit.all[@turn].gate(), effort)
-  @turn = (@turn + 1) % exit_count
+  effort = List.filled_by(cell_count, cell => {
+    patch = terrain.patches[cell]
+    rain = if way == :quick or patch.is_roofed { 0 } else { weather.rain_at(middle_of(cell)) }
+    patch.effort + @crowding[cell] * 0.6 + rain * way.dread_of_rain
+  })
+
+  @maps[Int(way)][Int(exit)] = RouteMap.toward(exit.gate(), effort)
 }
 
 // Each person is spread over the 25 cells round them, which come to 6.25 square meters.
@@ -37,6 +51,6 @@ fn Routes.count_heads(edit self, people: [Person?]) {
   }
 }
 
-pub fn Routes.direction_for(self, person: Person) -> Vec2 {
-  @quick[Int(person.goal)].direction_at(person.at)
+pub fn Routes.direction_for(self, person: Person, way: Way) -> Vec2 {
+  @maps[Int(way)][Int(person.goal)].direction_at(person.at)
 }

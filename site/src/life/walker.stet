@@ -16,6 +16,7 @@ pub data Walker {
   spread: F32 = 0,    // How far the canopy has opened, from 0 to 1.
   fumbling: F32 = 0,  // Seconds until they'll try the umbrella again.
   host: Id? = none,   // Whose umbrella they're under, or are making for.
+  is_waiting: Bool = false,
   velocity: Vec2 = vec2(0, -1),
   facing: Vec2 = vec2(0, -1),
   last_step: Vec2 = vec2(0, 0),
@@ -25,7 +26,7 @@ pub data Walker {
 pub fn Walker.new(person: Person, edit rng: Rng) -> Walker {
   (luck, vigor) = rng.float32_pair()
   pace = mix(1.2, 1.7, vigor)
-  seconds_left = seconds_to_gate(person, pace) + mix(-4, 90, F32(rng.float()))
+  seconds_left = seconds_to_gate(person, pace) + mix(-6, 100, F32(rng.float().pow(1.3)))
 
   // Those who mind the rain are likelier to have come prepared.
   dislike = mix(0.2, 1, F32(rng.float()).sqrt())
@@ -47,6 +48,7 @@ pub fn Walker.hurry(self, person: Person) -> F32 { smoothstep(6, -4, @spare_seco
 
 // How they'd walk if they had the square to themselves. Nobody keeps exactly to the best route.
 pub fn Walker.wanted_velocity(self, person: Person, route: Vec2) -> Vec2 {
+  if @is_waiting { return Vec2.zero() }
   wander = (noise(vec2(@walked * 0.12, @luck * 500)) - 0.5) * 0.6
   drag: F32 = if person.is_open() { 0.92 } else { 1 }
   route.rotate(vec2(1, wander).normalize_or_zero()) * (@pace * drag * (1 + @hurry(person) * 0.9))

@@ -1,6 +1,6 @@
 // The whole waterfront, which moves on a tick at a time. It knows nothing of the page or the GPU.
 import random { Rng }
-import shading { vec2 }
+import shading { Vec2, vec2 }
 import ../meters
 import ../rules/crowd { Crowd, Id, Person, capacity }
 import ../rules/plan { Exit }
@@ -66,7 +66,7 @@ pub fn World.tick(edit self) {
   for edit boat in @ferries { boat.step(tick_seconds) }
   if @ticks % ticks_per_route == 0 {
     @terrain.set_stalls(@market.outlines())
-    @routes.refresh_next(@terrain, @crowd.people)
+    @routes.refresh_next(@terrain, @weather, @crowd.people)
   }
 
   everyone = Neighbors.of(@bodies())
@@ -101,26 +101,31 @@ fn World.person(self, id: Id) -> Person {
   @crowd.people[id] else panic("nobody in the square has this id")
 }
 
+fn World.route_of(self, id: Id) -> Vec2 {
+  @routes.direction_for(@person(id), manners.way_for(@person(id), @walkers[id]))
+}
+
 fn World.think(edit self, me: Body, nearby: [Body]) {
-  person = @person(me.id)
+  (person, route) = (@person(me.id), @route_of(me.id))
   edit walker = @walkers[me.id]
   walker.rain = if @terrain.is_roofed(me.at) { 0 } else { @weather.rain_at(me.at) }
   walker.press = shading.mix(walker.press, manners.press_on(me, nearby, @terrain), 0.3)
+  walker.is_waiting =
+    manners.wants_to_wait(person, walker, route, @terrain, @weather.rain_at(me.at))
   if not manners.wants_umbrella_up(person, walker) {
     @crowd.fold(me.id)
   } else if walker.fumbling == 0 {
     _ = @crowd.open(me.id, @market.counters)
   }
 
-  @consider_hosts(me, nearby)
+  @consider_hosts(me, route, nearby)
 }
 
 // The rules part a guest who isn't getting closer. This has them go sooner if the host turns aside.
-fn World.consider_hosts(edit self, me: Body, nearby: [Body]) {
+fn World.consider_hosts(edit self, me: Body, route: Vec2, nearby: [Body]) {
   person = @person(me.id)
-  route = @routes.direction_for(person)
   edit walker = @walkers[me.id]
-  is_keen = manners.wants_shelter(person, walker)
+  is_keen = manners.wants_a_host(person, walker)
   walker.host = none
   match person.cover {
     :umbrella(_) => {}
@@ -140,7 +145,7 @@ fn World.walk(edit self, me: Body, nearby: [Body]) {
   wanted = if nearby.first_where(other => other.id == me.host) is some(host) {
     steering.tuck_in(me, host)
   } else {
-    @walkers[me.id].wanted_velocity(person, @routes.direction_for(person))
+    @walkers[me.id].wanted_velocity(person, @route_of(me.id))
   }
 
   moved = steering.steer(me, wanted, nearby, tick_seconds)

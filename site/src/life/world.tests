@@ -58,3 +58,16 @@ test "strangers share umbrellas for seconds at a time, and each tick brings ever
   expect joinings > 100
   expect shared_ticks / joinings > 2 * ticks_per_second
 }
+
+test "people wait out a downpour under cover, and move on when it ends" {
+  set_time_limit(180s)
+  var world = World(4)
+  world.weather.set(0, 100)
+  world.run(30)
+  waiting = world.bodies().filter(body => world.walkers[body.id].is_waiting)
+  expect waiting.count(body => world.terrain.is_roofed(body.at) and body.velocity.length() < 0.5)
+    > 50
+  world.weather.set(0, 0)
+  world.run(1)
+  expect world.bodies().all(body => not world.walkers[body.id].is_waiting)
+}
