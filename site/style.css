@@ -3,6 +3,8 @@
 
 html, body { margin: 0; height: 100%; overflow: hidden; background: #0b1220; }
 canvas { position: fixed; inset: 0; width: 100%; height: 100%; touch-action: none; }
+canvas.can-drag { cursor: grab; }
+canvas.dragging { cursor: grabbing; }
 .no-gpu { position: fixed; top: 45%; left: 50%; translate: -50%; }
 
 .panel {

@@ -2,6 +2,7 @@
 import browser
 import site
 import ./controls { Controls }
+import ./pointer
 import ./stage
 
 const config = site.Config { wasm: ["site/src/engine"] }
@@ -12,6 +13,12 @@ view Page() {
       role="img"
       aria-label="A rainy waterfront square from above, where ferries unload crowds with bright umbrellas."
       on.mount={stage.show_on(element)}
+      class.can-drag={pointer.is_over_prop}
+      class.dragging={pointer.is_dragging}
+      on.pointerdown={pointer.press(event)}
+      on.pointermove={pointer.move(event)}
+      on.pointerup={pointer.lift()}
+      on.pointercancel={pointer.lift()}
     ></canvas>
     if stage.has_gpu == false {
       <p class="alert no-gpu" role="alert">"This page needs a browser with WebGPU."</p>

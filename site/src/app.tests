@@ -151,3 +151,27 @@ test "stalls are drawn, and the slider packs them away" {
   wait(40ms)
   expect not shows_first_stall(tab, vec2(17.5, 27))
 }
+
+fn point_at(tab: BrowserTab, point: Vec2) {
+  (x, y) = pixel_of(point)
+  tab.point_at(css("canvas"), x, y)
+}
+
+fn drag(tab: BrowserTab, from: Vec2, to: Vec2) {
+  point_at(tab, from)
+  tab.pointer_down()
+  point_at(tab, to)
+  tab.pointer_up()
+  wait(40ms)
+}
+
+test "a stall and a shower stay where they're dragged to, even if the GPU is lost" {
+  set_time_limit(180s)
+  tab = open_square()
+  drag(tab, vec2(18.5, 27), vec2(16, 18))
+  drag(tab, engine.start().scene().showers[0].center, vec2(82, 33))
+  tab.lose_gpu(missing_for: 1s)
+  let_pass(tab, 5s)
+  expect shows_first_stall(tab, vec2(15, 18)) and not shows_first_stall(tab, vec2(17.5, 27))
+  expect difference(seen(tab, vec2(82, 33)), rgb(240, 245, 255)) < 60
+}

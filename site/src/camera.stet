@@ -23,3 +23,5 @@ pub fn Camera.view(self) -> Camera2d {
 pub fn Camera.pixel_of(self, point: Vec2) -> Vec2 {
   (point - @view().top_left) / @meters_per_pixel()
 }
+
+pub fn Camera.point_at(self, pixel: Vec2) -> Vec2 { @view().top_left + pixel * @meters_per_pixel() }

@@ -16,7 +16,12 @@ pub view Controls() {
       most={most_showers}
       on.slide={stage.set_showers(value)}
     />
-    <Slider label="Stalls" level={stage.stalls} most={most_stalls} on.slide={stage.set_stalls(value)}/>
+    <Slider
+      label="Stalls"
+      level={stage.stalls}
+      most={most_stalls}
+      on.slide={stage.set_stalls(value)}
+    />
     <div class="buttons">
       <button
         class="ghost icon"

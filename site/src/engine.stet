@@ -3,6 +3,7 @@
 import ./life/market { StallCount }
 import ./life/weather { Percent, ShowerCount }
 import ./life/world { World, ticks_per_second }
+import ./props { Placed }
 import ./scene { Scene }
 
 pub unique type Engine { world: World }
@@ -25,3 +26,10 @@ export fn Engine.set_weather(edit self, showers: ShowerCount, drizzle: Percent) 
 }
 
 export fn Engine.set_stalls(edit self, count: StallCount) { @world.market.set(count) }
+
+export fn Engine.place(edit self, held: Placed) {
+  match held.prop {
+    :shower(which) => @world.weather.move(which, held.center)
+    :stall(which) => @world.market.move(which, held.center)
+  }
+}

@@ -2,13 +2,16 @@
 import browser
 import gpu
 import graphics
-import shading { vec2 }
+import shading { Vec2, vec2 }
 import ./camera { Camera }
 import ./draw/picture { Picture }
 import ./engine { Engine }
 import ./life/market { StallCount }
 import ./life/weather { Percent, ShowerCount }
 import ./life/world { ticks_per_second }
+import ./pointer
+import ./props { Placed }
+import ./scene { Scene }
 
 pub var has_gpu: Bool? = none
 pub var is_paused = Window.matches_media("(prefers-reduced-motion: reduce)")
@@ -19,6 +22,8 @@ pub var stalls: StallCount = market.first_stalls
 pub var camera = Camera()
 
 var screen: HTMLCanvasElement? = none
+var shown: Scene? = none
+var held: Placed? = none
 
 pub fn show_on(canvas: HTMLCanvasElement) { @screen = canvas }
 
@@ -31,6 +36,13 @@ pub fn set_showers(count: ShowerCount) { @showers = count }
 pub fn set_drizzle(percent: Percent) { @drizzle = percent }
 
 pub fn set_stalls(count: StallCount) { @stalls = count }
+
+pub fn prop_under(at: Vec2) -> Placed? {
+  latest = try @shown
+  props.under(at, latest.showers, latest.counters, @camera.view().size.x / 8)
+}
+
+pub fn hold(prop: Placed) { @held = prop }
 
 // A browser may take its GPU away, as after a long sleep, and then have none for a while.
 task find_gpu {
@@ -66,14 +78,24 @@ fn animate(edit square: Engine, canvas: HTMLCanvasElement) {
     last_frame = now
     ticks = ticks_due.floor().to_int_clamped(0, ticks_per_second)
     ticks_due -= F64(ticks)
-    square.set_weather(@showers, @drizzle)
-    square.set_stalls(@stalls)
+    pass_on_wishes(edit square)
     square.advance(ticks)
 
     graphics.resize_to_display(canvas)
     @camera.resize(vec2(F32(canvas.client_width), F32(canvas.client_height)))
-    picture.draw(canvas, @camera.view(), square.scene(), ticks, F32(1.0 - ticks_due))
+    latest = square.scene()
+    picture.draw(canvas, @camera.view(), latest, ticks, F32(1.0 - ticks_due))
+    @shown = latest
   }
+}
+
+// A var can't hold the engine, so handlers leave what the viewer asked for in vars until the next
+// frame.
+fn pass_on_wishes(edit square: Engine) {
+  square.set_weather(@showers, @drizzle)
+  square.set_stalls(@stalls)
+  if @held is some(held) { square.place(held) }
+  if not pointer.is_dragging { @held = none }
 }
 
 // A hidden tab gets no frames, and a slow machine can't catch up, so a long gap is cut short.

@@ -20,11 +20,20 @@ pub type Picture { town: Town }
 
 pub fn Picture.new() -> Picture { Picture { town: Town() } }
 
-// `ticks` have passed since the last frame, and this one shows the moment `lag` ticks before the scene.
-pub fn Picture.draw(self, canvas: HTMLCanvasElement, camera: Camera2d, scene: Scene, ticks: Int, lag: F32) {
+// `ticks` have passed since the last frame, and this one shows the moment `lag` ticks before the
+// scene.
+pub fn Picture.draw(
+  self,
+  canvas: HTMLCanvasElement,
+  camera: Camera2d,
+  scene: Scene,
+  ticks: Int,
+  lag: F32,
+) {
   var frame = Frame.new(canvas)
   pixel = camera.size.y / F32(frame.height)
-  lamps = fixed_lamps() + scene.boats.flat_map(boats.deck_lamps) + scene.counters.map(stalls.lamp_of)
+  lamps =
+    fixed_lamps() + scene.boats.flat_map(boats.deck_lamps) + scene.counters.map(stalls.lamp_of)
   light = Light(edit frame, scene, lamps, pixel)
   figures = gpu.Buffer.of(scene.figures)
   dryness = wetness.update(edit frame, figures, scene.roofs, light, F32(ticks))

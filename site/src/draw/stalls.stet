@@ -7,17 +7,22 @@ import ../meters { Outline }
 import ./light { Lamp, Light, lamplight }
 import ./paint { from_seam }
 
-const stripe_colors = [srgb(0xd9622b), srgb(0x2f8f5b), srgb(0x7a4fc0), srgb(0xc23350), srgb(0x1f7f9c)]
+const stripe_colors = [
+  srgb(0xd9622b), srgb(0x2f8f5b), srgb(0x7a4fc0), srgb(0xc23350), srgb(0x1f7f9c),
+]
 
 data Stall { canopy: Outline, color: Rgb }
 
-pub fn lamp_of(counter: Outline) -> Lamp { Lamp { at: counter.center + vec2(0, 1), color: lamplight * 0.7, reach: 8 } }
+pub fn lamp_of(counter: Outline) -> Lamp {
+  Lamp { at: counter.center + vec2(0, 1), color: lamplight * 0.7, reach: 8 }
+}
 
 pub fn draw(edit pass: RenderPass, counters: [Outline], light: Light) {
   stalls = List.filled_by(counters.size, k => Stall {
     canopy: canopy_over(counters[k]),
     color: stripe_colors[k % stripe_colors.size],
   })
+
   pass.draw_quads(
     gpu.Buffer.of(stalls),
     :premultiplied,
@@ -30,11 +35,16 @@ fn Stall.color_at(self, at: Vec2, light: Light) -> Rgba {
   slope = paint.slope_at(@canopy, at)
   stripe = light.inside((from_seam(slope.run / 0.9) - 0.25) * 0.9)
   scallop = from_seam(slope.run / 0.45).powi(2) * 0.6
-  bulb = light.inside(vec2(from_seam(slope.run / 0.9 + 0.5) * 0.9, slope.rise - 0.25).length() - 0.07)
+  bulb =
+    light.inside(vec2(from_seam(slope.run / 0.9 + 0.5) * 0.9, slope.rise - 0.25).length() - 0.07)
   cloth = @color.mix(rgb(0.75, 0.7, 0.6), stripe) * (0.75 + slope.facing * 0.25) * light.at(at)
 
   // The overhang is thin enough to show the people under it.
   opacity = max(mix(0.55, 1, light.inside(overhang - slope.rise)), bulb)
-  shadow = smoothstep(0.5, -0.3, @canopy.distance(at - vec2(0.3, 0.45))) * light.inside(slope.rise) * 0.5
-  black.with_alpha(shadow).mix(cloth.mix(lamplight * (0.8 + light.sky.night * 2), bulb).opaque(), light.inside(scallop - slope.rise) * opacity)
+  shadow =
+    smoothstep(0.5, -0.3, @canopy.distance(at - vec2(0.3, 0.45))) * light.inside(slope.rise) * 0.5
+  black.with_alpha(shadow).mix(
+    cloth.mix(lamplight * (0.8 + light.sky.night * 2), bulb).opaque(),
+    light.inside(scallop - slope.rise) * opacity,
+  )
 }

@@ -17,7 +17,13 @@ const paved_area = Camera2d {
 }
 
 // Moves it on by the ticks that have passed since the last frame.
-pub fn update(edit frame: Frame, figures: gpu.Buffer<Figure>, covers: [Outline], light: Light, ticks: F32) -> Texture {
+pub fn update(
+  edit frame: Frame,
+  figures: gpu.Buffer<Figure>,
+  covers: [Outline],
+  light: Light,
+  ticks: F32,
+) -> Texture {
   seconds = ticks * tick_seconds
   frame.render_to_persistent_texture(0, 1152, 552, (edit pass, before) => {
     pass.camera = paved_area
@@ -26,6 +32,7 @@ pub fn update(edit frame: Frame, figures: gpu.Buffer<Figure>, covers: [Outline],
       streak = was.r - (0.15 + rain * 0.12) * seconds
       rgb(saturate(streak), saturate(was.g + (0.07 - rain * 0.6) * seconds), 0)
     })
+
     pass.draw_quads(
       figures,
       :max,
@@ -45,7 +52,11 @@ pub fn update(edit frame: Frame, figures: gpu.Buffer<Figure>, covers: [Outline],
 fn swept_by(figure: Figure, ticks: F32, at: Vec2) -> F32 {
   path = figure.last_step * -ticks
   along = saturate((at - figure.at).dot(path) / (path.length_squared() + 1e-6))
-  smoothstep(0.85, 0.25, (at - figure.at - path * along).length() / (canopy_radius * figure.bloom + 0.001))
+  smoothstep(
+    0.85,
+    0.25,
+    (at - figure.at - path * along).length() / (canopy_radius * figure.bloom + 0.001),
+  )
 }
 
 // From 0 for dry to 1 for wet. Stone dries in blotches.

@@ -2,11 +2,15 @@
 // off.
 import shading { Vec2, vec2 }
 import ../meters { Outline }
-import ../rules/geometry { Shape }
+import ../rules/geometry { Shape, Spot }
+import ../rules/plan
 
 pub const most_stalls = 12
 pub const first_stalls = 6
 pub const overhang = 0.9
+
+const half_width = 1900
+const half_depth = 1100
 
 pub type StallCount = Int where 0 <= it <= most_stalls
 
@@ -27,12 +31,31 @@ pub fn Market.new() -> Market {
 pub fn Market.set(edit self, stalls: StallCount) {
   @counters.truncate(stalls)
   for k in @counters.size..stalls {
-    @counters.push(Shape {
-      center: meters.nearest_spot(pitches[k]),
-      half_width: 1900,
-      half_depth: 1100,
-    })
+    @counters.push(Shape { center: meters.nearest_spot(pitches[k]), half_width, half_depth })
   }
+}
+
+// Wheels a stall as near to `to` as it can stand, on the line from where it is. It may have been
+// packed away while it was held.
+pub fn Market.move(edit self, which: Size, to: Vec2) {
+  if which >= @counters.size { return }
+  from = meters.point(@counters[which].center)
+  for back in 0..50 {
+    spot = meters.nearest_spot(to.mix(from, F32(back) / 50))
+    if can_stand_at(spot) {
+      @counters[which].center = spot
+      return
+    }
+  }
+}
+
+// A stall can be pushed right across the mouth of a lane or a jetty, but not into one.
+fn can_stand_at(spot: Spot) -> Bool {
+  (spot.x - plan.square.center.x).abs() + half_width <= plan.square.half_width
+    and (spot.y - plan.square.center.y).abs() + half_depth <= plan.square.half_depth
+    and [half_depth - half_width, half_width - half_depth].all(
+      end => plan.has_space_for(Spot { ..spot, x: spot.x + end }, half_depth)
+    )
 }
 
 pub fn Market.outlines(self) -> List<Outline> { @counters.map(meters.outline) }

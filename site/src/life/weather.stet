@@ -37,6 +37,13 @@ pub fn Weather.set(edit self, showers: ShowerCount, drizzle: Percent) {
   }
 }
 
+// The shower may have been cleared away while it was held.
+pub fn Weather.move(edit self, which: Size, to: Vec2) {
+  if which < @showers.size {
+    @showers[which].center = to.max(vec2(0, 2)).min(vec2(96, 54))
+  }
+}
+
 pub fn Weather.step(edit self, seconds: F32) {
   for k, edit shower in @showers {
     full_radius = 12 + F32(k % 3) * 1.5

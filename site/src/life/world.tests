@@ -71,3 +71,32 @@ test "people wait out a downpour under cover, and move on when it ends" {
   world.run(1)
   expect world.bodies().all(body => not world.walkers[body.id].is_waiting)
 }
+
+test "whatever is dragged through the crowd, everyone gets out in the end" {
+  set_time_limit(600s)
+  var world = World(5), rng = random.new(5)
+  world.market.set(market.most_stalls)
+  world.weather.set(weather.most_showers, 100)
+  for edit boat in world.ferries { boat.aboard = 400 }
+  for k in 0..40 {
+    (x, y) = rng.float32_pair()
+    world.market.move(k % market.most_stalls, vec2(10 + x * 76, 10 + y * 28))
+    world.weather.move(k % weather.most_showers, vec2(y * 96, x * 46))
+    world.run(1)
+  }
+
+  world.ferries.clear()
+  world.run(200)
+  expect (world.crowd.present(), world.crowd.exited.sum()) == (0, 800)
+}
+
+test "stalls across a lane hold everyone back until they're moved" {
+  set_time_limit(600s)
+  var world = World(6)
+  world.market.move(0, vec2(22, 7.1))
+  world.run(55)
+  expect world.crowd.exited[Int(Exit.old_town)] == 0
+  world.market.move(0, vec2(17, 27))
+  world.run(15)
+  expect world.crowd.exited[Int(Exit.old_town)] > 50
+}

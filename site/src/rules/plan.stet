@@ -32,6 +32,7 @@ pub const buildings: List<Shape> = [
 ]
 
 pub const quay_edge = 42_000
+pub const square = box(5_000, 6_000, 91_000, quay_edge)
 pub const jetty_half_width = 2_000
 
 // The middle of each jetty. The first three serve the west berth, and the rest the east one.
