@@ -8,7 +8,7 @@ import ./stage
 const config = site.Config { wasm: ["site/src/engine"] }
 
 view Page() {
-  <main class="dark">
+  <main class="dark" on.keydown={controls.press_key(event)}>
     <canvas
       role="img"
       aria-label="A rainy waterfront square from above, where ferries unload crowds with bright umbrellas."
@@ -17,8 +17,9 @@ view Page() {
       class.dragging={pointer.is_dragging}
       on.pointerdown={pointer.press(event)}
       on.pointermove={pointer.move(event)}
-      on.pointerup={pointer.lift()}
-      on.pointercancel={pointer.lift()}
+      on.pointerup={pointer.lift(event)}
+      on.pointercancel={pointer.cancel(event)}
+      on.wheel={pointer.turn_wheel(event)}
     ></canvas>
     if stage.has_gpu == false {
       <p class="alert no-gpu" role="alert">"This page needs a browser with WebGPU."</p>

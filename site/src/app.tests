@@ -175,3 +175,14 @@ test "a stall and a shower stay where they're dragged to, even if the GPU is los
   expect shows_first_stall(tab, vec2(15, 18)) and not shows_first_stall(tab, vec2(17.5, 27))
   expect difference(seen(tab, vec2(82, 33)), rgb(240, 245, 255)) < 60
 }
+
+test "a key zooms in, and dragging the ground pans" {
+  set_time_limit(180s)
+  tab = open_square()
+  tab.type("Showers", "0")
+  tab.press("z")
+  drag(tab, vec2(48, 50), vec2(68, 50))
+
+  // The first stall was 30.5 m west of the middle, which is now 61 less the 20 that it was panned.
+  expect shows_first_stall(tab, vec2(7.4, 24.8))
+}

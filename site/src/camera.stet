@@ -2,17 +2,39 @@
 import shading { Camera2d, Vec2, clamp, vec2 }
 
 const home = vec2(48, 28.5)
+const waterfront = vec2(104, 63)
+const closest_zoom = 6
 
 // `window` is the size of the canvas in CSS pixels.
-pub type Camera { window: Vec2 = vec2(1280, 720), center: Vec2 = home }
+pub type Camera { window: Vec2 = vec2(1280, 720), center: Vec2 = home, zoom: F32 = 1 }
 
 pub fn Camera.new() -> Camera { Camera {} }
 
-pub fn Camera.resize(edit self, window: Vec2) { @window = window.max(vec2(1, 1)) }
+pub fn Camera.resize(edit self, window: Vec2) {
+  @window = window.max(vec2(1, 1))
+  @look_at(@center)
+}
+
+// Moves the picture by this many pixels.
+pub fn Camera.pan(edit self, pixels: Vec2) { @look_at(@center - pixels * @meters_per_pixel()) }
+
+// What's under the pixel stays under it. With none, that's the middle of the window.
+pub fn Camera.zoom_by(edit self, factor: F32, pixel: Vec2? = none) {
+  anchor = pixel else (@window / 2)
+  before = @point_at(anchor)
+  @zoom = clamp(@zoom * factor, 1, closest_zoom)
+  @look_at(@center + before - @point_at(anchor))
+}
+
+// The view stops at the edge of the waterfront, so the square can't be lost.
+fn Camera.look_at(edit self, point: Vec2) {
+  slack = ((waterfront - @view().size) / 2).max(Vec2.zero())
+  @center = point.max(home - slack).min(home + slack)
+}
 
 // A wide window shows the whole square. A tall one shows a slice, or people would be specks.
-pub fn Camera.meters_per_pixel(self) -> F32 {
-  clamp(104 * @window.y / @window.x, 63, 80) / @window.y
+fn Camera.meters_per_pixel(self) -> F32 {
+  clamp(waterfront.x * @window.y / @window.x, waterfront.y, 80) / @window.y / @zoom
 }
 
 pub fn Camera.view(self) -> Camera2d {

@@ -1,13 +1,37 @@
 // The bar along the bottom of the window.
 import icons { Icon }
+import widgets/shortcuts
 import widgets/tooltips
 import ./life/market { most_stalls }
 import ./life/weather { most_showers }
 import ./stage
 
-pub view Controls() {
-  live pause_label = if stage.is_paused { "Play" } else { "Pause" }
+table Command  | label: Str     | keys: Str {
+  play         | "Play"         | "p"
+  pause        | "Pause"        | "p"
+  fast_forward | "Fast forward" | "f"
+  zoom_out     | "Zoom out"     | "x"
+  zoom_in      | "Zoom in"      | "z"
+}
 
+var listener = shortcuts.Listener()
+live play_or_pause: Command = if stage.is_paused { :play } else { :pause }
+
+pub fn press_key(event: KeyEvent) {
+  commands = Command.all.map(id => shortcuts.Command { id, label: id.label, keys: id.keys })
+  if @listener.press(event, commands) is some(command) { run(command) }
+}
+
+fn run(command: Command) {
+  match command {
+    :play | :pause => stage.toggle_pause()
+    :fast_forward => stage.toggle_speed()
+    :zoom_out => stage.zoom_by(0.5)
+    :zoom_in => stage.zoom_by(2)
+  }
+}
+
+pub view Controls() {
   <footer class="panel controls">
     <Slider label="Drizzle" level={stage.drizzle} most={100} on.slide={stage.set_drizzle(value)}/>
     <Slider
@@ -23,23 +47,14 @@ pub view Controls() {
       on.slide={stage.set_stalls(value)}
     />
     <div class="buttons">
-      <button
-        class="ghost icon"
-        aria-label={@pause_label}
-        data-tip={@pause_label}
-        on.click={stage.toggle_pause()}
-      >
+      <Button command={@play_or_pause}>
         <Icon name={if stage.is_paused { icons.play } else { icons.pause }}/>
-      </button>
-      <button
-        class="ghost icon"
-        aria-label="Fast forward"
-        data-tip="Fast forward"
-        aria-pressed={stage.is_fast}
-        on.click={stage.toggle_speed()}
-      >
+      </Button>
+      <Button command={:fast_forward} aria-pressed={stage.is_fast}>
         <Icon name={icons.fast_forward}/>
-      </button>
+      </Button>
+      <Button command={:zoom_out}><Icon name={icons.zoom_out}/></Button>
+      <Button command={:zoom_in}><Icon name={icons.zoom_in}/></Button>
     </div>
     <tooltips.Tooltips/>
   </footer>
@@ -50,4 +65,17 @@ view Slider(label: Str, level: Int, most: Int, on.slide: Int) {
     {label}
     <input type="range" min="0" max={most} value={level} on.input={on.slide(value)}/>
   </label>
+}
+
+view Button(command: Command, children: view(), ...button) {
+  <button
+    class="ghost icon"
+    aria-label={command.label}
+    data-tip={command.label}
+    data-tip-keys={command.keys.upper_ascii()}
+    on.click={run(command)}
+    ...
+  >
+    children()
+  </button>
 }

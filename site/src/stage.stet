@@ -3,6 +3,7 @@ import browser
 import gpu
 import graphics
 import shading { Vec2, vec2 }
+import extra/gestures { Motion }
 import ./camera { Camera }
 import ./draw/picture { Picture }
 import ./engine { Engine }
@@ -43,6 +44,13 @@ pub fn prop_under(at: Vec2) -> Placed? {
 }
 
 pub fn hold(prop: Placed) { @held = prop }
+
+pub fn move_camera(motion: Motion) {
+  @camera.pan(vec2(F32(motion.dx), F32(motion.dy)))
+  @camera.zoom_by(F32(motion.scale), vec2(F32(motion.x), F32(motion.y)))
+}
+
+pub fn zoom_by(factor: F32) { @camera.zoom_by(factor) }
 
 // A browser may take its GPU away, as after a long sleep, and then have none for a while.
 task find_gpu {
