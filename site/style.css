@@ -28,3 +28,46 @@ canvas.dragging { cursor: grabbing; }
 .controls .buttons { display: flex; }
 .controls label { display: flex; align-items: center; gap: 0.5rem; font-size: 0.8rem; }
 .controls input { width: 6rem; }
+
+header {
+  position: fixed;
+  inset: 0 0 auto;
+  display: flex;
+  flex-wrap: wrap;
+  align-items: baseline;
+  gap: 0 1rem;
+  padding: 0.3rem 0.9rem 1rem;
+  background: linear-gradient(#070c16f2, #070c16c0 55%, transparent);
+  color: #b9c4d6;
+  font-size: 0.78rem;
+  pointer-events: none;
+}
+header h1 { margin: 0; color: #fff3d6; font: italic 600 1.2rem/1.3 Georgia, serif; }
+header p { margin: 0 auto 0 0; }
+header dl { display: flex; flex-wrap: wrap; gap: 0 0.8rem; margin: 0; }
+header dl div { display: flex; flex-direction: row-reverse; gap: 0.3em; }
+header dt { color: inherit; font: inherit; }
+header dd { min-width: 3ch; margin: 0; color: white; font-weight: 600; text-align: right; }
+header dd, .sign { font-variant-numeric: tabular-nums; }
+
+.sign {
+  position: fixed;
+  translate: -50% -50%;
+  margin: 0;
+  padding: 0.15em 0.45em;
+  border-radius: 0.4em;
+  background: #070c16b8;
+  color: white;
+  font-size: clamp(0.55rem, 1.35vh, 0.9rem);
+  line-height: 1.2;
+  text-align: center;
+  white-space: nowrap;
+  pointer-events: none;
+}
+.sign:not(.afloat) b { display: block; }
+
+@media (max-width: 40rem) {
+  .controls { inset-inline: 0.5rem; translate: none; flex-wrap: wrap; justify-content: center; }
+  .controls label { flex: 1 1 25%; flex-direction: column; gap: 0; }
+  .controls input { width: 100%; }
+}

@@ -3,6 +3,7 @@ import browser
 import site
 import ./controls { Controls }
 import ./pointer
+import ./signs { Heading, Signs }
 import ./stage
 
 const config = site.Config { wasm: ["site/src/engine"] }
@@ -21,6 +22,8 @@ view Page() {
       on.pointercancel={pointer.cancel(event)}
       on.wheel={pointer.turn_wheel(event)}
     ></canvas>
+    <Signs/>
+    <Heading/>
     if stage.has_gpu == false {
       <p class="alert no-gpu" role="alert">"This page needs a browser with WebGPU."</p>
     } else {

@@ -186,3 +186,32 @@ test "a key zooms in, and dragging the ground pans" {
   // The first stall was 30.5 m west of the middle, which is now 61 less the 20 that it was panned.
   expect shows_first_stall(tab, vec2(7.4, 24.8))
 }
+
+fn number_in(text: Str) -> Int {
+  text.bytes.filter(c => c.is_digit()).utf8_lossy().to_int() else panic("it has no digits")
+}
+
+test "the counts on the page add up, and agree with the picture" {
+  set_time_limit(180s)
+  tab = open_square()
+  expect tab.texts(css("header dt"))
+    == ["landed", "in the square", "gone", "of them late", "umbrellas up", "guests"]
+  [landed, present, gone, late, umbrellas, guests] =
+    tab.texts(css("header dd")).map(text => number_in(text)) else panic("six")
+  square = engine.start()
+  figures = square.scene().figures
+  expect landed == present + gone and present == figures.size
+  expect figures.count(figure => figure.bloom == 1)
+    <= umbrellas
+    <= figures.count(figure => figure.bloom > 0)
+  expect 0 < guests < umbrellas and late < gone / 2
+
+  signs = tab.texts(css(".sign"))
+  for k, name in ["Trams", "Old Town", "Station", "Offices", "Buses", "Petrel", "Fulmar"] {
+    expect signs[k].starts_with(name)
+  }
+
+  numbers = signs.map(text => number_in(text))
+  expect numbers[..5] == square.tally().exited and numbers[..5].sum() == gone
+  expect numbers[5] + numbers[6] + landed == 3000
+}

@@ -5,6 +5,7 @@ import ./life/weather { Percent, ShowerCount }
 import ./life/world { World, ticks_per_second }
 import ./props { Placed }
 import ./scene { Scene }
+import ./tally { Tally }
 
 pub unique type Engine { world: World }
 
@@ -20,6 +21,8 @@ export fn Engine.advance(edit self, ticks: Size) {
 }
 
 export fn Engine.scene(self) -> Scene { Scene.of(@world) }
+
+export fn Engine.tally(self) -> Tally { Tally.of(@world) }
 
 export fn Engine.set_weather(edit self, showers: ShowerCount, drizzle: Percent) {
   @world.weather.set(showers, drizzle)

@@ -13,6 +13,7 @@ import ./life/world { ticks_per_second }
 import ./pointer
 import ./props { Placed }
 import ./scene { Scene }
+import ./tally { Tally }
 
 pub var has_gpu: Bool? = none
 pub var is_paused = Window.matches_media("(prefers-reduced-motion: reduce)")
@@ -21,6 +22,7 @@ pub var showers: ShowerCount = weather.first_showers
 pub var drizzle: Percent = weather.first_drizzle
 pub var stalls: StallCount = market.first_stalls
 pub var camera = Camera()
+pub var tally: Tally? = none
 
 var screen: HTMLCanvasElement? = none
 var shown: Scene? = none
@@ -94,6 +96,7 @@ fn animate(edit square: Engine, canvas: HTMLCanvasElement) {
     latest = square.scene()
     picture.draw(canvas, @camera.view(), latest, ticks, F32(1.0 - ticks_due))
     @shown = latest
+    @tally = square.tally()
   }
 }
 

@@ -1,0 +1,56 @@
+// The words that are laid over the picture: the heading, its counts, and a sign on each gate and
+// ferry.
+import shading { Vec2, vec2 }
+import ./meters
+import ./rules/plan { Exit }
+import ./stage
+
+pub view Heading() {
+  <header>
+    <h1>"Umbrellas off the Ferry"</h1>
+    <p>"Drag a cloud or a stall. Tap someone to follow them."</p>
+    if stage.tally is some(tally) {
+      <dl>
+        <Count label="landed" number={tally.landed}/>
+        <Count label="in the square" number={tally.present}/>
+        <Count label="gone" number={tally.exited.sum()}/>
+        <Count label="of them late" number={tally.late}/>
+        <Count label="umbrellas up" number={tally.umbrellas}/>
+        <Count label="guests" number={tally.guests}/>
+      </dl>
+    }
+  </header>
+}
+
+view Count(label: Str, number: Int) {
+  <div><dt>{label}</dt><dd>{number.with_commas()}</dd></div>
+}
+
+pub view Signs() {
+  tally = stage.tally else return
+
+  for exit in Exit.all {
+    <Sign
+      at={meters.point(exit.gate())}
+      name={exit.title}
+      detail={tally.exited[Int(exit)].with_commas()}
+    />
+  }
+
+  for boat in tally.ferries key boat.berth {
+    <Sign
+      class="afloat"
+      at={boat.center() + vec2(0, 4)}
+      name={boat.berth.ferry_name}
+      detail="{boat.aboard.with_commas()} aboard"
+    />
+  }
+}
+
+view Sign(at: Vec2, name: Str, detail: Str, ...p) {
+  live pixel = stage.camera.pixel_of(at)
+
+  <p class="sign" style.left="{@pixel.x}px" style.top="{@pixel.y}px" ...>
+    <b>{name}</b>" {detail}"
+  </p>
+}
