@@ -66,8 +66,17 @@ header dd, .sign { font-variant-numeric: tabular-nums; }
 }
 .sign:not(.afloat) b { display: block; }
 
+.portrait { bottom: 4.5rem; left: 0.8rem; width: 18rem; font-size: 0.85rem; }
+.portrait h2 { margin: 0; color: #fff3d6; font: italic 600 1.1rem/1.4 Georgia, serif; }
+.portrait button { position: absolute; top: 0.4rem; right: 0.4rem; }
+.portrait p { margin: 0.1rem 0 0.5rem; }
+.portrait dl { display: grid; grid-template-columns: auto 1fr; gap: 0.1rem 0.8rem; margin: 0; }
+.portrait dd { display: flex; align-items: center; margin: 0; }
+.portrait meter { width: 100%; }
+
 @media (max-width: 40rem) {
   .controls { inset-inline: 0.5rem; translate: none; flex-wrap: wrap; justify-content: center; }
   .controls label { flex: 1 1 25%; flex-direction: column; gap: 0; }
   .controls input { width: 100%; }
+  .portrait { bottom: 7.5rem; }
 }

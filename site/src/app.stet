@@ -1,6 +1,7 @@
 // The page: a canvas that fills the window, with the controls laid over it.
 import browser
 import site
+import ./card { Card }
 import ./controls { Controls }
 import ./pointer
 import ./signs { Heading, Signs }
@@ -24,6 +25,7 @@ view Page() {
     ></canvas>
     <Signs/>
     <Heading/>
+    <Card/>
     if stage.has_gpu == false {
       <p class="alert no-gpu" role="alert">"This page needs a browser with WebGPU."</p>
     } else {

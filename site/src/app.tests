@@ -215,3 +215,24 @@ test "the counts on the page add up, and agree with the picture" {
   expect numbers[..5] == square.tally().exited and numbers[..5].sum() == gone
   expect numbers[5] + numbers[6] + landed == 3000
 }
+
+test "tapping someone rings them and shows their card, until it's closed" {
+  set_time_limit(180s)
+  tab = open_square()
+  chosen = in_the_open(engine.start().scene())
+      .first_where(figure => figure.color == shading.srgb(0xff4a3d) and 20 < figure.at.x < 76)
+    else panic("nobody is bound for the station")
+  point_at(tab, chosen.at)
+  tab.pointer_down()
+  tab.pointer_up()
+  let_pass(tab, 6s)
+  expect tab.is_visible("To the Station")
+
+  // They're in the middle of the window now, at three times the size.
+  on_the_ring = vec2(48, 28.5) + (vec2(0.95, 0) - chosen.last_step) * 3
+  expect difference(seen(tab, on_the_ring), rgb(255, 255, 255)) < 40
+  tab.click("Stop following")
+  wait(40ms)
+  expect not tab.is_visible("To the Station")
+  expect difference(seen(tab, on_the_ring), rgb(255, 255, 255)) > 100
+}

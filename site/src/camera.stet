@@ -4,9 +4,16 @@ import shading { Camera2d, Vec2, clamp, vec2 }
 const home = vec2(48, 28.5)
 const waterfront = vec2(104, 63)
 const closest_zoom = 6
+const following_zoom = 3
 
-// `window` is the size of the canvas in CSS pixels.
-pub type Camera { window: Vec2 = vec2(1280, 720), center: Vec2 = home, zoom: F32 = 1 }
+// `window` is the size of the canvas in CSS pixels. `is_closing_in` lasts from when someone is
+// chosen until the viewer zooms.
+pub type Camera {
+  window: Vec2 = vec2(1280, 720),
+  center: Vec2 = home,
+  zoom: F32 = 1,
+  is_closing_in: Bool = false,
+}
 
 pub fn Camera.new() -> Camera { Camera {} }
 
@@ -20,10 +27,20 @@ pub fn Camera.pan(edit self, pixels: Vec2) { @look_at(@center - pixels * @meters
 
 // What's under the pixel stays under it. With none, that's the middle of the window.
 pub fn Camera.zoom_by(edit self, factor: F32, pixel: Vec2? = none) {
+  @is_closing_in = false
   anchor = pixel else (@window / 2)
   before = @point_at(anchor)
   @zoom = clamp(@zoom * factor, 1, closest_zoom)
   @look_at(@center + before - @point_at(anchor))
+}
+
+pub fn Camera.close_in(edit self) { @is_closing_in = true }
+
+// Glides after someone who's being followed.
+pub fn Camera.chase(edit self, point: Vec2, seconds: F32) {
+  share = 1 - (-seconds * 2.5).exp()
+  if @is_closing_in { @zoom += max(following_zoom - @zoom, 0) * share * 0.6 }
+  @look_at(@center.mix(point, share))
 }
 
 // The view stops at the edge of the waterfront, so the square can't be lost.

@@ -14,3 +14,13 @@ test "panning stops at the edge, and zooming out comes home" {
   camera.zoom_by(0.001)
   expect camera == Camera()
 }
+
+test "the camera closes in on someone, until the viewer zooms" {
+  var camera = Camera()
+  camera.close_in()
+  for _ in 0..100 { camera.chase(vec2(30, 20), 0.1) }
+  expect (camera.pixel_of(vec2(30, 20)) - vec2(640, 360)).length() < 1
+  camera.zoom_by(0.5)
+  camera.chase(vec2(30, 20), 10)
+  expect (camera.zoom - 1.5).abs() < 0.01
+}

@@ -1,8 +1,10 @@
 // The page's way in to the world. This module runs as Wasm, where the World stays, so only what's
 // asked for here is copied out.
+import shading { Vec2 }
 import ./life/market { StallCount }
 import ./life/weather { Percent, ShowerCount }
 import ./life/world { World, ticks_per_second }
+import ./portrait { Portrait }
 import ./props { Placed }
 import ./scene { Scene }
 import ./tally { Tally }
@@ -23,6 +25,10 @@ export fn Engine.advance(edit self, ticks: Size) {
 export fn Engine.scene(self) -> Scene { Scene.of(@world) }
 
 export fn Engine.tally(self) -> Tally { Tally.of(@world) }
+
+export fn Engine.portrait(self) -> Portrait? { Portrait.of(@world) }
+
+export fn Engine.follow(edit self, point: Vec2?) { @world.follow(point) }
 
 export fn Engine.set_weather(edit self, showers: ShowerCount, drizzle: Percent) {
   @world.weather.set(showers, drizzle)

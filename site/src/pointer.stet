@@ -31,12 +31,13 @@ pub fn move(event: PointerEvent) {
   if @grip is some(grip) {
     stage.hold(Placed { prop: grip.prop, center: point_of(event) + grip.offset })
   } else {
+    if motion.pointer_count == 1 { stage.stop_following() }
     stage.move_camera(motion)
   }
 }
 
 pub fn lift(event: PointerEvent) {
-  @fingers.lift(event)
+  if @fingers.lift(event) { stage.follow(point_of(event)) }
   @grip = none
 }
 

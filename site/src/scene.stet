@@ -20,6 +20,7 @@ pub data Figure {
   bloom: F32,
   color: Rgb,
   is_furled: Bool,
+  is_followed: Bool,
 }
 
 pub data Scene {
@@ -75,6 +76,7 @@ fn figures_of(seen: World) -> List<Figure> {
       bloom: 1 - (1 - walker.spread).powi(2),
       color: exit_colors[Int(person.goal)],
       is_furled: walker.has_umbrella and walker.spread == 0,
+      is_followed: seen.followed == world.Followed.crossing(id),
     })
   }
 

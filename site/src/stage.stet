@@ -11,6 +11,7 @@ import ./life/market { StallCount }
 import ./life/weather { Percent, ShowerCount }
 import ./life/world { ticks_per_second }
 import ./pointer
+import ./portrait { Portrait }
 import ./props { Placed }
 import ./scene { Scene }
 import ./tally { Tally }
@@ -23,10 +24,15 @@ pub var drizzle: Percent = weather.first_drizzle
 pub var stalls: StallCount = market.first_stalls
 pub var camera = Camera()
 pub var tally: Tally? = none
+pub var portrait: Portrait? = none
 
 var screen: HTMLCanvasElement? = none
 var shown: Scene? = none
 var held: Placed? = none
+var choice: Choice? = none
+
+// Whom the viewer has just asked to follow.
+type Choice = nobody | nearest_to(Vec2)
 
 pub fn show_on(canvas: HTMLCanvasElement) { @screen = canvas }
 
@@ -46,6 +52,13 @@ pub fn prop_under(at: Vec2) -> Placed? {
 }
 
 pub fn hold(prop: Placed) { @held = prop }
+
+pub fn follow(at: Vec2) {
+  @choice = :nearest_to(at)
+  @camera.close_in()
+}
+
+pub fn stop_following() { @choice = :nobody }
 
 pub fn move_camera(motion: Motion) {
   @camera.pan(vec2(F32(motion.dx), F32(motion.dy)))
@@ -84,19 +97,27 @@ fn animate(edit square: Engine, canvas: HTMLCanvasElement) {
   loop {
     now = await Window.next_frame()
     if @has_gpu != true { return }
-    ticks_due += ticks_in(now - last_frame)
+    seconds = (now - last_frame) / 1000.0
+    ticks_due += ticks_in(seconds)
     last_frame = now
     ticks = ticks_due.floor().to_int_clamped(0, ticks_per_second)
     ticks_due -= F64(ticks)
     pass_on_wishes(edit square)
     square.advance(ticks)
-
-    graphics.resize_to_display(canvas)
-    @camera.resize(vec2(F32(canvas.client_width), F32(canvas.client_height)))
+    (@tally, @portrait) = (square.tally(), square.portrait())
+    aim_camera(canvas, seconds)
     latest = square.scene()
     picture.draw(canvas, @camera.view(), latest, ticks, F32(1.0 - ticks_due))
     @shown = latest
-    @tally = square.tally()
+  }
+}
+
+// The camera holds still during a drag, or the ground would slide under the prop.
+fn aim_camera(canvas: HTMLCanvasElement, seconds: F64) {
+  graphics.resize_to_display(canvas)
+  @camera.resize(vec2(F32(canvas.client_width), F32(canvas.client_height)))
+  if @portrait is some(someone) and someone.doing != :arrived and not pointer.is_dragging {
+    @camera.chase(someone.at, F32(seconds))
   }
 }
 
@@ -107,11 +128,16 @@ fn pass_on_wishes(edit square: Engine) {
   square.set_stalls(@stalls)
   if @held is some(held) { square.place(held) }
   if not pointer.is_dragging { @held = none }
+  match @choice.take() {
+    some(:nearest_to(at)) => square.follow(at)
+    some(:nobody) => square.follow(none)
+    none => {}
+  }
 }
 
 // A hidden tab gets no frames, and a slow machine can't catch up, so a long gap is cut short.
-fn ticks_in(milliseconds: F64) -> F64 {
+fn ticks_in(seconds: F64) -> F64 {
   if @is_paused { return 0.0 }
   speed = if @is_fast { 3.0 } else { 1.0 }
-  min(milliseconds * speed, 135.0) / 1000.0 * F64(ticks_per_second)
+  min(seconds * speed, 0.135) * F64(ticks_per_second)
 }

@@ -2,7 +2,7 @@
 // umbrella.
 import gpu
 import graphics { RenderPass }
-import shading { Quad, Rgba, Vec2, black, fract, rgb, sign, sin, smoothstep, vec2 }
+import shading { Quad, Rgba, Vec2, black, fract, rgb, sign, sin, smoothstep, vec2, white }
 import ../meters { box_distance }
 import ../scene { Figure }
 import ./light { Light, shadow_slant }
@@ -34,4 +34,17 @@ fn color_at(figure: Figure, offset: Vec2, light: Light) -> Rgba {
     .mix((figure.color * lit).opaque(), if figure.is_furled { light.inside(furled) } else { 0 })
     .mix((coat * lit).opaque(), light.inside(shoulders))
     .mix((paint.hair_color(fract(figure.luck * 37)) * lit).opaque(), light.inside(head))
+}
+
+// The ring round whoever is followed goes over the roofs, so that they can't be lost under one.
+pub fn draw_ring(edit pass: RenderPass, figures: gpu.Buffer<Figure>, light: Light, lag: F32) {
+  pass.draw_quads(
+    figures,
+    :alpha,
+    figure => Quad.square(figure.place(lag), if figure.is_followed { 1.3 } else { 0 }),
+    (dot, figure) => {
+      out = (dot.position_2d() - figure.place(lag)).length()
+      white.with_alpha(light.inside((out - 0.95).abs() - 0.02 - light.pixel))
+    },
+  )
 }

@@ -46,6 +46,7 @@ pub fn Picture.draw(
     boats.draw(edit pass, gpu.Buffer.of(scene.boats), light)
     stalls.draw(edit pass, scene.counters, light)
     @town.draw_high(edit pass, light)
+    people.draw_ring(edit pass, figures, light, lag)
     rain.draw(edit pass, gpu.Buffer.of(scene.showers), light)
   })
 }

@@ -24,6 +24,10 @@ const first_hour = 15
 const ticks_per_route = 4
 const ticks_per_thought = 6
 
+// An id goes to someone else once its owner has left, so the last sight of them is kept in its
+// place.
+pub type Followed = crossing(Id) | gone(Person, Walker)
+
 // `walkers` goes by the same ids as the crowd. `late` counts those who left after their deadlines.
 pub type World {
   pub readonly crowd: Crowd,
@@ -34,6 +38,7 @@ pub type World {
   pub weather: Weather,
   pub market: Market,
   pub readonly terrain: Terrain,
+  pub readonly followed: Followed? = none,
   routes: Routes,
   rng: Rng,
 }
@@ -60,6 +65,14 @@ pub fn World.hour(self) -> F32 {
   F32((@ticks + first_hour * ticks_per_hour) % (24 * ticks_per_hour)) / F32(ticks_per_hour)
 }
 
+// Follows whoever is nearest to a point, or nobody if there's no point or no one near it.
+pub fn World.follow(edit self, point: Vec2?) {
+  @followed = none
+  at = point else return
+  nearest = @bodies().min_by(body => (body.at - at).length()) else return
+  if (nearest.at - at).length() < 2 { @followed = :crossing(nearest.id) }
+}
+
 pub fn World.tick(edit self) {
   @ticks += 1
   @weather.step(tick_seconds)
@@ -75,7 +88,7 @@ pub fn World.tick(edit self) {
     everyone.gather(me.at, edit nearby, except: me.id)
     if (@ticks + me.id) % ticks_per_thought == 0 { @think(me, nearby) }
     @walk(me, nearby)
-    if @crowd.leave(me.id) and @walkers[me.id].seconds_left < 0 { @late += 1 }
+    @see_out(me.id)
   }
 
   for k in 0..@ferries.size { @unload(k, everyone) }
@@ -97,7 +110,7 @@ fn World.bodies(self) -> List<Body> {
   bodies
 }
 
-fn World.person(self, id: Id) -> Person {
+pub fn World.person(self, id: Id) -> Person {
   @crowd.people[id] else panic("nobody in the square has this id")
 }
 
@@ -156,6 +169,13 @@ fn World.walk(edit self, me: Body, nearby: [Body]) {
   )
   @walkers[me.id].stride(meters.point(@person(me.id).at) - me.at, moved.velocity, tick_seconds)
   @walkers[me.id].weather(@person(me.id), tick_seconds)
+}
+
+fn World.see_out(edit self, id: Id) {
+  person = @person(id)
+  if not @crowd.leave(id) { return }
+  if @walkers[id].seconds_left < 0 { @late += 1 }
+  if @followed == Followed.crossing(id) { @followed = :gone(person, @walkers[id]) }
 }
 
 // A passenger steps off only where the jetty is clear, so a jam ashore holds the ferry up.

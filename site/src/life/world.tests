@@ -100,3 +100,15 @@ test "stalls across a lane hold everyone back until they're moved" {
   world.run(15)
   expect world.crowd.exited[Int(Exit.old_town)] > 50
 }
+
+test "only those who leave after their deadlines are counted late" {
+  var world = World(8)
+  world.ferries.clear()
+  for seconds_left in [-5, 5, 9] {
+    id = world.crowd.land(Exit.buses.gate(), :buses) else panic("there's room")
+    world.walkers[id].seconds_left = F32(seconds_left)
+  }
+
+  world.tick()
+  expect (world.crowd.exited.sum(), world.late) == (3, 1)
+}
