@@ -72,7 +72,7 @@ fn anticipate(offset: Vec2, closing: Vec2, gap: F32) -> Vec2 {
 // The velocity that brings someone to the host's nearer shoulder, and keeps them there.
 pub fn tuck_in(me: Body, host: Body) -> Vec2 {
   side = host.velocity.normalize_or_zero().perpendicular()
-  shoulder = host.at + side * (if side.dot(me.at - host.at) < 0 { -0.46 } else { 0.46 })
+  shoulder = host.at + side * (if side.dot(me.at - host.at) < 0 { -0.52 } else { 0.52 })
   host.velocity + at_most((shoulder - me.at) * 4, 1.2)
 }
 

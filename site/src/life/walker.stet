@@ -26,7 +26,7 @@ pub data Walker {
 pub fn Walker.new(person: Person, edit rng: Rng) -> Walker {
   (luck, vigor) = rng.float32_pair()
   pace = mix(1.2, 1.7, vigor)
-  seconds_left = seconds_to_gate(person, pace) + mix(-6, 100, F32(rng.float().pow(1.3)))
+  seconds_left = seconds_to_gate(person, pace) + mix(-16, 100, F32(rng.float()))
 
   // Those who mind the rain are likelier to have come prepared.
   dislike = mix(0.2, 1, F32(rng.float()).sqrt())
@@ -44,7 +44,7 @@ pub fn Walker.spare_seconds(self, person: Person) -> F32 {
 }
 
 // From 0 for a stroll to 1 for a run.
-pub fn Walker.hurry(self, person: Person) -> F32 { smoothstep(6, -4, @spare_seconds(person)) }
+pub fn Walker.hurry(self, person: Person) -> F32 { smoothstep(3, -6, @spare_seconds(person)) }
 
 // How they'd walk if they had the square to themselves. Nobody keeps exactly to the best route.
 pub fn Walker.wanted_velocity(self, person: Person, route: Vec2) -> Vec2 {

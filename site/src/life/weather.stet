@@ -9,6 +9,7 @@ pub type ShowerCount = Int where 0 <= it <= most_showers
 pub type Percent = Int where 0 <= it <= 100
 
 const middle = vec2(48, 24)
+const drift_speed = 0.3
 const roaming = vec2(38, 13)
 
 const birthplaces = [
@@ -32,7 +33,7 @@ pub fn Weather.set(edit self, showers: ShowerCount, drizzle: Percent) {
     @showers.push(Shower {
       center: birthplaces[k],
       radius: 1,
-      drift: direction(F32(k) * 2.4 - 0.3) * 0.3,
+      drift: direction(F32(k) * 2.4 - 0.3) * drift_speed,
     })
   }
 }
@@ -45,10 +46,21 @@ pub fn Weather.move(edit self, which: Size, to: Vec2) {
 }
 
 pub fn Weather.step(edit self, seconds: F32) {
+  centers = @showers.map(shower => shower.center)
   for k, edit shower in @showers {
     full_radius = 12 + F32(k % 3) * 1.5
     shower.radius += (full_radius - shower.radius) * seconds * 2
     shower.center += shower.drift * seconds
+
+    // Two showers that meet veer apart, so that they don't go about as one.
+    for other in centers {
+      apart = shower.center - other
+      if apart.length() < shower.radius * 1.8 {
+        shower.drift += apart.normalize_or_zero() * seconds * 0.08
+      }
+    }
+
+    shower.drift = shower.drift.normalize_or_zero() * drift_speed
 
     // A shower turns back near the edge, so it never wanders out of the viewer's reach.
     out = shower.center - middle

@@ -14,3 +14,11 @@ test "showers are still over the square after an hour" {
     expect weather.showers.all(shower => 5 < shower.center.x < 91 and 6 < shower.center.y < 42)
   }
 }
+
+test "two showers that are dropped together drift apart" {
+  var weather = Weather()
+  weather.move(0, vec2(44, 24))
+  weather.move(1, vec2(52, 24))
+  for _ in 0..500 { weather.step(0.1) }
+  expect (weather.showers[0].center - weather.showers[1].center).length() > 24
+}
