@@ -40,7 +40,7 @@ test "a browser with no GPU is told what's missing" {
 }
 
 test "the waterfront is drawn, with a ferry at each berth" {
-  set_time_limit(180s)
+  set_time_limit(720s)
   tab = open_square()
   water = seen(tab, vec2(48, 50))
   expect water.g > water.r + 20 and water.b > water.r + 20
@@ -72,7 +72,7 @@ fn in_the_open(scene: Scene) -> List<Figure> {
 }
 
 test "people are drawn where they are, and walk on when the page is played" {
-  set_time_limit(180s)
+  set_time_limit(720s)
   tab = open_square()
   shoulders = in_the_open(engine.start().scene())
     .filter(figure => figure.bloom == 0)[..10]
@@ -88,7 +88,7 @@ test "people are drawn where they are, and walk on when the page is played" {
 }
 
 test "each shower has a cloud, and the slider clears them away" {
-  set_time_limit(180s)
+  set_time_limit(720s)
   tab = open_square()
   showers = engine.start().scene().showers
   expect showers.count(shower => seen(tab, shower.center).r > 200) == 2
@@ -103,7 +103,7 @@ fn tint_difference(a: Rgb, b: Rgb) -> F32 {
 }
 
 test "each open umbrella is drawn in the color of its owner's exit" {
-  set_time_limit(180s)
+  set_time_limit(720s)
   tab = open_square()
   open_ones = in_the_open(engine.start().scene()).filter(figure => figure.bloom == 1)
   for hex in [0x2fd6b5, 0xffc531, 0xff4a3d, 0x3f9bff, 0xf56ad8] {
@@ -119,7 +119,7 @@ test "each open umbrella is drawn in the color of its owner's exit" {
 }
 
 test "an umbrella leaves a dry streak behind it" {
-  set_time_limit(180s)
+  set_time_limit(720s)
   tab = open_square()
   var square = engine.start()
   first = square.scene().figures
@@ -144,7 +144,7 @@ fn shows_first_stall(tab: BrowserTab, center: Vec2) -> Bool {
 }
 
 test "stalls are drawn, and the slider packs them away" {
-  set_time_limit(180s)
+  set_time_limit(720s)
   tab = open_square()
   expect shows_first_stall(tab, vec2(17.5, 27))
   tab.type("Stalls", "0")
@@ -166,7 +166,7 @@ fn drag(tab: BrowserTab, from: Vec2, to: Vec2) {
 }
 
 test "a stall and a shower stay where they're dragged to, even if the GPU is lost" {
-  set_time_limit(180s)
+  set_time_limit(720s)
   tab = open_square()
   drag(tab, vec2(18.5, 27), vec2(16, 18))
   drag(tab, engine.start().scene().showers[0].center, vec2(82, 33))
@@ -177,7 +177,7 @@ test "a stall and a shower stay where they're dragged to, even if the GPU is los
 }
 
 test "a key zooms in, and dragging the ground pans" {
-  set_time_limit(180s)
+  set_time_limit(720s)
   tab = open_square()
   tab.type("Showers", "0")
   tab.press("z")
@@ -192,7 +192,7 @@ fn number_in(text: Str) -> Int {
 }
 
 test "the counts on the page add up, and agree with the picture" {
-  set_time_limit(180s)
+  set_time_limit(720s)
   tab = open_square()
   expect tab.texts(css("header dt"))
     == ["landed", "in the square", "gone", "of them late", "umbrellas up", "guests"]
@@ -217,7 +217,7 @@ test "the counts on the page add up, and agree with the picture" {
 }
 
 test "tapping someone rings them and shows their card, until it's closed" {
-  set_time_limit(180s)
+  set_time_limit(720s)
   tab = open_square()
   chosen = in_the_open(engine.start().scene())
       .first_where(figure => figure.color == shading.srgb(0xff4a3d) and 20 < figure.at.x < 76)

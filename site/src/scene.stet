@@ -20,6 +20,7 @@ pub data Figure {
   bloom: F32,
   color: Rgb,
   is_furled: Bool,
+  is_guest: Bool,
   is_followed: Bool,
 }
 
@@ -76,6 +77,7 @@ fn figures_of(seen: World) -> List<Figure> {
       bloom: 1 - (1 - walker.spread).powi(2),
       color: exit_colors[Int(person.goal)],
       is_furled: walker.has_umbrella and walker.spread == 0,
+      is_guest: person.cover is :guest_of(_),
       is_followed: seen.followed == world.Followed.crossing(id),
     })
   }

@@ -31,7 +31,7 @@ pub view Signs() {
 
   for exit in Exit.all {
     <Sign
-      at={meters.point(exit.gate())}
+      at={meters.point(exit.gate()).max(vec2(0, 1.5))}
       name={exit.title}
       detail={tally.exited[Int(exit)].with_commas()}
     />

@@ -106,7 +106,7 @@ fn cabin(local: Vec2, livery: Rgb, under: Rgb, light: Light) -> Rgb {
       white_paint * (0.55 + smoothstep(0, 0.6, min(funnel, wheelhouse)) * 0.35),
       light.inside(roof),
     )
-    .mix(rgb(0.04, 0.1, 0.14).mix(lamplight * 2, light.sky.night), light.inside(skylights))
+    .mix(rgb(0.04, 0.1, 0.14).mix(lamplight * 2, light.sky.lamps), light.inside(skylights))
     .mix(rgb(0.8, 0.25, 0.04), light.inside(rafts))
     .mix(rgb(0.02, 0.05, 0.08), light.inside(wheelhouse))
     .mix(white_paint * 1.2, light.inside(wheelhouse + 0.2))

@@ -18,7 +18,7 @@ pub fn fountain(outline: Outline, at: Vec2, light: Light) -> Rgba {
   rims = light.inside(min(-outline.distance(at) - 0.4, abs(out - 0.85) - 0.12))
 
   // The basin has lamps under the water, so it doesn't go dark.
-  (water.mix(rgb(0.7, 0.85, 0.9), saturate(spray)) * (light.at(at) + light.sky.night * 0.5)).mix(
+  (water.mix(rgb(0.7, 0.85, 0.9), saturate(spray)) * (light.at(at) + light.sky.lamps * 0.5)).mix(
     stone * (0.85 + hash(vec2(floor(angle * 3.82), 1)) * 0.3) * light.at(at),
     rims,
   ).with_alpha(light.inside(outline.distance(at)))
@@ -47,8 +47,8 @@ pub fn tree(outline: Outline, at: Vec2, light: Light) -> Rgba {
 
 pub fn lamp_post(outline: Outline, at: Vec2, light: Light) -> Rgba {
   edge = outline.distance(at)
-  globe = (light.sky.color * 0.5).mix(lamplight * 2.2, light.sky.night)
+  globe = (light.sky.color * 0.5).mix(lamplight * 2.2, light.sky.lamps)
   iron = light.inside(min(abs(edge) - 0.04, edge + 0.22))
-  halo = exp(-max(edge, 0) * 2.5) * smoothstep(1.5, 0.5, edge) * light.sky.night * 0.4
+  halo = exp(-max(edge, 0) * 2.5) * smoothstep(1.5, 0.5, edge) * light.sky.lamps * 0.4
   globe.mix(rgb(0.03, 0.03, 0.03), iron * 0.9).with_alpha(max(light.inside(edge - 0.04), halo))
 }

@@ -7,7 +7,7 @@ import shading {
 }
 import ../meters
 import ../rules/plan { Exit }
-import ../scene { Scene }
+import ../scene { Figure, Scene }
 import ./paint
 
 // The part of the world that the textures of light cover.
@@ -20,8 +20,8 @@ pub const lamplight = rgb(1, 0.6, 0.24)
 // Shadows fall this way, for each meter of height.
 pub const shadow_slant = vec2(0.11, 0.15)
 
-// `night` runs from 0 by day to 1 once the lamps are fully lit.
-pub data Sky { color: Rgb, night: F32 }
+// `lamps` is how brightly they show, which is 1 at night. In this weather they're never put out.
+pub data Sky { color: Rgb, lamps: F32 }
 
 pub data Lamp { at: Vec2, color: Rgb, reach: F32 }
 
@@ -38,10 +38,10 @@ pub data Light {
 
 fn sky_at(hour: F32) -> Sky {
   sun = 0.25 - cos(hour / 24 * tau)
-  (midnight, dusk, noon) = (rgb(0.2, 0.25, 0.46), rgb(0.8, 0.62, 0.72), rgb(0.95, 1, 1.05))
+  (midnight, dusk, noon) = (rgb(0.2, 0.3, 0.52), rgb(0.68, 0.64, 0.76), rgb(0.95, 1, 1.05))
   Sky {
     color: midnight.mix(dusk, smoothstep(-0.35, 0.15, sun)).mix(noon, smoothstep(0.1, 0.7, sun)),
-    night: smoothstep(0.85, -0.1, sun),
+    lamps: 0.3 + smoothstep(0.7, -0.1, sun) * 0.7,
   }
 }
 
@@ -73,14 +73,20 @@ pub fn fixed_lamps() -> List<Lamp> {
   posts + gates + shops
 }
 
-pub fn Light.new(edit frame: Frame, scene: Scene, lamps: [Lamp], pixel: F32) -> Light {
+pub fn Light.new(
+  edit frame: Frame,
+  scene: Scene,
+  lamps: [Lamp],
+  figures: gpu.Buffer<Figure>,
+  pixel: F32,
+) -> Light {
   (sky, lit) = (sky_at(scene.hour), gpu.Buffer.of(lamps))
   rain = map_rain(edit frame, scene)
   falling = map_falling(edit frame, sky, lit, rain)
   Light {
     sky,
     falling,
-    mirrored: map_mirrored(edit frame, sky, lit),
+    mirrored: map_mirrored(edit frame, sky, lit, figures),
     rain,
     time: scene.time,
     pixel,
@@ -110,20 +116,31 @@ fn map_falling(edit frame: Frame, sky: Sky, lamps: gpu.Buffer<Lamp>, rain: Textu
       lamps,
       :add,
       lamp => Quad.square(lamp.at, lamp.reach),
-      (dot, lamp) => lamp.color.with_alpha(falloff(dot.uv, 4) * sky.night * 1.2),
+      (dot, lamp) => lamp.color.with_alpha(falloff(dot.uv, 4) * sky.lamps.powi(2) * 1.1),
     )
   })
 }
 
 // A wet street draws each reflection out into a streak.
-fn map_mirrored(edit frame: Frame, sky: Sky, lamps: gpu.Buffer<Lamp>) -> Texture {
+fn map_mirrored(
+  edit frame: Frame,
+  sky: Sky,
+  lamps: gpu.Buffer<Lamp>,
+  figures: gpu.Buffer<Figure>,
+) -> Texture {
   frame.render_to_texture(map_width, map_height, transparent, (edit pass) => {
     pass.camera = lit_area
     pass.draw_quads(
       lamps,
       :add,
       lamp => Quad.rectangle(lamp.at + vec2(0, lamp.reach * 0.25), vec2(0.6, 1.6) * lamp.reach, 0),
-      (dot, lamp) => lamp.color.with_alpha(falloff(dot.uv, 9) * sky.night),
+      (dot, lamp) => lamp.color.with_alpha(falloff(dot.uv, 9) * sky.lamps),
+    )
+    pass.draw_quads(
+      figures,
+      :add,
+      figure => Quad.rectangle(figure.at + vec2(0, 0.8), vec2(1.8, 3.2) * figure.bloom, 0),
+      (dot, figure) => figure.color.with_alpha(falloff(dot.uv, 3) * 0.17),
     )
   })
 }

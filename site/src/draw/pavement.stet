@@ -20,12 +20,12 @@ pub fn color_at(at: Vec2, light: Light, wetness: F32) -> Rgb {
   puddle = smoothstep(0.62, 0.7, noise(at * 0.23) * 0.75 + noise(at * 0.9) * 0.25)
   lean = (vec2(hash(stone + 17), hash(stone + 43)) - 0.5) * (1 - puddle)
   clouds = noise(at * 0.06 + lean * 0.2 - vec2(light.time * 0.03, 0))
-  sky = light.sky.color * rgb(0.5, 0.8, 1.2) * (0.012 + clouds * clouds * 0.05 + puddle * 0.022)
+  sky = light.sky.color * rgb(0.4, 0.75, 1.15) * (0.005 + clouds * clouds * 0.05 + puddle * 0.045)
   shine =
     (sky + light.reflection_at(at + lean * vec2(0.7, 2.5)) * 0.6) * (1 - joint * (1 - puddle) * 0.6)
 
   dry = albedo * light.at(at)
-  dry.mix(dry * rgb(0.085, 0.115, 0.17) * (1 - puddle * 0.4) + shine, wetness)
+  dry.mix(dry * rgb(0.045, 0.07, 0.115) * (1 - puddle * 0.4) + shine, wetness)
 }
 
 // Where a point is, counted in stones. They're laid in rings round the fountain, and in rows
@@ -48,5 +48,5 @@ fn mosaic(at: Vec2, light: Light) -> Rgb {
   rings = light.inside((from_seam(out / 2 + 0.125) - 0.125) * 2)
   border = light.inside(abs(out - rosette_radius + 0.25) - 0.25)
   dark = max(mix(waves, rings, light.inside(out - rosette_radius)), border)
-  rgb(0.4, 0.36, 0.31).mix(rgb(0.3, 0.27, 0.25), dark)
+  rgb(0.37, 0.38, 0.35).mix(rgb(0.24, 0.26, 0.26), dark)
 }

@@ -2,7 +2,7 @@
 // umbrella.
 import gpu
 import graphics { RenderPass }
-import shading { Quad, Rgba, Vec2, black, fract, rgb, sign, sin, smoothstep, vec2, white }
+import shading { Quad, Rgba, Vec2, fract, rgb, sign, sin, smoothstep, vec2, white }
 import ../meters { box_distance }
 import ../scene { Figure }
 import ./light { Light, shadow_slant }
@@ -26,10 +26,13 @@ fn color_at(figure: Figure, offset: Vec2, light: Light) -> Rgba {
   head = vec2(ahead - 0.03, aside).length() - 0.1
   furled = box_distance(vec2(ahead - swing * 0.1 - 0.08, aside + 0.27), vec2(0.2, 0)) - 0.035
 
-  lit = light.at(figure.at) + 0.15
+  lit = light.at(figure.at) * 0.8 + 0.4
   coat = paint.coat_color(figure.luck) * (0.7 - shoulders * 3)
   shadow = smoothstep(0.36, 0.08, (offset - shadow_slant * 0.8).length()) * 0.45
-  black.with_alpha(shadow)
+
+  // Most of a guest is hidden by the canopy, so a glow marks the shoulder that sticks out.
+  glow = if figure.is_guest { smoothstep(0.52, 0.15, offset.length()) * 0.55 } else { 0 }
+  (rgb(1, 0.85, 0.55) * glow).with_alpha(shadow)
     .mix((rgb(0.03, 0.03, 0.04) * lit).opaque(), light.inside(foot))
     .mix((figure.color * lit).opaque(), if figure.is_furled { light.inside(furled) } else { 0 })
     .mix((coat * lit).opaque(), light.inside(shoulders))

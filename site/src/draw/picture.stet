@@ -34,8 +34,8 @@ pub fn Picture.draw(
   pixel = camera.size.y / F32(frame.height)
   lamps =
     fixed_lamps() + scene.boats.flat_map(boats.deck_lamps) + scene.counters.map(stalls.lamp_of)
-  light = Light(edit frame, scene, lamps, pixel)
   figures = gpu.Buffer.of(scene.figures)
+  light = Light(edit frame, scene, lamps, figures, pixel)
   dryness = wetness.update(edit frame, figures, scene.roofs, light, F32(ticks))
   frame.render_to_screen(black, (edit pass) => {
     pass.camera = camera

@@ -20,6 +20,7 @@ pub fn ripples(at: Vec2, light: Light) -> F32 {
 }
 
 pub fn draw(edit pass: RenderPass, showers: gpu.Buffer<Shower>, light: Light) {
+  view_height = pass.camera.size.y
   pass.fill_with_alpha(:alpha, dot => {
     at = dot.position_2d()
     (pale_blue * (light.at(at) + 0.2)).with_alpha(streaks(at, light) * 0.3)
@@ -27,9 +28,9 @@ pub fn draw(edit pass: RenderPass, showers: gpu.Buffer<Shower>, light: Light) {
 
   pass.draw_quads(
     showers,
-    :alpha,
+    :premultiplied,
     shower => Quad.square(shower.center, shower.radius + 1.5),
-    (dot, shower) => cloud(shower, dot.position_2d(), light),
+    (dot, shower) => cloud(shower, dot.position_2d(), light, view_height),
   )
 }
 
@@ -44,18 +45,21 @@ fn streaks(at: Vec2, light: Light) -> F32 {
 }
 
 // A shower is a veil of mist with a dashed edge, and a little cloud in the middle to drag it by.
-fn cloud(shower: Shower, at: Vec2, light: Light) -> Rgba {
+fn cloud(shower: Shower, at: Vec2, light: Light, view_height: F32) -> Rgba {
   local = at - shower.center
   billows =
     noise(local * 0.16 + light.time * 0.07) * 0.65 + noise(local * 0.45 - light.time * 0.12) * 0.35
-  mist = shower.rain_at(at) * smoothstep(0.25, 0.9, billows) * (0.075 - light.sky.night * 0.04)
+  mist = shower.rain_at(at) * smoothstep(0.25, 0.9, billows) * light.sky.color.g * 0.06
   dashes = step(0.25, from_seam(local.y.atan2(local.x + 0.0001) * 12.732 + light.time * 0.3))
   edge = light.inside(abs(local.length() - shower.radius * 0.9) - light.pixel * 0.6) * dashes * 0.2
-  badge = distance_to_badge(local)
-  pale_blue.with_alpha(saturate(mist + edge))
-    .mix(rgb(0.01, 0.02, 0.05).with_alpha(0.8), smoothstep(0.5, -0.1, badge))
+
+  // The cloud grows less than the square does as the viewer zooms in, so that it hides less.
+  scale = min(0.25 + view_height / 84, 1)
+  badge = distance_to_badge(local / scale) * scale
+  (pale_blue.opaque() * saturate(mist + edge))
+    .mix(rgb(0.01, 0.02, 0.05).opaque(), smoothstep(0.5 * scale, -0.1, badge) * 0.8)
     .mix(
-      rgb(0.95, 0.97, 1).mix(pale_blue, smoothstep(-0.6, 1.2, local.y)).opaque(),
+      rgb(0.95, 0.97, 1).mix(pale_blue, smoothstep(-0.6, 1.2, local.y / scale)).opaque(),
       light.inside(badge),
     )
 }

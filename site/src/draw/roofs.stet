@@ -35,7 +35,7 @@ pub fn house(outline: Outline, at: Vec2, light: Light) -> Rgba {
   shade = smoothstep(0.25, -0.1, box_distance(local - chimney_at - 0.25, vec2(0.45, 0.28)))
   skylight = box_distance(local - outline.half_size * vec2(0.2 - luck * 0.4, 0.62), vec2(0.32, 0.4))
   glass = light.sky.color * rgb(0.1, 0.15, 0.2)
-    + lamplight * smoothstep(0, 0.1, light.sky.night * 0.7 - luck)
+    + lamplight * smoothstep(0, 0.1, light.sky.lamps * 0.7 - luck)
   albedo = (tiles(outline, local, light) * (1 - shade * 0.5))
     .mix(rgb(0.2, 0.16, 0.14), light.inside(chimney))
     .mix(rgb(0.02, 0.02, 0.025), light.inside(min(flue, skylight - 0.08)))

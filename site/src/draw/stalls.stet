@@ -37,14 +37,15 @@ fn Stall.color_at(self, at: Vec2, light: Light) -> Rgba {
   scallop = from_seam(slope.run / 0.45).powi(2) * 0.6
   bulb =
     light.inside(vec2(from_seam(slope.run / 0.9 + 0.5) * 0.9, slope.rise - 0.25).length() - 0.07)
-  cloth = @color.mix(rgb(0.75, 0.7, 0.6), stripe) * (0.75 + slope.facing * 0.25) * light.at(at)
+  cloth = @color.mix(rgb(0.75, 0.7, 0.6), stripe) * (0.6 + slope.facing * 0.22)
+    * light.at(at).min(rgb(1.2, 1.1, 1))
 
   // The overhang is thin enough to show the people under it.
   opacity = max(mix(0.55, 1, light.inside(overhang - slope.rise)), bulb)
   shadow =
     smoothstep(0.5, -0.3, @canopy.distance(at - vec2(0.3, 0.45))) * light.inside(slope.rise) * 0.5
   black.with_alpha(shadow).mix(
-    cloth.mix(lamplight * (0.8 + light.sky.night * 2), bulb).opaque(),
+    cloth.mix(lamplight * (0.8 + light.sky.lamps * 2), bulb).opaque(),
     light.inside(scallop - slope.rise) * opacity,
   )
 }

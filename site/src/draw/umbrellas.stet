@@ -34,7 +34,7 @@ fn color_at(figure: Figure, offset: Vec2, light: Light) -> Rgba {
   shade = (0.88 + slope * (0.12 + out * 0.22) - out * out * 0.12) * (1 - rib * 0.22)
   cloth =
     pattern(figure, around, out).mix(rgb(0.05, 0.04, 0.04), light.inside(offset.length() - 0.03))
-  lit = cloth * shade * (light.at(figure.at) * 0.75 + 0.3)
+  lit = cloth * shade * (light.at(figure.at) * 0.55 + 0.48)
 
   shadow = smoothstep(1.3, 0.6, (offset - shadow_slant * radius * 2).length() / radius) * 0.55
   black.with_alpha(shadow).mix(lit.opaque(), light.inside(offset.length() - radius * (1 - sag)))

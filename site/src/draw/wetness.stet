@@ -63,5 +63,5 @@ fn swept_by(figure: Figure, ticks: F32, at: Vec2) -> F32 {
 pub fn level_at(dryness: Texture, at: Vec2) -> F32 {
   here = dryness.sample(at / paved_area.size)
   blotch = noise(at * 0.5) * 0.5 + noise(at * 2.7) * 0.2
-  1 - max(here.r * here.r * 0.5, smoothstep(blotch, blotch + 0.3, here.g) * 0.7)
+  1 - max(here.r * here.r * 0.42, smoothstep(blotch, blotch + 0.3, here.g) * 0.7)
 }

@@ -17,9 +17,9 @@ import ./weather { Weather }
 pub const ticks_per_second = 30
 pub const tick_seconds: F32 = 1 / F32(ticks_per_second)
 
-// A day lasts eight minutes, and the first one begins in the late afternoon.
+// A day lasts eight minutes, and the first one begins in the afternoon.
 const ticks_per_hour = 20 * ticks_per_second
-const first_hour = 15
+const first_hour = 14
 
 const ticks_per_route = 4
 const ticks_per_thought = 6
