@@ -1,6 +1,6 @@
 // How someone gets through a crowd. People look ahead, and the sooner a collision would come, the
 // harder they swerve, as Karamouzas, Skinner and Guy found of real crowds in 2014.
-import shading { Vec2, sqrt, vec2 }
+import shading { Vec2, exp, sqrt, vec2 }
 import ../meters { Outline }
 import ../rules/airspace
 import ../rules/crowd { Cover }
@@ -9,6 +9,7 @@ import ./neighbors { Body }
 pub const body_radius = meters.length(crowd.body_radius)
 pub const canopy_radius = meters.length(airspace.canopy_radius)
 
+const personal_space = 2 * body_radius + 0.1
 const look_ahead_seconds: F32 = 3
 const reaction_seconds: F32 = 0.4
 const hardest_swerve: F32 = 7
@@ -16,7 +17,7 @@ const top_speed: F32 = 3.6
 
 // Where someone is, and how fast they're going, after trying for a moment to go at `wanted`.
 pub fn steer(me: Body, wanted: Vec2, others: [Body], seconds: F32) -> Body {
-  var swerve = Vec2.zero(), jostle = Vec2.zero()
+  var swerve = Vec2.zero(), jostle = Vec2.zero(), in_the_way: F32 = 0
   for other in others {
     offset = me.at - other.at
     gap = if me.is_with(other) { 2 * body_radius } else { comfortable_gap(me.cover, other.cover) }
@@ -30,11 +31,15 @@ pub fn steer(me: Body, wanted: Vec2, others: [Body], seconds: F32) -> Body {
 
     away = offset.normalize() else shading.direction(F32(me.id))
     swerve += away * (gap - offset.length()) * 9
+    if away.dot(wanted) < 0 { in_the_way += max(personal_space - offset.length(), 0) }
     jostle += away * max(2 * body_radius - offset.length(), 0) * 0.35
   }
 
+  // Nobody leans on those in front, or a queue at a barricade would become a crush.
+  patient = at_most(wanted, top_speed * exp(-in_the_way * 22))
+
   // A guest leaves the steering to the host, and only tries to keep up.
-  effort = (wanted - me.velocity) / reaction_seconds
+  effort = (patient - me.velocity) / reaction_seconds
   push = if me.cover is :guest_of(_) {
     effort * 4
   } else {
@@ -50,7 +55,7 @@ table comfortable_gap(mine: Cover, theirs: Cover) -> F32 {
   :umbrella(_) | :umbrella(_) => 2 * canopy_radius + 0.22
   :umbrella(_) | _            => canopy_radius + body_radius
   _            | :umbrella(_) => canopy_radius + body_radius
-  _            | _            => 2 * body_radius + 0.1
+  _            | _            => personal_space
 }
 
 // The swerve away from someone, if the two are on course to come within `gap`.

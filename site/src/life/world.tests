@@ -112,3 +112,14 @@ test "only those who leave after their deadlines are counted late" {
   world.tick()
   expect (world.crowd.exited.sum(), world.late) == (3, 1)
 }
+
+test "hundreds queue at a barricade without being crushed" {
+  set_time_limit(600s)
+  var world = World(1)
+  world.market.move(0, vec2(46.2, 7.1))
+  world.market.move(1, vec2(49.8, 7.1))
+  world.run(75)
+  queue = world.bodies().filter(body => (body.at - vec2(48, 8)).length() < 12)
+  expect queue.size > 250
+  expect queue.all(a => queue.all(b => a.id == b.id or (a.at - b.at).length() > 0.25))
+}
