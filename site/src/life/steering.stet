@@ -16,7 +16,7 @@ const hardest_swerve: F32 = 7
 const top_speed: F32 = 3.6
 
 // Where someone is, and how fast they're going, after trying for a moment to go at `wanted`.
-pub fn steer(me: Body, wanted: Vec2, others: [Body], seconds: F32) -> Body {
+pub fn steer(me: Body, wanted: Vec2, others: [Body], seconds: F32, insists: Bool = false) -> Body {
   var swerve = Vec2.zero(), jostle = Vec2.zero(), in_the_way: F32 = 0
   for other in others {
     offset = me.at - other.at
@@ -35,8 +35,8 @@ pub fn steer(me: Body, wanted: Vec2, others: [Body], seconds: F32) -> Body {
     jostle += away * max(2 * body_radius - offset.length(), 0) * 0.35
   }
 
-  // Nobody leans on those in front, or a queue at a barricade would become a crush.
-  patient = at_most(wanted, top_speed * exp(-in_the_way * 22))
+  // People seldom lean on those in front, or a queue at a barricade would become a crush.
+  patient = if insists { wanted } else { at_most(wanted, top_speed * exp(-in_the_way * 22)) }
 
   // A guest leaves the steering to the host, and only tries to keep up.
   effort = (patient - me.velocity) / reaction_seconds

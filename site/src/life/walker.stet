@@ -1,6 +1,6 @@
 // What the rules don't need to know about someone: their temperament, their hurry and their stride.
 import random { Rng }
-import shading { Vec2, mix, noise, smoothstep, vec2 }
+import shading { Vec2, fract, mix, noise, smoothstep, vec2 }
 import ../meters
 import ../rules/crowd { Id, Person }
 
@@ -53,6 +53,9 @@ pub fn Walker.wanted_velocity(self, person: Person, route: Vec2) -> Vec2 {
   drag: F32 = if person.is_open() { 0.92 } else { 1 }
   route.rotate(vec2(1, wander).normalize_or_zero()) * (@pace * drag * (1 + @hurry(person) * 0.9))
 }
+
+// Everyone presses on for a moment now and then, or those who meet in a gap would defer for ever.
+pub fn Walker.insists(self) -> Bool { fract(@seconds_left / 10 + @luck) < 0.08 }
 
 pub fn Walker.stride(edit self, step: Vec2, velocity: Vec2, seconds: F32) {
   (@last_step, @velocity) = (step, velocity)

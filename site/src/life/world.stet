@@ -161,7 +161,7 @@ fn World.walk(edit self, me: Body, nearby: [Body]) {
     @walkers[me.id].wanted_velocity(person, @route_of(me.id))
   }
 
-  moved = steering.steer(me, wanted, nearby, tick_seconds)
+  moved = steering.steer(me, wanted, nearby, tick_seconds, insists: @walkers[me.id].insists())
   @crowd.step(
     me.id,
     meters.nearest_spot(steering.keep_out_of(@terrain.solids, me.at, moved.at)),

@@ -123,3 +123,26 @@ test "hundreds queue at a barricade without being crushed" {
   expect queue.size > 250
   expect queue.all(a => queue.all(b => a.id == b.id or (a.at - b.at).length() > 0.25))
 }
+
+test "people who meet from both sides of a narrow gap sort themselves out" {
+  set_time_limit(600s)
+  var world = World(6)
+  world.ferries.clear()
+  world.market.move(0, vec2(31.296, 7.649))
+  world.market.move(1, vec2(33.599, 10.155))
+  world.run(2)
+  standoff = [
+    (vec2(33.251, 6.24), Exit.station),
+    (vec2(33.712, 6.24), Exit.trams),
+    (vec2(34.196, 6.24), Exit.old_town),
+    (vec2(33.499, 6.688), Exit.old_town),
+    (vec2(33.999, 6.678), Exit.old_town),
+  ]
+  for (at, goal) in standoff {
+    id = world.crowd.land(meters.nearest_spot(at), goal) else panic("there's room")
+    world.walkers[id] = Walker { luck: F32(id) / 5, seconds_left: 0, velocity: Vec2.zero() }
+  }
+
+  world.run(120)
+  expect world.crowd.present() == 0
+}
