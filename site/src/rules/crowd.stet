@@ -93,6 +93,9 @@ pub fn Crowd.present(self) -> Int { @people.count(person => person is not none) 
 
 // Returns none if the square is full, or if there's no pavement there.
 pub fn Crowd.land(edit self, at: Spot, goal: Exit) -> Id? {
+  claim @exited == old @exited and moves_nobody_but(result, self, old self)
+  claim (result is none)
+    == (not plan.has_space_for(at, body_radius) or every slot in old @people { slot is not none })
   claim if result is some(id) {
     (old @people)[id] is none and @people[id] == Person { at, goal } and @landed == old @landed + 1
   } else {
@@ -111,7 +114,7 @@ pub fn Crowd.leave(edit self, id: Id) -> Bool {
   spec before = (old @people)[id]
   claim result == (before is some(person) and person.goal.is_reached_from(person.at))
   claim if result { @people[id] is none } else { identical(self, old self) }
-  claim @landed == old @landed
+  claim @landed == old @landed and moves_nobody_but(id, self, old self)
   claim every exit: Exit {
     @exited[Int(exit)]
       == (old @exited)[Int(exit)] + (if result and before?.goal == exit { 1 } else { 0 })
@@ -131,10 +134,17 @@ pub fn Crowd.leave(edit self, id: Id) -> Bool {
 // Takes one step, or stands still if there's no pavement there. An umbrella that has no room at the
 // end of the step snaps shut.
 pub fn Crowd.step(edit self, id: Id, wish: Spot, stalls: [Shape]) {
+  claim moves_nobody_but(id, self, old self)
+  claim has_same_counts(self, old self)
   spec before = (old @people)[id]
   claim if before is some(was) {
     @people[id]?.goal == was.goal
       and @people[id]?.at == (if plan.has_space_for(wish, body_radius) { wish } else { was.at })
+  }
+
+  // A step never opens an umbrella.
+  claim every other: Id {
+    canopy_of(@people[other]) is none or canopy_of((old @people)[other]) is not none
   }
 
   // A guest leaves as soon as a step doesn't bring them closer to their own gate.
@@ -181,6 +191,7 @@ fn Crowd.move(edit self, id: Id, to: Spot) {
 
 // Opens someone's umbrella if there's room for it, and returns whether it did.
 pub fn Crowd.open(edit self, id: Id, stalls: [Shape]) -> Bool {
+  claim moves_nobody(self, old self) and has_same_counts(self, old self)
   claim result
     == ((old @people)[id] is some(person)
       and person.cover is :bare
@@ -196,6 +207,9 @@ pub fn Crowd.open(edit self, id: Id, stalls: [Shape]) -> Bool {
 }
 
 pub fn Crowd.fold(edit self, id: Id) {
+  claim moves_nobody(self, old self) and has_same_counts(self, old self)
+  claim canopy_of(@people[id]) is none
+
   person = @people[id] else return
   if not person.is_open() { return }
   @part(id)
@@ -221,6 +235,7 @@ fn is_anyone_under(people: [Person?], owner: Id, at: Spot) -> Bool {
 
 // Tucks someone in under an open umbrella that has no guest yet, and returns whether it did.
 pub fn Crowd.join(edit self, guest: Id, host: Id) -> Bool {
+  claim moves_nobody(self, old self) and has_same_counts(self, old self)
   claim result
     == ((old @people)[guest] is some(person)
       and person.cover is :bare
@@ -240,7 +255,8 @@ pub fn Crowd.join(edit self, guest: Id, host: Id) -> Bool {
 // Parts someone from their guest or their host. The umbrella stays open.
 pub fn Crowd.part(edit self, id: Id) {
   claim guest_of(@people[id]) is none and host_of(@people[id]) is none
-  claim is_same_but_for_guests(self, old self)
+  claim moves_nobody(self, old self) and has_same_counts(self, old self)
+  claim every other: Id { canopy_of(@people[other]) == canopy_of((old @people)[other]) }
 
   person = @people[id] else return
   other_id = person.companion() else return
@@ -272,10 +288,18 @@ spec fn guest_of(slot: Person?) -> Id? {
   if slot is some(person) and person.cover is :umbrella(guest) { guest } else { none }
 }
 
-spec fn is_same_but_for_guests(a: Crowd, b: Crowd) -> Bool {
-  a.landed == b.landed
-    and a.exited == b.exited
-    and every id: Id { a.people[id]?.alone() == b.people[id]?.alone() }
+spec fn has_same_counts(now: Crowd, before: Crowd) -> Bool {
+  now.landed == before.landed and now.exited == before.exited
+}
+
+spec fn moves_nobody(now: Crowd, before: Crowd) -> Bool { moves_nobody_but(none, now, before) }
+
+spec fn moves_nobody_but(mover: Id?, now: Crowd, before: Crowd) -> Bool {
+  every id: Id {
+    mover == id
+      or (now.people[id]?.at == before.people[id]?.at
+        and now.people[id]?.goal == before.people[id]?.goal)
+  }
 }
 
 spec fn canopy_of(slot: Person?) -> Spot? {
