@@ -236,3 +236,56 @@ test "tapping someone rings them and shows their card, until it's closed" {
   expect not tab.is_visible("To the Station")
   expect difference(seen(tab, on_the_ring), rgb(255, 255, 255)) > 100
 }
+
+test "a guest glows at the rim of the host's umbrella" {
+  set_time_limit(720s)
+  tab = open_square()
+  opening = engine.start().scene()
+  guest = in_the_open(opening).first_where(figure => figure.is_guest) else panic("there's no guest")
+  host = opening.figures
+      .filter(figure => figure.bloom > 0)
+      .min_by(figure => (figure.at - guest.at).length())
+    else panic("there's no host")
+  glow = seen(tab, guest.place(1) + (guest.at - host.at).normalize_or_zero() * 0.28)
+  expect glow.r > 140 and glow.r > glow.b + 15
+}
+
+test "awnings, arcades, flower beds and lamps are drawn" {
+  set_time_limit(720s)
+  tab = open_square()
+  (awning, arcade, bed) =
+    (seen(tab, vec2(9.25, 8)), seen(tab, vec2(5.6, 35)), seen(tab, vec2(48, 38.9)))
+  expect awning.g > awning.r + 20
+  expect arcade.g > 100 and arcade.g > arcade.r + 8
+  expect bed.r > 100
+  expect seen(tab, vec2(13.15, 22)).r > 170
+}
+
+test "rain streaks the roofs, until it's turned off" {
+  set_time_limit(720s)
+  tab = open_square()
+  tab.type("Drizzle", "0")
+  drag(tab, engine.start().scene().showers[0].center, vec2(10, 2))
+  along_the_roofs = List.filled_by(10, k => vec2(13 + F32(k) * 0.3, 4))
+  wet = along_the_roofs.map(at => seen(tab, at).b)
+  tab.type("Showers", "0")
+  wait(40ms)
+
+  // The mist lightens them all about equally, and a drop stands out from that.
+  gains = List.filled_by(10, k => wet[k] - seen(tab, along_the_roofs[k]).b)
+  expect gains.any(high => gains.any(low => high > low + 30))
+}
+
+test "fast forward brings nightfall, and the Petrel sails" {
+  set_time_limit(720s)
+  tab = open_square()
+  by_day = seen(tab, vec2(28, 4))
+  tab.set_frame_rate(25)
+  tab.click("Fast forward")
+  tab.click("Play")
+  let_pass(tab, 22s)
+  expect seen(tab, vec2(28, 4)).r < by_day.r * 0.8
+  berth = seen(tab, vec2(26, 49.9))
+  expect berth.b > berth.r
+  expect tab.texts(css(".afloat"))[0] == "Petrel 2,000 aboard"
+}
