@@ -63,6 +63,12 @@ pub type Crowd {
       0 <= id < capacity and canopy_of(@people[id]) == spot
     }
   }
+  // Each kind of change has just one way in, which has that change's rule. These also bind any
+  // method that's added later.
+  claim every method except [open] { opens_no_umbrella(self, old self) }
+  claim every method except [join] { takes_in_no_guest(self, old self) }
+  claim every pub method except [land, leave, step] { moves_nobody(self, old self) }
+  claim every pub method except [land, leave] { has_same_counts(self, old self) }
 
 pub fn Person.is_open(self) -> Bool { @cover is :umbrella(_) }
 
@@ -93,7 +99,8 @@ pub fn Crowd.present(self) -> Int { @people.count(person => person is not none) 
 
 // Returns none if the square is full, or if there's no pavement there.
 pub fn Crowd.land(edit self, at: Spot, goal: Exit) -> Id? {
-  claim @exited == old @exited and moves_nobody_but(result, self, old self)
+  claim @exited == old @exited
+  claim every other: Id { result == other or @people[other] == (old @people)[other] }
   claim (result is none)
     == (not plan.has_space_for(at, body_radius) or every slot in old @people { slot is not none })
   claim if result is some(id) {
@@ -114,7 +121,7 @@ pub fn Crowd.leave(edit self, id: Id) -> Bool {
   spec before = (old @people)[id]
   claim result == (before is some(person) and person.goal.is_reached_from(person.at))
   claim if result { @people[id] is none } else { identical(self, old self) }
-  claim @landed == old @landed and moves_nobody_but(id, self, old self)
+  claim @landed == old @landed and spares_bystanders(id, self, old self)
   claim every exit: Exit {
     @exited[Int(exit)]
       == (old @exited)[Int(exit)] + (if result and before?.goal == exit { 1 } else { 0 })
@@ -134,17 +141,13 @@ pub fn Crowd.leave(edit self, id: Id) -> Bool {
 // Takes one step, or stands still if there's no pavement there. An umbrella that has no room at the
 // end of the step snaps shut.
 pub fn Crowd.step(edit self, id: Id, wish: Spot, stalls: [Shape]) {
-  claim moves_nobody_but(id, self, old self)
-  claim has_same_counts(self, old self)
+  claim spares_bystanders(id, self, old self)
   spec before = (old @people)[id]
   claim if before is some(was) {
     @people[id]?.goal == was.goal
       and @people[id]?.at == (if plan.has_space_for(wish, body_radius) { wish } else { was.at })
-  }
-
-  // A step never opens an umbrella.
-  claim every other: Id {
-    canopy_of(@people[other]) is none or canopy_of((old @people)[other]) is not none
+  } else {
+    identical(self, old self)
   }
 
   // A guest leaves as soon as a step doesn't bring them closer to their own gate.
@@ -177,6 +180,7 @@ fn Crowd.move(edit self, id: Id, to: Spot) {
   }
 
   claim if (old @people)[id] is some(was) { @people[id] == Person { ..was, at: to } }
+  claim every other: Id { other == id or @people[other] == (old @people)[other] }
 
   person = @people[id] else return
   if person.is_open() {
@@ -191,7 +195,7 @@ fn Crowd.move(edit self, id: Id, to: Spot) {
 
 // Opens someone's umbrella if there's room for it, and returns whether it did.
 pub fn Crowd.open(edit self, id: Id, stalls: [Shape]) -> Bool {
-  claim moves_nobody(self, old self) and has_same_counts(self, old self)
+  claim every other: Id { other == id or @people[other] == (old @people)[other] }
   claim result
     == ((old @people)[id] is some(person)
       and person.cover is :bare
@@ -207,8 +211,12 @@ pub fn Crowd.open(edit self, id: Id, stalls: [Shape]) -> Bool {
 }
 
 pub fn Crowd.fold(edit self, id: Id) {
-  claim moves_nobody(self, old self) and has_same_counts(self, old self)
-  claim canopy_of(@people[id]) is none
+  claim spares_bystanders(id, self, old self)
+  claim if canopy_of((old @people)[id]) is none {
+    identical(self, old self)
+  } else {
+    @people[id]?.cover == Cover.bare
+  }
 
   person = @people[id] else return
   if not person.is_open() { return }
@@ -235,7 +243,10 @@ fn is_anyone_under(people: [Person?], owner: Id, at: Spot) -> Bool {
 
 // Tucks someone in under an open umbrella that has no guest yet, and returns whether it did.
 pub fn Crowd.join(edit self, guest: Id, host: Id) -> Bool {
-  claim moves_nobody(self, old self) and has_same_counts(self, old self)
+  claim every other: Id {
+    other == guest or other == host or @people[other] == (old @people)[other]
+  }
+
   claim result
     == ((old @people)[guest] is some(person)
       and person.cover is :bare
@@ -254,9 +265,8 @@ pub fn Crowd.join(edit self, guest: Id, host: Id) -> Bool {
 
 // Parts someone from their guest or their host. The umbrella stays open.
 pub fn Crowd.part(edit self, id: Id) {
-  claim guest_of(@people[id]) is none and host_of(@people[id]) is none
-  claim moves_nobody(self, old self) and has_same_counts(self, old self)
-  claim every other: Id { canopy_of(@people[other]) == canopy_of((old @people)[other]) }
+  claim @people[id] == unshared((old @people)[id])
+  claim spares_bystanders(id, self, old self)
 
   person = @people[id] else return
   other_id = person.companion() else return
@@ -292,13 +302,44 @@ spec fn has_same_counts(now: Crowd, before: Crowd) -> Bool {
   now.landed == before.landed and now.exited == before.exited
 }
 
-spec fn moves_nobody(now: Crowd, before: Crowd) -> Bool { moves_nobody_but(none, now, before) }
-
-spec fn moves_nobody_but(mover: Id?, now: Crowd, before: Crowd) -> Bool {
+spec fn moves_nobody(now: Crowd, before: Crowd) -> Bool {
   every id: Id {
-    mover == id
-      or (now.people[id]?.at == before.people[id]?.at
-        and now.people[id]?.goal == before.people[id]?.goal)
+    now.people[id]?.at == before.people[id]?.at and now.people[id]?.goal == before.people[id]?.goal
+  }
+}
+
+spec fn opens_no_umbrella(now: Crowd, before: Crowd) -> Bool {
+  every id: Id {
+    canopy_of(now.people[id]) is none or canopy_of(before.people[id]) is not none
+  }
+}
+
+spec fn takes_in_no_guest(now: Crowd, before: Crowd) -> Bool {
+  every id: Id {
+    host_of(now.people[id]) is none or host_of(now.people[id]) == host_of(before.people[id])
+  }
+}
+
+// All that can happen to anyone but the actor is that they stop sharing with the actor.
+spec fn spares_bystanders(actor: Id, now: Crowd, before: Crowd) -> Bool {
+  every id: Id {
+    id == actor
+      or now.people[id] == before.people[id]
+      or (companion_of(before.people[id]) == actor
+        and now.people[id] == unshared(before.people[id]))
+  }
+}
+
+spec fn companion_of(slot: Person?) -> Id? {
+  if host_of(slot) is some(host) { host } else { guest_of(slot) }
+}
+
+// A host who stops sharing keeps the umbrella up, and a guest is left in the rain.
+spec fn unshared(slot: Person?) -> Person? {
+  person = try slot
+  match person.cover {
+    :umbrella(_) => Person { ..person, cover: :umbrella(none) }
+    :guest_of(_) | :bare => Person { ..person, cover: :bare }
   }
 }
 
