@@ -152,10 +152,23 @@ pub fn Crowd.step(edit self, id: Id, wish: Spot, stalls: [Shape]) {
 
   // A guest leaves as soon as a step doesn't bring them closer to their own gate.
   claim if before is some(was) and @people[id] is some(now) and now.cover is :guest_of(_) {
-    now.at.distance_squared(was.goal.gate()) < was.at.distance_squared(was.goal.gate())
+    is_nearer_gate(now, was)
   }
 
   claim if canopy_of(@people[id]) is some(at) { are_clear_of(stalls, at, canopy_radius) }
+
+  // An umbrella stays up exactly when it touches no wall, stall or other umbrella.
+  claim if before is some(was) and @people[id] is some(now) {
+    now.is_open() == (was.is_open() and touches_nothing(old @people, id, now.at, stalls))
+  }
+
+  // Two go on sharing exactly when they're still in reach, and the one who stepped is a host whose
+  // umbrella is still up, or a guest who got closer.
+  claim if before is some(was) and @people[id] is some(now) and companion_of(was) is some(other) {
+    (companion_of(now) == other)
+      == (is_in_reach(now.at, (old @people)[other])
+        and (if was.is_open() { now.is_open() } else { is_nearer_gate(now, was) }))
+  }
 
   person = @people[id] else return
   to = if plan.has_space_for(wish, body_radius) { wish } else { person.at }
@@ -347,14 +360,22 @@ spec fn canopy_of(slot: Person?) -> Spot? {
   if slot is some(person) and person.is_open() { person.at } else { none }
 }
 
+spec fn is_nearer_gate(now: Person, was: Person) -> Bool {
+  now.at.distance_squared(was.goal.gate()) < was.at.distance_squared(was.goal.gate())
+}
+
 // An umbrella has room to open if it would hit no wall, stall, stranger or other umbrella.
 spec fn has_room(people: [Person?], owner: Id, at: Spot, stalls: [Shape]) -> Bool {
+  touches_nothing(people, owner, at, stalls) and every id, slot in people {
+    if id != owner and slot is some(other) { not at.is_within(canopy_radius, other.at) }
+  }
+}
+
+// Once it's up, it's above people's heads.
+spec fn touches_nothing(people: [Person?], owner: Id, at: Spot, stalls: [Shape]) -> Bool {
   plan.has_space_for(at, canopy_radius)
     and are_clear_of(stalls, at, canopy_radius)
     and every id, slot in people {
-      if id != owner and slot is some(other) {
-        not at.is_within(canopy_radius, other.at)
-          and not (other.is_open() and would_overlap(at, other.at))
-      }
+      if id != owner and canopy_of(slot) is some(other) { not would_overlap(at, other) }
     }
 }

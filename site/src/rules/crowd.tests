@@ -59,6 +59,16 @@ test "an umbrella that's carried into another snaps shut" {
   expect crowd.people[0]?.is_open() == true
 }
 
+test "an umbrella is carried over a stranger's head, but snaps shut at a stall" {
+  var crowd = crowd_at([spot(0, 0), spot(1000, 0)])
+  stall = Shape { center: spot(2500, 0), half_width: 1000, half_depth: 1000 }
+  expect crowd.open(0, [stall])
+  crowd.step(0, spot(900, 0), [stall])
+  expect covers(crowd) == [:umbrella(none), :bare]
+  crowd.step(0, spot(901, 0), [stall])
+  expect covers(crowd) == [:bare, :bare]
+}
+
 // Person 0 is the host, 1 is the guest, and 2 stands just as near on the other side.
 fn sharing() -> Crowd {
   var crowd = crowd_at([spot(0, 0), spot(700, 0), spot(-700, 0)])
