@@ -1,6 +1,6 @@
 // Where the open umbrellas are. It's a grid whose cells are too small to hold the middles of two,
 // so looking for room takes 25 cells however large the crowd is.
-import ./geometry { Spot }
+import ./geometry { Spot, is_in_circle, squared_gap }
 
 pub const canopy_radius = 600
 pub const canopy_span = 2 * canopy_radius
@@ -89,6 +89,23 @@ pub fn Airspace.vacate(edit self, spot: Spot) {
 }
 
 // ## For the proofs
+
+// No spot on the ground is under two canopies that are said not to overlap.
+pub proof fn no_spot_is_under_both(a: Spot, b: Spot, spot: Spot) {
+  claim if is_in_circle(spot, a, canopy_radius) and is_in_circle(spot, b, canopy_radius) {
+    would_overlap(a, b)
+  }
+
+  square_of_difference(a.x - spot.x, b.x - spot.x)
+  square_of_difference(a.y - spot.y, b.y - spot.y)
+  prove squared_gap(a, b) <= 2 * squared_gap(a, spot) + 2 * squared_gap(b, spot)
+}
+
+proof fn square_of_difference(a: Int, b: Int) {
+  claim (a - b) * (a - b) <= 2 * a * a + 2 * b * b
+
+  prove (a + b) * (a + b) >= 0
+}
 
 // Whatever is at `other` leaves room for the owner's umbrella at `spot`.
 spec fn Airspace.lets_open(self, owner: Int, spot: Spot, other: Spot) -> Bool {

@@ -1,7 +1,7 @@
 // Everyone in the square, and the rules that they can't break. Other modules decide what people
 // would like to do, but they can only change a Crowd through these methods.
 import ./airspace { Airspace, canopy_radius, would_overlap }
-import ./geometry { Shape, Spot, are_clear_of }
+import ./geometry { Shape, Spot, are_clear_of, squared_gap }
 import ./plan { Exit, exit_count }
 
 pub const capacity = 3000
@@ -361,7 +361,7 @@ spec fn canopy_of(slot: Person?) -> Spot? {
 }
 
 spec fn is_nearer_gate(now: Person, was: Person) -> Bool {
-  now.at.distance_squared(was.goal.gate()) < was.at.distance_squared(was.goal.gate())
+  squared_gap(now.at, was.goal.gate()) < squared_gap(was.at, was.goal.gate())
 }
 
 // An umbrella has room to open if it would hit no wall, stall, stranger or other umbrella.

@@ -31,3 +31,70 @@ pub fn Shape.is_clear_of(self, spot: Spot, radius: Length) -> Bool {
 pub fn are_clear_of(shapes: [Shape], spot: Spot, radius: Length) -> Bool {
   shapes.all(shape => shape.is_clear_of(spot, radius))
 }
+
+// ## For the claims
+// These are written apart from the code above, so that a slip there can't change them too.
+
+pub spec fn squared_gap(a: Spot, b: Spot) -> Int {
+  (a.x - b.x) * (a.x - b.x) + (a.y - b.y) * (a.y - b.y)
+}
+
+pub spec fn is_in_circle(spot: Spot, center: Spot, radius: Int) -> Bool {
+  squared_gap(center, spot) < radius * radius
+}
+
+spec fn is_in_rectangle(spot: Spot, shape: Shape) -> Bool {
+  shape.center.x - shape.half_width <= spot.x <= shape.center.x + shape.half_width
+    and shape.center.y - shape.half_depth <= spot.y <= shape.center.y + shape.half_depth
+}
+
+pub proof fn within_is_in_circle(center: Spot, radius: Length, spot: Spot) {
+  claim center.is_within(radius, spot) == is_in_circle(spot, center, radius)
+}
+
+// A circle is clear of some shapes exactly when it reaches no part of any of them.
+pub proof fn clear_means_out_of_reach(shapes: [Shape], spot: Spot, radius: Length) {
+  claim are_clear_of(shapes, spot, radius)
+    == every shape in shapes { not reaches(spot, radius, shape) }
+
+  prove every shape in shapes {
+    shape.is_clear_of(spot, radius) == not reaches(spot, radius, shape)
+  } by {
+    clear_of_one(shape, spot, radius)
+  }
+}
+
+spec fn reaches(center: Spot, radius: Length, shape: Shape) -> Bool {
+  any part: Spot {
+    is_in_rectangle(part, shape) and is_in_circle(part, center, shape.rounding + radius)
+  }
+}
+
+proof fn clear_of_one(shape: Shape, spot: Spot, radius: Length) {
+  claim shape.is_clear_of(spot, radius) == not reaches(spot, radius, shape)
+
+  // It all turns on the part of the rectangle that's nearest.
+  nearest = Spot {
+    x: min(max(spot.x, shape.center.x - shape.half_width), shape.center.x + shape.half_width),
+    y: min(max(spot.y, shape.center.y - shape.half_depth), shape.center.y + shape.half_depth),
+  }
+
+  prove is_in_rectangle(nearest, shape)
+  same_square(spot.x - nearest.x, max((spot.x - shape.center.x).abs() - shape.half_width, 0))
+  same_square(spot.y - nearest.y, max((spot.y - shape.center.y).abs() - shape.half_depth, 0))
+  prove shape.is_clear_of(spot, radius) == not is_in_circle(nearest, spot, shape.rounding + radius)
+  prove every part: Spot {
+    if is_in_rectangle(part, shape) { squared_gap(spot, nearest) <= squared_gap(spot, part) }
+  } by {
+    smaller_square(spot.x - nearest.x, spot.x - part.x)
+    smaller_square(spot.y - nearest.y, spot.y - part.y)
+  }
+}
+
+proof fn same_square(a: Int, b: Int) {
+  claim if a == b or a == -b { a * a == b * b }
+}
+
+proof fn smaller_square(a: Int, b: Int) {
+  claim if 0 <= a <= b or b <= a <= 0 { a * a <= b * b }
+}
