@@ -42,6 +42,10 @@ pub type World {
   routes: Routes,
   rng: Rng,
 }
+  // Only a tick touches the crowd or the ferries, so nothing can go round its claims.
+  claim every pub method except [tick] {
+    identical(@crowd, old @crowd) and identical(@ferries, old @ferries)
+  }
 
 pub fn World.new(seed: Int) -> World {
   terrain = Terrain()
@@ -74,6 +78,11 @@ pub fn World.follow(edit self, point: Vec2?) {
 }
 
 pub fn World.tick(edit self) {
+  // The crowd is always told of the stalls just as they stand.
+  claim before Crowd.open(_, _, stalls) { stalls == old @market.counters }
+  claim before Crowd.step(_, _, _, stalls) { stalls == old @market.counters }
+  claim @market.counters == old @market.counters
+
   @ticks += 1
   @weather.step(tick_seconds)
   for edit boat in @ferries { boat.step(tick_seconds) }

@@ -146,3 +146,34 @@ test "people who meet from both sides of a narrow gap sort themselves out" {
   world.run(120)
   expect world.crowd.present() == 0
 }
+
+// A world with no ferries, where it's pouring. Someone who hates that stands at each of the places.
+fn downpour_on(places: [Vec2]) -> World {
+  var world = World(9)
+  world.ferries.clear()
+  world.weather.set(0, 100)
+  for at in places {
+    id = world.crowd.land(meters.nearest_spot(at), :station) else panic("there's room")
+    world.walkers[id] = Walker { has_umbrella: true, dislike: 1 }
+  }
+
+  world
+}
+
+fn World.are_open(self) -> List<Bool> { @bodies().map(body => body.cover is :umbrella(_)) }
+
+// The routes haven't heard of the stall yet, so neither knows that its canopy would keep them dry.
+test "nobody opens an umbrella into a stall that has just been wheeled up" {
+  var world = downpour_on([vec2(20 + 1.9 + 0.6, 33), vec2(20 - 1.9 - 0.599, 33)])
+  world.market.move(0, vec2(20, 33))
+  for body in world.bodies() { world.think(body, []) }
+  expect world.are_open() == [true, false]
+}
+
+test "an umbrella snaps shut within a tick of a stall being dropped on it" {
+  var world = downpour_on([vec2(20, 33), vec2(26, 33)])
+  expect world.crowd.open(0, []) and world.crowd.open(1, [])
+  world.market.move(0, vec2(20, 33))
+  world.tick()
+  expect world.are_open() == [false, true]
+}
