@@ -21,6 +21,10 @@ pub type Voyage = arriving(out: F32) | docked | leaving(out: F32)
 pub data Ferry { berth: Berth, voyage: Voyage, aboard: Size = passengers }
 
 pub fn Ferry.step(edit self, seconds: F32) {
+  // It only sails away empty, and only takes on passengers at the far end.
+  claim if (old self).is_empty_if_leaving() { @is_empty_if_leaving() }
+  claim @aboard == if (old self).is_at_far_end() { passengers } else { old @aboard }
+
   sailed = seconds / sailing_seconds
   match @voyage {
     :arriving(out) => @voyage = if out > sailed { :arriving(out - sailed) } else { :docked }
@@ -56,3 +60,9 @@ pub fn Ferry.center(self) -> Vec2 {
 
 // It turns slowly enough that neither end swings into a jetty.
 pub fn Ferry.angle(self) -> F32 { @berth.seaward * 0.47 * (@out().powi(2) * 4).tanh() }
+
+// ## For the claims
+
+pub spec fn Ferry.is_at_far_end(self) -> Bool { @voyage is :leaving(out) and not (out < 1) }
+
+pub spec fn Ferry.is_empty_if_leaving(self) -> Bool { @voyage is not :leaving(_) or @aboard == 0 }

@@ -42,6 +42,8 @@ pub type World {
   routes: Routes,
   rng: Rng,
 }
+  // No ferry sails off with anyone still aboard.
+  claim every boat in @ferries { boat.is_empty_if_leaving() }
   // Only a tick touches the crowd or the ferries, so nothing can go round its claims.
   claim every pub method except [tick] {
     identical(@crowd, old @crowd) and identical(@ferries, old @ferries)
@@ -82,6 +84,11 @@ pub fn World.tick(edit self) {
   claim before Crowd.open(_, _, stalls) { stalls == old @market.counters }
   claim before Crowd.step(_, _, _, stalls) { stalls == old @market.counters }
   claim @market.counters == old @market.counters
+
+  // Everyone who boards a ferry is still aboard or has landed, and nobody else lands.
+  claim @passengers_so_far()
+    == (old self).passengers_so_far()
+      + ferry.passengers * (old @ferries).count(boat => boat.is_at_far_end())
 
   @ticks += 1
   @weather.step(tick_seconds)
@@ -189,6 +196,8 @@ fn World.see_out(edit self, id: Id) {
 
 // A passenger steps off only where the jetty is clear, so a jam ashore holds the ferry up.
 fn World.unload(edit self, which: Int, everyone: Neighbors) {
+  claim @passengers_so_far() == (old self).passengers_so_far()
+
   var nearby = List<Body>()
   for jetty in @ferries[which].jetties() {
     if not @ferries[which].is_unloading() or not @rng.chance(0.3) { continue }
@@ -200,4 +209,10 @@ fn World.unload(edit self, which: Int, everyone: Neighbors) {
     @walkers[id] = Walker(@person(id), edit @rng)
     @ferries[which].aboard -= 1
   }
+}
+
+// ## For the claims
+
+spec fn World.passengers_so_far(self) -> Int {
+  @crowd.landed + @ferries.sum(boat => Int(boat.aboard))
 }

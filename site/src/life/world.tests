@@ -10,10 +10,57 @@ test "people cross from the ferries to every exit, and none goes missing" {
   world.run(50)
   expect world.crowd.landed > 1000
   expect world.crowd.exited.all(count => count >= 10)
-  expect world.ferries.sum(boat => Int(boat.aboard))
-      + world.crowd.present()
-      + world.crowd.exited.sum()
-    == 3000
+  expect world.headcount() == 3000
+}
+
+// Everyone who's aboard, in the square or counted at an exit.
+fn World.headcount(self) -> Int {
+  @ferries.sum(boat => Int(boat.aboard)) + @crowd.present() + @crowd.exited.sum()
+}
+
+test "none goes missing when the ferries come back with a second load" {
+  set_time_limit(180s)
+  var world = World(10), boarded = 30 + 120
+  world.ferries[0].aboard = 30
+  world.ferries[1].aboard = 120
+  for _ in 0..65 * ticks_per_second {
+    before = world.ferries
+    world.tick()
+    for k, boat in world.ferries {
+      if before[k].voyage is :leaving(_) and boat.voyage is :arriving(_) { boarded += 2000 }
+      if before[k].voyage is :arriving(_) and boat.voyage is :arriving(_) {
+        expect boat.aboard == 2000
+      }
+    }
+
+    expect world.headcount() == boarded
+  }
+
+  expect boarded == 4150
+  expect world.ferries.all(boat => boat.is_unloading() and boat.aboard < 1950)
+}
+
+test "passengers stay aboard while the square is full, and land as places come free" {
+  set_time_limit(180s)
+  var world = World(11)
+
+  // They stand well back from the jetties, and too far from the exits for anyone to get out yet.
+  for k in 0..5000 {
+    if world.crowd.present() == capacity { break }
+    _ = world.crowd.land(
+      meters.nearest_spot(vec2(10 + F32(k % 125) * 0.6, 14 + F32(k / 125) * 0.6)),
+      :station,
+    )
+  }
+
+  world.run(1)
+  expect (world.crowd.present(), world.crowd.landed) == (3000, 3000)
+  expect world.ferries.map(boat => boat.aboard) == [1000, 2000]
+
+  for id in 0..5 { world.crowd.step(id, Exit.station.gate(), []) }
+  world.run(1)
+  expect (world.crowd.present(), world.crowd.landed, world.crowd.exited.sum()) == (3000, 3005, 5)
+  expect world.headcount() == 6000
 }
 
 // Of the people in an area who have umbrellas, how many in a hundred have them up.
