@@ -3,6 +3,8 @@ import shading { Vec2 }
 import ../rules/crowd { Cover, Id }
 import ../rules/geometry
 
+part proofs/neighbors
+
 // Nobody notices anyone who's farther away than this.
 pub const sight_meters = 2
 
@@ -19,22 +21,58 @@ pub fn Body.is_with(self, other: Body) -> Bool { @host == other.id or other.host
 pub type Neighbors { pub readonly bodies: List<Body>, starts: List<Int> }
 
 pub fn Neighbors.of(bodies: [Body]) -> Neighbors {
+  // Sorting loses nobody, and lists nobody twice.
+  claim every body in bodies {
+    any kept in result.bodies { kept.id == body.id }
+  }
+
+  claim if bodies.all_distinct(body => body.id) { result.bodies.all_distinct(body => body.id) }
+
   var starts = List.filled(columns * rows + 1, 0), sorted = List<Body>()
-  for body in bodies { starts[cell_of(body.at)] += 1 }
-  for cell in 1..starts.size { starts[cell] += starts[cell - 1] }
+  for k, body in bodies {
+    invariant every c in 0..starts.size { starts[c] == count_in(bodies[..k], c) }
+
+    starts[cell_of(body.at)] += 1
+  }
+
+  proof counts_add_up(bodies, 0)
+  for cell in 1..starts.size {
+    invariant every c in 0..starts.size {
+      starts[c] == if c < cell { count_through(bodies, c) } else { count_in(bodies, c) }
+    }
+
+    proof counts_add_up(bodies, cell)
+    starts[cell] += starts[cell - 1]
+  }
 
   // Each cell's count now marks its end, and comes down to its start as the cell is filled.
   sorted.extend(bodies)
-  for body in bodies {
+  for k, body in bodies {
+    invariant every c in 0..starts.size {
+      starts[c] == count_through(bodies, c) - count_in(bodies[..k], c)
+    }
+
+    invariant every j in 0..k {
+      0 <= place_of(bodies, j) < sorted.size and sorted[place_of(bodies, j)].id == bodies[j].id
+    }
+
+    prove every j in 0..k { place_of(bodies, j) != place_of(bodies, k) } by {
+      places_differ(bodies, j, k)
+    }
+
     cell = cell_of(body.at)
+    prove starts[cell] - 1 == place_of(bodies, k)
     starts[cell] -= 1
     sorted[starts[cell]] = body
   }
 
+  proof none_is_repeated(bodies, sorted)
   Neighbors { bodies: sorted, starts }
 }
 
 fn cell_of(at: Vec2) -> Int {
+  claim 0 <= result < columns * rows
+
   (at.y / sight_meters).to_int_clamped(0, rows - 1) * columns
     + (at.x / sight_meters).to_int_clamped(0, columns - 1)
 }

@@ -1,0 +1,74 @@
+// Why the counting sort in `Neighbors.of` gives each body a place of its own.
+part of neighbors
+
+spec fn count_in(bodies: [Body], cell: Int) -> Int {
+  bodies.count(body => cell_of(body.at) == cell)
+}
+
+spec fn count_through(bodies: [Body], cell: Int) -> Int {
+  bodies.count(body => cell_of(body.at) <= cell)
+}
+
+// Where the sort puts body k. Each cell is filled from its end.
+spec fn place_of(bodies: [Body], k: Int) -> Int {
+  require 0 <= k < bodies.size
+
+  cell = cell_of(bodies[k].at)
+  count_through(bodies, cell) - count_in(bodies[..k], cell) - 1
+}
+
+proof fn counts_add_up(bodies: [Body], cell: Int) {
+  claim count_through(bodies, cell) == count_through(bodies, cell - 1) + count_in(bodies, cell)
+
+  if bodies.size > 0 { counts_add_up(bodies[..bodies.size - 1], cell) }
+}
+
+proof fn counts_grow(bodies: [Body], low: Int, high: Int) {
+  claim if low <= high { count_through(bodies, low) <= count_through(bodies, high) }
+
+  if bodies.size > 0 { counts_grow(bodies[..bodies.size - 1], low, high) }
+}
+
+proof fn later_counts_include(bodies: [Body], k: Int, end: Int) {
+  require 0 <= k < end <= bodies.size
+  decreases end
+  claim count_in(bodies[..k], cell_of(bodies[k].at))
+    < count_in(bodies[..end], cell_of(bodies[k].at))
+
+  if end > k + 1 { later_counts_include(bodies, k, end - 1) }
+}
+
+proof fn place_is_in_cell(bodies: [Body], k: Int) {
+  require 0 <= k < bodies.size
+  claim count_through(bodies, cell_of(bodies[k].at) - 1)
+    <= place_of(bodies, k)
+    < count_through(bodies, cell_of(bodies[k].at))
+
+  counts_add_up(bodies, cell_of(bodies[k].at))
+  later_counts_include(bodies, k, bodies.size)
+}
+
+proof fn places_differ(bodies: [Body], j: Int, k: Int) {
+  require 0 <= j < k < bodies.size
+  claim place_of(bodies, j) != place_of(bodies, k)
+
+  later_counts_include(bodies, j, k)
+  place_is_in_cell(bodies, j)
+  place_is_in_cell(bodies, k)
+  counts_grow(bodies, cell_of(bodies[j].at), cell_of(bodies[k].at) - 1)
+  counts_grow(bodies, cell_of(bodies[k].at), cell_of(bodies[j].at) - 1)
+}
+
+// A list that has everyone, and is no longer, has no room for anyone twice.
+proof fn none_is_repeated(bodies: [Body], sorted: [Body]) {
+  require sorted.size == bodies.size
+  require every body in bodies {
+    any kept in sorted { kept.id == body.id }
+  }
+
+  claim if bodies.all_distinct(body => body.id) { sorted.all_distinct(body => body.id) }
+
+  if bodies.all_distinct(body => body.id) {
+    pigeonhole(bodies, body => body.id, sorted.map(body => body.id))
+  }
+}
