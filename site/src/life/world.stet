@@ -2,7 +2,9 @@
 import random { Rng }
 import shading { Vec2, vec2 }
 import ../meters
-import ../rules/crowd { Crowd, Id, Person, capacity }
+import ../rules/airspace { canopy_radius }
+import ../rules/crowd { Crowd, Id, Person, canopy_of, capacity, host_of, is_nearer_gate }
+import ../rules/geometry { Shape, are_clear_of }
 import ../rules/plan { Exit }
 import ./ferry { Ferry }
 import ./manners
@@ -85,6 +87,11 @@ pub fn World.tick(edit self) {
   claim before Crowd.step(_, _, _, stalls) { stalls == old @market.counters }
   claim @market.counters == old @market.counters
 
+  // No umbrella is left open over a stall, and every guest is nearer to their own gate.
+  claim every id: Id {
+    is_in_order(@crowd.people[id], (old @crowd.people)[id], @market.counters)
+  }
+
   // Everyone who boards a ferry is still aboard or has landed, and nobody else lands.
   claim @passengers_so_far()
     == (old self).passengers_so_far()
@@ -100,19 +107,49 @@ pub fn World.tick(edit self) {
 
   everyone = Neighbors.of(@bodies())
   var nearby = List<Body>()
-  for me in everyone.bodies {
+  for turn, me in everyone.bodies {
+    invariant every id: Id {
+      (old @crowd.people)[id] is not none or @crowd.people[id] is none
+    }
+
+    invariant every k, body in everyone.bodies {
+      if k < turn {
+        is_in_order(@crowd.people[body.id], (old @crowd.people)[body.id], @market.counters)
+      } else {
+        is_unmoved(@crowd.people[body.id], (old @crowd.people)[body.id])
+      }
+    }
+
     everyone.gather(me.at, edit nearby, except: me.id)
     if (@ticks + me.id) % ticks_per_thought == 0 { @think(me, nearby) }
     @walk(me, nearby)
     @see_out(me.id)
   }
 
-  for k in 0..@ferries.size { @unload(k, everyone) }
+  for k in 0..@ferries.size {
+    invariant every id: Id {
+      is_in_order(@crowd.people[id], (old @crowd.people)[id], @market.counters)
+    }
+
+    @unload(k, everyone)
+  }
 }
 
 fn World.bodies(self) -> List<Body> {
+  claim every id: Id {
+    @crowd.people[id] is none or any body in result { body.id == id }
+  }
+
+  claim result.all_distinct(body => body.id)
+
   var bodies = List<Body>()
   for id, slot in @crowd.people {
+    invariant every done in 0..id {
+      @crowd.people[done] is none or any body in bodies { body.id == done }
+    }
+
+    invariant bodies.all_distinct(body => body.id) and every body in bodies { body.id < id }
+
     person = slot else continue
     bodies.push(Body {
       id,
@@ -135,6 +172,9 @@ fn World.route_of(self, id: Id) -> Vec2 {
 }
 
 fn World.think(edit self, me: Body, nearby: [Body]) {
+  claim is_unmoved(@crowd.people[me.id], (old @crowd.people)[me.id])
+  claim leaves_others_be(me.id, @crowd, old @crowd)
+
   (person, route) = (@person(me.id), @route_of(me.id))
   edit walker = @walkers[me.id]
   walker.rain = if @terrain.is_roofed(me.at) { 0 } else { @weather.rain_at(me.at) }
@@ -152,6 +192,9 @@ fn World.think(edit self, me: Body, nearby: [Body]) {
 
 // The rules part a guest who isn't getting closer. This has them go sooner if the host turns aside.
 fn World.consider_hosts(edit self, me: Body, route: Vec2, nearby: [Body]) {
+  claim is_unmoved(@crowd.people[me.id], (old @crowd.people)[me.id])
+  claim leaves_others_be(me.id, @crowd, old @crowd)
+
   person = @person(me.id)
   edit walker = @walkers[me.id]
   is_keen = manners.wants_a_host(person, walker)
@@ -170,6 +213,9 @@ fn World.consider_hosts(edit self, me: Body, route: Vec2, nearby: [Body]) {
 }
 
 fn World.walk(edit self, me: Body, nearby: [Body]) {
+  claim is_in_order(@crowd.people[me.id], (old @crowd.people)[me.id], @market.counters)
+  claim leaves_others_be(me.id, @crowd, old @crowd)
+
   person = @person(me.id)
   wanted = if nearby.first_where(other => other.id == me.host) is some(host) {
     steering.tuck_in(me, host)
@@ -188,6 +234,9 @@ fn World.walk(edit self, me: Body, nearby: [Body]) {
 }
 
 fn World.see_out(edit self, id: Id) {
+  claim @crowd.people[id] is none or @crowd.people[id] == (old @crowd.people)[id]
+  claim leaves_others_be(id, @crowd, old @crowd)
+
   person = @person(id)
   if not @crowd.leave(id) { return }
   if @walkers[id].seconds_left < 0 { @late += 1 }
@@ -197,9 +246,12 @@ fn World.see_out(edit self, id: Id) {
 // A passenger steps off only where the jetty is clear, so a jam ashore holds the ferry up.
 fn World.unload(edit self, which: Int, everyone: Neighbors) {
   claim @passengers_so_far() == (old self).passengers_so_far()
+  claim only_adds_newcomers(@crowd, old @crowd)
 
   var nearby = List<Body>()
   for jetty in @ferries[which].jetties() {
+    invariant only_adds_newcomers(@crowd, old @crowd)
+
     if not @ferries[which].is_unloading() or not @rng.chance(0.3) { continue }
     at = vec2(meters.length(jetty + @rng.between(-1600, 1600)), 45.7)
     everyone.gather(at, edit nearby)
@@ -215,4 +267,36 @@ fn World.unload(edit self, which: Int, everyone: Neighbors) {
 
 spec fn World.passengers_so_far(self) -> Int {
   @crowd.landed + @ferries.sum(boat => Int(boat.aboard))
+}
+
+// Someone's umbrella is clear of the stalls if it's up, and they've got closer if they're a guest.
+spec fn is_in_order(now: Person?, before: Person?, stalls: [Shape]) -> Bool {
+  person = now else return true
+  match person.cover {
+    :bare => true
+    :umbrella(_) => are_clear_of(stalls, person.at, canopy_radius)
+    :guest_of(_) => before is some(was) and is_nearer_gate(person, was)
+  }
+}
+
+spec fn is_unmoved(now: Person?, before: Person?) -> Bool {
+  now?.at == before?.at and now?.goal == before?.goal
+}
+
+// Someone's turn moves nobody else, opens or folds nobody else's umbrella, and makes nobody else a
+// guest.
+spec fn leaves_others_be(actor: Id, now: Crowd, before: Crowd) -> Bool {
+  every id: Id {
+    id == actor
+      or (is_unmoved(now.people[id], before.people[id])
+        and canopy_of(now.people[id]) == canopy_of(before.people[id])
+        and (host_of(now.people[id]) is none or host_of(before.people[id]) is not none))
+  }
+}
+
+spec fn only_adds_newcomers(now: Crowd, before: Crowd) -> Bool {
+  every id: Id {
+    now.people[id] == before.people[id]
+      or (before.people[id] is none and now.people[id]?.cover == crowd.Cover.bare)
+  }
 }

@@ -303,7 +303,7 @@ pub proof fn guests_never_share(crowd: Crowd, a: Id, b: Id) {
   claim if a != b and host_of(crowd.people[a]) is some(host) { host_of(crowd.people[b]) != host }
 }
 
-spec fn host_of(slot: Person?) -> Id? {
+pub spec fn host_of(slot: Person?) -> Id? {
   if slot is some(person) and person.cover is :guest_of(host) { host } else { none }
 }
 
@@ -356,11 +356,11 @@ spec fn unshared(slot: Person?) -> Person? {
   }
 }
 
-spec fn canopy_of(slot: Person?) -> Spot? {
+pub spec fn canopy_of(slot: Person?) -> Spot? {
   if slot is some(person) and person.is_open() { person.at } else { none }
 }
 
-spec fn is_nearer_gate(now: Person, was: Person) -> Bool {
+pub spec fn is_nearer_gate(now: Person, was: Person) -> Bool {
   squared_gap(now.at, was.goal.gate()) < squared_gap(was.at, was.goal.gate())
 }
 
