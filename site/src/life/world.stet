@@ -216,6 +216,13 @@ fn World.walk(edit self, me: Body, nearby: [Body]) {
   claim is_in_order(@crowd.people[me.id], (old @crowd.people)[me.id], @market.counters)
   claim leaves_others_be(me.id, @crowd, old @crowd)
 
+  // Nobody goes on steering by a stranger's umbrella after a step that brought them no closer.
+  claim if @walkers.get(me.id) is some(walker) and walker.host is not none {
+    @crowd.people[me.id] is some(now)
+      and (old @crowd.people)[me.id] is some(was)
+      and is_nearer_gate(now, was)
+  }
+
   person = @person(me.id)
   wanted = if nearby.first_where(other => other.id == me.host) is some(host) {
     steering.tuck_in(me, host)
@@ -229,6 +236,9 @@ fn World.walk(edit self, me: Body, nearby: [Body]) {
     meters.nearest_spot(steering.keep_out_of(@terrain.solids, me.at, moved.at)),
     @market.counters,
   )
+
+  // The crowd has parted a guest who got no closer, but they'd still steer for the host's shoulder.
+  if not person.is_brought_closer_by(@person(me.id).at) { @walkers[me.id].host = none }
   @walkers[me.id].stride(meters.point(@person(me.id).at) - me.at, moved.velocity, tick_seconds)
   @walkers[me.id].weather(@person(me.id), tick_seconds)
 }

@@ -94,6 +94,11 @@ test "strangers share umbrellas for seconds at a time, and each tick brings ever
     before = world.crowd.people
     world.tick()
     for id, slot in world.crowd.people {
+      // It goes for anyone who's steering by an umbrella, whether or not they count as its guest.
+      if world.walkers[id].host is not none and slot is some(now) and before[id] is some(was) {
+        expect distance_to_gate(now) < distance_to_gate(was)
+      }
+
       if slot is some(now) and now.cover is :guest_of(_) and before[id] is some(was) {
         expect distance_to_gate(now) < distance_to_gate(was)
         shared_ticks += 1
@@ -223,4 +228,14 @@ test "an umbrella snaps shut within a tick of a stall being dropped on it" {
   world.market.move(0, vec2(20, 33))
   world.tick()
   expect world.are_open() == [false, true]
+}
+
+test "a guest who's being led away from their gate lets go, and doesn't tag along" {
+  var world = downpour_on([vec2(48, 33), vec2(48.7, 33)])
+  expect world.crowd.open(0, []) and world.crowd.join(1, 0)
+  world.walkers[0].velocity = vec2(0, 1.5)
+  world.walkers[1] = Walker { dislike: 1, host: 0, velocity: vec2(0, 1.5) }
+  world.tick()
+  expect world.person(1).cover is :bare
+  expect world.walkers[1].host is none
 }
