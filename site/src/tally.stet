@@ -14,6 +14,10 @@ pub data Tally {
 }
 
 pub fn Tally.of(counted: World) -> Tally {
+  // The page is given the crowd's own counts, and they add up.
+  claim result.landed == counted.crowd.landed and result.exited == counted.crowd.exited
+  claim result.landed == result.present + result.exited.sum()
+
   crowd = counted.crowd
   Tally {
     landed: crowd.landed,

@@ -239,3 +239,61 @@ test "a guest who's being led away from their gate lets go, and doesn't tag alon
   expect world.person(1).cover is :bare
   expect world.walkers[1].host is none
 }
+
+// The crowd goes by one guest to an umbrella, but it's the world that has to turn the others away.
+test "whoever finds that an umbrella is taken gives it up within a fifth of a second" {
+  set_time_limit(180s)
+  var world = World(12), ticks_in_vain = List.filled(capacity, 0), disappointments = 0
+  world.weather.set(0, 100)
+  for _ in 0..20 * ticks_per_second {
+    hosts = world.walkers.map(walker => walker.host)
+    world.tick()
+    for me in world.bodies() {
+      if me.host != hosts[me.id] { ticks_in_vain[me.id] = 0 }
+      is_taken = me.host is some(host)
+        and world.crowd.people[host]?.cover is some(:umbrella(some(guest)))
+        and guest != me.id
+      ticks_in_vain[me.id] = if is_taken { ticks_in_vain[me.id] + 1 } else { 0 }
+      expect ticks_in_vain[me.id] <= 6
+      if ticks_in_vain[me.id] == 1 { disappointments += 1 }
+    }
+  }
+
+  expect disappointments > 10
+}
+
+// The crowd only looks at where a step ends, so a long one could cross a wall. This measures in
+// meters, and so shares none of the rules' geometry.
+test "with stalls flying about, nobody leaps or walks into a counter, and no canopy cuts one" {
+  set_time_limit(180s)
+  var world = World(13), rng = random.new(13), brushes = 0
+  world.market.set(market.most_stalls)
+  world.weather.set(0, 100)
+  for second in 0..30 {
+    (x, y) = rng.float32_pair()
+    world.market.move(second % market.most_stalls, vec2(10 + x * 76, 25 + y * 15))
+    counters = world.market.outlines()
+    for tick in 0..ticks_per_second {
+      before = world.crowd.people
+      world.tick()
+      for me in world.bodies() {
+        // A newcomer may have the id of someone who left in this very tick.
+        if world.walkers[me.id].walked == 0 { continue }
+        from = meters.point((before[me.id] else panic("only a newcomer wasn't here")).at)
+        expect (me.at - from).length() < 0.6
+        for counter in counters {
+          if not counter.is_near(me.at, 0.7) { continue }
+
+          // People notice within four ticks that a stall has moved.
+          if tick >= 4 and counter.distance(from) > 0 { expect counter.distance(me.at) > 0 }
+          if me.cover is :umbrella(_) {
+            expect counter.distance(me.at) > 0.599
+            brushes += 1
+          }
+        }
+      }
+    }
+  }
+
+  expect brushes > 10
+}
