@@ -6,8 +6,15 @@ import ./life/weather { Percent, ShowerCount }
 import ./life/world { World, ticks_per_second }
 import ./portrait { Portrait }
 import ./props { Placed }
+import ./rules/crowd { Crowd }
 import ./scene { Scene }
 import ./tally { Tally }
+
+// Whatever the page asks for, people only land, move, open umbrellas and share them during a tick.
+claim never uses Crowd.land except [World.tick]
+claim never uses Crowd.step except [World.tick]
+claim never uses Crowd.open except [World.tick]
+claim never uses Crowd.join except [World.tick]
 
 pub unique type Engine { world: World }
 
