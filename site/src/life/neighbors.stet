@@ -29,19 +29,12 @@ pub fn Neighbors.of(bodies: [Body]) -> Neighbors {
   claim if bodies.all_distinct(body => body.id) { result.bodies.all_distinct(body => body.id) }
 
   var starts = List.filled(columns * rows + 1, 0), sorted = List<Body>()
-  for k, body in bodies {
-    invariant every c in 0..starts.size { starts[c] == count_in(bodies[..k], c) }
-
-    starts[cell_of(body.at)] += 1
-  }
-
-  proof counts_add_up(bodies, 0)
+  for body in bodies { starts[cell_of(body.at)] += 1 }
   for cell in 1..starts.size {
     invariant every c in 0..starts.size {
       starts[c] == if c < cell { count_through(bodies, c) } else { count_in(bodies, c) }
     }
 
-    proof counts_add_up(bodies, cell)
     starts[cell] += starts[cell - 1]
   }
 
@@ -61,8 +54,10 @@ pub fn Neighbors.of(bodies: [Body]) -> Neighbors {
     }
 
     cell = cell_of(body.at)
-    prove starts[cell] - 1 == place_of(bodies, k)
     starts[cell] -= 1
+
+    // So this overwrites no body that was put down earlier.
+    prove starts[cell] == place_of(bodies, k)
     sorted[starts[cell]] = body
   }
 

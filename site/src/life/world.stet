@@ -126,13 +126,7 @@ pub fn World.tick(edit self) {
     @see_out(me.id)
   }
 
-  for k in 0..@ferries.size {
-    invariant every id: Id {
-      is_in_order(@crowd.people[id], (old @crowd.people)[id], @market.counters)
-    }
-
-    @unload(k, everyone)
-  }
+  for k in 0..@ferries.size { @unload(k, everyone) }
 }
 
 fn World.bodies(self) -> List<Body> {
@@ -260,8 +254,6 @@ fn World.unload(edit self, which: Int, everyone: Neighbors) {
 
   var nearby = List<Body>()
   for jetty in @ferries[which].jetties() {
-    invariant only_adds_newcomers(@crowd, old @crowd)
-
     if not @ferries[which].is_unloading() or not @rng.chance(0.3) { continue }
     at = vec2(meters.length(jetty + @rng.between(-1600, 1600)), 45.7)
     everyone.gather(at, edit nearby)

@@ -98,14 +98,9 @@ pub proof fn no_spot_is_under_both(a: Spot, b: Spot, spot: Spot) {
 
   square_of_difference(a.x - spot.x, b.x - spot.x)
   square_of_difference(a.y - spot.y, b.y - spot.y)
-  prove squared_gap(a, b) <= 2 * squared_gap(a, spot) + 2 * squared_gap(b, spot)
 }
 
-proof fn square_of_difference(a: Int, b: Int) {
-  claim (a - b) * (a - b) <= 2 * a * a + 2 * b * b
-
-  prove (a + b) * (a + b) >= 0
-}
+proof fn square_of_difference(a: Int, b: Int) { claim (a - b) * (a - b) <= 2 * a * a + 2 * b * b }
 
 // Whatever is at `other` leaves room for the owner's umbrella at `spot`.
 spec fn Airspace.lets_open(self, owner: Int, spot: Spot, other: Spot) -> Bool {

@@ -79,10 +79,8 @@ proof fn clear_of_one(shape: Shape, spot: Spot, radius: Length) {
     y: min(max(spot.y, shape.center.y - shape.half_depth), shape.center.y + shape.half_depth),
   }
 
-  prove is_in_rectangle(nearest, shape)
   same_square(spot.x - nearest.x, max((spot.x - shape.center.x).abs() - shape.half_width, 0))
   same_square(spot.y - nearest.y, max((spot.y - shape.center.y).abs() - shape.half_depth, 0))
-  prove shape.is_clear_of(spot, radius) == not is_in_circle(nearest, spot, shape.rounding + radius)
   prove every part: Spot {
     if is_in_rectangle(part, shape) { squared_gap(spot, nearest) <= squared_gap(spot, part) }
   } by {

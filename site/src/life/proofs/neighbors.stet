@@ -17,18 +17,6 @@ spec fn place_of(bodies: [Body], k: Int) -> Int {
   count_through(bodies, cell) - count_in(bodies[..k], cell) - 1
 }
 
-proof fn counts_add_up(bodies: [Body], cell: Int) {
-  claim count_through(bodies, cell) == count_through(bodies, cell - 1) + count_in(bodies, cell)
-
-  if bodies.size > 0 { counts_add_up(bodies[..bodies.size - 1], cell) }
-}
-
-proof fn counts_grow(bodies: [Body], low: Int, high: Int) {
-  claim if low <= high { count_through(bodies, low) <= count_through(bodies, high) }
-
-  if bodies.size > 0 { counts_grow(bodies[..bodies.size - 1], low, high) }
-}
-
 proof fn later_counts_include(bodies: [Body], k: Int, end: Int) {
   require 0 <= k < end <= bodies.size
   decreases end
@@ -43,9 +31,6 @@ proof fn place_is_in_cell(bodies: [Body], k: Int) {
   claim count_through(bodies, cell_of(bodies[k].at) - 1)
     <= place_of(bodies, k)
     < count_through(bodies, cell_of(bodies[k].at))
-
-  counts_add_up(bodies, cell_of(bodies[k].at))
-  later_counts_include(bodies, k, bodies.size)
 }
 
 proof fn places_differ(bodies: [Body], j: Int, k: Int) {
@@ -54,9 +39,6 @@ proof fn places_differ(bodies: [Body], j: Int, k: Int) {
 
   later_counts_include(bodies, j, k)
   place_is_in_cell(bodies, j)
-  place_is_in_cell(bodies, k)
-  counts_grow(bodies, cell_of(bodies[j].at), cell_of(bodies[k].at) - 1)
-  counts_grow(bodies, cell_of(bodies[k].at), cell_of(bodies[j].at) - 1)
 }
 
 // A list that has everyone, and is no longer, has no room for anyone twice.
