@@ -15,23 +15,42 @@ It's written in Stet, and needs a browser that has WebGPU.
 
 ## Its rules
 
-The people are kept in a `Crowd`, in whole millimeters, and other code can only change that through its methods.
+The people are kept in a `Crowd`, in whole millimeters, and other code can only change that through its methods. The page changes it only by `World.tick`, which gives each person one turn. The claims are on those two.
 
 ### Proved
 
-- **An umbrella opens only where there's room for it.** One that's tried opens exactly when its owner is uncovered and it would reach no wall, no stall's counter, no other open umbrella and nobody else's head. No two open umbrellas ever overlap, and none reaches over a wall. One that's still open after a step is clear of the stalls that the step was told of.
+- **An umbrella opens only where there's room for it.**
+  - There's one way to open one. It works exactly when the owner is uncovered and the umbrella would reach no wall, no stall's counter, no other open umbrella and nobody else's head. The stalls that count are the market's, as they stand at that tick.
+  - No two open umbrellas ever overlap, and none reaches over a wall. After every tick, none is over a counter.
+  - A step leaves one up exactly when it's clear of walls, counters and other umbrellas. Nothing that one person does opens or folds anyone else's.
 - **An umbrella shelters at most one guest.** A guest is always within reach of an open umbrella, and nobody else is its guest.
-- **A guest leaves when the shared route stops bringing them closer.** Whoever is still a guest after a step is strictly nearer to their own gate than before it, in a straight line. Nothing but their own step moves them.
-- **Everyone who lands is either in the square or counted at an exit.** They're counted out only at their own exit, and until then they're never in a wall or the harbor.
+- **A guest leaves when the shared route stops bringing them closer.**
+  - Whoever is a guest after a tick is strictly nearer to their own gate than before it, in a straight line.
+  - A guest's step keeps their place exactly when it gets them closer and ends within reach. A host's step keeps the guest exactly when the umbrella stays up and within reach.
+  - Someone whose step gets them no closer also forgets the umbrella that they were making for.
+- **Everyone who lands is either in the square or counted at an exit.**
+  - They're counted out only at their own exit, and until then they never stand in anything that the plan marks as a wall or as water.
+  - Everyone who boards a ferry is still aboard or has landed, on every crossing and however full the square is. No ferry sails away with anyone aboard.
+  - The counts that the page is given of those who've landed, are in the square and have gone always add up.
+- **The geometry under those rules.** A circle is "clear of" a shape exactly when it reaches no part of it, and no spot is under two canopies that "don't overlap".
+
+### Where the proofs stop
+
+- They're about ticks that finish. That a tick doesn't panic is only tested. It checks as it runs that indexes are in range, and that anyone whom it looks up is in the square.
+- They say what happens when someone tries something, and not that anyone tries. A world where nobody landed, opened an umbrella or shared one would keep them all.
+- Heads matter only at the moment of opening. After that a stranger may pass under a canopy, or walk beside it, without being its guest or being kept dry.
+- They look at where a step ends, and not at the way there. They don't keep bodies apart, or out of stalls.
+- A stall can be dropped on someone. Their umbrella shuts at the next tick, so not while the page is paused, and they walk out from under it.
+- They end at the world's state and those three counts, and say nothing of what's drawn.
 
 ### Only tested
 
-- The geometry that those claims share with the code: distances, the shapes of the plan, and where each exit is.
-- That the world uses the rules as it should. Each tick brings every guest closer, guests stay for seconds at a time, and each passenger who leaves a ferry lands.
-- All of the behavior: finding routes, swerving, queuing, hurrying, waiting under roofs, choosing a host and when to fold. Stalls hold people back, and in the layouts that were tried everyone who wasn't walled in got out.
-- The weather, the ferries, the camera, dragging with a mouse, and what the page shows. Its tests run the shaders and look in the picture for each kind of thing. Pinching and the wheel aren't tested.
-
-The picture can lag the rules a little: a folded canopy takes a seventh of a second to shrink, and may brush another meanwhile. A stall can be dropped on someone, who then walks out from under it.
+- The plan itself: that its water covers the harbor, and where each exit and gate is.
+- That people do land, open umbrellas, share them for seconds at a time and get counted out, that the ferries come back, and that landing resumes when a full square has room.
+- That steps are too short to cross a wall, that people don't walk into a counter that has stood for four ticks, and that someone gives up an umbrella that's taken within a fifth of a second.
+- All of the behavior: finding routes, swerving, queuing, hurrying, waiting under roofs, choosing a host and when to fold. In the layouts that were tried, everyone who wasn't walled in got out.
+- That the scene has each person, canopy and stall where the rules do, and the counts of umbrellas, guests and latecomers. The picture can lag a little: a folded canopy takes up to five ticks, a sixth of a second, to shrink, and may brush another meanwhile.
+- The weather, the camera, dragging with a mouse, and what the page shows. Its tests run the shaders and look in the picture for each kind of thing. Pinching and the wheel aren't tested.
 
 ## The code
 
@@ -40,7 +59,7 @@ It's all in site/src.
 | | |
 |-|-|
 | rules/ | The plan of the square and the proved rules. Start with crowd.stet. |
-| life/ | What people want and how they move, with the ferries, the weather and the market. world.stet ticks it all. |
+| life/ | What people want and how they move, with the ferries, the weather and the market. world.stet ticks it all, and has the claims about a whole tick. |
 | engine.stet | Runs the world as Wasm, and gives the page a `Scene`, a `Tally` and a `Portrait`. |
 | draw/ | The shaders, which picture.stet calls from the ground up. There are no images. |
 | app.stet | The page. stage.stet has its state and its frame loop, and pointer.stet its input. |
