@@ -100,6 +100,11 @@ pub proof fn no_spot_is_under_both(a: Spot, b: Spot, spot: Spot) {
   square_of_difference(a.y - spot.y, b.y - spot.y)
 }
 
+// Nor do they ask for more room than that, so two may stand rim to rim.
+pub proof fn rims_may_touch(a: Spot, b: Spot) {
+  claim would_overlap(a, b) == is_in_circle(b, a, 2 * canopy_radius)
+}
+
 proof fn square_of_difference(a: Int, b: Int) { claim (a - b) * (a - b) <= 2 * a * a + 2 * b * b }
 
 // Whatever is at `other` leaves room for the owner's umbrella at `spot`.

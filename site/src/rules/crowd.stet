@@ -1,7 +1,7 @@
 // Everyone in the square, and the rules that they can't break. Other modules decide what people
 // would like to do, but they can only change a Crowd through these methods.
 import ./airspace { Airspace, canopy_radius, would_overlap }
-import ./geometry { Shape, Spot, are_clear_of, squared_gap }
+import ./geometry { Shape, Spot, are_clear_of, is_in_circle, squared_gap }
 import ./plan { Exit, exit_count }
 
 pub const capacity = 3000
@@ -301,6 +301,12 @@ fn is_in_reach(at: Spot, companion: Person?) -> Bool {
 // This is the rule as a guest would put it: nobody else is tucked in under the same umbrella.
 pub proof fn guests_never_share(crowd: Crowd, a: Id, b: Id) {
   claim if a != b and host_of(crowd.people[a]) is some(host) { host_of(crowd.people[b]) != host }
+}
+
+// Being in reach means that the guest's body and the host's canopy overlap.
+pub proof fn reach_ends_at_the_rim(at: Spot, host: Person?) {
+  claim is_in_reach(at, host)
+    == (host is some(person) and is_in_circle(person.at, at, canopy_radius + body_radius))
 }
 
 pub spec fn host_of(slot: Person?) -> Id? {

@@ -64,7 +64,7 @@ pub proof fn clear_means_out_of_reach(shapes: [Shape], spot: Spot, radius: Lengt
   }
 }
 
-spec fn reaches(center: Spot, radius: Length, shape: Shape) -> Bool {
+pub spec fn reaches(center: Spot, radius: Length, shape: Shape) -> Bool {
   any part: Spot {
     is_in_rectangle(part, shape) and is_in_circle(part, center, shape.rounding + radius)
   }

@@ -76,6 +76,13 @@ pub const obstacles: List<Shape> = buildings + flower_beds + trees + [fountain] 
 // Whether a circle is on the pavement, and clear of all that's built on it.
 pub fn has_space_for(spot: Spot, radius: Length) -> Bool { are_clear_of(obstacles, spot, radius) }
 
+pub proof fn space_is_clear_of_every_obstacle(spot: Spot, radius: Length) {
+  claim has_space_for(spot, radius)
+    == every shape in obstacles { not geometry.reaches(spot, radius, shape) }
+
+  geometry.clear_means_out_of_reach(obstacles, spot, radius)
+}
+
 // The stretches of harbor on either side of each jetty.
 fn water() -> List<Shape> {
   List.filled_by(jetties.size + 1, k => {
