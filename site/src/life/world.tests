@@ -153,6 +153,29 @@ test "stalls across a lane hold everyone back until they're moved" {
   expect world.crowd.exited[Int(Exit.old_town)] > 50
 }
 
+// A world with no ferries, and stalls at these places. A hundred latecomers are about to run at the
+// Old Town's lane, whose mouth is from (20.5, 6) to (23.5, 6).
+fn rush_at(stalls: [Vec2]) -> World {
+  var world = World(14)
+  world.ferries.clear()
+  for k, at in stalls { world.market.move(k, at) }
+  world.run(2)
+  for k in 0..100 {
+    at = vec2((if k % 2 == 0 { 11 } else { 28 }) + F32(k / 10) * 0.55, 6.3 + F32(k % 10 / 2) * 0.55)
+    id = world.crowd.land(meters.nearest_spot(at), :old_town) else panic("there's room")
+    world.walkers[id] = Walker { luck: F32(k) / 100, seconds_left: 0 }
+  }
+
+  world
+}
+
+test "a stall still bars a lane when it stands a hand's breadth from the wall" {
+  set_time_limit(180s)
+  var world = rush_at([vec2(22, 7.3)])
+  world.run(30)
+  expect world.crowd.exited.sum() == 0
+}
+
 test "only those who leave after their deadlines are counted late" {
   var world = World(8)
   world.ferries.clear()
