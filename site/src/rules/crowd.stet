@@ -155,6 +155,13 @@ pub fn Crowd.step(edit self, id: Id, wish: Spot, stalls: [Shape]) {
     is_nearer_gate(now, was)
   }
 
+  // Nobody walks into a stall, so one can only be in someone's way by being put there.
+  claim if before is some(was) and @people[id] is some(now) {
+    every stall in stalls {
+      if stall.is_clear_of(was.at, body_radius) { stall.is_clear_of(now.at, body_radius) }
+    }
+  }
+
   claim if canopy_of(@people[id]) is some(at) { are_clear_of(stalls, at, canopy_radius) }
 
   // An umbrella stays up exactly when it touches no wall, stall or other umbrella.
