@@ -85,12 +85,18 @@ pub fn tuck_in(me: Body, host: Body) -> Vec2 {
 // a stall is dropped on them, is left to walk out.
 pub fn keep_out_of(solids: [Outline], from: Vec2, take at: Vec2) -> Vec2 {
   margin = body_radius + 0.02
-  for solid in solids {
-    if not solid.is_near(at, margin) or solid.distance(from) < 0 { continue }
-    distance = solid.distance(at)
-    slope =
-      vec2(solid.distance(at + vec2(0.002, 0)), solid.distance(at + vec2(0, 0.002))) - distance
-    at += slope.normalize_or_zero() * shading.clamp(margin - distance, 0, 0.3)
+
+  // What they aren't touching yet has the last word, since the crowd would refuse a step into it.
+  for is_touching in [true, false] {
+    for solid in solids {
+      if not solid.is_near(at, margin) { continue }
+      gap = solid.distance(from)
+      if gap < 0 or (gap < body_radius) != is_touching { continue }
+      distance = solid.distance(at)
+      slope =
+        vec2(solid.distance(at + vec2(0.002, 0)), solid.distance(at + vec2(0, 0.002))) - distance
+      at += slope.normalize_or_zero() * shading.clamp(margin - distance, 0, 0.3)
+    }
   }
 
   at

@@ -176,6 +176,15 @@ test "a stall still bars a lane when it stands a hand's breadth from the wall" {
   expect world.crowd.exited.sum() == 0
 }
 
+test "someone who's pinched between two stalls gets out, whichever of them was moved" {
+  var world = downpour_on([vec2(20, 33)])
+  (pinching, standing) = each((0, 1), (1, 0))
+  world.market.move(standing, vec2(20, 33 - 1.1 - 0.25))
+  world.market.move(pinching, vec2(20, 33 + 1.1 + 0.1))
+  world.run(10)
+  expect (meters.point(world.person(0).at) - vec2(20, 33)).length() > 5
+}
+
 test "only those who leave after their deadlines are counted late" {
   var world = World(8)
   world.ferries.clear()

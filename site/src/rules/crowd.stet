@@ -138,14 +138,15 @@ pub fn Crowd.leave(edit self, id: Id) -> Bool {
 
 // ## Walking
 
-// Takes one step, or stands still if there's no pavement there. An umbrella that has no room at the
-// end of the step snaps shut.
+// Takes one step, or stands still if a wall, the water or a stall is in the way. Someone who has
+// had a stall dropped on them may walk out of it. An umbrella that has no room at the end of the
+// step snaps shut.
 pub fn Crowd.step(edit self, id: Id, wish: Spot, stalls: [Shape]) {
   claim spares_bystanders(id, self, old self)
   spec before = (old @people)[id]
   claim if before is some(was) {
-    @people[id]?.goal == was.goal
-      and @people[id]?.at == (if plan.has_space_for(wish, body_radius) { wish } else { was.at })
+    is_free = plan.has_space_for(wish, body_radius) and enters_no_stall(was.at, wish, stalls)
+    @people[id]?.goal == was.goal and @people[id]?.at == (if is_free { wish } else { was.at })
   } else {
     identical(self, old self)
   }
@@ -157,9 +158,7 @@ pub fn Crowd.step(edit self, id: Id, wish: Spot, stalls: [Shape]) {
 
   // Nobody walks into a stall, so one can only be in someone's way by being put there.
   claim if before is some(was) and @people[id] is some(now) {
-    every stall in stalls {
-      if stall.is_clear_of(was.at, body_radius) { stall.is_clear_of(now.at, body_radius) }
-    }
+    enters_no_stall(was.at, now.at, stalls)
   }
 
   claim if canopy_of(@people[id]) is some(at) { are_clear_of(stalls, at, canopy_radius) }
@@ -178,7 +177,7 @@ pub fn Crowd.step(edit self, id: Id, wish: Spot, stalls: [Shape]) {
   }
 
   person = @people[id] else return
-  to = if plan.has_space_for(wish, body_radius) { wish } else { person.at }
+  to = if can_step(person.at, wish, stalls) { wish } else { person.at }
   if person.companion() is some(other) {
     is_worth_it = person.is_open() or person.is_brought_closer_by(to)
     if not (is_worth_it and is_in_reach(to, @people[other])) { @part(id) }
@@ -186,6 +185,13 @@ pub fn Crowd.step(edit self, id: Id, wish: Spot, stalls: [Shape]) {
 
   if person.is_open() and not fits(@airspace, id, to, stalls) { @fold(id) }
   @move(id, to)
+}
+
+fn can_step(from: Spot, to: Spot, stalls: [Shape]) -> Bool {
+  plan.has_space_for(to, body_radius)
+    and stalls.all(
+      stall => stall.is_clear_of(to, body_radius) or not stall.is_clear_of(from, body_radius)
+    )
 }
 
 // Moves someone to a spot where they break no rule as they are.
@@ -375,6 +381,12 @@ pub spec fn canopy_of(slot: Person?) -> Spot? {
 
 pub spec fn is_nearer_gate(now: Person, was: Person) -> Bool {
   squared_gap(now.at, was.goal.gate()) < squared_gap(was.at, was.goal.gate())
+}
+
+spec fn enters_no_stall(from: Spot, to: Spot, stalls: [Shape]) -> Bool {
+  every stall in stalls {
+    if stall.is_clear_of(from, body_radius) { stall.is_clear_of(to, body_radius) }
+  }
 }
 
 // An umbrella has room to open if it would hit no wall, stall, stranger or other umbrella.

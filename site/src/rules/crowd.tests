@@ -33,6 +33,15 @@ test "a step into the fountain isn't taken" {
   expect crowd.people[0]?.at == spot(0, 0)
 }
 
+test "a step into a stall isn't taken, but one that's dropped on someone can be walked out of" {
+  var crowd = crowd_at([spot(0, 0), spot(1300, 0)])
+  stall = Shape { center: spot(1500, 0), half_width: 1000, half_depth: 1000 }
+  crowd.step(0, spot(280, 0), [stall])
+  crowd.step(0, spot(281, 0), [stall])
+  crowd.step(1, spot(1400, 0), [stall])
+  expect (crowd.people[0]?.at, crowd.people[1]?.at) == (spot(280, 0), spot(1400, 0))
+}
+
 test "an umbrella opens rim to rim with another, but no nearer" {
   var crowd = crowd_at([spot(0, 0), spot(1200, 0), spot(-1199, 0)])
   expect crowd.open(0, [])
