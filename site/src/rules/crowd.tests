@@ -58,6 +58,12 @@ test "an umbrella doesn't open into a stranger, a stall or a wall" {
   expect crowd.open(2, [])
 }
 
+test "an umbrella doesn't open over any part of a stranger" {
+  (apart, has_room) = each((650, false), (819, false), (820, true))
+  var crowd = crowd_at([spot(0, 0), spot(apart, 0)])
+  expect crowd.open(0, []) == has_room
+}
+
 test "an umbrella that's carried into another snaps shut" {
   var crowd = crowd_at([spot(0, 0), spot(2000, 0)])
   expect crowd.open(0, []) and crowd.open(1, [])
