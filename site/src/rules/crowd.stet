@@ -389,10 +389,13 @@ spec fn enters_no_stall(from: Spot, to: Spot, stalls: [Shape]) -> Bool {
   }
 }
 
-// An umbrella has room to open if it would hit no wall, stall, stranger or other umbrella.
+// An umbrella has room to open if it would hit no wall, stall or other umbrella, and no part of a
+// stranger.
 spec fn has_room(people: [Person?], owner: Id, at: Spot, stalls: [Shape]) -> Bool {
   touches_nothing(people, owner, at, stalls) and every id, slot in people {
-    if id != owner and slot is some(other) { not at.is_within(canopy_radius, other.at) }
+    if id != owner and slot is some(other) {
+      not is_in_circle(other.at, at, canopy_radius + body_radius)
+    }
   }
 }
 
