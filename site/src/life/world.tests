@@ -263,8 +263,10 @@ test "an umbrella snaps shut within a tick of a stall being dropped on it" {
 }
 
 test "a guest who's being led away from their gate lets go, and doesn't tag along" {
-  var world = downpour_on([vec2(48, 33), vec2(48.7, 33)])
-  expect world.crowd.open(0, []) and world.crowd.join(1, 0)
+  var world = downpour_on([vec2(48, 33), vec2(49, 33)])
+  expect world.crowd.open(0, [])
+  world.crowd.step(1, meters.nearest_spot(vec2(48.7, 33)), [])
+  expect world.crowd.join(1, 0)
   world.walkers[0].velocity = vec2(0, 1.5)
   world.walkers[1] = Walker { dislike: 1, host: 0, velocity: vec2(0, 1.5) }
   world.tick()

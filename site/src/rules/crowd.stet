@@ -7,7 +7,7 @@ import ./plan { Exit, exit_count }
 pub const capacity = 3000
 pub const body_radius = 220
 
-// A guest is always nearer than this to the host, so at least a shoulder is under the canopy.
+// Whoever is nearer than this to an umbrella's owner has at least a shoulder under the canopy.
 pub const guest_reach = canopy_radius + body_radius
 
 // A number that's someone's own from when they land until they leave.
@@ -259,7 +259,7 @@ fn fits(open_ones: Airspace, owner: Id, at: Spot, stalls: [Shape]) -> Bool {
 
 fn is_anyone_under(people: [Person?], owner: Id, at: Spot) -> Bool {
   for id, slot in people {
-    if id != owner and slot is some(other) and at.is_within(canopy_radius, other.at) { return true }
+    if id != owner and is_in_reach(at, slot) { return true }
   }
 
   false

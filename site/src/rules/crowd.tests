@@ -86,8 +86,10 @@ test "an umbrella is carried over a stranger's head, but snaps shut at a stall" 
 
 // Person 0 is the host, 1 is the guest, and 2 stands just as near on the other side.
 fn sharing() -> Crowd {
-  var crowd = crowd_at([spot(0, 0), spot(700, 0), spot(-700, 0)])
-  expect crowd.open(0, []) and crowd.join(1, 0)
+  var crowd = crowd_at([spot(0, 0)])
+  expect crowd.open(0, [])
+  for east in [700, -700] { _ = crowd.land(spot(east, 0), :station) }
+  expect crowd.join(1, 0)
   crowd
 }
 
@@ -131,7 +133,9 @@ test "folding an umbrella turns its guest out" {
 }
 
 test "a guest who goes out by the gate frees the place under the umbrella" {
-  var crowd = crowd_at([Spot { x: 48_000, y: 3_000 }, Spot { x: 48_000, y: 2_300 }])
-  expect crowd.open(0, []) and crowd.join(1, 0) and crowd.leave(1)
+  var crowd = crowd_at([Spot { x: 48_000, y: 3_000 }, spot(0, 0)])
+  expect crowd.open(0, [])
+  crowd.step(1, Spot { x: 48_000, y: 2_300 }, [])
+  expect crowd.join(1, 0) and crowd.leave(1)
   expect covers(crowd) == [:umbrella(none)]
 }
