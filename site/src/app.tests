@@ -191,6 +191,26 @@ fn number_in(text: Str) -> Int {
   text.bytes.filter(c => c.is_digit()).utf8_lossy().to_int() else panic("it has no digits")
 }
 
+// Whether more people land in the next half second.
+fn is_running(tab: BrowserTab) -> Bool {
+  before = tab.texts(css("header dd"))[0]
+  wait(500ms)
+  number_in(tab.texts(css("header dd"))[0]) > number_in(before)
+}
+
+test "the world carries on if the GPU goes and comes back while the tab is hidden" {
+  set_time_limit(720s)
+  tab = open_square()
+  tab.set_gpu_drawing(false)
+  tab.set_frame_rate(10)
+  tab.click("Play")
+  tab.hide()
+  tab.lose_gpu(missing_for: 1s)
+  wait(10s)
+  tab.show()
+  expect is_running(tab)
+}
+
 test "the counts on the page add up, and agree with the picture" {
   set_time_limit(720s)
   tab = open_square()
