@@ -211,6 +211,31 @@ test "the world carries on if the GPU goes and comes back while the tab is hidde
   expect is_running(tab)
 }
 
+test "whenever the GPU is lost and the tab is hidden, the square is drawn again afterward" {
+  set_time_limit(720s)
+  tab = open_square()
+  tab.set_gpu_drawing(false)
+  tab.set_frame_rate(4)
+  tab.click("Play")
+
+  // Each bit hides the tab for a stretch: as the GPU goes, while it's missing, and as it returns.
+  for hidden in 0..8 {
+    for stretch in 0..3 {
+      if (hidden >> stretch) % 2 == 1 { tab.hide() } else { tab.show() }
+      if stretch == 0 { tab.lose_gpu(missing_for: 1s) }
+      wait(900ms)
+    }
+
+    tab.show()
+    wait(1s)
+    expect is_running(tab)
+  }
+
+  tab.set_gpu_drawing(true)
+  wait(250ms)
+  expect shows_first_stall(tab, vec2(17.5, 27))
+}
+
 test "the counts on the page add up, and agree with the picture" {
   set_time_limit(720s)
   tab = open_square()
