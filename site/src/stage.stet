@@ -26,6 +26,7 @@ pub var camera = Camera()
 pub var tally: Tally? = none
 pub var portrait: Portrait? = none
 
+var gpus_lost = 0
 var screen: HTMLCanvasElement? = none
 var shown: Scene? = none
 var held: Placed? = none
@@ -74,6 +75,7 @@ task find_gpu {
     if @has_gpu == true {
       await gpu.lost()
       @has_gpu = none
+      @gpus_lost += 1
     }
 
     await sleep(2s)
@@ -91,12 +93,14 @@ task play {
   }
 }
 
+// Runs until the GPU that holds its picture is lost. A hidden tab gets no frames, so there may be
+// a new one by the time that it notices.
 fn animate(edit square: Engine, canvas: HTMLCanvasElement) {
-  picture = Picture()
+  (picture, lost_before) = (Picture(), @gpus_lost)
   var last_frame = await Window.next_frame(), ticks_due = 0.0
   loop {
     now = await Window.next_frame()
-    if @has_gpu != true { return }
+    if @gpus_lost != lost_before { return }
     seconds = (now - last_frame) / 1000.0
     ticks_due += ticks_in(seconds)
     last_frame = now
