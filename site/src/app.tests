@@ -261,6 +261,14 @@ test "the counts on the page add up, and agree with the picture" {
   expect numbers[5] + numbers[6] + landed == 3000
 }
 
+fn sign_of(name: Str) -> Text { css(".sign", showing: name) }
+
+test "the heading doesn't cover the station's sign" {
+  set_time_limit(720s)
+  tab = open_square()
+  expect not tab.bounding_box(sign_of("Station")).overlaps(tab.bounding_box(css("header dl")))
+}
+
 test "tapping someone rings them and shows their card, until it's closed" {
   set_time_limit(720s)
   tab = open_square()
