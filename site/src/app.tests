@@ -269,6 +269,23 @@ test "the heading doesn't cover the station's sign" {
   expect not tab.bounding_box(sign_of("Station")).overlaps(tab.bounding_box(css("header dl")))
 }
 
+test "in a window of any shape, no sign is under the heading or the controls" {
+  set_time_limit(720s)
+  tab = open_square()
+  tab.set_gpu_drawing(false)
+  for (width, height) in [
+    (1920, 1000), (1280, 600), (900, 560), (700, 360), (390, 800), (320, 480),
+  ] {
+    tab.resize(width, height)
+    wait(50ms)
+    for name in ["Trams", "Old Town", "Station", "Offices", "Buses", "Petrel", "Fulmar"] {
+      for cover in ["header h1", "header p", "header dl", ".controls"] {
+        expect not tab.bounding_box(sign_of(name)).overlaps(tab.bounding_box(css(cover)))
+      }
+    }
+  }
+}
+
 test "tapping someone rings them and shows their card, until it's closed" {
   set_time_limit(720s)
   tab = open_square()
