@@ -9,7 +9,7 @@ const following_zoom = 3
 // `window` is the size of the canvas in CSS pixels. `is_closing_in` lasts from when someone is
 // chosen until the viewer zooms.
 pub type Camera {
-  window: Vec2 = vec2(1280, 720),
+  pub readonly window: Vec2 = vec2(1280, 720),
   center: Vec2 = home,
   zoom: F32 = 1,
   is_closing_in: Bool = false,

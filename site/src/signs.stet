@@ -50,7 +50,14 @@ pub view Signs() {
 view Sign(at: Vec2, name: Str, detail: Str, ...p) {
   live pixel = stage.camera.pixel_of(at)
 
-  <p class="sign" style.left="{@pixel.x}px" style.top="{@pixel.y}px" ...>
+  <p class="sign" style.left="{@pixel.x}px" style.top="{in_sight(@pixel.y)}px" ...>
     <b>{name}</b>" {detail}"
   </p>
+}
+
+// A sign whose place is behind the heading or the controls steps out from under them.
+fn in_sight(row: F32) -> F32 {
+  band = stage.uncovered else return row
+  if not (0 <= row <= stage.camera.window.y) { return row }
+  min(max(row, band.top + 4), band.bottom - 14)
 }

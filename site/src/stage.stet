@@ -2,6 +2,7 @@
 import browser
 import gpu
 import graphics
+import page
 import shading { Vec2, vec2 }
 import extra/gestures { Motion }
 import ./camera { Camera }
@@ -25,12 +26,16 @@ pub var stalls: StallCount = market.first_stalls
 pub var camera = Camera()
 pub var tally: Tally? = none
 pub var portrait: Portrait? = none
+pub var uncovered: Band? = none
 
 var gpus_lost = 0
 var screen: HTMLCanvasElement? = none
 var shown: Scene? = none
 var held: Placed? = none
 var choice: Choice? = none
+
+// The rows of pixels between the heading and the controls.
+pub data Band { top: F32, bottom: F32 }
 
 // Whom the viewer has just asked to follow.
 type Choice = nobody | nearest_to(Vec2)
@@ -120,6 +125,10 @@ fn animate(edit square: Engine, canvas: HTMLCanvasElement) {
 fn aim_camera(canvas: HTMLCanvasElement, seconds: F64) {
   graphics.resize_to_display(canvas)
   @camera.resize(vec2(F32(canvas.client_width), F32(canvas.client_height)))
+  if page.rect("header") is some(heading) and page.rect(".controls") is some(bar) {
+    @uncovered = Band { top: F32(heading.height), bottom: F32(bar.y) }
+  }
+
   if @portrait is some(someone) and someone.doing != :arrived and not pointer.is_dragging {
     @camera.chase(someone.at, F32(seconds))
   }
