@@ -187,6 +187,37 @@ test "a key zooms in, and dragging the ground pans" {
   expect shows_first_stall(tab, vec2(7.4, 24.8))
 }
 
+fn sign_of(name: Str) -> Text { css(".sign", showing: name) }
+
+// The middle of a sign, to the nearest pixel from the window's left edge.
+fn column_of(tab: BrowserTab, name: Str) -> F64 {
+  wait(40ms)
+  box = tab.bounding_box(sign_of(name))
+  (box.x + box.width / 2.0).round()
+}
+
+test "a pinch zooms about the fingers, and the wheel about the pointer" {
+  set_time_limit(720s)
+  tab = open_square()
+  tab.set_gpu_drawing(false)
+  expect (column_of(tab, "Old Town"), column_of(tab, "Station")) == (260.0, 520.0)
+
+  // One finger stays on the first stall, and the other goes to twice as far from it.
+  tab.finger_down(css("canvas"), 215.0, 300.0)
+  tab.finger_down(css("canvas"), 315.0, 300.0, finger: 2)
+  tab.finger_move(css("canvas"), 415.0, 300.0, finger: 2)
+  tab.finger_up(finger: 2)
+  tab.finger_up()
+  expect (column_of(tab, "Old Town"), column_of(tab, "Station")) == (305.0, 825.0)
+  expect tab.count(css(".portrait")) == 0
+
+  tab.press("x")
+  tab.scroll_by(css("canvas"), 0.0, -100.0)
+  expect column_of(tab, "Station") == 520.0 and column_of(tab, "Old Town") < 230.0
+  tab.scroll_by(css("canvas"), 0.0, 100.0)
+  expect column_of(tab, "Old Town") == 260.0
+}
+
 fn number_in(text: Str) -> Int {
   text.bytes.filter(c => c.is_digit()).utf8_lossy().to_int() else panic("it has no digits")
 }
@@ -260,8 +291,6 @@ test "the counts on the page add up, and agree with the picture" {
   expect numbers[..5] == square.tally().exited and numbers[..5].sum() == gone
   expect numbers[5] + numbers[6] + landed == 3000
 }
-
-fn sign_of(name: Str) -> Text { css(".sign", showing: name) }
 
 test "the heading doesn't cover the station's sign" {
   set_time_limit(720s)
