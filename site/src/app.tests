@@ -218,6 +218,22 @@ test "a pinch zooms about the fingers, and the wheel about the pointer" {
   expect column_of(tab, "Old Town") == 260.0
 }
 
+test "whichever finger spreads a pinch, and however far, the ground stays under the other" {
+  set_time_limit(720s)
+  tab = open_square()
+  tab.set_gpu_drawing(false)
+  for (from, to) in [(300.0, 340.0), (360.0, 560.0), (210.0, 60.0), (160.0, 110.0)] {
+    tab.finger_down(css("canvas"), 260.0, 300.0)
+    tab.finger_down(css("canvas"), from, 300.0, finger: 2)
+    tab.finger_move(css("canvas"), to, 300.0, finger: 2)
+    tab.finger_up(finger: 2)
+    tab.finger_up()
+    expect column_of(tab, "Old Town") == 260.0
+    expect column_of(tab, "Station") == 260.0 + 260.0 * (to - 260.0) / (from - 260.0)
+    for _ in 0..2 { tab.press("x") }
+  }
+}
+
 fn number_in(text: Str) -> Int {
   text.bytes.filter(c => c.is_digit()).utf8_lossy().to_int() else panic("it has no digits")
 }
