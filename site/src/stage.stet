@@ -66,9 +66,11 @@ pub fn follow(at: Vec2) {
 
 pub fn stop_following() { @choice = :nobody }
 
+// The zoom comes first, since it's what makes room to pan when the whole square is in view.
 pub fn move_camera(motion: Motion) {
-  @camera.pan(vec2(F32(motion.dx), F32(motion.dy)))
-  @camera.zoom_by(F32(motion.scale), vec2(F32(motion.x), F32(motion.y)))
+  moved = vec2(F32(motion.dx), F32(motion.dy))
+  @camera.zoom_by(F32(motion.scale), vec2(F32(motion.x), F32(motion.y)) - moved)
+  @camera.pan(moved)
 }
 
 pub fn zoom_by(factor: F32) { @camera.zoom_by(factor) }
