@@ -187,6 +187,25 @@ test "a key zooms in, and dragging the ground pans" {
   expect shows_first_stall(tab, vec2(7.4, 24.8))
 }
 
+// The crosshair starts in the middle of the window, at (48, 28.5). An arrow moves it a meter, or
+// five with Shift.
+fn press_keys(tab: BrowserTab, keys: [(Str, Int)]) {
+  tab.set_gpu_drawing(false)
+  for (key, times) in keys {
+    for _ in 0..times { tab.press(key) }
+  }
+
+  let_pass(tab, 40ms)
+}
+
+test "a stall can be moved with only a keyboard" {
+  set_time_limit(720s)
+  tab = open_square()
+  press_keys(tab, [("tab", 1), ("shift+left", 6), ("up", 1), ("space", 1)])
+  press_keys(tab, [("shift+up", 2), ("left", 2), ("down", 1), ("space", 1), ("shift+right", 2)])
+  expect shows_first_stall(tab, vec2(15.5, 18)) and not shows_first_stall(tab, vec2(17.5, 27))
+}
+
 fn sign_of(name: Str) -> Text { css(".sign", showing: name) }
 
 // The middle of a sign, to the nearest pixel from the window's left edge.
