@@ -215,6 +215,30 @@ fn column_of(tab: BrowserTab, name: Str) -> F64 {
   (box.x + box.width / 2.0).round()
 }
 
+test "a keyboard does all the rest that a mouse can: move a cloud, follow someone and pan" {
+  set_time_limit(720s)
+  tab = open_square()
+  cloud = engine.start().scene().showers[1].center
+  expect (cloud - vec2(58, 32.5)).length() < 1
+  press_keys(tab, [("tab", 1), ("shift+right", 2), ("down", 4), ("space", 1), ("shift+right", 4)])
+  expect difference(seen(tab, cloud + vec2(20, 0)), rgb(240, 245, 255)) < 60
+  expect tab.count(css(".crosshair")) == 1
+
+  // The cloud is let go, and the crosshair goes on to a jetty, where there's always someone.
+  press_keys(tab, [("escape", 1), ("left", 8), ("down", 12), ("enter", 1)])
+  expect difference(seen(tab, cloud + vec2(20, 0)), rgb(240, 245, 255)) < 60
+  expect tab.count(css(".portrait")) == 1
+
+  press_keys(tab, [("z", 1)])
+  expect column_of(tab, "Trams") < 0.0
+  press_keys(tab, [("shift+left", 30)])
+  expect column_of(tab, "Trams") > 0.0 and tab.count(css(".portrait")) == 0
+
+  // A slider keeps its own arrows.
+  press_keys(tab, [("tab", 1), ("right", 1)])
+  expect tab.value("Drizzle") == "36" and tab.count(css(".crosshair")) == 0
+}
+
 test "a pinch zooms about the fingers, and the wheel about the pointer" {
   set_time_limit(720s)
   tab = open_square()
