@@ -74,9 +74,22 @@ header dd, .sign { font-variant-numeric: tabular-nums; }
 .portrait dd { display: flex; align-items: center; margin: 0; }
 .portrait meter { width: 100%; }
 
+.crosshair {
+  position: fixed;
+  translate: -50% -50%;
+  width: 1.4rem;
+  height: 1.4rem;
+  border: 2px solid white;
+  box-shadow: 0 0 0 2px #0b1220, inset 0 0 0 2px #0b1220;
+  pointer-events: none;
+}
+.crosshair.holding { border-color: #ffc531; }
+.keys { right: 0.8rem; bottom: 4.5rem; width: 16rem; font-size: 0.8rem; pointer-events: none; }
+
 @media (max-width: 40rem) {
   .controls { inset-inline: 0.5rem; translate: none; flex-wrap: wrap; justify-content: center; }
   .controls label { flex: 1 1 25%; flex-direction: column; gap: 0; }
   .controls input { width: 100%; }
   .portrait { bottom: 7.5rem; }
+  .keys { top: 7rem; bottom: auto; }
 }

@@ -12,7 +12,8 @@ const config = site.Config { wasm: ["site/src/engine"] }
 view Page() {
   <main class="dark" on.keydown={controls.press_key(event)}>
     <canvas
-      role="img"
+      role="application"
+      tabindex="0"
       aria-label="A rainy waterfront square from above, where ferries unload crowds with bright umbrellas."
       on.mount={stage.show_on(element)}
       class.can-drag={pointer.is_over_prop}
@@ -22,6 +23,9 @@ view Page() {
       on.pointerup={pointer.lift(event)}
       on.pointercancel={pointer.cancel(event)}
       on.wheel={pointer.turn_wheel(event)}
+      on.keydown={pointer.press_key(event)}
+      on.keyup={pointer.release_key(event)}
+      on.blur={pointer.lose_focus()}
     ></canvas>
     <Signs/>
     <Heading/>
@@ -30,6 +34,25 @@ view Page() {
       <p class="alert no-gpu" role="alert">"This page needs a browser with WebGPU."</p>
     } else {
       <Controls/>
+      <Crosshair/>
     }
   </main>
+}
+
+view Crosshair() {
+  if not pointer.is_using_keys { return }
+
+  <div
+    class="crosshair"
+    class.holding={pointer.is_dragging}
+    style.left="{pointer.crosshair.x * 100}%"
+    style.top="{pointer.crosshair.y * 100}%"
+  ></div>
+  <p class="panel keys" role="status">
+    if pointer.is_dragging {
+      "The arrows carry it, faster with Shift. Space puts it down."
+    } else {
+      "The arrows aim, faster with Shift. Space picks up a cloud or a stall. Enter follows someone."
+    }
+  </p>
 }

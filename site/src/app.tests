@@ -225,13 +225,14 @@ test "a keyboard does all the rest that a mouse can: move a cloud, follow someon
   expect tab.count(css(".crosshair")) == 1
 
   // The cloud is let go, and the crosshair goes on to a jetty, where there's always someone.
-  press_keys(tab, [("escape", 1), ("left", 8), ("down", 12), ("enter", 1)])
+  press_keys(tab, [("escape", 1), ("left", 8), ("down", 12)])
   expect difference(seen(tab, cloud + vec2(20, 0)), rgb(240, 245, 255)) < 60
+  press_keys(tab, [("enter", 1)])
   expect tab.count(css(".portrait")) == 1
 
   press_keys(tab, [("z", 1)])
   expect column_of(tab, "Trams") < 0.0
-  press_keys(tab, [("shift+left", 30)])
+  press_keys(tab, [("shift+left", 45)])
   expect column_of(tab, "Trams") > 0.0 and tab.count(css(".portrait")) == 0
 
   // A slider keeps its own arrows.

@@ -73,6 +73,8 @@ pub fn move_camera(motion: Motion) {
   @camera.pan(moved)
 }
 
+pub fn pan(pixels: Vec2) { @camera.pan(pixels) }
+
 pub fn zoom_by(factor: F32) { @camera.zoom_by(factor) }
 
 // A browser may take its GPU away, as after a long sleep, and then have none for a while.
