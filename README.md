@@ -6,12 +6,20 @@ A rainy waterfront from above. Two ferries take turns to land two thousand commu
 - **Tap someone** to follow them to their gate.
 - **Slide** the drizzle and the number of showers and stalls. With no drizzle the square dries, and showers paint it wet again.
 - **Scroll or pinch** to zoom, and drag the ground to pan. P pauses, F fast forwards, and Z and X zoom. If your device asks for reduced motion, the page opens paused.
+- **With only a keyboard,** Tab brings up a crosshair. The arrows move it, faster with Shift, and pan at the window's edge. Space picks up or puts down a cloud or a stall, and Enter follows someone.
 
 It's written in Stet, and needs a browser that has WebGPU.
 
     stet run      # serves it at http://127.0.0.1:8080
     stet prove    # proves the claims
     stet test     # takes some minutes, since the page's tests draw in software
+
+## Questions for the owner
+
+1. **Does a stranger who passes under a canopy count as sheltered?** Here they don't: they aren't its guest, and they get wet. At any moment about 1.5% of open umbrellas have such a head under them, and 0.15% have two heads besides the owner's. The alternative is to snap the umbrella shut, so that a passer-by could fold anyone's.
+2. **May stalls overlap?** Here they may. Someone who's under a heap of them can be left pressing against one, out of sight but still counted, until it's moved. That happened to one person in each of 2 of 30 random heaps. The alternative is for a stall to stop at another, as it does at a wall.
+3. **Should a stall fold umbrellas while the page is paused?** Here nobody reacts until the next tick, so a paused picture can have an open umbrella under a counter. The alternative is to fold it as the stall moves.
+4. **Is "closer to their destination" a straight line?** Here it is, so a guest lets go on a detour that leads away from the gate, even if it's the only way there. The alternative is distance along the route, which shifts with the crowd and couldn't be proved as it's worked out now.
 
 ## Its rules
 
@@ -20,7 +28,7 @@ The people are kept in a `Crowd`, in whole millimeters, and other code can only 
 ### Proved
 
 - **An umbrella opens only where there's room for it.**
-  - There's one way to open one. It works exactly when the owner is uncovered and the umbrella would reach no wall, no stall's counter, no other open umbrella and nobody else's head. The stalls that count are the market's, as they stand at that tick.
+  - There's one way to open one. It works exactly when the owner is uncovered and the umbrella would reach no wall, no stall's counter, no other open umbrella and no part of anyone else, who is taken to be 44 cm across. The stalls that count are the market's, as they stand at that tick.
   - No two open umbrellas ever overlap, and none reaches over a wall. After every tick, none is over a counter.
   - A step leaves one up exactly when it's clear of walls, counters and other umbrellas. Nothing that one person does opens or folds anyone else's.
 - **An umbrella shelters at most one guest.** A guest is always within reach of an open umbrella, and nobody else is its guest.
@@ -32,25 +40,26 @@ The people are kept in a `Crowd`, in whole millimeters, and other code can only 
   - They're counted out only at their own exit, and until then they never stand in anything that the plan marks as a wall or as water.
   - Everyone who boards a ferry is still aboard or has landed, on every crossing and however full the square is. No ferry sails away with anyone aboard.
   - The counts that the page is given of those who've landed, are in the square and have gone always add up.
+- **Nobody walks into a stall.** No step ends with someone touching a counter that they were clear of. A step is refused only for that, a wall or the water.
 - **The geometry under those rules.** A circle is "clear of" a shape exactly when it reaches no part of it, and no spot is under two canopies that "don't overlap".
 
 ### Where the proofs stop
 
 - They're about ticks that finish. That a tick doesn't panic is only tested. It checks as it runs that indexes are in range, and that anyone whom it looks up is in the square.
 - They say what happens when someone tries something, and not that anyone tries. A world where nobody landed, opened an umbrella or shared one would keep them all.
-- Heads matter only at the moment of opening. After that a stranger may pass under a canopy, or walk beside it, without being its guest or being kept dry.
-- They look at where a step ends, and not at the way there. They don't keep bodies apart, or out of stalls.
-- A stall can be dropped on someone. Their umbrella shuts at the next tick, so not while the page is paused, and they walk out from under it.
+- Strangers matter only at the moment of opening. After that a stranger may pass under a canopy, or walk beside it, without being its guest or being kept dry.
+- They look at where a step ends, and not at the way there. They don't keep bodies apart.
+- A stall can be dropped on someone. Their umbrella shuts at the next tick, and they may walk out on any side, so a barricade can let through those whom it touched as it was placed.
 - They end at the world's state and those three counts, and say nothing of what's drawn.
 
 ### Only tested
 
 - The plan itself: that its water covers the harbor, and where each exit and gate is.
 - That people do land, open umbrellas, share them for seconds at a time and get counted out, that the ferries come back, and that landing resumes when a full square has room.
-- That steps are too short to cross a wall, that people don't walk into a counter that has stood for four ticks, and that someone gives up an umbrella that's taken within a fifth of a second.
-- All of the behavior: finding routes, swerving, queuing, hurrying, waiting under roofs, choosing a host and when to fold. In the layouts that were tried, everyone who wasn't walled in got out.
+- That steps are too short to cross a wall or a counter, that someone who's pinched between two stalls gets out, and that someone gives up an umbrella that's taken within a fifth of a second.
+- All of the behavior: finding routes, swerving, queuing, hurrying, waiting under roofs, choosing a host and when to fold. In the layouts that were tried, everyone got out who wasn't walled in or under a heap of stalls.
 - That the scene has each person, canopy and stall where the rules do, and the counts of umbrellas, guests and latecomers. The picture can lag a little: a folded canopy takes up to five ticks, a sixth of a second, to shrink, and may brush another meanwhile.
-- The weather, the camera, dragging with a mouse, and what the page shows. Its tests run the shaders and look in the picture for each kind of thing. Pinching and the wheel aren't tested.
+- The weather, the camera, the mouse, the wheel, pinching, the keys, carrying on after the GPU is lost, and what the page shows. Its tests run the shaders and look in the picture for each kind of thing.
 
 ## The code
 
