@@ -32,7 +32,9 @@ fn pick_up(at: Vec2) {
   @grip = stage.prop_under(at).map(found => Grip { prop: found.prop, offset: found.center - at })
 }
 
-fn carry(grip: Grip, to: Vec2) { stage.hold(Placed { prop: grip.prop, center: to + grip.offset }) }
+fn carry(grip: Grip, to: Vec2) {
+  stage.hold(Placed { prop: grip.prop, center: to + grip.offset })
+}
 
 pub fn move(event: PointerEvent) {
   @is_over_prop = stage.prop_under(point_of(event)) is not none
