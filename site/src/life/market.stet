@@ -21,6 +21,13 @@ const pitches = [
 ]
 
 pub type Market { pub readonly counters: List<Shape> = [] }
+  // No two counters ever overlap, though they may touch.
+  claim every a in 0..@counters.size {
+    every b in 0..@counters.size { a == b or are_apart(@counters[a], @counters[b]) }
+  }
+  claim every counter in @counters {
+    counter == Shape { center: counter.center, half_width, half_depth }
+  }
 
 pub fn Market.new() -> Market {
   var market = Market {}
@@ -29,6 +36,10 @@ pub fn Market.new() -> Market {
 }
 
 pub fn Market.set(edit self, stalls: StallCount) {
+  // There are as many as were asked for, and those that stay don't move.
+  claim @counters.size == stalls
+  claim every k in 0..min(stalls, (old @counters).size) { @counters[k] == (old @counters)[k] }
+
   @counters.truncate(stalls)
   for k in @counters.size..stalls {
     @counters.push(Shape { center: meters.nearest_spot(pitches[k]), half_width, half_depth })
@@ -38,6 +49,10 @@ pub fn Market.set(edit self, stalls: StallCount) {
 // Wheels a stall as near to `to` as it can stand, on the line from where it is. It may have been
 // packed away while it was held.
 pub fn Market.move(edit self, which: Size, to: Vec2) {
+  // It moves no other stall.
+  claim @counters.size == (old @counters).size
+  claim every k in 0..@counters.size { k == which or @counters[k] == (old @counters)[k] }
+
   if which >= @counters.size { return }
   from = meters.point(@counters[which].center)
   for back in 0..50 {
@@ -62,4 +77,14 @@ pub fn Market.outlines(self) -> List<Outline> { @counters.map(meters.outline) }
 
 pub fn canopy_over(counter: Outline) -> Outline {
   Outline { ..counter, half_size: counter.half_size + overhang }
+}
+
+// ## For the claims
+
+// One is wholly to the west or to the north of the other.
+spec fn are_apart(a: Shape, b: Shape) -> Bool {
+  a.center.x + a.half_width <= b.center.x - b.half_width
+    or b.center.x + b.half_width <= a.center.x - a.half_width
+    or a.center.y + a.half_depth <= b.center.y - b.half_depth
+    or b.center.y + b.half_depth <= a.center.y - a.half_depth
 }

@@ -1,3 +1,5 @@
+import random { Rng }
+
 test "every pitch is somewhere that a stall can stand" {
   expect pitches.size == most_stalls
   expect pitches.all(pitch => can_stand_at(meters.nearest_spot(pitch)))
@@ -36,4 +38,74 @@ test "a new stall whose pitch is taken stands beside it" {
   expect market.counters.size == 7 and market.counters[..6] == before
   offset = market.outlines()[6].center - vec2(39, 34)
   expect 2.199 < offset.length() <= 2.7 and offset.y.abs() > 2.199
+}
+
+// Whether a stall could stand at a place, with these others about.
+fn fits(at: Vec2, others: [Shape]) -> Bool {
+  spot = meters.nearest_spot(at)
+  can_stand_at(spot)
+    and others.all(
+      other => (other.center.x - spot.x).abs() >= 3800 or (other.center.y - spot.y).abs() >= 2200
+    )
+}
+
+fn somewhere_near(at: Vec2, reach: F32, edit rng: Rng) -> Vec2 {
+  (x, y) = rng.float32_pair()
+  at + (vec2(x, y) * 2 - 1) * reach
+}
+
+test "a stall goes just where it's dragged, or stops on the way within 10 cm of what's there" (
+  seed: Int,
+) {
+  var market = Market(), rng = random.new(seed)
+  market.set(most_stalls)
+  huddle = somewhere_near(vec2(48, 24), 20, edit rng)
+  for _ in 0..40 {
+    (which, to) = (rng.below(most_stalls), somewhere_near(huddle, 6, edit rng))
+    var others = copy market.counters
+    from = meters.point(others.remove(which).center)
+    market.move(which, to)
+    (at, heading) = (market.outlines()[which].center, (to - from).normalize_or_zero())
+    expect fits(at, others)
+    if fits(to, others) {
+      expect market.counters[which].center == meters.nearest_spot(to)
+    } else {
+      along = (at - from).dot(heading)
+      expect -0.001 < along < (to - from).length()
+        and (from + heading * along - at).length() < 0.001
+      expect List
+        .filled_by(100, k => along + F32(k) / 1000)
+        .any(ahead => not fits(from + heading * ahead, others))
+    }
+  }
+}
+
+test "a new stall takes its pitch, or else the nearest place to within half a meter" (seed: Int) {
+  var market = Market(), rng = random.new(seed)
+  which = rng.between(1, most_stalls - 1)
+  market.set(which)
+  for k in 0..which { market.move(k, somewhere_near(pitches[which], 5, edit rng)) }
+  others = market.counters
+  market.set(which + 1)
+  (pitch, at) = (pitches[which], market.outlines()[which].center)
+  expect fits(at, others)
+  if fits(pitch, others) {
+    expect market.counters[which].center == meters.nearest_spot(pitch)
+  }
+
+  for _ in 0..2000 {
+    rival = somewhere_near(pitch, (at - pitch).length(), edit rng)
+    if fits(rival, others) {
+      expect (at - pitch).length() <= (rival - pitch).length() + 0.5
+    }
+  }
+}
+
+test "a new stall finds a slot that it only just fits" {
+  var market = Market()
+  market.move(0, vec2(39 - 3.8 + 0.137, 34))
+  market.move(1, vec2(39 + 3.8 + 0.137, 34))
+  market.set(7)
+  expect market.counters[6].center.x == 39_137
+    and (market.counters[6].center.y - 34_000).abs() < 500
 }
