@@ -17,13 +17,16 @@ It's written in Stet, and needs a browser that has WebGPU.
 ## Questions for the owner
 
 1. **Does a stranger who passes under a canopy count as sheltered?** Here they don't: they aren't its guest, and they get wet. At any moment about 1.5% of open umbrellas have such a head under them, and 0.15% have two heads besides the owner's. The alternative is to snap the umbrella shut, so that a passer-by could fold anyone's.
-2. **May stalls overlap?** Here they may. Someone who's under a heap of them can be left pressing against one, out of sight but still counted, until it's moved. That happened to one person in each of 2 of 30 random heaps. The alternative is for a stall to stop at another, as it does at a wall.
-3. **Should a stall fold umbrellas while the page is paused?** Here nobody reacts until the next tick, so a paused picture can have an open umbrella under a counter. The alternative is to fold it as the stall moves.
-4. **Is "closer to their destination" a straight line?** Here it is, so a guest lets go on a detour that leads away from the gate, even if it's the only way there. The alternative is distance along the route, which shifts with the crowd and couldn't be proved as it's worked out now.
+2. **Should a stall fold umbrellas while the page is paused?** Here nobody reacts until the next tick, so a paused picture can have an open umbrella under a counter. The alternative is to fold it as the stall moves.
+3. **Is "closer to their destination" a straight line?** Here it is, so a guest lets go on a detour that leads away from the gate, even if it's the only way there. The alternative is distance along the route, which shifts with the crowd and couldn't be proved as it's worked out now.
 
 ## Its rules
 
-The people are kept in a `Crowd`, in whole millimeters, and other code can only change that through its methods. The page changes it only by `World.tick`, which gives each person one turn. The claims are on those two.
+The people are kept in a `Crowd`, in whole millimeters, and other code can only change that through its methods. The page changes it only by `World.tick`, which gives each person one turn. The claims are on those two, and on the `Market`, which keeps the stalls.
+
+- Counters may touch, and canopies may overlap, but counters may not.
+- A dragged stall goes exactly where it's dragged if it can stand there, whatever lies between. Otherwise it stops short on the line from where it stood, within 10 cm of what's in its way.
+- A stall that the slider adds takes its usual pitch if it can stand there, and otherwise the nearest place where it can, to within half a meter.
 
 ### Proved
 
@@ -41,6 +44,7 @@ The people are kept in a `Crowd`, in whole millimeters, and other code can only 
   - Everyone who boards a ferry is still aboard or has landed, on every crossing and however full the square is. No ferry sails away with anyone aboard.
   - The counts that the page is given of those who've landed, are in the square and have gone always add up.
 - **Nobody walks into a stall.** No step ends with someone touching a counter that they were clear of. A step is refused only for that, a wall or the water.
+- **No two counters ever overlap,** however stalls are dragged, added or packed away. Neither a drag nor the slider moves another stall, and the market has as many as the slider asks for.
 - **The geometry under those rules.** A circle is "clear of" a shape exactly when it reaches no part of it, and no spot is under two canopies that "don't overlap".
 
 ### Where the proofs stop
@@ -56,6 +60,7 @@ The people are kept in a `Crowd`, in whole millimeters, and other code can only 
 
 - The plan itself: that its water covers the harbor, and where each exit and gate is.
 - That people do land, open umbrellas, share them for seconds at a time and get counted out, that the ferries come back, and that landing resumes when a full square has room.
+- Where a dragged stall or a new one ends up, and that there's always a place for a new one.
 - That steps are too short to cross a wall or a counter, that someone who's pinched between two stalls gets out, and that someone gives up an umbrella that's taken within a fifth of a second.
 - All of the behavior: finding routes, swerving, queuing, hurrying, waiting under roofs, choosing a host and when to fold. In the layouts that were tried, everyone got out who wasn't walled in or under a heap of stalls.
 - That the scene has each person, canopy and stall where the rules do, and the counts of umbrellas, guests and latecomers. The picture can lag a little: a folded canopy takes up to five ticks, a sixth of a second, to shrink, and may brush another meanwhile.

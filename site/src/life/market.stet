@@ -12,6 +12,11 @@ pub const overhang = 0.9
 const half_width = 1900
 const half_depth = 1100
 
+// How finely a place is sought for a stall: in meters along a drag, and in millimeters across the
+// square.
+const drag_step = 0.02
+const search_step = 250
+
 pub type StallCount = Int where 0 <= it <= most_stalls
 
 // The first few stand in pairs, with a narrow way between.
@@ -41,9 +46,43 @@ pub fn Market.set(edit self, stalls: StallCount) {
   claim every k in 0..min(stalls, (old @counters).size) { @counters[k] == (old @counters)[k] }
 
   @counters.truncate(stalls)
-  for k in @counters.size..stalls {
-    @counters.push(Shape { center: meters.nearest_spot(pitches[k]), half_width, half_depth })
+  for k in @counters.size..stalls { @add_near(meters.nearest_spot(pitches[k])) }
+}
+
+fn Market.add_near(edit self, pitch: Spot) {
+  center = if @has_room_at(pitch) { pitch } else { @nearest_room(pitch) }
+  @counters.push(Shape { center, half_width, half_depth })
+}
+
+// Tries a grid of places, with extra lines where a stall would just touch another or the square's
+// edge. Those find a slot that it only just fits.
+fn Market.nearest_room(self, pitch: Spot) -> Spot {
+  claim @has_room_at(result)
+
+  (square, centers) = (plan.square, @counters.map(counter => counter.center))
+  columns = lines(square.center.x, square.half_width, centers.map(at => Int(at.x)), half_width)
+  rows = lines(square.center.y, square.half_depth, centers.map(at => Int(at.y)), half_depth)
+  var best: Spot? = none
+  for y in rows {
+    for x in columns {
+      spot = Spot { x, y }
+      if best is some(rival) and rival.distance_squared(pitch) <= spot.distance_squared(pitch) {
+        continue
+      }
+
+      if @has_room_at(spot) { best = spot }
+    }
   }
+
+  best else panic("the square has room for many more stalls than there are")
+}
+
+// The grid's lines along one axis, on which the square reaches `half_room` either side of `middle`.
+fn lines(middle: Int, half_room: Int, centers: [Int], half_size: Int) -> List<Int> {
+  (first, last) = (middle - half_room + half_size, middle + half_room - half_size)
+  var all = centers.flat_map(center => [center - 2 * half_size, center + 2 * half_size])
+  for line in first..last by search_step { all.push(line) }
+  all.filter(line => first <= line < last) + [last]
 }
 
 // Wheels a stall as near to `to` as it can stand, on the line from where it is. It may have been
@@ -55,13 +94,32 @@ pub fn Market.move(edit self, which: Size, to: Vec2) {
 
   if which >= @counters.size { return }
   from = meters.point(@counters[which].center)
-  for back in 0..50 {
-    spot = meters.nearest_spot(to.mix(from, F32(back) / 50))
-    if can_stand_at(spot) {
+  step_back = (from - to).normalize_or_zero() * drag_step
+  for steps in 0..((from - to).length() / drag_step).ceil().to_int_clamped() {
+    spot = meters.nearest_spot(to + step_back * F32(steps))
+    if @has_room_at(spot, except: which) {
       @counters[which].center = spot
       return
     }
   }
+}
+
+// Counters may touch, but not overlap.
+fn Market.has_room_at(self, spot: Spot, except: Size? = none) -> Bool {
+  claim result
+    == (can_stand_at(spot) and every k, other in @counters {
+      except == k or are_apart(other, Shape { center: spot, half_width, half_depth })
+    })
+
+  for k, other in @counters {
+    if except != k
+        and (other.center.x - spot.x).abs() < 2 * half_width
+        and (other.center.y - spot.y).abs() < 2 * half_depth {
+      return false
+    }
+  }
+
+  can_stand_at(spot)
 }
 
 // A stall can be pushed right across the mouth of a lane or a jetty, but not into one.

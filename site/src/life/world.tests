@@ -200,12 +200,26 @@ test "only those who leave after their deadlines are counted late" {
 test "hundreds queue at a barricade without being crushed" {
   set_time_limit(600s)
   var world = World(1)
-  world.market.move(0, vec2(46.2, 7.1))
-  world.market.move(1, vec2(49.8, 7.1))
+  world.market.move(0, vec2(46.1, 7.1))
+  world.market.move(1, vec2(49.9, 7.1))
   world.run(75)
   queue = world.bodies().filter(body => (body.at - vec2(48, 8)).length() < 12)
   expect queue.size > 250
   expect queue.all(a => queue.all(b => a.id == b.id or (a.at - b.at).length() > 0.25))
+}
+
+test "two stalls that touch bar the Station's lane, and the other exits carry on" {
+  set_time_limit(600s)
+  var world = World(1)
+  world.market.move(0, vec2(46.1, 7.1))
+  world.market.move(1, vec2(49.9, 7.1))
+  expect world.market.counters[..2].map(counter => counter.center)
+    == [geometry.Spot { x: 46_100, y: 7_100 }, geometry.Spot { x: 49_900, y: 7_100 }]
+  world.run(90)
+  for exit in Exit.all {
+    count = world.crowd.exited[Int(exit)]
+    expect if exit == :station { count == 0 } else { count > 100 }
+  }
 }
 
 test "people who meet from both sides of a narrow gap sort themselves out" {
