@@ -185,6 +185,67 @@ test "someone who's pinched between two stalls gets out, whichever of them was m
   expect (meters.point(world.person(0).at) - vec2(20, 33)).length() > 5
 }
 
+fn World.put_stalls(edit self, places: [Vec2]) {
+  for k, at in places {
+    @market.move(k, at)
+    expect @market.counters[k].center == meters.nearest_spot(at)
+  }
+}
+
+fn World.is_under_a_counter(self, id: Id) -> Bool {
+  not are_clear_of(@market.counters, @person(id).at, crowd.body_radius)
+}
+
+// A world with no rain and no ferries, and one person in it.
+fn alone_at(at: Vec2, goal: Exit) -> World {
+  var world = World(15)
+  world.ferries.clear()
+  world.weather.set(0, 0)
+  _ = world.crowd.land(meters.nearest_spot(at), goal)
+  world
+}
+
+// The second of these has others on its west, its east and its north.
+const block = [vec2(20, 33), vec2(23.8, 33), vec2(27.6, 33), vec2(23.8, 30.8)]
+
+test "someone under a block of stalls leaves by the side that's open, and goes on to their gate" {
+  set_time_limit(180s)
+  var world = alone_at(vec2(23.8, 33), :station)
+  world.put_stalls(block)
+  while world.is_under_a_counter(0) {
+    expect world.ticks < 15 * ticks_per_second
+    world.tick()
+  }
+
+  expect world.person(0).at.y >= 34_320
+  while world.ticks < 90 * ticks_per_second { world.tick() }
+  expect world.crowd.exited[Int(Exit.station)] == 1
+}
+
+test "someone who's boxed in stays put and counted, until a way opens" {
+  set_time_limit(180s)
+  var world = alone_at(vec2(23.8, 33), :station)
+  world.put_stalls(block + [vec2(23.8, 35.2)])
+  world.run(60)
+  expect (meters.point(world.person(0).at) - vec2(23.8, 33)).length() < 0.3
+  expect (world.crowd.present(), world.crowd.exited.sum()) == (1, 0)
+  world.market.move(4, vec2(23.8, 39.5))
+  world.run(15)
+  expect not world.is_under_a_counter(0)
+}
+
+test "nobody is left under a block of stalls that's put down on the busy square" {
+  set_time_limit(600s)
+  var world = World(1)
+  world.run(40)  // This is the page as it opens.
+  world.put_stalls([
+    vec2(20, 9), vec2(23.8, 9), vec2(20, 11.2), vec2(23.8, 11.2), vec2(20, 13.4), vec2(23.8, 13.4),
+  ])
+  expect world.bodies().count(body => world.is_under_a_counter(body.id)) > 5
+  world.run(60)
+  expect world.bodies().filter(body => world.is_under_a_counter(body.id)).map(body => body.at) == []
+}
+
 test "only those who leave after their deadlines are counted late" {
   var world = World(8)
   world.ferries.clear()
