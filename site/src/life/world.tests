@@ -1,4 +1,4 @@
-import ../rules/geometry
+import ../rules/geometry { East, South, Spot }
 
 fn World.run(edit self, seconds: Int) {
   for _ in 0..seconds * ticks_per_second { @tick() }
@@ -246,6 +246,104 @@ test "nobody is left under a block of stalls that's put down on the busy square"
   expect world.bodies().filter(body => world.is_under_a_counter(body.id)).map(body => body.at) == []
 }
 
+test "someone in an alley between stalls finds its end, if it's 45 cm wide or more" {
+  set_time_limit(180s)
+  half_gap = F32(each(225, 250, 350, 450)) / 1000
+  var world = alone_at(vec2(23.8, 33), :station)
+  (north, south) = (31.9 - half_gap, 34.1 + half_gap)
+  world.put_stalls([vec2(22, north), vec2(25.8, north), vec2(22, south), vec2(25.8, south)])
+  world.run(15)
+  expect world.person(0).at.y < 28_000
+}
+
+// Crowds all the stalls round the first, some flush and some with gaps of up to a meter.
+fn World.heap_stalls(edit self, around: Vec2, edit rng: Rng) {
+  @market.set(market.most_stalls)
+  @market.move(0, around)
+  middle = @market.outlines()[0].center
+  for k in 1..market.most_stalls {
+    (slide, width) = rng.float32_pair()
+    (gap, shift) = (if rng.chance(0.4) { 0 } else { width * width }, (slide * 2 - 1).powi(3))
+    beside = if k <= 4 or rng.chance(0.4) {
+      middle
+    } else {
+      @market.outlines()[rng.between(1, 4)].center
+    }
+
+    offset = if k % 2 == 0 { vec2(3.8 + gap, shift * 2.2) } else { vec2(shift * 3.8, 2.2 + gap) }
+    @market.move(k, beside + offset * (if k / 2 % 2 == 0 { 1 } else { -1 }))
+  }
+}
+
+// How far someone could get from where they are: nowhere, clear of every counter, or right away.
+type Reach = nowhere | clear | away
+
+const right_away = 14_000
+
+// A slow model, which tries every walk in steps of 4 cm. A walk has to keep 23 cm from whatever
+// they aren't touching, which is a centimeter more than the rules ask.
+fn reach_from(start: Spot, counters: [Shape]) -> Reach {
+  solids = (counters + plan.obstacles).filter(solid => not solid.is_clear_of(start, right_away))
+  var seen = Set.of([start]), ahead: List<Spot> = [start], reach = Reach.nowhere
+  while ahead.pop() is some(from) {
+    if not start.is_within(right_away, from) { return :away }
+    if are_clear_of(solids, from, 230) { reach = :clear }
+    for (across, down) in [(0, -40), (0, 40), (-40, 0), (40, 0)] {
+      to = Spot {
+        x: East.of(from.x + across) else continue,
+        y: South.of(from.y + down) else continue,
+      }
+
+      if not seen.has(to)
+          and solids.all(solid => solid.is_clear_of(to, 230) or not solid.is_clear_of(from, 220)) {
+        seen.add(to)
+        ahead.push(to)
+      }
+    }
+  }
+
+  reach
+}
+
+// Heaps stand in the open, and against walls, the water, lanes, trees, flower beds and the
+// fountain.
+fn walk_out_of_heap(seed: Int) -> Reach {
+  var world = World(16), rng = random.new(seed)
+  world.ferries.clear()
+  world.weather.set(0, rng.below(2) * 100)
+  (x, y) = rng.float32_pair()
+  world.heap_stalls(vec2(5 + x * 50, 5 + y * 38), edit rng)
+  for _ in 0..ticks_per_route { world.tick() }
+
+  (across, down) = rng.float32_pair()
+  under = world.market.outlines()[0]
+  start = meters.nearest_spot(under.center + (vec2(across, down) * 2 - 1) * under.half_size)
+  id = world.crowd.land(start, :buses) else return :nowhere
+  world.walkers[id] = Walker(world.person(id), edit rng)
+  reach = reach_from(start, world.market.counters)
+  if reach == :nowhere { return reach }
+  while world.is_under_a_counter(id) {
+    expect world.ticks < 15 * ticks_per_second
+    world.tick()
+  }
+
+  // Nobody dawdles under a roof once the rain has stopped.
+  world.weather.set(0, 0)
+  while reach == :away and start.is_within(right_away, world.person(id).at) {
+    expect world.ticks < 60 * ticks_per_second
+    world.tick()
+  }
+
+  reach
+}
+
+test "under any heap of stalls, whoever could walk out does, and gets away if they could" (
+  seed: Int,
+) {
+  set_time_limit(600s)
+  _ = walk_out_of_heap(seed)
+}
+
 test "only those who leave after their deadlines are counted late" {
   var world = World(8)
   world.ferries.clear()
@@ -275,7 +373,7 @@ test "two stalls that touch bar the Station's lane, and the other exits carry on
   world.market.move(0, vec2(46.1, 7.1))
   world.market.move(1, vec2(49.9, 7.1))
   expect world.market.counters[..2].map(counter => counter.center)
-    == [geometry.Spot { x: 46_100, y: 7_100 }, geometry.Spot { x: 49_900, y: 7_100 }]
+    == [Spot { x: 46_100, y: 7_100 }, Spot { x: 49_900, y: 7_100 }]
   world.run(90)
   for exit in Exit.all {
     count = world.crowd.exited[Int(exit)]
