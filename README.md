@@ -27,6 +27,8 @@ The people are kept in a `Crowd`, in whole millimeters, and other code can only 
 - Counters may touch, and canopies may overlap, but counters may not.
 - A dragged stall goes exactly where it's dragged if it can stand there, whatever lies between. Otherwise it stops short on the line from where it stood, within 10 cm of what's in its way.
 - A stall that the slider adds takes its usual pitch if it can stand there, and otherwise the nearest place where it can, to within half a meter.
+- Someone who's under a counter walks out by a side that has room for them, within 15 seconds if nobody's in their way, and carries on to their gate. People are 44 cm across, and need a gap of about 45. They pick a side from which they can reach their gate, if there is one, and find their way along an alley between stalls too.
+- Someone who's boxed in on every side stays put, and counted, until a way opens.
 
 ### Proved
 
@@ -62,7 +64,8 @@ The people are kept in a `Crowd`, in whole millimeters, and other code can only 
 - That people do land, open umbrellas, share them for seconds at a time and get counted out, that the ferries come back, and that landing resumes when a full square has room.
 - Where a dragged stall or a new one ends up, and that there's always a place for a new one.
 - That steps are too short to cross a wall or a counter, that someone who's pinched between two stalls gets out, and that someone gives up an umbrella that's taken within a fifth of a second.
-- All of the behavior: finding routes, swerving, queuing, hurrying, waiting under roofs, choosing a host and when to fold. In the layouts that were tried, everyone got out who wasn't walled in or under a heap of stalls.
+- That nobody stays under a counter that they could walk out of, or among the stalls if they could get away. That's tried on random heaps, against a slow model that tries every walk, and on a few with a crowd under them.
+- All of the behavior: finding routes, swerving, queuing, hurrying, waiting under roofs, choosing a host and when to fold.
 - That the scene has each person, canopy and stall where the rules do, and the counts of umbrellas, guests and latecomers. The picture can lag a little: a folded canopy takes up to five ticks, a sixth of a second, to shrink, and may brush another meanwhile.
 - The weather, the camera, the mouse, the wheel, pinching, the keys, carrying on after the GPU is lost, and what the page shows. Its tests run the shaders and look in the picture for each kind of thing.
 

@@ -5,6 +5,9 @@ import ./rules/geometry { Shape, Spot }
 // A Shape in meters.
 pub data Outline { center: Vec2, half_size: Vec2, rounding: F32 = 0 }
 
+// The signs of the way from a rectangle's center to each corner.
+pub const quarters = [vec2(1, 1), vec2(1, -1), vec2(-1, 1), vec2(-1, -1)]
+
 pub fn length(millimeters: Int) -> F32 { F32(millimeters) / 1000 }
 
 pub fn point(spot: Spot) -> Vec2 { vec2(length(spot.x), length(spot.y)) }
@@ -35,7 +38,27 @@ pub fn Outline.distance(self, at: Vec2) -> F32 {
   box_distance(at - @center, @half_size) - @rounding
 }
 
-// The same for a rectangle whose center is the origin.
+// How near a straight walk comes to it. It's 0 or less if the walk goes inside.
+pub fn Outline.distance_to_line(self, from: Vec2, to: Vec2) -> F32 {
+  (walk, offset) = (to - from, @center - from.mix(to, 0.5))
+  (across, beyond) = (walk.perpendicular(), offset.abs() - walk.abs() / 2 - @half_size)
+  if max(beyond.x, beyond.y) <= 0 and across.dot(offset).abs() <= across.abs().dot(@half_size) {
+    return -@rounding
+  }
+
+  // It misses the rectangle, so it's nearest at one of its ends or as it passes a corner.
+  var nearest = min(@distance(from), @distance(to))
+  for side in quarters {
+    along = (@center + @half_size * side - from).dot(walk)
+    if 0 < along < walk.length_squared() {
+      nearest = min(nearest, @distance(from + walk * (along / walk.length_squared())))
+    }
+  }
+
+  nearest
+}
+
+// How far a point is from a rectangle whose center is the origin.
 pub fn box_distance(at: Vec2, half_size: Vec2) -> F32 {
   beyond = at.abs() - half_size
   beyond.max(Vec2.zero()).length() + min(max(beyond.x, beyond.y), 0)

@@ -50,6 +50,27 @@ pub fn steer(me: Body, wanted: Vec2, others: [Body], seconds: F32, insists: Bool
   Body { ..me, at: me.at + velocity * seconds + at_most(jostle, 0.08), velocity }
 }
 
+// The same for someone who's picking their way to a point. They keep none of their momentum but
+// what's toward it, so left alone they go in a straight line, and don't overshoot.
+pub fn make_for(
+  me: Body,
+  point: Vec2,
+  pace: F32,
+  others: [Body],
+  seconds: F32,
+  insists: Bool,
+) -> Body {
+  wanted = at_most((point - me.at) / seconds, pace)
+  heading = wanted.normalize_or_zero()
+  velocity = heading * shading.clamp(me.velocity.dot(heading), 0, wanted.length())
+
+  // A gap may only take one at a time, so they give way to those who're nearer to the point, and to
+  // nobody else. Two can't pass in an alley unless one of them shoves through now and then.
+  ahead =
+    others.filter(other => not insists and (other.at - point).length() < (me.at - point).length())
+  steer(Body { ..me, velocity }, wanted, ahead, seconds)
+}
+
 // This is what an umbrella costs everyone else.
 table comfortable_gap(mine: Cover, theirs: Cover) -> F32 {
   :umbrella(_) | :umbrella(_) => 2 * canopy_radius + 0.22

@@ -8,8 +8,8 @@ import ./route_map { cell_count, cell_of, middle_of }
 const walls: List<Outline> = plan.obstacles.map(meters.outline)
 const fixed_roofs: List<Outline> = (plan.awnings + plan.arcades).map(meters.outline)
 
-// A solid thing is costly but not impossible to cross, so there's a way out for someone who has had
-// a stall dropped on them.
+// A solid thing is costly but not impossible to cross, so those whose way is barred still have a
+// route, and queue at the barricade.
 const solid_effort = 300
 
 // One cell of the route maps. `effort` is what it takes to cross when nobody is about.
@@ -54,7 +54,9 @@ fn Patch.among(self, solids: [Outline], roofs: [Outline], at: Vec2) -> Patch {
   }
 }
 
-pub fn Terrain.is_blocked(self, at: Vec2) -> Bool { @patch_at(at).effort >= solid_effort }
+pub fn Patch.is_blocked(self) -> Bool { @effort >= solid_effort }
+
+pub fn Terrain.is_blocked(self, at: Vec2) -> Bool { @patch_at(at).is_blocked() }
 
 pub fn Terrain.is_roofed(self, at: Vec2) -> Bool { @patch_at(at).is_roofed }
 

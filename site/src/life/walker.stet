@@ -3,6 +3,7 @@ import random { Rng }
 import shading { Vec2, fract, mix, noise, smoothstep, vec2 }
 import ../meters
 import ../rules/crowd { Id, Person }
+import ../rules/geometry { Spot }
 
 pub data Walker {
   luck: F32 = 0,            // From 0 to 1. It settles their looks and their small habits.
@@ -17,6 +18,7 @@ pub data Walker {
   fumbling: F32 = 0,  // Seconds until they'll try the umbrella again.
   host: Id? = none,   // Whose umbrella they're under, or are making for.
   is_waiting: Bool = false,
+  escaping_to: Spot? = none,  // Their next stop, if they're getting out from among the stalls.
   velocity: Vec2 = vec2(0, -1),
   facing: Vec2 = vec2(0, -1),
   last_step: Vec2 = vec2(0, 0),

@@ -3,9 +3,12 @@ import random { Rng }
 import shading { Vec2, vec2 }
 import ../meters
 import ../rules/airspace { canopy_radius }
-import ../rules/crowd { Crowd, Id, Person, canopy_of, capacity, host_of, is_nearer_gate }
-import ../rules/geometry { Shape, are_clear_of }
+import ../rules/crowd {
+  Crowd, Id, Person, body_radius, canopy_of, capacity, host_of, is_nearer_gate,
+}
+import ../rules/geometry { Shape, Spot, are_clear_of }
 import ../rules/plan { Exit }
+import ./escapes { Escapes }
 import ./ferry { Ferry }
 import ./manners
 import ./market { Market }
@@ -42,6 +45,7 @@ pub type World {
   pub readonly terrain: Terrain,
   pub readonly followed: Followed? = none,
   routes: Routes,
+  escapes: Escapes,
   rng: Rng,
 }
   // No ferry sails off with anyone still aboard.
@@ -59,6 +63,7 @@ pub fn World.new(seed: Int) -> World {
     weather: Weather(),
     market: Market(),
     routes: Routes(terrain),
+    escapes: Escapes([], terrain),
     terrain,
     rng: random.new(seed),
     // The Petrel is half empty to begin with, so that the two take turns to sail.
@@ -102,6 +107,7 @@ pub fn World.tick(edit self) {
   for edit boat in @ferries { boat.step(tick_seconds) }
   if @ticks % ticks_per_route == 0 {
     @terrain.set_stalls(@market.outlines())
+    if not @escapes.is_for(@market.counters) { @escapes = Escapes(@market.counters, @terrain) }
     @routes.refresh_next(@terrain, @weather, @crowd.people)
   }
 
@@ -218,23 +224,52 @@ fn World.walk(edit self, me: Body, nearby: [Body]) {
   }
 
   person = @person(me.id)
-  wanted = if nearby.first_where(other => other.id == me.host) is some(host) {
-    steering.tuck_in(me, host)
+  last_stop = @walkers[me.id].escaping_to
+  is_caught = last_stop is not none or @escapes.is_caught(person.at)
+  stop = if is_caught { @escapes.next_stop(person, last_stop) } else { none }
+  (wish, velocity) = if stop is some(next) {
+    @escape(me, next, nearby)
   } else {
-    @walkers[me.id].wanted_velocity(person, @route_of(me.id))
+    @stroll(me, nearby)
   }
 
-  moved = steering.steer(me, wanted, nearby, tick_seconds, insists: @walkers[me.id].insists())
-  @crowd.step(
-    me.id,
-    meters.nearest_spot(steering.keep_out_of(@terrain.solids, me.at, moved.at)),
-    @market.counters,
-  )
+  @walkers[me.id].escaping_to = stop
+  @crowd.step(me.id, wish, @market.counters)
 
   // The crowd has parted a guest who got no closer, but they'd still steer for the host's shoulder.
   if not person.is_brought_closer_by(@person(me.id).at) { @walkers[me.id].host = none }
-  @walkers[me.id].stride(meters.point(@person(me.id).at) - me.at, moved.velocity, tick_seconds)
+  @walkers[me.id].stride(meters.point(@person(me.id).at) - me.at, velocity, tick_seconds)
   @walkers[me.id].weather(@person(me.id), tick_seconds)
+}
+
+// Where someone would step next on their way to their gate, and how fast they'd be going.
+fn World.stroll(self, me: Body, nearby: [Body]) -> (Spot, Vec2) {
+  wanted = if nearby.first_where(other => other.id == me.host) is some(host) {
+    steering.tuck_in(me, host)
+  } else {
+    @walkers[me.id].wanted_velocity(@person(me.id), @route_of(me.id))
+  }
+
+  moved = steering.steer(me, wanted, nearby, tick_seconds, insists: @walkers[me.id].insists())
+  (meters.nearest_spot(steering.keep_out_of(@terrain.solids, me.at, moved.at)), moved.velocity)
+}
+
+// The same for someone who's getting out from among the stalls. Being slid aside could cost them
+// their one way out, so they mostly keep straight on.
+fn World.escape(self, me: Body, stop: Spot, nearby: [Body]) -> (Spot, Vec2) {
+  (person, walker, counters) = (@person(me.id), @walkers[me.id], @market.counters)
+  moved =
+    steering.make_for(me, meters.point(stop), walker.pace, nearby, tick_seconds, walker.insists())
+  straight = meters.nearest_spot(moved.at)
+  slid = meters.nearest_spot(steering.keep_out_of(@terrain.solids, me.at, moved.at))
+
+  // Someone whom a stall has only just brushed is slid clear, and doesn't cut through it.
+  is_freed = not are_clear_of(counters, person.at, body_radius)
+    and are_clear_of(counters, slid, body_radius)
+    and plan.has_space_for(slid, body_radius)
+    and (walker.escaping_to is none or @escapes.has_way_to(person.goal, slid))
+  is_stopped = not crowd.can_step(person.at, straight, counters)
+  (if is_freed or is_stopped { slid } else { straight }, moved.velocity)
 }
 
 fn World.see_out(edit self, id: Id) {

@@ -246,6 +246,26 @@ test "nobody is left under a block of stalls that's put down on the busy square"
   expect world.bodies().filter(body => world.is_under_a_counter(body.id)).map(body => body.at) == []
 }
 
+test "someone under a barricade comes out on their gate's side, unless it only brushed them" {
+  set_time_limit(180s)
+  (y, goal, gets_there) =
+    each((7.9, Exit.old_town, true), (6.3, Exit.trams, true), (8.3, Exit.old_town, false))
+  var world = alone_at(vec2(22, F32(y)), goal)
+  world.walkers[0].velocity = Vec2.zero()
+  world.put_stalls([vec2(22, 7.1)])
+  world.run(30)
+  expect (world.crowd.exited.sum() == 1) == gets_there
+}
+
+test "someone who's under two stalls leaves through the one that isn't boxed in" {
+  set_time_limit(180s)
+  var world = alone_at(vec2(23.8, 34), :station)
+  world.walkers[0].velocity = Vec2.zero()
+  world.put_stalls(block + [vec2(23.8, 35.2)])
+  world.run(15)
+  expect not world.is_under_a_counter(0)
+}
+
 test "someone in an alley between stalls finds its end, if it's 45 cm wide or more" {
   set_time_limit(180s)
   half_gap = F32(each(225, 250, 350, 450)) / 1000
@@ -282,8 +302,10 @@ const right_away = 14_000
 
 // A slow model, which tries every walk in steps of 4 cm. A walk has to keep 23 cm from whatever
 // they aren't touching, which is a centimeter more than the rules ask.
-fn reach_from(start: Spot, counters: [Shape]) -> Reach {
-  solids = (counters + plan.obstacles).filter(solid => not solid.is_clear_of(start, right_away))
+fn World.reach_of(self, id: Id) -> Reach {
+  start = @person(id).at
+  solids =
+    (@market.counters + plan.obstacles).filter(solid => not solid.is_clear_of(start, right_away))
   var seen = Set.of([start]), ahead: List<Spot> = [start], reach = Reach.nowhere
   while ahead.pop() is some(from) {
     if not start.is_within(right_away, from) { return :away }
@@ -320,7 +342,7 @@ fn walk_out_of_heap(seed: Int) -> Reach {
   start = meters.nearest_spot(under.center + (vec2(across, down) * 2 - 1) * under.half_size)
   id = world.crowd.land(start, :buses) else return :nowhere
   world.walkers[id] = Walker(world.person(id), edit rng)
-  reach = reach_from(start, world.market.counters)
+  reach = world.reach_of(id)
   if reach == :nowhere { return reach }
   while world.is_under_a_counter(id) {
     expect world.ticks < 15 * ticks_per_second
@@ -342,6 +364,37 @@ test "under any heap of stalls, whoever could walk out does, and gets away if th
 ) {
   set_time_limit(600s)
   _ = walk_out_of_heap(seed)
+}
+
+test "the heaps that have caught someone out before" {
+  set_time_limit(180s)
+
+  // These have an alley with 6 mm to spare, a notch, and a pocket that's a step off the only way.
+  expect [78, 522, 1641].all(seed => walk_out_of_heap(seed) == :away)
+
+  // These only have a small pocket to step into.
+  expect [1668, 3899].all(seed => walk_out_of_heap(seed) == :clear)
+
+  // The shortest ways out of these graze a corner.
+  expect [429, 435, 2327, 2446].all(seed => walk_out_of_heap(seed) != :nowhere)
+}
+
+test "a crowd that has a heap put down on it doesn't jam in the gaps" {
+  set_time_limit(600s)
+  seed = each(18, 20, 35, 45)
+  var world = World(seed), rng = random.new(seed)
+  world.weather.set(2, rng.below(2) * 65 + 35)
+  world.run(25)
+  (x, y) = rng.float32_pair()
+  world.heap_stalls(vec2(14 + x * 68, 18 + y * 18), edit rng)
+  world.ferries.clear()
+  expect world.bodies().count(body => world.is_under_a_counter(body.id)) >= 20
+  world.run(15)
+  expect world.bodies()
+    .all(body => not world.is_under_a_counter(body.id) or world.reach_of(body.id) == :nowhere)
+  world.weather.set(0, 0)
+  world.run(120)
+  expect world.bodies().all(body => world.reach_of(body.id) != :away)
 }
 
 test "only those who leave after their deadlines are counted late" {

@@ -187,7 +187,7 @@ pub fn Crowd.step(edit self, id: Id, wish: Spot, stalls: [Shape]) {
   @move(id, to)
 }
 
-fn can_step(from: Spot, to: Spot, stalls: [Shape]) -> Bool {
+pub fn can_step(from: Spot, to: Spot, stalls: [Shape]) -> Bool {
   plan.has_space_for(to, body_radius)
     and stalls.all(
       stall => stall.is_clear_of(to, body_radius) or not stall.is_clear_of(from, body_radius)
