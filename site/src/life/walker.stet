@@ -67,6 +67,20 @@ pub fn Walker.stride(edit self, step: Vec2, velocity: Vec2, seconds: F32) {
 }
 
 pub fn Walker.weather(edit self, person: Person, seconds: F32) {
+  // An umbrella keeps its owner and its guest just as dry as they were.
+  claim if person.cover is :umbrella(_) | :guest_of(_) { identical(@soaking, old @soaking) }
+
+  // Anyone else gets wetter if rain is falling on them, until they're wet through, and not if none
+  // is.
+  claim if person.cover is :bare
+      and 0.01 <= @rain <= 1
+      and 0.01 <= seconds <= 1
+      and 0 <= old @soaking < 1 {
+    @soaking > old @soaking
+  }
+
+  claim if @rain == 0 and 0 <= seconds <= 1 { not (@soaking > old @soaking) }
+
   if person.cover is :bare { @soaking = min(@soaking + @rain * seconds / 25, 1) }
 
   // An umbrella takes half a second to bloom, and snaps shut in a fraction of that.

@@ -500,6 +500,41 @@ test "a guest who's being led away from their gate lets go, and doesn't tag alon
   expect world.walkers[1].host is none
 }
 
+// An owner, their guest, someone under an arcade and someone in the open, in a drizzle of 100.
+fn four_in_the_rain() -> World {
+  var world = downpour_on([vec2(48, 36), vec2(49, 36), vec2(31, 34.5), vec2(74, 36)])
+  for id in 1..4 { world.walkers[id] = Walker { dislike: 1 } }
+  world.walkers[3].dislike = 0
+  expect world.crowd.open(0, [])
+  world.crowd.step(1, meters.nearest_spot(vec2(48.52, 36)), [])
+  expect world.crowd.join(1, 0)
+  world.walkers[1].host = 0
+  world
+}
+
+test "the rain wets whoever is in the open, and not an owner, a guest or someone under a roof" {
+  var world = four_in_the_rain()
+  world.run(5)
+  expect world.person(0).cover == crowd.Cover.umbrella(1)
+  expect world.walkers[..3].map(walker => walker.soaking) == [0, 0, 0]
+  expect (world.walkers[3].soaking - 0.16).abs() < 0.01
+}
+
+test "a stranger's canopy keeps no rain off someone who isn't its guest" {
+  var world = downpour_on([vec2(48, 36), vec2(49, 36)])
+  world.walkers[1] = Walker { dislike: 0 }
+  expect world.crowd.open(0, [])
+  for _ in 0..5 * ticks_per_second {
+    world.crowd.step(1, Spot { ..world.person(0).at, x: world.person(0).at.x + 450 }, [])
+    for id in 0..2 { world.walkers[id].velocity = vec2(0, -1) }
+    world.tick()
+    expect world.person(0).cover == crowd.Cover.umbrella(none)
+    expect world.person(1).at.is_within(canopy_radius, world.person(0).at)
+  }
+
+  expect (world.walkers[1].soaking - 0.16).abs() < 0.01
+}
+
 // The crowd goes by one guest to an umbrella, but it's the world that has to turn the others away.
 test "whoever finds that an umbrella is taken gives it up within a fifth of a second" {
   set_time_limit(180s)
