@@ -535,6 +535,15 @@ test "a stranger's canopy keeps no rain off someone who isn't its guest" {
   expect (world.walkers[1].soaking - 0.16).abs() < 0.01
 }
 
+test "someone gets no wetter from the moment that they step under a roof" {
+  var world = downpour_on([vec2(31, 35.1 + F32(each(0..6)) * 0.05)])
+  world.walkers[0] = Walker { dislike: 1, rain: 0.8 }
+  while world.person(0).at.y >= 35_000 { world.tick() }
+  soaking = world.walkers[0].soaking
+  world.run(1)
+  expect soaking > 0 and world.walkers[0].soaking == soaking
+}
+
 // The crowd goes by one guest to an umbrella, but it's the world that has to turn the others away.
 test "whoever finds that an umbrella is taken gives it up within a fifth of a second" {
   set_time_limit(180s)
