@@ -223,6 +223,15 @@ fn World.walk(edit self, me: Body, nearby: [Body]) {
       and is_nearer_gate(now, was)
   }
 
+  // Only someone who ends the step with no umbrella, no host and no roof gets wetter.
+  claim if @walkers.get(me.id) is some(walker)
+      and (old @walkers).get(me.id) is some(earlier)
+      and walker.soaking > earlier.soaking {
+    @crowd.people[me.id] is some(now)
+      and now.cover is :bare
+      and has_no_roof(now.at, @market.counters)
+  }
+
   person = @person(me.id)
   last_stop = @walkers[me.id].escaping_to
   is_caught = last_stop is not none or @escapes.is_caught(person.at)
@@ -314,6 +323,20 @@ spec fn is_in_order(now: Person?, before: Person?, stalls: [Shape]) -> Bool {
     :umbrella(_) => are_clear_of(stalls, person.at, canopy_radius)
     :guest_of(_) => before is some(was) and is_nearer_gate(person, was)
   }
+}
+
+// A stall's canopy reaches 90 cm beyond its counter.
+spec fn has_no_roof(at: Spot, stalls: [Shape]) -> Bool {
+  (every roof in plan.awnings { is_outside(at, roof, 0) })
+    and (every roof in plan.arcades { is_outside(at, roof, 0) })
+    and (every stall in stalls { is_outside(at, stall, 900) })
+}
+
+spec fn is_outside(at: Spot, box: Shape, margin: Int) -> Bool {
+  at.x <= box.center.x - box.half_width - margin
+    or at.x >= box.center.x + box.half_width + margin
+    or at.y <= box.center.y - box.half_depth - margin
+    or at.y >= box.center.y + box.half_depth + margin
 }
 
 spec fn is_unmoved(now: Person?, before: Person?) -> Bool {
