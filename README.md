@@ -47,6 +47,7 @@ The people are kept in a `Crowd`, in whole millimeters, and other code can only 
   - The counts that the page is given of those who've landed, are in the square and have gone always add up.
 - **Nobody walks into a stall.** No step ends with someone touching a counter that they were clear of. A step is refused only for that, a wall or the water.
 - **No two counters ever overlap,** however stalls are dragged, added or packed away. Neither a drag nor the slider moves another stall, and the market has as many as the slider asks for.
+- **Only people with no umbrella, no host and no roof get wetter** by a step. A roof is an awning, an arcade or a stall's canopy, where it stands at that tick. Anyone else does get wetter, until they're wet through, if the rain that they last noticed is at least 1% of a downpour.
 - **The geometry under those rules.** A circle is "clear of" a shape exactly when it reaches no part of it, and no spot is under two canopies that "don't overlap".
 
 ### Where the proofs stop
@@ -62,6 +63,7 @@ The people are kept in a `Crowd`, in whole millimeters, and other code can only 
 
 - The plan itself: that its water covers the harbor, and where each exit and gate is.
 - That people do land, open umbrellas, share them for seconds at a time and get counted out, that the ferries come back, and that landing resumes when a full square has room.
+- That nothing but their step wets anyone, that people notice the rain, and how fast it soaks them.
 - Where a dragged stall or a new one ends up, and that there's always a place for a new one.
 - That steps are too short to cross a wall or a counter, that someone who's pinched between two stalls gets out, and that someone gives up an umbrella that's taken within a fifth of a second.
 - That nobody stays under a counter that they could walk out of, or among the stalls if they could get away. That's tried on random heaps, against a slow model that tries every walk, and on a few with a crowd under them.

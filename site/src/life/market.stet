@@ -7,10 +7,11 @@ import ../rules/plan
 
 pub const most_stalls = 12
 pub const first_stalls = 6
-pub const overhang = 0.9
+pub const overhang = meters.length(overhang_millimeters)
 
 const half_width = 1900
 const half_depth = 1100
+const overhang_millimeters = 900
 
 // How finely a place is sought for a stall: in meters along a drag, and in millimeters across the
 // square.
@@ -132,6 +133,10 @@ fn can_stand_at(spot: Spot) -> Bool {
 }
 
 pub fn Market.outlines(self) -> List<Outline> { @counters.map(meters.outline) }
+
+pub fn Market.is_roofed(self, spot: Spot) -> Bool {
+  @counters.any(counter => counter.covers(spot, margin: overhang_millimeters))
+}
 
 pub fn canopy_over(counter: Outline) -> Outline {
   Outline { ..counter, half_size: counter.half_size + overhang }

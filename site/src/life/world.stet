@@ -248,6 +248,12 @@ fn World.walk(edit self, me: Body, nearby: [Body]) {
   // The crowd has parted a guest who got no closer, but they'd still steer for the host's shoulder.
   if not person.is_brought_closer_by(@person(me.id).at) { @walkers[me.id].host = none }
   @walkers[me.id].stride(meters.point(@person(me.id).at) - me.at, velocity, tick_seconds)
+
+  // People only look at the sky now and then, but a roof keeps the rain off at once.
+  if @market.is_roofed(@person(me.id).at) or plan.is_roofed(@person(me.id).at) {
+    @walkers[me.id].rain = 0
+  }
+
   @walkers[me.id].weather(@person(me.id), tick_seconds)
 }
 

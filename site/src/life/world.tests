@@ -544,6 +544,29 @@ test "someone gets no wetter from the moment that they step under a roof" {
   expect soaking > 0 and world.walkers[0].soaking == soaking
 }
 
+test "nobody opens an umbrella under a roof" {
+  var world = downpour_on([vec2(31, 34.5), vec2(48, 34.5)])
+  world.run(1)
+  expect world.are_open() == [false, true]
+}
+
+test "on a busy square, a tick wets only those who end it with no cover of any kind" {
+  set_time_limit(180s)
+  var world = World(17), wettings = 0
+  world.weather.set(2, 100)
+  for _ in 0..25 * ticks_per_second {
+    before = world.walkers.map(walker => walker.soaking)
+    world.tick()
+    for me in world.bodies() {
+      if world.walkers[me.id].soaking <= before[me.id] { continue }
+      expect me.cover is :bare and not world.terrain.roofs.any(roof => roof.is_near(me.at, -0.001))
+      wettings += 1
+    }
+  }
+
+  expect wettings > 10_000
+}
+
 // The crowd goes by one guest to an umbrella, but it's the world that has to turn the others away.
 test "whoever finds that an umbrella is taken gives it up within a fifth of a second" {
   set_time_limit(180s)

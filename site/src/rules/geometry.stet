@@ -28,6 +28,12 @@ pub fn Shape.is_clear_of(self, spot: Spot, radius: Length) -> Bool {
   across * across + down * down >= (@rounding + radius) * (@rounding + radius)
 }
 
+// Whether a spot is inside the rectangle, once that's grown by a margin.
+pub fn Shape.covers(self, spot: Spot, margin: Length = 0) -> Bool {
+  (spot.y - @center.y).abs() < @half_depth + margin
+    and (spot.x - @center.x).abs() < @half_width + margin
+}
+
 pub fn are_clear_of(shapes: [Shape], spot: Spot, radius: Length) -> Bool {
   shapes.all(shape => shape.is_clear_of(spot, radius))
 }

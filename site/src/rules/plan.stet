@@ -71,6 +71,10 @@ pub const arcades: List<Shape> = [
   box(63_500, 22_000, 66_500, 35_000),
 ]
 
+pub fn is_roofed(spot: Spot) -> Bool {
+  awnings.any(roof => roof.covers(spot)) or arcades.any(roof => roof.covers(spot))
+}
+
 pub const obstacles: List<Shape> = buildings + flower_beds + trees + [fountain] + water()
 
 // Whether a circle is on the pavement, and clear of all that's built on it.
