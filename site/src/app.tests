@@ -1,15 +1,15 @@
 import shading { Rgb, Vec2, rgb, vec2 }
-import test_tabs { BrowserTab, css, open_blank_tab, open_tab, wait }
+import test_tabs { BoundingBox, BrowserTab, css, open_blank_tab, open_tab, wait }
 import ./engine
 import ./scene { Figure, Scene }
 
 with test_tabs
 
 // Asking for reduced motion opens the page paused, so it shows exactly `engine.start()`.
-fn open_square() -> BrowserTab {
+fn open_square(width: Int = 1040, height: Int = 630) -> BrowserTab {
   tab = open_blank_tab()
   tab.add_gpu()
-  tab.resize(1040, 630)
+  tab.resize(width, height)
   tab.set_reduced_motion(true)
   tab.visit("/")
   wait(50ms)
@@ -373,6 +373,41 @@ test "in a window of any shape, no sign is under the heading or the controls" {
       }
     }
   }
+}
+
+fn sign_boxes(tab: BrowserTab) -> List<BoundingBox> {
+  wait(40ms)
+  tab.bounding_boxes(css(".sign"))
+}
+
+// Whether all seven signs are wholly in the window, with nothing over any of them.
+fn can_read_every_sign(tab: BrowserTab, width: Int, height: Int) -> Bool {
+  signs = sign_boxes(tab)
+  covers = signs + tab.bounding_boxes(css("header h1, header p, header dl, .controls"))
+  signs.size == 7
+    and signs.all(
+      sign => 0.0 <= sign.x <= F64(width) - sign.width
+        and 0.0 <= sign.y <= F64(height) - sign.height
+        and covers.count(cover => cover.overlaps(sign)) == 1
+    )
+}
+
+test "a phone opens on a slice of the square, and zooms out to all of it" {
+  set_time_limit(720s)
+  tab = open_square(width: 390, height: 780)
+  tab.set_gpu_drawing(false)
+  expect (column_of(tab, "Station"), column_of(tab, "Offices")) == (195.0, 449.0)
+  for _ in 0..3 { tab.click("Zoom out") }
+  expect can_read_every_sign(tab, 390, 780)
+  widest = sign_boxes(tab)
+  tab.click("Zoom out")
+  expect sign_boxes(tab) == widest
+
+  tab.resize(1280, 720)
+  tab.reload()
+  first = sign_boxes(tab)
+  tab.click("Zoom out")
+  expect first.size == 7 and sign_boxes(tab) == first
 }
 
 test "tapping someone rings them and shows their card, until it's closed" {
