@@ -410,6 +410,57 @@ test "a phone opens on a slice of the square, and zooms out to all of it" {
   expect first.size == 7 and sign_boxes(tab) == first
 }
 
+test "the key, the wheel and a pinch each bring every sign into a tall window" {
+  set_time_limit(720s)
+  tab = open_square()
+  tab.set_gpu_drawing(false)
+  for (width, height) in [(390, 780), (320, 568), (768, 1024), (320, 1200)] {
+    tab.resize(width, height)
+    wait(50ms)
+    for way in ["key", "wheel", "pinch"] {
+      for _ in 0..2 { tab.press("z") }
+      expect not can_read_every_sign(tab, width, height)
+      for _ in 0..4 {
+        match way {
+          "key" => tab.press("x")
+          "wheel" => for _ in 0..5 { tab.scroll_by(css("canvas"), 0.0, 100.0) }
+          else => {
+            tab.finger_down(css("canvas"), 60.0, 300.0)
+            tab.finger_down(css("canvas"), 260.0, 300.0, finger: 2)
+            tab.finger_move(css("canvas"), 160.0, 300.0, finger: 2)
+            tab.finger_up(finger: 2)
+            tab.finger_up()
+          }
+        }
+      }
+
+      expect can_read_every_sign(tab, width, height)
+    }
+  }
+}
+
+test "however tall the window, there are roofs above the waterfront and water below it" {
+  set_time_limit(720s)
+  tab = open_square(width: 260, height: 1400)
+  tab.type("Drizzle", "0")
+  for _ in 0..3 { tab.press("x") }
+  wait(40ms)
+
+  // A meter is 2.5 pixels, so the ferries are at row 752 and these rows are over 80 m from the
+  // quay.
+  for row in [200.0, 420.0] {
+    colors = List.filled_by(8, k => tab.color_at(css("canvas"), 15.0 + F64(k) * 32.0, row))
+    expect colors.count(color => color.r > color.b + 10) >= 3  // Most roofs are of clay.
+  }
+
+  for row in [950.0, 1200.0] {
+    colors = List.filled_by(4, k => tab.color_at(css("canvas"), 5.0 + F64(k) * 80.0, row))
+    expect colors.all(color => color.g > color.r + 15 and color.b > color.r + 20)
+  }
+
+  expect column_of(tab, "Old Town") == 65.0
+}
+
 test "tapping someone rings them and shows their card, until it's closed" {
   set_time_limit(720s)
   tab = open_square()

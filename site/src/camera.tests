@@ -24,3 +24,24 @@ test "the camera closes in on someone, until the viewer zooms" {
   camera.chase(vec2(30, 20), 10)
   expect (camera.zoom - 1.5).abs() < 0.01
 }
+
+type Pixels = Int where 1 <= it <= 4000
+
+// The waterfront runs from (-4, -3) to (100, 60).
+test "a window of any shape zooms out until the whole waterfront is in view, and no further" (
+  shapes: List<(Pixels, Pixels)>,
+) {
+  var camera = Camera()
+  for (width, height) in shapes {
+    // The window may have been zoomed right out when it changed shape.
+    camera.resize(vec2(F32(width), F32(height)))
+    expect camera.view().size.x < 104.01 or camera.view().size.y < 63.01
+    camera.zoom_by(3)
+    camera.pan(vec2(F32(height), -F32(width)))
+    for _ in 0..16 { camera.zoom_by(0.5, vec2(0, 0)) }
+    view = camera.view()
+    expect view.top_left.x < -3.99 and view.top_left.x + view.size.x > 99.99
+    expect view.top_left.y < -2.99 and view.top_left.y + view.size.y > 59.99
+    expect view.size.x < 104.01 or view.size.y < 63.01
+  }
+}
