@@ -5,7 +5,7 @@ A rainy waterfront from above. Two ferries take turns to land two thousand commu
 - **Drag a cloud or a market stall.** Narrow a lane and watch the umbrellas fold, or bar it and watch the queue grow.
 - **Tap someone** to follow them to their gate.
 - **Slide** the drizzle and the number of showers and stalls. With no drizzle the square dries, and showers paint it wet again.
-- **Scroll or pinch** to zoom, and drag the ground to pan. P pauses, F fast forwards, and Z and X zoom. If your device asks for reduced motion, the page opens paused.
+- **Scroll or pinch** to zoom, and drag the ground to pan. A tall window opens on a slice of the square, and any window zooms out until the whole waterfront is in view, and no further. P pauses, F fast forwards, and Z and X zoom. If your device asks for reduced motion, the page opens paused.
 - **With only a keyboard,** Tab brings up a crosshair. The arrows move it, faster with Shift, and pan at the window's edge. Space picks up or puts down a cloud or a stall, and Enter follows someone.
 
 It's written in Stet, and needs a browser that has WebGPU.

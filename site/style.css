@@ -52,18 +52,21 @@ header dd, .sign { font-variant-numeric: tabular-nums; }
 
 .sign {
   position: fixed;
+  left: var(--x);
   translate: -50% -50%;
   margin: 0;
   padding: 0.15em 0.45em;
   border-radius: 0.4em;
   background: #070c16b8;
   color: white;
-  font-size: clamp(0.55rem, 1.35vh, 0.9rem);
+  font-size: clamp(0.55rem, min(1.35vh, 3.4vw), 0.9rem);
   line-height: 1.2;
   text-align: center;
   white-space: nowrap;
   pointer-events: none;
 }
+/* A sign whose place is in the window doesn't hang over either side of it. */
+.sign.in-view { translate: clamp(2px - var(--x), -50%, 100vw - 2px - var(--x) - 100%) -50%; }
 .sign:not(.afloat) b { display: block; }
 
 .portrait { bottom: 4.5rem; left: 0.8rem; width: 18rem; font-size: 0.85rem; }

@@ -19,6 +19,7 @@ pub fn Camera.new() -> Camera { Camera {} }
 
 pub fn Camera.resize(edit self, window: Vec2) {
   @window = window.max(vec2(1, 1))
+  @zoom = max(@zoom, @widest_zoom())
   @look_at(@center)
 }
 
@@ -30,7 +31,7 @@ pub fn Camera.zoom_by(edit self, factor: F32, pixel: Vec2? = none) {
   @is_closing_in = false
   anchor = pixel else (@window / 2)
   before = @point_at(anchor)
-  @zoom = clamp(@zoom * factor, 1, closest_zoom)
+  @zoom = clamp(@zoom * factor, @widest_zoom(), closest_zoom)
   @look_at(@center + before - @point_at(anchor))
 }
 
@@ -49,10 +50,16 @@ fn Camera.look_at(edit self, point: Vec2) {
   @center = point.max(home - slack).min(home + slack)
 }
 
-// A wide window shows the whole square. A tall one shows a slice, or people would be specks.
-fn Camera.meters_per_pixel(self) -> F32 {
-  clamp(waterfront.x * @window.y / @window.x, waterfront.y, 80) / @window.y / @zoom
-}
+// How many meters there are from the top of the window to the bottom when it just holds the whole
+// waterfront.
+fn Camera.whole_height(self) -> F32 { max(waterfront.x * @window.y / @window.x, waterfront.y) }
+
+// The same at a zoom of 1. A tall window opens on a slice, or people would be specks.
+fn Camera.first_height(self) -> F32 { min(@whole_height(), 80) }
+
+fn Camera.widest_zoom(self) -> F32 { @first_height() / @whole_height() }
+
+fn Camera.meters_per_pixel(self) -> F32 { @first_height() / @window.y / @zoom }
 
 pub fn Camera.view(self) -> Camera2d {
   size = @window * @meters_per_pixel()

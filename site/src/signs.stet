@@ -50,7 +50,13 @@ pub view Signs() {
 view Sign(at: Vec2, name: Str, detail: Str, ...p) {
   live pixel = stage.camera.pixel_of(at)
 
-  <p class="sign" style.left="{@pixel.x}px" style.top="{in_sight(@pixel.y)}px" ...>
+  <p
+    class="sign"
+    class.in-view={0 <= @pixel.x <= stage.camera.window.x}
+    style.--x="{@pixel.x}px"
+    style.top="{in_sight(@pixel.y)}px"
+    ...
+  >
     <b>{name}</b>" {detail}"
   </p>
 }

@@ -10,10 +10,11 @@ import ../rules/plan { Exit }
 import ../scene { Figure, Scene }
 import ./paint
 
-// The part of the world that the textures of light cover.
-const lit_area = Camera2d { top_left: vec2(-16, -12), size: vec2(128, 80) }
+// The part of the world that the textures of light cover. Beyond it their edges are drawn out, so
+// no shower or ferry's lamp may reach an edge that a tall window can see.
+const lit_area = Camera2d { top_left: vec2(-16, -16), size: vec2(128, 104) }
 const map_width = 384
-const map_height = 240
+const map_height = 312
 
 pub const lamplight = rgb(1, 0.6, 0.24)
 

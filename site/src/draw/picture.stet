@@ -10,6 +10,7 @@ import ./light { Light, fixed_lamps }
 import ./pavement
 import ./people
 import ./rain
+import ./roofs
 import ./stalls
 import ./town { Town }
 import ./umbrellas
@@ -52,6 +53,7 @@ pub fn Picture.draw(
 }
 
 fn ground_color(at: Vec2, light: Light, dryness: Texture) -> Rgb {
+  if at.y < roofs.north_edge { return roofs.outskirts(at, light) }
   wet = wetness.level_at(dryness, at)
   paved = pavement.color_at(at, light, wet)
   surface = if at.y < harbor.quay_edge - 1 { paved } else { harbor.color_at(at, light, paved, wet) }

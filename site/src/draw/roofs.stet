@@ -5,25 +5,50 @@ import ../rules/plan
 import ./light { Light, lamplight }
 import ./paint { Slope, from_seam, hash, slope_at }
 
-// The town goes on past the edge of the plan, to fill a window of any shape.
+// Where `houses` end, and the outskirts begin.
+pub const north_edge: F32 = -21
+
+// The town goes on past the edge of the plan, to fill the window.
 pub fn houses() -> List<Outline> {
   beyond = [
-    Outline { center: vec2(48, -10.5), half_size: vec2(120, 10.5) },
+    Outline { center: vec2(48, north_edge / 2), half_size: vec2(120, -north_edge / 2) },
     Outline { center: vec2(-36, 21), half_size: vec2(36, 21) },
     Outline { center: vec2(132, 21), half_size: vec2(36, 21) },
   ]
   beyond.flat_map(divide) + plan.buildings.flat_map(block => divide(meters.outline(block)))
 }
 
-// Cuts a block unevenly across its longer side, again and again, until each piece is one house.
+// Cuts a block again and again, until each piece is one house.
 fn divide(block: Outline) -> List<Outline> {
+  if is_one_house(block) { return [block] }
+  (first, second) = cut(block)
+  divide(first) + divide(second)
+}
+
+fn is_one_house(block: Outline) -> Bool { max(block.half_size.x, block.half_size.y) < 4.8 }
+
+// Cuts a block unevenly across its longer side.
+fn cut(block: Outline) -> (Outline, Outline) {
   size = block.half_size
-  if max(size.x, size.y) < 4.8 { return [block] }
   along = size * (if size.x > size.y { vec2(1, 0) } else { vec2(0, 1) })
   first = along * (0.38 + hash(block.center * 7) * 0.24)
   second = along - first
-  divide(Outline { center: block.center - second, half_size: size - second })
-    + divide(Outline { center: block.center + first, half_size: size - first })
+  (
+    Outline { center: block.center - second, half_size: size - second },
+    Outline { center: block.center + first, half_size: size - first },
+  )
+}
+
+// A tall window can see any distance north, so there each pixel finds its own house.
+pub fn outskirts(at: Vec2, light: Light) -> Rgb {
+  size = vec2(60, -north_edge)
+  var block = Outline { center: ((at / size).map(floor) + 0.5) * size, half_size: size / 2 }
+  while not is_one_house(block) {
+    (first, second) = cut(block)
+    block = if first.distance(at) < second.distance(at) { first } else { second }
+  }
+
+  house(block, at, light).rgb()
 }
 
 // A hipped roof of clay or slate, with a chimney, and a skylight that glows at night.
