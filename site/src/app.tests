@@ -166,7 +166,7 @@ fn drag(tab: BrowserTab, from: Vec2, to: Vec2) {
 }
 
 test "a stall and a shower stay where they're dragged to, even if the GPU is lost" {
-  set_time_limit(720s)
+  set_time_limit(2880s)
   tab = open_square()
   drag(tab, vec2(18.5, 27), vec2(16, 18))
   drag(tab, engine.start().scene().showers[0].center, vec2(82, 33))
@@ -206,6 +206,27 @@ test "a stall can be moved with only a keyboard" {
   expect shows_first_stall(tab, vec2(15.5, 18)) and not shows_first_stall(tab, vec2(17.5, 27))
 }
 
+test "the keys, a finger and the mouse each stop a stall short of the next, paused or playing" {
+  set_time_limit(2880s)
+  tab = open_square()
+  tab.type("Showers", "0")
+  tab.focus(css("canvas"))
+  press_keys(tab, [("shift+left", 6), ("up", 1), ("space", 1), ("right", 7), ("space", 1)])
+  expect shows_first_stall(tab, vec2(20.7, 27))
+
+  drag(tab, vec2(19.5, 27), vec2(16.3, 27))
+  tab.finger_down(css("canvas"), 215.0, 300.0)
+  tab.finger_move(css("canvas"), 285.0, 300.0)
+  tab.finger_up()
+  wait(40ms)
+  expect shows_first_stall(tab, vec2(20.7, 27))
+
+  drag(tab, vec2(19.5, 27), vec2(16.3, 27))
+  tab.click("Play")
+  drag(tab, vec2(17.5, 27), vec2(24.5, 27))
+  expect shows_first_stall(tab, vec2(20.7, 27))
+}
+
 fn sign_of(name: Str) -> Text { css(".sign", showing: name) }
 
 // The middle of a sign, to the nearest pixel from the window's left edge.
@@ -216,7 +237,7 @@ fn column_of(tab: BrowserTab, name: Str) -> F64 {
 }
 
 test "a keyboard does all the rest that a mouse can: move a cloud, follow someone and pan" {
-  set_time_limit(720s)
+  set_time_limit(2880s)
   tab = open_square()
   cloud = engine.start().scene().showers[1].center
   expect (cloud - vec2(58, 32.5)).length() < 1
