@@ -14,12 +14,6 @@ It's written in Stet, and needs a browser that has WebGPU.
     stet prove    # proves the claims
     stet test     # takes some minutes, since the page's tests draw in software
 
-## Questions for the owner
-
-1. **Does a stranger who passes under a canopy count as sheltered?** Here they don't: they aren't its guest, and they get wet. At any moment about 1.5% of open umbrellas have such a head under them, and 0.15% have two heads besides the owner's. The alternative is to snap the umbrella shut, so that a passer-by could fold anyone's.
-2. **Should a stall fold umbrellas while the page is paused?** Here nobody reacts until the next tick, so a paused picture can have an open umbrella under a counter. The alternative is to fold it as the stall moves.
-3. **Is "closer to their destination" a straight line?** Here it is, so a guest lets go on a detour that leads away from the gate, even if it's the only way there. The alternative is distance along the route, which shifts with the crowd and couldn't be proved as it's worked out now.
-
 ## Its rules
 
 The people are kept in a `Crowd`, in whole millimeters, and other code can only change that through its methods. The page changes it only by `World.tick`, which gives each person one turn. The claims are on those two, and on the `Market`, which keeps the stalls.
@@ -29,6 +23,10 @@ The people are kept in a `Crowd`, in whole millimeters, and other code can only 
 - A stall that the slider adds takes its usual pitch if it can stand there, and otherwise the nearest place where it can, to within half a meter.
 - Someone who's under a counter walks out by a side that has room for them, within 15 seconds if nobody's in their way, and carries on to their gate. People are 44 cm across, and need a gap of about 45. They pick a side from which they can reach their gate, if there is one, and find their way along an alley between stalls too.
 - Someone who's boxed in on every side stays put, and counted, until a way opens.
+- A stranger who passes under a canopy isn't its guest, and gets wet.
+- While the page is paused nobody reacts, so an umbrella under a moved stall shuts at the next tick.
+- "Closer" is in a straight line to the gate.
+- Lamp posts are scenery, and are in nobody's way.
 
 ### Proved
 
@@ -47,13 +45,13 @@ The people are kept in a `Crowd`, in whole millimeters, and other code can only 
   - The counts that the page is given of those who've landed, are in the square and have gone always add up.
 - **Nobody walks into a stall.** No step ends with someone touching a counter that they were clear of. A step is refused only for that, a wall or the water.
 - **No two counters ever overlap,** however stalls are dragged, added or packed away. Neither a drag nor the slider moves another stall, and the market has as many as the slider asks for.
-- **Only people with no umbrella, no host and no roof get wetter** by a step. A roof is an awning, an arcade or a stall's canopy, where it stands at that tick. Anyone else does get wetter, until they're wet through, if the rain that they last noticed is at least 1% of a downpour.
+- **Only people with no umbrella, no host and no roof get wetter** as they take a step. A roof is an awning, an arcade or a stall's canopy, where it stands at that tick.
 - **The geometry under those rules.** A circle is "clear of" a shape exactly when it reaches no part of it, and no spot is under two canopies that "don't overlap".
 
 ### Where the proofs stop
 
 - They're about ticks that finish. That a tick doesn't panic is only tested. It checks as it runs that indexes are in range, and that anyone whom it looks up is in the square.
-- They say what happens when someone tries something, and not that anyone tries. A world where nobody landed, opened an umbrella or shared one would keep them all.
+- They say what happens when someone tries something, and not that anyone tries. A world where nobody landed, opened an umbrella, shared one or got wet would keep them all.
 - Strangers matter only at the moment of opening. After that a stranger may pass under a canopy, or walk beside it, without being its guest or being kept dry.
 - They look at where a step ends, and not at the way there. They don't keep bodies apart.
 - A stall can be dropped on someone. Their umbrella shuts at the next tick, and they may walk out on any side, so a barricade can let through those whom it touched as it was placed.
@@ -63,7 +61,7 @@ The people are kept in a `Crowd`, in whole millimeters, and other code can only 
 
 - The plan itself: that its water covers the harbor, and where each exit and gate is.
 - That people do land, open umbrellas, share them for seconds at a time and get counted out, that the ferries come back, and that landing resumes when a full square has room.
-- That nothing but their step wets anyone, that people notice the rain, and how fast it soaks them.
+- That nothing but their step wets anyone, that the rain does wet those who have no cover, and how fast.
 - Where a dragged stall or a new one ends up, and that there's always a place for a new one.
 - That steps are too short to cross a wall or a counter, that someone who's pinched between two stalls gets out, and that someone gives up an umbrella that's taken within a fifth of a second.
 - That nobody stays under a counter that they could walk out of, or among the stalls if they could get away. That's tried on random heaps, against a slow model that tries every walk, and on a few with a crowd under them.
@@ -78,7 +76,7 @@ It's all in site/src.
 | | |
 |-|-|
 | rules/ | The plan of the square and the proved rules. Start with crowd.stet. |
-| life/ | What people want and how they move, with the ferries, the weather and the market. world.stet ticks it all, and has the claims about a whole tick. |
+| life/ | What people want and how they move, with the ferries, the weather and the market. world.stet ticks it all, and has the claims about a whole tick. escapes.stet finds the ways out from under the stalls. |
 | engine.stet | Runs the world as Wasm, and gives the page a `Scene`, a `Tally` and a `Portrait`. |
 | draw/ | The shaders, which picture.stet calls from the ground up. There are no images. |
 | app.stet | The page. stage.stet has its state and its frame loop, and pointer.stet its input. |
