@@ -52,7 +52,9 @@ view Sign(at: Vec2, name: Str, detail: Str, ...p) {
 
   <p
     class="sign"
-    class.in-view={0 <= @pixel.x <= stage.camera.window.x}
+    class.in-view={
+      0 <= @pixel.x <= stage.camera.window.x and 0 <= @pixel.y <= stage.camera.window.y
+    }
     style.--x="{@pixel.x}px"
     style.top="{in_sight(@pixel.y)}px"
     ...
