@@ -28,6 +28,24 @@ The people are kept in a `Crowd`, in whole millimeters, and other code can only 
 - "Closer" is in a straight line to the gate.
 - Lamp posts are scenery, and are in nobody's way.
 
+Walkways:
+
+- A walkway is a glass roof, 4 by 12 meters, that's in nobody's way. People treat it as an arcade, wherever it stands now.
+- It stands wholly in the square. It may touch, but not overlap, another walkway, an arcade, an awning, a tree, a flower bed or the fountain. A tree is its planter, as it is for stalls and people, so its boughs may hang over the glass. Stalls may stand under it.
+- It's dragged as a stall is. A new one runs north to south at (48, 32.5), and a turned one keeps its center. If it can't stand there it takes the nearest place where it can, and if there's none, nothing changes and the slider goes back to how many stand. Sliding down removes the newest.
+- Turn turns the walkway that was last added or touched, which has a yellow frame.
+- A cloud is picked up first, then a stall, then a walkway, and then the rain round a cloud.
+
+Trials:
+
+- A trial sets the everyday square aside, and starts an empty one with the same stalls and walkways. Each ferry lands 500 people, and then stays at its berth.
+- Every trial has the same 1,000 people in the same order off each ferry, a drizzle of 35, and two showers that start from (21, 27) and (64, 22). Nothing can be moved, turned or slid meanwhile.
+- The same layout always gets the same result. A layout is where things stand, and not which stall or walkway stands where.
+- It ends when all have left, or after four minutes of its own time. Each person is then **dry** (left on time, under 25% soaked), **wet** (left on time, 25% or more), **late** (left after their deadline) or **not out** (in the square or aboard). The score is the number dry.
+- The best so far includes the trial that has just finished. The first to finish is a new best, and a tie isn't. One that's stopped counts for nothing, and reloading forgets the scores.
+- Pause and fast forward belong to the page, so a trial that's run while it's paused waits for Play or Skip.
+- When a trial ends or is stopped, the everyday square carries on exactly where it was.
+
 ### Proved
 
 - **An umbrella opens only where there's room for it.**
