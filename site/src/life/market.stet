@@ -2,8 +2,9 @@
 // off.
 import shading { Vec2, vec2 }
 import ../meters { Outline }
-import ../rules/geometry { Shape, Spot }
+import ../rules/geometry { Shape, Spot, are_apart }
 import ../rules/plan
+import ./dragging
 
 pub const most_stalls = 12
 pub const first_stalls = 6
@@ -13,9 +14,7 @@ const half_width = 1900
 const half_depth = 1100
 const overhang_millimeters = 900
 
-// How finely a place is sought for a stall: in meters along a drag, and in millimeters across the
-// square.
-const drag_step = 0.02
+// How finely a place is sought for a new stall, in millimeters.
 const search_step = 250
 
 pub type StallCount = Int where 0 <= it <= most_stalls
@@ -94,15 +93,9 @@ pub fn Market.move(edit self, which: Size, to: Vec2) {
   claim every k in 0..@counters.size { k == which or @counters[k] == (old @counters)[k] }
 
   if which >= @counters.size { return }
-  from = meters.point(@counters[which].center)
-  step_back = (from - to).normalize_or_zero() * drag_step
-  for steps in 0..((from - to).length() / drag_step).ceil().to_int_clamped() {
-    spot = meters.nearest_spot(to + step_back * F32(steps))
-    if @has_room_at(spot, except: which) {
-      @counters[which].center = spot
-      return
-    }
-  }
+  from = @counters[which].center
+  center = dragging.stop_at(from, to, spot => @has_room_at(spot, except: which)) else return
+  @counters[which].center = center
 }
 
 // Counters may touch, but not overlap.
@@ -140,14 +133,4 @@ pub fn Market.is_roofed(self, spot: Spot) -> Bool {
 
 pub fn canopy_over(counter: Outline) -> Outline {
   Outline { ..counter, half_size: counter.half_size + overhang }
-}
-
-// ## For the claims
-
-// One is wholly to the west or to the north of the other.
-spec fn are_apart(a: Shape, b: Shape) -> Bool {
-  a.center.x + a.half_width <= b.center.x - b.half_width
-    or b.center.x + b.half_width <= a.center.x - a.half_width
-    or a.center.y + a.half_depth <= b.center.y - b.half_depth
-    or b.center.y + b.half_depth <= a.center.y - a.half_depth
 }

@@ -1,4 +1,4 @@
-// What's solid and what's roofed, with the stalls where they stand now.
+// What's solid and what's roofed, with the stalls and the walkways where they stand now.
 import shading { Vec2, smoothstep }
 import ../meters { Outline }
 import ../rules/plan
@@ -15,30 +15,30 @@ const solid_effort = 300
 // One cell of the route maps. `effort` is what it takes to cross when nobody is about.
 pub data Patch { effort: F32 = 1, is_roofed: Bool = false }
 
-// `without_stalls` is kept so that a stall can be dragged without surveying the walls again.
+// `unfurnished` is kept so that something can be dragged without surveying the walls again.
 pub type Terrain {
   pub readonly solids: List<Outline>,
   pub readonly roofs: List<Outline>,
   pub readonly patches: List<Patch>,
-  without_stalls: List<Patch>,
+  unfurnished: List<Patch>,
 }
 
 pub fn Terrain.new() -> Terrain {
   patches = List.filled_by(cell_count, cell => Patch {}.among(walls, fixed_roofs, middle_of(cell)))
-  Terrain { solids: walls, roofs: fixed_roofs, patches, without_stalls: patches }
+  Terrain { solids: walls, roofs: fixed_roofs, patches, unfurnished: patches }
 }
 
-pub fn Terrain.set_stalls(edit self, counters: List<Outline>) {
+pub fn Terrain.furnish(edit self, counters: List<Outline>, walkways: List<Outline>) {
   // The walls come last, so they win when someone is squeezed between one and a stall.
   solids = counters + walls
-  if solids == @solids { return }
-  canopies = counters.map(market.canopy_over)
+  movable_roofs = counters.map(market.canopy_over) + walkways
+  roofs = movable_roofs + fixed_roofs
+  if solids == @solids and roofs == @roofs { return }
   @patches = List.filled_by(
     cell_count,
-    cell => @without_stalls[cell].among(counters, canopies, middle_of(cell)),
+    cell => @unfurnished[cell].among(counters, movable_roofs, middle_of(cell)),
   )
-  @solids = solids
-  @roofs = canopies + fixed_roofs
+  (@solids, @roofs) = (solids, roofs)
 }
 
 // Routes give corners a little room.

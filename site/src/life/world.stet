@@ -17,6 +17,7 @@ import ./routes { Routes }
 import ./steering
 import ./terrain { Terrain }
 import ./walker { Walker }
+import ./walkways { Walkways }
 import ./weather { Weather }
 
 pub const ticks_per_second = 30
@@ -42,6 +43,7 @@ pub type World {
   pub readonly ticks: Int = 0,
   pub weather: Weather,
   pub market: Market,
+  pub walkways: Walkways,
   pub readonly terrain: Terrain,
   pub readonly followed: Followed? = none,
   routes: Routes,
@@ -62,6 +64,7 @@ pub fn World.new(seed: Int) -> World {
     walkers: List.filled(capacity, Walker {}),
     weather: Weather(),
     market: Market(),
+    walkways: Walkways(),
     routes: Routes(terrain),
     escapes: Escapes([], terrain),
     terrain,
@@ -90,7 +93,7 @@ pub fn World.tick(edit self) {
   // The crowd is always told of the stalls just as they stand.
   claim before Crowd.open(_, _, stalls) { stalls == old @market.counters }
   claim before Crowd.step(_, _, _, stalls) { stalls == old @market.counters }
-  claim @market.counters == old @market.counters
+  claim @market.counters == old @market.counters and @walkways.roofs == old @walkways.roofs
 
   // No umbrella is left open over a stall, and every guest is nearer to their own gate.
   claim every id: Id {
@@ -106,7 +109,7 @@ pub fn World.tick(edit self) {
   @weather.step(tick_seconds)
   for edit boat in @ferries { boat.step(tick_seconds) }
   if @ticks % ticks_per_route == 0 {
-    @terrain.set_stalls(@market.outlines())
+    @terrain.furnish(@market.outlines(), @walkways.outlines())
     if not @escapes.is_for(@market.counters) { @escapes = Escapes(@market.counters, @terrain) }
     @routes.refresh_next(@terrain, @weather, @crowd.people)
   }
@@ -229,7 +232,7 @@ fn World.walk(edit self, me: Body, nearby: [Body]) {
       and walker.soaking > earlier.soaking {
     @crowd.people[me.id] is some(now)
       and now.cover is :bare
-      and has_no_roof(now.at, @market.counters)
+      and has_no_roof(now.at, @market.counters, @walkways.roofs)
   }
 
   person = @person(me.id)
@@ -250,11 +253,12 @@ fn World.walk(edit self, me: Body, nearby: [Body]) {
   @walkers[me.id].stride(meters.point(@person(me.id).at) - me.at, velocity, tick_seconds)
 
   // People only look at the sky now and then, but a roof keeps the rain off at once.
-  if @market.is_roofed(@person(me.id).at) or plan.is_roofed(@person(me.id).at) {
-    @walkers[me.id].rain = 0
-  }
-
+  if @is_roofed(@person(me.id).at) { @walkers[me.id].rain = 0 }
   @walkers[me.id].weather(@person(me.id), tick_seconds)
+}
+
+fn World.is_roofed(self, spot: Spot) -> Bool {
+  @market.is_roofed(spot) or @walkways.is_roofed(spot) or plan.is_roofed(spot)
 }
 
 // Where someone would step next on their way to their gate, and how fast they'd be going.
@@ -332,9 +336,10 @@ spec fn is_in_order(now: Person?, before: Person?, stalls: [Shape]) -> Bool {
 }
 
 // A stall's canopy reaches 90 cm beyond its counter.
-spec fn has_no_roof(at: Spot, stalls: [Shape]) -> Bool {
+spec fn has_no_roof(at: Spot, stalls: [Shape], glass_roofs: [Shape]) -> Bool {
   (every roof in plan.awnings { is_outside(at, roof, 0) })
     and (every roof in plan.arcades { is_outside(at, roof, 0) })
+    and (every roof in glass_roofs { is_outside(at, roof, 0) })
     and (every stall in stalls { is_outside(at, stall, 900) })
 }
 

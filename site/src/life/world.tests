@@ -624,3 +624,87 @@ test "with stalls flying about, nobody leaps or walks into a counter, and no can
 
   expect brushes > 10
 }
+
+fn World.add_walkway(edit self, at: Vec2) {
+  newest = @walkways.roofs.size
+  @walkways.set(newest + 1)
+  @walkways.move(newest, at)
+  expect @walkways.roofs[newest].center == meters.nearest_spot(at)
+}
+
+// They have no umbrella, and ten minutes to spare.
+fn caught_short_of_the_station() -> World {
+  var world = downpour_on([vec2(48, 17)])
+  world.market.set(0)
+  world.walkers[0] = Walker { dislike: 0.5, velocity: Vec2.zero() }
+  world.walkers[0].seconds_left += 600 - world.walkers[0].spare_seconds(world.person(0))
+  world
+}
+
+test "someone waits dry under a walkway, and goes on through the rain once it's packed away" {
+  var world = caught_short_of_the_station()
+  world.add_walkway(vec2(48, 12))
+  world.run(30)
+  expect world.walkers[0].is_waiting and world.walkways.roofs[0].covers(world.person(0).at)
+  expect world.walkers[0].soaking == 0
+  world.walkways.set(0)
+  world.run(1)
+  expect world.walkers[0].soaking > 0
+  world.run(14)
+  expect world.crowd.exited[Int(Exit.station)] == 1
+
+  var without = caught_short_of_the_station()
+  without.run(5)
+  expect 0.15 <= without.walkers[0].soaking <= 0.17
+}
+
+test "a walkway that's put over an owner and their guest folds the umbrella, and keeps both dry" {
+  var world = four_in_the_rain()
+  for _ in 0..ticks_per_second + each(0..12) { world.tick() }
+  expect world.person(1).cover == crowd.Cover.guest_of(0)
+  world.add_walkway(vec2(world.bodies()[0].at.x, 32.5))
+  world.run(1)
+  expect world.person(0).cover is :bare and world.person(1).cover is :bare
+  expect world.walkers[1].host is none
+  expect world.walkers[..2].map(walker => walker.soaking) == [0, 0]
+}
+
+test "someone who minds the rain goes out of their way for a walkway, wherever it's been moved to" {
+  walkway = vec2(each(17, 25), 26)
+  var world = downpour_on([]), ticks_under = 0
+  world.market.set(0)
+  world.add_walkway(vec2(42 - walkway.x, 26))
+  world.run(2)
+  world.walkways.move(0, walkway)
+  world.run(2)
+  _ = world.crowd.land(meters.nearest_spot(vec2(21, 36)), :old_town)
+  world.walkers[0] = Walker { dislike: 0.25 }
+  while world.person(0).at.y > 18_000 {
+    world.tick()
+    if world.walkways.is_roofed(world.person(0).at) { ticks_under += 1 }
+  }
+
+  expect ticks_under > 6 * ticks_per_second
+}
+
+test "with walkways flying about a busy square, nobody who's under one gets wetter" {
+  set_time_limit(180s)
+  var world = World(18), rng = random.new(18), sheltered = 0
+  world.weather.set(2, 100)
+  world.walkways.set(walkways.most_walkways)
+  for tick in 0..20 * ticks_per_second {
+    (x, y) = rng.float32_pair()
+    if tick % 7 == 0 { world.walkways.move(rng.below(8), vec2(x * 96, 25 + y * 15)) }
+    if tick % 23 == 0 { world.walkways.turn(rng.below(8)) }
+    (before, roofs) = (world.walkers.map(walker => walker.soaking), world.walkways.outlines())
+    world.tick()
+    for me in world.bodies() {
+      if roofs.any(roof => roof.is_near(me.at, -0.001)) {
+        expect world.walkers[me.id].soaking <= before[me.id]
+        sheltered += 1
+      }
+    }
+  }
+
+  expect sheltered > 10_000
+}

@@ -34,6 +34,21 @@ pub fn Shape.covers(self, spot: Spot, margin: Length = 0) -> Bool {
     and (spot.x - @center.x).abs() < @half_width + margin
 }
 
+// Whether the shape overlaps a box, which has no rounding. The two may touch.
+pub fn Shape.overlaps_box(self, box: Shape) -> Bool {
+  across = (box.center.x - @center.x).abs() - @half_width - box.half_width
+  down = (box.center.y - @center.y).abs() - @half_depth - box.half_depth
+  if @rounding == 0 { return across < 0 and down < 0 }
+  max(across, 0) * max(across, 0) + max(down, 0) * max(down, 0) < @rounding * @rounding
+}
+
+// How far west or east of the shape's center a box that overlaps it would have to be, to be clear.
+pub fn Shape.clearance_for(self, box: Shape) -> Int {
+  down = max((box.center.y - @center.y).abs() - @half_depth - box.half_depth, 0)
+  bulge = if @rounding == 0 { 0 } else { (@rounding * @rounding - down * down - 1).isqrt() + 1 }
+  @half_width + box.half_width + bulge
+}
+
 pub fn are_clear_of(shapes: [Shape], spot: Spot, radius: Length) -> Bool {
   shapes.all(shape => shape.is_clear_of(spot, radius))
 }
@@ -52,6 +67,14 @@ pub spec fn is_in_circle(spot: Spot, center: Spot, radius: Int) -> Bool {
 spec fn is_in_rectangle(spot: Spot, shape: Shape) -> Bool {
   shape.center.x - shape.half_width <= spot.x <= shape.center.x + shape.half_width
     and shape.center.y - shape.half_depth <= spot.y <= shape.center.y + shape.half_depth
+}
+
+// One is wholly to the west or to the north of the other.
+pub spec fn are_apart(a: Shape, b: Shape) -> Bool {
+  a.center.x + a.half_width <= b.center.x - b.half_width
+    or b.center.x + b.half_width <= a.center.x - a.half_width
+    or a.center.y + a.half_depth <= b.center.y - b.half_depth
+    or b.center.y + b.half_depth <= a.center.y - a.half_depth
 }
 
 pub proof fn within_is_in_circle(center: Spot, radius: Length, spot: Spot) {
@@ -93,6 +116,25 @@ proof fn clear_of_one(shape: Shape, spot: Spot, radius: Length) {
     smaller_square(spot.x - nearest.x, spot.x - part.x)
     smaller_square(spot.y - nearest.y, spot.y - part.y)
   }
+}
+
+// A box that doesn't overlap a shape is wholly to one side of it, or if the shape is rounded, has
+// no part in it.
+pub proof fn no_overlap_means_no_part_shared(shape: Shape, box: Shape, part: Spot) {
+  claim if shape.rounding == 0 { shape.overlaps_box(box) == not are_apart(shape, box) }
+  claim if not shape.overlaps_box(box) and is_in_rectangle(part, box) {
+    not reaches(part, 0, shape)
+  }
+
+  clear_of_one(shape, part, 0)
+  smaller_square(
+    max((box.center.x - shape.center.x).abs() - shape.half_width - box.half_width, 0),
+    max((part.x - shape.center.x).abs() - shape.half_width, 0),
+  )
+  smaller_square(
+    max((box.center.y - shape.center.y).abs() - shape.half_depth - box.half_depth, 0),
+    max((part.y - shape.center.y).abs() - shape.half_depth, 0),
+  )
 }
 
 proof fn same_square(a: Int, b: Int) {

@@ -1,0 +1,140 @@
+// The covered walkways. Each is a glass roof that's in nobody's way.
+import shading { Vec2 }
+import ../meters { Outline }
+import ../rules/geometry { Shape, Spot, are_apart }
+import ../rules/plan
+import ./dragging
+
+pub const most_walkways = 8
+
+pub type WalkwayCount = Int where 0 <= it <= most_walkways
+
+const new_roof = Shape {
+  center: Spot { x: 48_000, y: 32_500 },
+  half_width: 2_000,
+  half_depth: 6_000,
+}
+
+const fixtures: List<Shape> =
+  plan.arcades + plan.awnings + plan.trees + plan.flower_beds + [plan.fountain]
+
+// The newest comes last.
+pub type Walkways { pub readonly roofs: List<Shape> = [] }
+  // Each is 4 by 12 meters, and stands wholly in the square.
+  claim every roof in @roofs { is_4_by_12(roof) and is_ashore(roof) }
+  // None ever overlaps another, or anything that's built or planted there. They may touch.
+  claim every a in 0..@roofs.size {
+    every b in 0..@roofs.size { a == b or are_apart(@roofs[a], @roofs[b]) }
+  }
+  claim every roof in @roofs {
+    every fixture in fixtures { not fixture.overlaps_box(roof) }
+  }
+
+pub fn Walkways.new() -> Walkways { Walkways {} }
+
+// There are fewer than were asked for if the square has no room for the next.
+pub fn Walkways.set(edit self, count: WalkwayCount) {
+  // Only the newest are taken away, and those that stay don't move.
+  claim min(count, (old @roofs).size) <= @roofs.size <= count
+  claim every k in 0..min(count, (old @roofs).size) { @roofs[k] == (old @roofs)[k] }
+
+  @roofs.truncate(count)
+  while @roofs.size < count { @roofs.push(@nearest_room(new_roof) else return) }
+}
+
+// Wheels a walkway as near to `to` as it can stand, on the line from where it is. It may have been
+// packed away while it was held.
+pub fn Walkways.move(edit self, which: Size, to: Vec2) {
+  claim changes_only(which, @roofs, old @roofs)
+
+  roof = @roofs.get(which) else return
+  center = dragging.stop_at(
+    roof.center,
+    to,
+    spot => @has_room_for(Shape { ..roof, center: spot }, except: which),
+  ) else return
+  @roofs[which].center = center
+}
+
+// Turns a walkway by a quarter, unless there's nowhere that it could then stand.
+pub fn Walkways.turn(edit self, which: Size) {
+  claim changes_only(which, @roofs, old @roofs)
+
+  roof = @roofs.get(which) else return
+  turned = Shape { ..roof, half_width: roof.half_depth, half_depth: roof.half_width }
+  @roofs[which] = @nearest_room(turned, except: which) else return
+}
+
+// Tries each row of millimeters, outward from the wanted one, so it finds even a slot with nothing
+// to spare.
+fn Walkways.nearest_room(self, wanted: Shape, except: Size? = none) -> Shape? {
+  claim if result is some(roof) {
+    roof == Shape { ..wanted, center: roof.center } and @has_room_for(roof, except)
+  }
+
+  var best: Shape? = none, least = Int.max_value()
+  for rows_away in 0..geometry.depth {
+    if rows_away * rows_away >= least { break }
+    for y in [wanted.center.y - rows_away, wanted.center.y + rows_away] {
+      for heading in [-1, 1] {
+        roof = @slide_along(y, heading, wanted, except) else continue
+        distance = roof.center.distance_squared(wanted.center)
+        if distance < least { (best, least) = (roof, distance) }
+      }
+    }
+  }
+
+  best
+}
+
+// Slides a roof west or east along a row, past one thing after another, until it has room.
+fn Walkways.slide_along(self, y: Int, heading: Int, wanted: Shape, except: Size?) -> Shape? {
+  (middle, leeway) = (plan.square.center.x, plan.square.half_width - wanted.half_width)
+  var x: Int = wanted.center.x.clamp(middle - leeway, middle + leeway)
+  loop {
+    center = Spot { x: try geometry.East.of(x), y: try geometry.South.of(y) }
+    roof = Shape { ..wanted, center }
+    if not is_in_square(roof) { return none }
+    thing = @in_the_way_of(roof, except) else return roof
+    x = thing.center.x + heading * thing.clearance_for(roof)
+  }
+}
+
+fn Walkways.has_room_for(self, roof: Shape, except: Size?) -> Bool {
+  is_in_square(roof) and @in_the_way_of(roof, except) is none
+}
+
+fn Walkways.in_the_way_of(self, roof: Shape, except: Size?) -> Shape? {
+  for k, other in @roofs {
+    if except != k and other.overlaps_box(roof) { return other }
+  }
+
+  fixtures.first_where(fixture => fixture.overlaps_box(roof))
+}
+
+fn is_in_square(roof: Shape) -> Bool {
+  (roof.center.x - plan.square.center.x).abs() + roof.half_width <= plan.square.half_width
+    and (roof.center.y - plan.square.center.y).abs() + roof.half_depth <= plan.square.half_depth
+}
+
+pub fn Walkways.outlines(self) -> List<Outline> { @roofs.map(meters.outline) }
+
+pub fn Walkways.is_roofed(self, spot: Spot) -> Bool { @roofs.any(roof => roof.covers(spot)) }
+
+// ## For the claims
+
+spec fn is_4_by_12(roof: Shape) -> Bool {
+  roof.rounding == 0
+    and ((roof.half_width == 2_000 and roof.half_depth == 6_000)
+      or (roof.half_width == 6_000 and roof.half_depth == 2_000))
+}
+
+// It's between the buildings and the quay.
+spec fn is_ashore(roof: Shape) -> Bool {
+  5_000 + roof.half_width <= roof.center.x <= 91_000 - roof.half_width
+    and 6_000 + roof.half_depth <= roof.center.y <= 42_000 - roof.half_depth
+}
+
+spec fn changes_only(which: Size, now: [Shape], before: [Shape]) -> Bool {
+  now.size == before.size and every k in 0..now.size { k == which or now[k] == before[k] }
+}

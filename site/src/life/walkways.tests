@@ -1,0 +1,168 @@
+import random { Rng }
+import shading { vec2 }
+
+// Drags a walkway to a place where it can stand.
+fn Walkways.put(edit self, which: Size, at: Vec2) {
+  @move(which, at)
+  expect @roofs[which].center == meters.nearest_spot(at)
+}
+
+test "a new walkway turns about its center, goes where it's dragged, and stops at the fountain" {
+  var all = Walkways()
+  all.set(1)
+  expect all.roofs == [plan.box(46_000, 26_500, 50_000, 38_500)]
+  all.turn(0)
+  expect all.roofs == [plan.box(42_000, 30_500, 54_000, 34_500)]
+  all.turn(0)
+  all.move(0, vec2(48, 12))
+  expect all.roofs == [plan.box(46_000, 6_000, 50_000, 18_000)]
+  all.move(0, vec2(48, 23))
+  expect all.roofs[0].center.x == 48_000 and 13_500 <= all.roofs[0].center.y <= 13_600
+}
+
+test "a walkway that's added or turned where it can't stand moves aside, and moves no other" {
+  var all = Walkways()
+  all.set(2)
+  second = all.roofs[1]
+  expect 4 <= (meters.point(second.center) - vec2(48, 32.5)).length() <= 4.5
+  expect fits(second, all.roofs[..1]) and second.half_depth == 6_000
+  all.put(0, vec2(26, 36))
+  all.turn(0)
+  expect all.roofs == [plan.box(20_000, 35_000, 32_000, 39_000), second]
+  all.set(1)
+  expect all.roofs == [plan.box(20_000, 35_000, 32_000, 39_000)]
+}
+
+test "dragging or turning a walkway that has been packed away does nothing" {
+  var all = Walkways()
+  all.move(0, vec2(26, 23))
+  all.turn(0)
+  expect all == Walkways()
+}
+
+// A plain model of where a walkway may stand, which goes by its edges.
+fn fits(roof: Shape, others: [Shape]) -> Bool {
+  (left, right) = (roof.center.x - roof.half_width, roof.center.x + roof.half_width)
+  (top, bottom) = (roof.center.y - roof.half_depth, roof.center.y + roof.half_depth)
+  is_beside = [others, plan.arcades, plan.awnings].all(
+    boxes => boxes.all(
+      box => right <= box.center.x - box.half_width
+        or left >= box.center.x + box.half_width
+        or bottom <= box.center.y - box.half_depth
+        or top >= box.center.y + box.half_depth
+    )
+  )
+  left >= 5_000
+    and right <= 91_000
+    and top >= 6_000
+    and bottom <= 42_000
+    and is_beside
+    and (plan.trees + plan.flower_beds + [plan.fountain]).all(
+      round => round.is_clear_of(
+        Spot { x: round.center.x.clamp(left, right), y: round.center.y.clamp(top, bottom) },
+        0,
+      )
+    )
+}
+
+fn centered(roof: Shape, at: Vec2) -> Shape { Shape { ..roof, center: meters.nearest_spot(at) } }
+
+fn anywhere(edit rng: Rng) -> Vec2 {
+  (x, y) = rng.float32_pair()
+  vec2(x * 96, y * 46)
+}
+
+fn scattered(count: WalkwayCount, edit rng: Rng) -> Walkways {
+  var all = Walkways()
+  all.set(count)
+  for k in 0..count * 3 {
+    if rng.chance(0.3) { all.turn(k % count) }
+    all.move(k % count, anywhere(edit rng))
+  }
+
+  all
+}
+
+test "a walkway goes just where it's dragged, or stops on the way within 10 cm of what's there" (
+  seed: Int,
+) {
+  var rng = random.new(seed)
+  var all = scattered(most_walkways, edit rng)
+  for _ in 0..20 {
+    (which, to) = (rng.below(most_walkways), anywhere(edit rng))
+    var others = copy all.roofs
+    roof = others.remove(which)
+    all.move(which, to)
+    (from, at) = (meters.point(roof.center), all.outlines()[which].center)
+    expect all.roofs[which] == centered(roof, at) and fits(all.roofs[which], others)
+    if fits(centered(roof, to), others) {
+      expect all.roofs[which] == centered(roof, to)
+    } else {
+      heading = (to - from).normalize_or_zero()
+      along = (at - from).dot(heading)
+      expect -0.001 < along < (to - from).length()
+        and (from + heading * along - at).length() < 0.001
+      expect List
+        .filled_by(100, k => from + heading * (along + F32(k) / 1000))
+        .any(ahead => not fits(centered(roof, ahead), others))
+    }
+  }
+}
+
+// No place on a grid of 25 cm is nearer than the one that was found, and none fits if none was.
+fn expect_nearest(found: Shape?, wanted: Shape, others: [Shape]) {
+  if found is some(roof) {
+    expect roof == Shape { ..wanted, center: roof.center } and fits(roof, others)
+  }
+
+  if fits(wanted, others) { expect found == wanted }
+  least = found?.center.distance_squared(wanted.center) else Int.max_value()
+  for y in 8_000..=40_000 by 250 {
+    for x in 7_000..=89_000 by 250 {
+      center = Spot { x, y }
+      if center.distance_squared(wanted.center) < least {
+        expect not fits(Shape { ..wanted, center }, others)
+      }
+    }
+  }
+}
+
+test "a new or a turned walkway takes the nearest place where it can stand" (seed: Int) {
+  var rng = random.new(seed)
+  count = rng.between(1, most_walkways - 1)
+  var all = scattered(count, edit rng)
+  before = all.roofs
+  all.set(count + 1)
+  expect_nearest(all.roofs.get(count), plan.box(46_000, 26_500, 50_000, 38_500), before)
+
+  (was, others) = (all.roofs[0], copy all.roofs[1..])
+  all.turn(0)
+  expect_nearest(
+    if all.roofs[0] == was { none } else { all.roofs[0] },
+    Shape { ..was, half_width: was.half_depth, half_depth: was.half_width },
+    others,
+  )
+}
+
+test "a new walkway finds a slot that it only just fits" {
+  var all = Walkways()
+  all.set(2)
+  all.put(1, vec2(20, 30))
+  all.put(0, vec2(48.137 - 4, 32.5))
+  all.put(1, vec2(48.137 + 4, 32.5))
+  all.set(3)
+  expect all.roofs[2].center == Spot { x: 48_137, y: 32_500 }
+}
+
+// No way is known to do this with eight, so these go past the slider's end.
+test "in a square that's full of walkways there's no place for another, and a turn does nothing" {
+  var all = Walkways()
+  for wanted in [new_roof, plan.box(42_000, 30_500, 54_000, 34_500)] {
+    while all.nearest_room(wanted) is some(roof) { all.roofs.push(roof) }
+    expect_nearest(none, wanted, all.roofs)
+  }
+
+  before = all
+  all.turn(0)
+  expect all == before
+}
