@@ -17,17 +17,20 @@ canvas.dragging { cursor: grabbing; }
 }
 
 .controls {
-  bottom: 0.6rem;
-  left: 50%;
-  translate: -50%;
+  inset: auto 0.5rem 0.6rem;
+  max-width: 68rem;
+  margin-inline: auto;
   display: flex;
+  flex-wrap: wrap;
+  justify-content: center;
   align-items: center;
-  gap: 0.2rem 1.2rem;
+  gap: 0 1.2rem;
   padding-block: 0.3rem;
 }
 .controls .buttons { display: flex; }
-.controls label { display: flex; align-items: center; gap: 0.5rem; font-size: 0.8rem; }
-.controls input { width: 6rem; }
+.controls label { display: flex; flex: 1 1 7.5rem; align-items: center; gap: 0.5rem; font-size: 0.8rem; }
+.controls input { flex: 1; width: 0; }
+.controls .hint { flex: 1 0 100%; margin: 0; color: #ffc531; font-size: 0.72rem; line-height: 1.2; text-align: center; }
 
 header {
   position: fixed;
@@ -69,7 +72,9 @@ header dd, .sign { font-variant-numeric: tabular-nums; }
 .sign.in-view { translate: clamp(2px - var(--x), -50%, 100vw - 2px - var(--x) - 100%) -50%; }
 .sign:not(.afloat) b { display: block; }
 
-.portrait { bottom: 4.5rem; left: 0.8rem; width: 18rem; font-size: 0.85rem; }
+.portrait, .keys { bottom: calc(100% - var(--controls-top) + 0.6rem); }
+
+.portrait { left: 0.8rem; width: 18rem; font-size: 0.85rem; }
 .portrait h2 { margin: 0; color: #fff3d6; font: italic 600 1.1rem/1.4 Georgia, serif; }
 .portrait button { position: absolute; top: 0.4rem; right: 0.4rem; }
 .portrait p { margin: 0.1rem 0 0.5rem; }
@@ -87,12 +92,11 @@ header dd, .sign { font-variant-numeric: tabular-nums; }
   pointer-events: none;
 }
 .crosshair.holding { border-color: #ffc531; }
-.keys { right: 0.8rem; bottom: 4.5rem; width: 16rem; font-size: 0.8rem; pointer-events: none; }
+.keys { right: 0.8rem; width: 16rem; font-size: 0.8rem; pointer-events: none; }
 
 @media (max-width: 40rem) {
-  .controls { inset-inline: 0.5rem; translate: none; flex-wrap: wrap; justify-content: center; }
-  .controls label { flex: 1 1 25%; flex-direction: column; gap: 0; }
-  .controls input { width: 100%; }
-  .portrait { bottom: 7.5rem; }
+  .controls { gap: 0.2rem 0.7rem; padding-inline: 0.6rem; }
+  .controls label { flex-basis: 20%; flex-direction: column; gap: 0; }
+  .controls input { flex: none; width: 100%; }
   .keys { top: 7rem; bottom: auto; }
 }

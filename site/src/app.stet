@@ -10,7 +10,11 @@ import ./stage
 const config = site.Config { wasm: ["site/src/engine"] }
 
 view Page() {
-  <main class="dark" on.keydown={controls.press_key(event)}>
+  <main
+    class="dark"
+    style.--controls-top="{stage.uncovered?.bottom else 0}px"
+    on.keydown={controls.press_key(event)}
+  >
     <canvas
       role="application"
       tabindex="0"
@@ -52,7 +56,7 @@ view Crosshair() {
     if pointer.is_dragging {
       "The arrows carry it, faster with Shift. Space puts it down."
     } else {
-      "The arrows aim, faster with Shift. Space picks up a cloud or a stall. Enter follows someone."
+      "The arrows aim, faster with Shift. Space picks up a cloud, a stall or a walkway. Enter follows someone."
     }
   </p>
 }

@@ -555,3 +555,97 @@ test "fast forward brings nightfall, and the Petrel sails" {
   expect berth.b > berth.r
   expect tab.texts(css(".afloat"))[0] == "Petrel 2,000 aboard"
 }
+
+// ## Walkways
+
+// Whether a walkway's frame is drawn at a point, in yellow if it's the chosen one and else in
+// white.
+fn shows_frame(tab: BrowserTab, at: Vec2, is_chosen: Bool) -> Bool {
+  color = seen(tab, at)
+  color.r > 190 and color.g > 150 and (color.b < 100) == is_chosen
+}
+
+fn shows_walkway(tab: BrowserTab, center: Vec2, half_size: Vec2, is_chosen: Bool = true) -> Bool {
+  rails = [vec2(half_size.x - 0.07, 0.55), vec2(0.55, half_size.y - 0.07)]
+  rails.all(rail => [center + rail, center - rail].all(at => shows_frame(tab, at, is_chosen)))
+}
+
+const north_to_south = vec2(2, 6)
+const east_to_west = vec2(6, 2)
+
+fn counts(tab: BrowserTab) -> List<Int> { tab.texts(css("header dd")).map(text => number_in(text)) }
+
+test "a walkway is added, turned and dragged over the stalls, and stops at the fountain" {
+  set_time_limit(2880s)
+  tab = open_square()
+  expect tab.value("Walkways") == "0" and tab.is_disabled("Turn walkway")
+  expect (counts(tab)[0], counts(tab)[2]) == (1079, 167)
+  tab.type("Walkways", "1")
+  wait(20ms)
+  expect shows_walkway(tab, vec2(48, 32.5), north_to_south)
+  expect tab.has_text(css(".hint"), "R turns the yellow walkway")
+  tab.click("Turn walkway")
+  wait(20ms)
+  expect shows_walkway(tab, vec2(48, 32.5), east_to_west)
+  expect not shows_walkway(tab, vec2(48, 32.5), north_to_south)
+  tab.press("r")
+  wait(20ms)
+  stall_stripes = [vec2(44.7, 12.3), vec2(52.1, 12.3)]
+  before = stall_stripes.map(at => seen(tab, at))
+  drag(tab, vec2(48, 32.5), vec2(48, 12))
+  expect shows_walkway(tab, vec2(48, 12), north_to_south)
+  expect stall_stripes.map(at => seen(tab, at)) == before
+  drag(tab, vec2(48, 12), vec2(48, 23))
+  expect shows_walkway(tab, vec2(48, 13.6), north_to_south)
+}
+
+test "Turn turns the walkway that was last touched, and sliding down removes the newest" {
+  set_time_limit(2880s)
+  tab = open_square()
+  tab.type("Walkways", "2")
+  wait(20ms)
+  expect shows_walkway(tab, vec2(44, 32.5), north_to_south)
+  drag(tab, vec2(48, 32.5), vec2(26, 36))
+  tab.click("Turn walkway")
+  wait(20ms)
+  expect shows_walkway(tab, vec2(26, 37), east_to_west)
+  expect shows_walkway(tab, vec2(44, 32.5), north_to_south, is_chosen: false)
+  tab.type("Walkways", "1")
+  wait(20ms)
+  expect shows_walkway(tab, vec2(26, 37), east_to_west)
+  expect not shows_walkway(tab, vec2(44, 32.5), north_to_south, is_chosen: false)
+}
+
+test "people show through a walkway, the pavement dries under it, and a tap follows someone there" {
+  set_time_limit(2880s)
+  tab = open_square()
+  tab.type("Showers", "0")
+  tab.type("Walkways", "1")
+  wait(20ms)
+  drag(tab, vec2(48, 32.5), vec2(70, 36))
+  owner = engine.start()
+      .scene().figures
+      .first_where(
+        figure => figure.bloom == 1
+          and (figure.at.x - 70).abs() < 1.4
+          and (figure.at.y - 36).abs() < 5
+      )
+    else panic("no umbrella is up there")
+  expect [vec2(0.3, 0), vec2(0.26, 0.15), vec2(0.15, 0.26)].any(
+    offset => tint_difference(seen(tab, owner.place(1) + offset), owner.color.to_srgb()) < 0.25
+  )
+
+  // Nobody walks in this corner.
+  drag(tab, vec2(70, 36), vec2(89, 15))
+  wet = seen(tab, vec2(89.5, 11))
+  tab.click("Play")
+  wait(200ms)
+  expect seen(tab, vec2(89.5, 11)).r > wet.r + 25
+
+  drag(tab, vec2(89, 15), vec2(70, 36))
+  point_at(tab, vec2(70, 40))
+  tab.pointer_down()
+  tab.pointer_up()
+  wait(20ms)
+  expect tab.count(css(".portrait")) == 1
+}

@@ -3,6 +3,7 @@ import icons { Icon }
 import widgets/shortcuts
 import widgets/tooltips
 import ./life/market { most_stalls }
+import ./life/walkways { most_walkways }
 import ./life/weather { most_showers }
 import ./stage
 
@@ -12,6 +13,7 @@ table Command  | label: Str     | keys: Str {
   fast_forward | "Fast forward" | "f"
   zoom_out     | "Zoom out"     | "x"
   zoom_in      | "Zoom in"      | "z"
+  turn         | "Turn walkway" | "r"
 }
 
 var listener = shortcuts.Listener()
@@ -28,11 +30,19 @@ fn run(command: Command) {
     :fast_forward => stage.toggle_speed()
     :zoom_out => stage.zoom_by(0.5)
     :zoom_in => stage.zoom_by(2)
+    :turn => stage.turn_walkway()
   }
 }
 
 pub view Controls() {
   <footer class="panel controls">
+    if stage.chosen_walkway is not none {
+      <p class="hint">
+        <Icon name={icons.rotate_cw_square}/>
+        <span class="sr-only">"Turn walkway"</span>
+        " or R turns the yellow walkway. Touch another to choose it."
+      </p>
+    }
     <Slider label="Drizzle" level={stage.drizzle} most={100} on.slide={stage.set_drizzle(value)}/>
     <Slider
       label="Showers"
@@ -46,7 +56,16 @@ pub view Controls() {
       most={most_stalls}
       on.slide={stage.set_stalls(value)}
     />
+    <Slider
+      label="Walkways"
+      level={stage.walkway_count}
+      most={most_walkways}
+      on.slide={stage.set_walkways(value)}
+    />
     <div class="buttons">
+      <Button command={:turn} disabled={stage.chosen_walkway is none}>
+        <Icon name={icons.rotate_cw_square}/>
+      </Button>
       <Button command={@play_or_pause}>
         <Icon name={if stage.is_paused { icons.play } else { icons.pause }}/>
       </Button>

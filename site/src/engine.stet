@@ -2,6 +2,7 @@
 // asked for here is copied out.
 import shading { Vec2 }
 import ./life/market { StallCount }
+import ./life/walkways { WalkwayCount }
 import ./life/weather { Percent, ShowerCount }
 import ./life/world { World, ticks_per_second }
 import ./portrait { Portrait }
@@ -43,9 +44,18 @@ export fn Engine.set_weather(edit self, showers: ShowerCount, drizzle: Percent) 
 
 export fn Engine.set_stalls(edit self, count: StallCount) { @world.market.set(count) }
 
+// Returns how many stand.
+export fn Engine.set_walkways(edit self, count: WalkwayCount) -> WalkwayCount {
+  @world.walkways.set(count)
+  @world.walkways.roofs.size
+}
+
+export fn Engine.turn_walkway(edit self, which: Size) { @world.walkways.turn(which) }
+
 export fn Engine.place(edit self, held: Placed) {
   match held.prop {
     :shower(which) => @world.weather.move(which, held.center)
     :stall(which) => @world.market.move(which, held.center)
+    :walkway(which) => @world.walkways.move(which, held.center)
   }
 }

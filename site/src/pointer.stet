@@ -30,6 +30,7 @@ pub fn press(event: PointerEvent) {
 
 fn pick_up(at: Vec2) {
   @grip = stage.prop_under(at).map(found => Grip { prop: found.prop, offset: found.center - at })
+  if @grip?.prop is some(:walkway(which)) { stage.choose_walkway(which) }
 }
 
 fn carry(grip: Grip, to: Vec2) {

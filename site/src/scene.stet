@@ -32,6 +32,7 @@ pub data Scene {
   showers: List<Shower>,
   drizzle: F32,
   counters: List<Outline>,
+  walkways: List<Outline>,
   roofs: List<Outline>,
 }
 
@@ -49,6 +50,7 @@ pub fn Scene.of(seen: World) -> Scene {
     showers: seen.weather.showers,
     drizzle: seen.weather.drizzle,
     counters: seen.market.outlines(),
+    walkways: seen.walkways.outlines(),
     roofs: seen.terrain.roofs,
   }
 }

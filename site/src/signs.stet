@@ -8,7 +8,7 @@ import ./stage
 pub view Heading() {
   <header>
     <h1>"Umbrellas off the Ferry"</h1>
-    <p>"Drag a cloud or a stall. Tap someone to follow them."</p>
+    <p>"Drag a cloud, a stall or a walkway. Tap someone to follow them."</p>
     if stage.tally is some(tally) {
       <dl>
         <Count label="landed" number={tally.landed}/>

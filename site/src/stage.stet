@@ -9,6 +9,7 @@ import ./camera { Camera }
 import ./draw/picture { Picture }
 import ./engine { Engine }
 import ./life/market { StallCount }
+import ./life/walkways { WalkwayCount }
 import ./life/weather { Percent, ShowerCount }
 import ./life/world { ticks_per_second }
 import ./pointer
@@ -23,6 +24,7 @@ pub var is_fast = false
 pub var showers: ShowerCount = weather.first_showers
 pub var drizzle: Percent = weather.first_drizzle
 pub var stalls: StallCount = market.first_stalls
+pub var walkway_count: WalkwayCount = 0
 pub var camera = Camera()
 pub var tally: Tally? = none
 pub var portrait: Portrait? = none
@@ -33,6 +35,15 @@ var screen: HTMLCanvasElement? = none
 var shown: Scene? = none
 var held: Placed? = none
 var choice: Choice? = none
+var last_walkway: Size = 0
+var turns: List<Size> = []
+
+// The one that Turn turns is the last to be added or touched, or the newest if that one has gone.
+pub live chosen_walkway: Size? = if @walkway_count == 0 {
+  none
+} else {
+  min(@last_walkway, @walkway_count - 1)
+}
 
 // The rows of pixels between the heading and the controls.
 pub data Band { top: F32, bottom: F32 }
@@ -52,9 +63,20 @@ pub fn set_drizzle(percent: Percent) { @drizzle = percent }
 
 pub fn set_stalls(count: StallCount) { @stalls = count }
 
+pub fn set_walkways(count: WalkwayCount) {
+  if count > @walkway_count { @last_walkway = count - 1 }
+  @walkway_count = count
+}
+
+pub fn choose_walkway(which: Size) { @last_walkway = which }
+
+pub fn turn_walkway() {
+  if @chosen_walkway is some(which) { @turns.push(which) }
+}
+
 pub fn prop_under(at: Vec2) -> Placed? {
   latest = try @shown
-  props.under(at, latest.showers, latest.counters, @camera.view().size.x / 8)
+  props.under(at, latest.showers, latest.counters, latest.walkways, @camera.view().size.x / 8)
 }
 
 pub fn hold(prop: Placed) { @held = prop }
@@ -120,7 +142,7 @@ fn animate(edit square: Engine, canvas: HTMLCanvasElement) {
     (@tally, @portrait) = (square.tally(), square.portrait())
     aim_camera(canvas, seconds)
     latest = square.scene()
-    picture.draw(canvas, @camera.view(), latest, ticks, F32(1.0 - ticks_due))
+    picture.draw(canvas, @camera.view(), latest, @chosen_walkway, ticks, F32(1.0 - ticks_due))
     @shown = latest
   }
 }
@@ -143,8 +165,10 @@ fn aim_camera(canvas: HTMLCanvasElement, seconds: F64) {
 fn pass_on_wishes(edit square: Engine) {
   square.set_weather(@showers, @drizzle)
   square.set_stalls(@stalls)
+  @walkway_count = square.set_walkways(@walkway_count)
   if @held is some(held) { square.place(held) }
   if not pointer.is_dragging { @held = none }
+  for which in replace(edit @turns, []) { square.turn_walkway(which) }
   match @choice.take() {
     some(:nearest_to(at)) => square.follow(at)
     some(:nobody) => square.follow(none)

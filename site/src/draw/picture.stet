@@ -14,6 +14,7 @@ import ./roofs
 import ./stalls
 import ./town { Town }
 import ./umbrellas
+import ./walkways
 import ./wetness
 
 // What's kept on the GPU from one frame to the next.
@@ -28,6 +29,7 @@ pub fn Picture.draw(
   canvas: HTMLCanvasElement,
   camera: Camera2d,
   scene: Scene,
+  chosen_walkway: Size?,
   ticks: Int,
   lag: F32,
 ) {
@@ -46,6 +48,7 @@ pub fn Picture.draw(
     umbrellas.draw(edit pass, figures, light, lag)
     boats.draw(edit pass, gpu.Buffer.of(scene.boats), light)
     stalls.draw(edit pass, scene.counters, light)
+    walkways.draw(edit pass, scene.walkways, chosen_walkway, light)
     @town.draw_high(edit pass, light)
     people.draw_ring(edit pass, figures, light, lag)
     rain.draw(edit pass, gpu.Buffer.of(scene.showers), light)
