@@ -23,7 +23,7 @@ pub fn Tally.of(counted: World) -> Tally {
     landed: crowd.landed,
     present: crowd.present(),
     exited: crowd.exited,
-    late: counted.late,
+    late: counted.leavers.sum(outcomes => outcomes.late),
     umbrellas: crowd.people.count(person => person?.cover is some(:umbrella(_))),
     guests: crowd.people.count(person => person?.cover is some(:guest_of(_))),
     ferries: counted.ferries,

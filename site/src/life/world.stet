@@ -7,12 +7,13 @@ import ../rules/crowd {
   Crowd, Id, Person, body_radius, canopy_of, capacity, host_of, is_nearer_gate,
 }
 import ../rules/geometry { Shape, Spot, are_clear_of }
-import ../rules/plan { Exit }
+import ../rules/plan { Exit, exit_count }
 import ./escapes { Escapes }
 import ./ferry { Ferry }
 import ./manners
 import ./market { Market }
 import ./neighbors { Body, Neighbors }
+import ./outcomes { Outcomes }
 import ./routes { Routes }
 import ./steering
 import ./terrain { Terrain }
@@ -34,12 +35,12 @@ const ticks_per_thought = 6
 // place.
 pub type Followed = crossing(Id) | gone(Person, Walker)
 
-// `walkers` goes by the same ids as the crowd. `late` counts those who left after their deadlines.
+// `walkers` goes by the same ids as the crowd. `leavers` counts those who've left by each exit.
 pub type World {
   pub readonly crowd: Crowd,
   pub readonly walkers: List<Walker>,
   pub readonly ferries: List<Ferry>,
-  pub readonly late: Int = 0,
+  pub readonly leavers: List<Outcomes> = List.filled(exit_count, Outcomes {}),
   pub readonly ticks: Int = 0,
   pub weather: Weather,
   pub market: Market,
@@ -49,7 +50,11 @@ pub type World {
   routes: Routes,
   escapes: Escapes,
   rng: Rng,
-}
+} where leavers.size == exit_count
+  // Whoever has left is counted at their exit as just one of dry, wet and late.
+  claim every k, outcomes in @leavers {
+    outcomes.gone() == @crowd.exited[k] and outcomes.not_out == 0
+  }
   // No ferry sails off with anyone still aboard.
   claim every boat in @ferries { boat.is_empty_if_leaving() }
   // Only a tick touches the crowd or the ferries, so nothing can go round its claims.
@@ -297,7 +302,7 @@ fn World.see_out(edit self, id: Id) {
 
   person = @person(id)
   if not @crowd.leave(id) { return }
-  if @walkers[id].seconds_left < 0 { @late += 1 }
+  @leavers[Int(person.goal)].count_out(@walkers[id])
   if @followed == Followed.crossing(id) { @followed = :gone(person, @walkers[id]) }
 }
 

@@ -406,7 +406,8 @@ test "only those who leave after their deadlines are counted late" {
   }
 
   world.tick()
-  expect (world.crowd.exited.sum(), world.late) == (3, 1)
+  expect (world.crowd.exited.sum(), world.leavers.sum(outcomes => outcomes.late)) == (3, 1)
+  expect world.leavers[Int(Exit.buses)] == Outcomes { dry: 2, late: 1 }
 }
 
 test "hundreds queue at a barricade without being crushed" {
