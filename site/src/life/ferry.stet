@@ -1,12 +1,15 @@
 // A ferry comes in full, waits until everyone is ashore, and goes back for more.
+import random { Rng }
 import shading { Vec2, vec2 }
 import ../meters
 import ../rules/geometry { East }
-import ../rules/plan
+import ../rules/plan { Exit }
 
 pub const passengers = 2000
+pub const trial_passengers = 500
 pub const half_size = vec2(18, 4)
 
+const trial_seed = 1
 const sailing_seconds: F32 = 24
 const deck_overlap: F32 = 0.9
 
@@ -41,8 +44,18 @@ pub fn Ferry.jetties(self) -> List<East> {
 }
 
 // How many in a hundred are bound for each exit. Most took the ferry that lands nearer to theirs.
-pub fn Ferry.demand(self) -> List<F64> {
+fn Ferry.demand(self) -> List<F64> {
   if @berth == :west { [27.0, 21.0, 34.0, 11.0, 7.0] } else { [7.0, 7.0, 34.0, 25.0, 27.0] }
+}
+
+pub fn Ferry.draw_goal(self, edit lot: Rng) -> Exit {
+  Exit.all[lot.weighted(@demand()) else panic("some exit is in demand")]
+}
+
+// In a trial, all that someone is like is drawn from a lot of their own, which goes only by their
+// ferry and by how many are behind them. So nothing that happens ashore can change who's next.
+pub fn Ferry.lot_in_trial(self, behind: Int) -> Rng {
+  random.stream(trial_seed, Int(@berth) * trial_passengers + behind)
 }
 
 pub fn Ferry.out(self) -> F32 {

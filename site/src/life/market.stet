@@ -125,6 +125,13 @@ fn can_stand_at(spot: Spot) -> Bool {
     )
 }
 
+// People are slid past the stalls one after another, so even their order would sway a trial.
+pub fn Market.in_order_of_place(self) -> Market {
+  claim is_permutation(result.counters, @counters)
+
+  Market { counters: @counters.sorted_by(counter => (counter.center.x, counter.center.y)) }
+}
+
 pub fn Market.outlines(self) -> List<Outline> { @counters.map(meters.outline) }
 
 pub fn Market.is_roofed(self, spot: Spot) -> Bool {

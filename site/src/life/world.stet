@@ -7,7 +7,7 @@ import ../rules/crowd {
   Crowd, Id, Person, body_radius, canopy_of, capacity, host_of, is_nearer_gate,
 }
 import ../rules/geometry { Shape, Spot, are_clear_of }
-import ../rules/plan { Exit, exit_count }
+import ../rules/plan { exit_count }
 import ./escapes { Escapes }
 import ./ferry { Ferry }
 import ./manners
@@ -42,6 +42,7 @@ pub type World {
   pub readonly ferries: List<Ferry>,
   pub readonly leavers: List<Outcomes> = List.filled(exit_count, Outcomes {}),
   pub readonly ticks: Int = 0,
+  pub readonly is_trial: Bool = false,
   pub weather: Weather,
   pub market: Market,
   pub walkways: Walkways,
@@ -57,6 +58,8 @@ pub type World {
   }
   // No ferry sails off with anyone still aboard.
   claim every boat in @ferries { boat.is_empty_if_leaving() }
+  // A trial's ferries don't go back for more.
+  claim every boat in @ferries { not @is_trial or boat.voyage is :docked }
   // Only a tick touches the crowd or the ferries, so nothing can go round its claims.
   claim every pub method except [tick] {
     identical(@crowd, old @crowd) and identical(@ferries, old @ferries)
@@ -80,6 +83,14 @@ pub fn World.new(seed: Int) -> World {
       Ferry { berth: :east, voyage: :docked },
     ],
   }
+}
+
+pub fn World.for_trial() -> World {
+  (west, east) = (
+    Ferry { berth: :west, voyage: :docked, aboard: ferry.trial_passengers },
+    Ferry { berth: :east, voyage: :docked, aboard: ferry.trial_passengers },
+  )
+  World { ..World(0), is_trial: true, ferries: [west, east] }
 }
 
 pub fn World.hour(self) -> F32 {
@@ -112,7 +123,10 @@ pub fn World.tick(edit self) {
 
   @ticks += 1
   @weather.step(tick_seconds)
-  for edit boat in @ferries { boat.step(tick_seconds) }
+  if not @is_trial {
+    for edit boat in @ferries { boat.step(tick_seconds) }
+  }
+
   if @ticks % ticks_per_route == 0 {
     @terrain.furnish(@market.outlines(), @walkways.outlines())
     if not @escapes.is_for(@market.counters) { @escapes = Escapes(@market.counters, @terrain) }
@@ -317,16 +331,18 @@ fn World.unload(edit self, which: Int, everyone: Neighbors) {
     at = vec2(meters.length(jetty + @rng.between(-1600, 1600)), 45.7)
     everyone.gather(at, edit nearby)
     if nearby.any(other => (other.at - at).length() < 0.55) { continue }
-    goal = Exit.all[@rng.weighted(@ferries[which].demand()) else panic("some exit is in demand")]
-    id = @crowd.land(meters.nearest_spot(at), goal) else continue
-    @walkers[id] = Walker(@person(id), edit @rng)
+    var own_lot = @ferries[which].lot_in_trial(@ferries[which].aboard - 1)
+    edit lot = if @is_trial { own_lot } else { @rng }
+    person = Person { at: meters.nearest_spot(at), goal: @ferries[which].draw_goal(edit lot) }
+    id = @crowd.land(person.at, person.goal) else continue
+    @walkers[id] = Walker(person, edit lot)
     @ferries[which].aboard -= 1
   }
 }
 
 // ## For the claims
 
-spec fn World.passengers_so_far(self) -> Int {
+pub spec fn World.passengers_so_far(self) -> Int {
   @crowd.landed + @ferries.sum(boat => Int(boat.aboard))
 }
 

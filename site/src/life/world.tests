@@ -1,4 +1,5 @@
 import ../rules/geometry { East, South, Spot }
+import ../rules/plan { Exit }
 
 fn World.run(edit self, seconds: Int) {
   for _ in 0..seconds * ticks_per_second { @tick() }

@@ -1,0 +1,166 @@
+import shading { vec2 }
+import ../meters
+
+fn Trial.finish(edit self) -> List<Outcomes> {
+  while not @is_over() { @tick() }
+  @outcomes()
+}
+
+fn stalls_at(places: [Vec2]) -> Market {
+  var stalls = Market()
+  stalls.set(places.size)
+  for k, at in places { stalls.move(k, at) }
+  expect stalls.outlines().map(counter => counter.center) == places
+  stalls
+}
+
+fn walkways_at(places: [Vec2]) -> Walkways {
+  var all = Walkways()
+  for k, at in places {
+    all.set(k + 1)
+    all.move(k, at)
+  }
+
+  expect all.outlines().map(roof => roof.center) == places
+  all
+}
+
+const over_the_jetties = [
+  vec2(15, 36), vec2(26, 36), vec2(37, 36), vec2(59, 36), vec2(70, 36), vec2(81, 36), vec2(48, 12),
+  vec2(22, 12),
+]
+
+fn headcounts(gates: [Outcomes]) -> List<Int> {
+  gates.map(gate => gate.dry + gate.wet + gate.late + gate.not_out)
+}
+
+test "a trial starts empty, with 500 on each ferry, a drizzle of 35 and two showers" {
+  square = Trial(Market(), Walkways()).world
+  expect (square.crowd.landed, square.ticks) == (0, 0)
+  expect square.ferries.map(boat => boat.aboard) == [500, 500]
+  expect square.weather.showers.map(shower => shower.center) == [vec2(21, 27), vec2(64, 22)]
+  expect (square.weather.drizzle - 0.28).abs() < 0.0001
+}
+
+test "about half stay dry as the square opens, and eight walkways keep at least 60 more dry" {
+  set_time_limit(600s)
+  var bare = Trial(Market(), Walkways()), covered = Trial(Market(), walkways_at(over_the_jetties))
+  aboard = bare.outcomes()
+  (first, second) = (bare.finish(), covered.finish())
+  expect 480 <= first.sum(gate => gate.dry) <= 650
+  expect first.all(gate => gate.not_out == 0) and headcounts(first).sum() == 1000
+  expect second.sum(gate => gate.dry) >= first.sum(gate => gate.dry) + 60
+  expect headcounts(first) == headcounts(aboard) and headcounts(second) == headcounts(aboard)
+  expect bare.world.ticks < 240 * ticks_per_second and bare.world.crowd.landed == 1000
+}
+
+test "with every jetty barred, a trial ends at four minutes with nobody out" {
+  set_time_limit(600s)
+  barricades = stalls_at([15, 26, 37, 59, 70, 81].map(x => vec2(F32(x), 40.9)))
+  var trial = Trial(barricades, walkways_at(over_the_jetties))
+  aboard = trial.outcomes()
+  expect trial.finish() == aboard and aboard.sum(gate => gate.not_out) == 1000
+  expect trial.world.ticks == 240 * ticks_per_second
+  expect 0 < trial.world.crowd.present() < 1000
+}
+
+test "a layout gets the same result whichever stall or walkway is where, and whoever's followed" {
+  set_time_limit(600s)
+
+  // People have to squeeze between these to get off a jetty, and so brush both at once.
+  stalls = [vec2(23.87, 40.9), vec2(28.13, 40.8)]
+  var first = Trial(stalls_at(stalls), walkways_at(over_the_jetties))
+  var second = Trial(stalls_at(stalls.reversed()), walkways_at(over_the_jetties.reversed()))
+  while not first.is_over() {
+    if first.world.ticks is 100 | 300 | 500 { second.follow(vec2(26, 43)) }
+    first.tick()
+    second.tick()
+  }
+
+  expect second.world.followed is not none
+  expect second.is_over() and second.outcomes() == first.outcomes()
+  expect second.world.walkers == first.world.walkers
+}
+
+data Passenger { goal: Exit, luck: F32, pace: F32, dislike: F32, has_umbrella: Bool }
+
+// Those who land from each ferry and their spare seconds, in order. Two who land in the same tick
+// do so from west to east.
+fn landings(stalls: Market) -> List<List<(Passenger, F32)>> {
+  var trial = Trial(stalls, Walkways()), ferries = List.filled(2, List<(Passenger, F32)>())
+  while trial.world.crowd.landed < 1000 {
+    expect not trial.is_over()
+    trial.tick()
+    var newcomers = List<Int>()
+    for id, slot in trial.world.crowd.people {
+      walker = trial.world.walkers[id]
+      if slot is not none and walker.walked == 0 and walker.velocity == vec2(0, -1) {
+        newcomers.push(id)
+      }
+    }
+
+    for id in newcomers.sorted_by(id => trial.world.person(id).at.x) {
+      (person, walker) = (trial.world.person(id), trial.world.walkers[id])
+      passenger = Passenger {
+        goal: person.goal,
+        luck: walker.luck,
+        pace: walker.pace,
+        dislike: walker.dislike,
+        has_umbrella: walker.has_umbrella,
+      }
+
+      ferries[person.at.x / 48_000].push((passenger, walker.spare_seconds(person)))
+    }
+  }
+
+  ferries
+}
+
+test "the same people come off each ferry in the same order, even if a jetty is barred" {
+  set_time_limit(600s)
+  (usual, barred) = (landings(Market()), landings(stalls_at([vec2(15, 40.9), vec2(70, 40.9)])))
+  for k in 0..2 {
+    expect usual[k].size == 500
+      and Set.of(usual[k].map(landing => landing.1.to_fixed(3))).size > 490
+    expect usual[k].map(landing => landing.0) == barred[k].map(landing => landing.0)
+    for place in 0..500 {
+      expect (usual[k][place].1 - barred[k][place].1).abs() < 0.001
+    }
+  }
+
+  expect usual[0].all(west => usual[1].all(east => west.0 != east.0))
+}
+
+// This keeps its own count, from the last sight of each person before they go.
+test "a trial's figures are those of the people who left, each at their own gate" {
+  set_time_limit(600s)
+  var trial = Trial(stalls_at([vec2(22, 7.1)]), Walkways())
+  var seen = List.filled(exit_count, Outcomes {}), aboard = trial.outcomes()
+  while not trial.is_over() {
+    (people, walkers) = (copy trial.world.crowd.people, copy trial.world.walkers)
+    trial.tick()
+    for id, slot in people {
+      person = slot else continue
+      if trial.world.crowd.people[id] is not none
+          and trial.world.walkers[id].luck == walkers[id].luck {
+        continue
+      }
+
+      var last = copy walkers[id]
+      last.seconds_left -= world.tick_seconds
+      last.weather(person, world.tick_seconds)
+      edit gate = seen[Int(person.goal)]
+      if last.seconds_left < 0 {
+        gate.late += 1
+      } else if last.soaking >= 0.25 {
+        gate.wet += 1
+      } else {
+        gate.dry += 1
+      }
+    }
+  }
+
+  // The Old Town's lane is barred.
+  seen[Int(Exit.old_town)].not_out = aboard[Int(Exit.old_town)].not_out
+  expect trial.outcomes() == seen and headcounts(seen) == headcounts(aboard)
+}
