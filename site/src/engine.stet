@@ -2,6 +2,8 @@
 // asked for here is copied out.
 import shading { Vec2 }
 import ./life/market { StallCount }
+import ./life/outcomes { Outcomes }
+import ./life/trial { Trial }
 import ./life/walkways { WalkwayCount }
 import ./life/weather { Percent, ShowerCount }
 import ./life/world { World, ticks_per_second }
@@ -17,7 +19,15 @@ claim never uses Crowd.step except [World.tick]
 claim never uses Crowd.open except [World.tick]
 claim never uses Crowd.join except [World.tick]
 
-pub unique type Engine { world: World }
+// `world` is the everyday square.
+pub unique type Engine { world: World, trial: Trial? = none }
+  // Whatever the page asks for during a trial, the everyday square stays exactly as it was.
+  claim every method {
+    if old @trial is not none or @trial is not none { identical(@world, old @world) }
+  }
+
+// A trial's clock, and its score so far.
+pub data Progress { seconds: Int, score: Int }
 
 // The world gets a head start, so that the first picture is of a busy square.
 export fn start() -> Engine {
@@ -27,35 +37,75 @@ export fn start() -> Engine {
 }
 
 export fn Engine.advance(edit self, ticks: Size) {
-  for _ in 0..ticks { @world.tick() }
+  if edit @trial is some(trial) {
+    for _ in 0..ticks { trial.tick() }
+  } else {
+    for _ in 0..ticks { @world.tick() }
+  }
 }
 
-export fn Engine.scene(self) -> Scene { Scene.of(@world) }
+fn Engine.shown(self) -> read World {
+  if @trial is some(trial) { trial.world } else { @world }
+}
 
-export fn Engine.tally(self) -> Tally { Tally.of(@world) }
+// A trial has the same stalls in another order, which would change their colors.
+export fn Engine.scene(self) -> Scene {
+  Scene { ..Scene.of(@shown()), counters: @world.market.outlines() }
+}
 
-export fn Engine.portrait(self) -> Portrait? { Portrait.of(@world) }
+export fn Engine.tally(self) -> Tally { Tally.of(@shown()) }
 
-export fn Engine.follow(edit self, point: Vec2?) { @world.follow(point) }
+export fn Engine.portrait(self) -> Portrait? { Portrait.of(@shown()) }
+
+export fn Engine.follow(edit self, point: Vec2?) {
+  if edit @trial is some(trial) { trial.follow(point) } else { @world.follow(point) }
+}
+
+// ## Changing the square
+// None of these does anything during a trial.
 
 export fn Engine.set_weather(edit self, showers: ShowerCount, drizzle: Percent) {
-  @world.weather.set(showers, drizzle)
+  if @trial is none { @world.weather.set(showers, drizzle) }
 }
 
-export fn Engine.set_stalls(edit self, count: StallCount) { @world.market.set(count) }
+export fn Engine.set_stalls(edit self, count: StallCount) {
+  if @trial is none { @world.market.set(count) }
+}
 
 // Returns how many stand.
 export fn Engine.set_walkways(edit self, count: WalkwayCount) -> WalkwayCount {
-  @world.walkways.set(count)
+  if @trial is none { @world.walkways.set(count) }
   @world.walkways.roofs.size
 }
 
-export fn Engine.turn_walkway(edit self, which: Size) { @world.walkways.turn(which) }
+export fn Engine.turn_walkway(edit self, which: Size) {
+  if @trial is none { @world.walkways.turn(which) }
+}
 
 export fn Engine.place(edit self, held: Placed) {
+  if @trial is not none { return }
   match held.prop {
     :shower(which) => @world.weather.move(which, held.center)
     :stall(which) => @world.market.move(which, held.center)
     :walkway(which) => @world.walkways.move(which, held.center)
   }
+}
+
+// ## Trials
+
+export fn Engine.start_trial(edit self) { @trial = Trial(@world.market, @world.walkways) }
+
+export fn Engine.stop_trial(edit self) { @trial = none }
+
+export fn Engine.is_mid_trial(self) -> Bool { @trial is some(trial) and not trial.is_over() }
+
+export fn Engine.progress(self) -> Progress? {
+  tried = (try @trial).world
+  Progress { seconds: tried.ticks / ticks_per_second, score: outcomes.total(tried.leavers).dry }
+}
+
+// If a trial is over, this goes back to the everyday square and returns the figures for each gate.
+export fn Engine.finish_trial(edit self) -> List<Outcomes>? {
+  if @is_mid_trial() { return none }
+  (try @trial.take()).outcomes()
 }

@@ -1,5 +1,6 @@
 // The numbers that the page shows.
 import ./life/ferry { Ferry }
+import ./life/outcomes
 import ./life/world { World }
 
 // `exited` has a count for each exit, and `late` is how many of those missed their deadlines.
@@ -23,7 +24,7 @@ pub fn Tally.of(counted: World) -> Tally {
     landed: crowd.landed,
     present: crowd.present(),
     exited: crowd.exited,
-    late: counted.leavers.sum(outcomes => outcomes.late),
+    late: outcomes.total(counted.leavers).late,
     umbrellas: crowd.people.count(person => person?.cover is some(:umbrella(_))),
     guests: crowd.people.count(person => person?.cover is some(:guest_of(_))),
     ferries: counted.ferries,

@@ -22,6 +22,15 @@ pub fn Outcomes.count_out(edit self, walker: Walker) {
   }
 }
 
+pub fn total(gates: [Outcomes]) -> Outcomes {
+  Outcomes {
+    dry: gates.sum(gate => gate.dry),
+    wet: gates.sum(gate => gate.wet),
+    late: gates.sum(gate => gate.late),
+    not_out: gates.sum(gate => gate.not_out),
+  }
+}
+
 // ## For the claims
 
 pub spec fn Outcomes.gone(self) -> Int { @dry + @wet + @late }
