@@ -27,7 +27,9 @@ canvas.dragging { cursor: grabbing; }
   gap: 0 1.2rem;
   padding-block: 0.3rem;
 }
-.controls .buttons { display: flex; }
+.controls .buttons { display: flex; align-items: center; }
+.controls .trial { gap: 0.3rem; width: 9.5rem; outline: none; }
+.controls .trial .small { flex: 1; }
 .controls label { display: flex; flex: 1 1 7.5rem; align-items: center; gap: 0.5rem; font-size: 0.8rem; }
 .controls input { flex: 1; width: 0; }
 .controls .hint { flex: 1 0 100%; margin: 0; color: #ffc531; font-size: 0.72rem; line-height: 1.2; text-align: center; }
@@ -47,6 +49,8 @@ header {
 }
 header h1 { margin: 0; color: #fff3d6; font: italic 600 1.2rem/1.3 Georgia, serif; }
 header p { margin: 0 auto 0 0; }
+header .progress { color: #ffc531; font-variant-numeric: tabular-nums; }
+header .progress b { color: white; }
 header dl { display: flex; flex-wrap: wrap; gap: 0 0.8rem; margin: 0; }
 header dl div { display: flex; flex-direction: row-reverse; gap: 0.3em; }
 header dt { color: inherit; font: inherit; }
@@ -75,12 +79,31 @@ header dd, .sign { font-variant-numeric: tabular-nums; }
 .portrait, .keys { bottom: calc(100% - var(--controls-top) + 0.6rem); }
 
 .portrait { left: 0.8rem; width: 18rem; font-size: 0.85rem; }
-.portrait h2 { margin: 0; color: #fff3d6; font: italic 600 1.1rem/1.4 Georgia, serif; }
-.portrait button { position: absolute; top: 0.4rem; right: 0.4rem; }
+:is(.portrait, .result) h2 { margin: 0; color: #fff3d6; font: italic 600 1.1rem/1.4 Georgia, serif; }
+:is(.portrait, .result) > button { position: absolute; top: 0.4rem; right: 0.4rem; }
 .portrait p { margin: 0.1rem 0 0.5rem; }
 .portrait dl { display: grid; grid-template-columns: auto 1fr; gap: 0.1rem 0.8rem; margin: 0; }
 .portrait dd { display: flex; align-items: center; margin: 0; }
 .portrait meter { width: 100%; }
+
+.result {
+  top: var(--heading-bottom);
+  left: 50%;
+  translate: -50%;
+  width: min(23rem, 100% - 1rem);
+  max-height: calc(var(--controls-top) - var(--heading-bottom) - 0.4rem);
+  overflow-y: auto;
+  border-color: #ffc53166;
+  background: #0b1220;
+  font-size: 0.85rem;
+  outline: none;
+}
+.result dl { display: inline-flex; gap: 1rem; margin: 0.2rem 1rem 0.5rem 0; }
+.result dl div { display: flex; align-items: baseline; gap: 0.3em; }
+.result dd { margin: 0; font-weight: 600; }
+.result :is(th, td) { height: auto; padding: 0.25rem 0.5rem; }
+.result tbody tr:last-child { font-weight: 700; }
+.result p { margin: 0.5rem 0 0; color: var(--muted-foreground); font-size: 0.75rem; }
 
 .crosshair {
   position: fixed;

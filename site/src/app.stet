@@ -4,14 +4,17 @@ import site
 import ./card { Card }
 import ./controls { Controls }
 import ./pointer
+import ./result_card { ResultCard }
 import ./signs { Heading, Signs }
 import ./stage
+import ./trials
 
 const config = site.Config { wasm: ["site/src/engine"] }
 
 view Page() {
   <main
     class="dark"
+    style.--heading-bottom="{stage.uncovered?.top else 0}px"
     style.--controls-top="{stage.uncovered?.bottom else 0}px"
     on.keydown={controls.press_key(event)}
   >
@@ -39,6 +42,7 @@ view Page() {
     } else {
       <Controls/>
       <Crosshair/>
+      if trials.is_card_open and trials.latest is some(report) { <ResultCard report={report}/> }
     }
   </main>
 }
@@ -55,6 +59,8 @@ view Crosshair() {
   <p class="panel keys" role="status">
     if pointer.is_dragging {
       "The arrows carry it, faster with Shift. Space puts it down."
+    } else if trials.is_running {
+      "The arrows aim, faster with Shift. Enter follows someone. Nothing can be moved in a trial."
     } else {
       "The arrows aim, faster with Shift. Space picks up a cloud, a stall or a walkway. Enter follows someone."
     }

@@ -1,5 +1,5 @@
 import shading { Rgb, Vec2, rgb, vec2 }
-import test_tabs { BoundingBox, BrowserTab, css, open_blank_tab, open_tab, wait }
+import test_tabs { BoundingBox, BrowserTab, becomes_true, css, open_blank_tab, open_tab, wait }
 import ./engine
 import ./scene { Figure, Scene }
 
@@ -648,4 +648,180 @@ test "people show through a walkway, the pavement dries under it, and a tap foll
   tab.pointer_up()
   wait(20ms)
   expect tab.count(css(".portrait")) == 1
+}
+
+// ## Trials
+
+fn open_undrawn(width: Int = 1040, height: Int = 630) -> BrowserTab {
+  tab = open_blank_tab()
+  tab.add_gpu()
+  tab.add_touch_screen()
+  tab.set_gpu_drawing(false)
+  tab.resize(width, height)
+  tab.set_reduced_motion(true)
+  tab.visit("/")
+  wait(50ms)
+  tab
+}
+
+// `rows` has dry, wet, late and not out, for each gate and then in total.
+data Figures { rows: List<List<Int>>, previous: Text, best: Int, is_new_best: Bool }
+
+fn Figures.score(self) -> Int { @rows[5][0] }
+
+fn read_card(tab: BrowserTab) -> Figures {
+  expect becomes_true(2s, () => tab.count(css(".result")) == 1)
+  expect tab.texts(css(".result thead th")) == ["Gate", "Dry", "Wet", "Late", "Not out"]
+  cells = tab.texts(css(".result tbody :is(th, td)"))
+  expect List.filled_by(6, row => cells[row * 5])
+    == ["Trams", "Old Town", "Station", "Offices", "Buses", "Total"]
+  rows = List.filled_by(6, row => cells[row * 5 + 1..row * 5 + 5].map(text => number_in(text)))
+  expect rows[5] == List.filled_by(4, column => rows[..5].sum(row => row[column]))
+  expect rows[5].sum() == 1000 and tab.is_visible("{rows[5][0]} of 1,000 left dry")
+  expect tab.texts(css(".result dt")) == ["Previous", "Best"]
+  scores = tab.texts(css(".result dd"))
+  Figures {
+    rows,
+    previous: scores[0],
+    best: number_in(scores[1]),
+    is_new_best: tab.is_visible("New best"),
+  }
+}
+
+fn skip_a_trial(tab: BrowserTab) -> Figures {
+  tab.click("Run a trial")
+  expect tab.count(css(".result")) == 0
+  tab.click("Skip")
+  read_card(tab)
+}
+
+test "a skipped trial leaves the square as it was, and a watched one gives the same figures" {
+  set_time_limit(2880s)
+  tab = open_undrawn()
+  expect tab.is_disabled("Last result")
+  first = skip_a_trial(tab)
+  expect 480 <= first.score() <= 650 and first.rows[5][3] == 0
+  expect (first.previous, first.best, first.is_new_best) == ("none", first.score(), true)
+  expect (counts(tab)[0], counts(tab)[2]) == (1079, 167)
+
+  // Whatever it shows next is what a square that had no trial shows, within a tick or two.
+  var untried = engine.start()
+  tab.set_frame_rate(30)
+  wait(100ms)
+  tab.click("Play")
+  for _ in 0..60 {
+    wait(20ms)
+    for _ in 0..3 {
+      if counts(tab) != counts_of(untried) { untried.advance(1) }
+    }
+
+    expect counts(tab) == counts_of(untried)
+  }
+
+  expect counts(tab)[0] > 1100 and read_card(tab) == first
+  tab.click("Pause")
+  tab.type("Drizzle", "100")
+  tab.type("Showers", "6")
+  wait(50ms)
+  everyday = counts(tab)
+  tab.click("Run a trial")
+  wait(50ms)
+  expect counts(tab) == [0, 0, 0, 0, 0, 0]
+  expect tab.texts(css(".afloat")) == ["Petrel 500 aboard", "Fulmar 500 aboard"]
+  expect (tab.value("Drizzle"), tab.value("Showers")) == ("35", "2")
+  expect ["Drizzle", "Showers", "Stalls", "Walkways", "Turn walkway"].all(
+    name => tab.is_disabled(name)
+  )
+  drag(tab, vec2(72.5, 24), vec2(70, 38))
+  tab.click("Play")
+  wait(10_500ms)
+  tab.click("Pause")
+  wait(3s)
+  expect tab.texts(css(".progress")) == ["Trial 0:10 of 4:00, with 0 dry so far"]
+  point_at(tab, vec2(26, 43))
+  tab.pointer_down()
+  tab.pointer_up()
+  tab.click("Fast forward")
+  tab.click("Play")
+  wait(20s)
+  expect tab.count(css(".portrait")) == 1
+  so_far = tab.texts(css(".progress b"))
+  expect so_far[0] == "1:10" and 0 < number_in(so_far[1]) < counts(tab)[2]
+  while tab.count(css(".progress")) == 1 { wait(100ms) }
+  tab.click("Pause")
+  expect read_card(tab) == Figures { ..first, previous: "{first.score()}", is_new_best: false }
+  expect (tab.value("Drizzle"), tab.value("Showers")) == ("100", "6")
+  expect everyday[0] <= counts(tab)[0] < everyday[0] + 20 and tab.count(css(".portrait")) == 0
+}
+
+fn counts_of(square: engine.Engine) -> List<Int> {
+  tally = square.tally()
+  [tally.landed, tally.present, tally.exited.sum(), tally.late, tally.umbrellas, tally.guests]
+}
+
+test "walkways make a new best, a stopped trial leaves no result, and barricades let nobody out" {
+  set_time_limit(2880s)
+  tab = open_undrawn()
+  first = skip_a_trial(tab)
+  tab.click("Close the result")
+  tab.type("Showers", "0")
+  jetties = [15, 26, 37, 59, 70, 81]
+  for k, at in jetties.map(x => vec2(F32(x), 36)) + [vec2(48, 12), vec2(22, 12)] {
+    tab.type("Walkways", "{k + 1}")
+    wait(40ms)
+    drag(tab, vec2(48, 32.5), at)
+  }
+
+  covered = skip_a_trial(tab)
+  expect covered.score() >= first.score() + 60 and covered.is_new_best
+  expect (covered.previous, covered.best) == ("{first.score()}", covered.score())
+  expect covered.rows.map(row => row.sum()) == first.rows.map(row => row.sum())
+
+  tab.click("Close the result")
+  for k, stall in engine.start().scene().counters {
+    drag(tab, stall.center, vec2(F32(jetties[k]), 40.9))
+  }
+
+  tab.click("Run a trial")
+  tab.click("Play")
+  wait(10s)
+  tab.click("Pause")
+  tab.click("Stop")
+  wait(40ms)
+  expect tab.count(css(".result, .progress")) == 0 and counts(tab)[0] == 1079
+  tab.click("Last result")
+  expect read_card(tab) == covered
+
+  barred = skip_a_trial(tab)
+  for k, row in barred.rows { expect row == [0, 0, 0, first.rows[k].sum()] }
+  expect (barred.previous, barred.best, barred.is_new_best)
+    == ("{covered.score()}", covered.score(), false)
+
+  tab.reload()
+  wait(50ms)
+  expect tab.is_disabled("Last result") and tab.count(css(".result")) == 0
+}
+
+test "the page goes on working during a skip, which can be stopped or outlast the GPU" {
+  set_time_limit(2880s)
+  tab = open_undrawn()
+  tab.set_frame_rate(200)
+  wait(20ms)
+  tab.click("Run a trial")
+  tab.click("Skip")
+  wait(20ms)
+  expect tab.texts(css(".progress b"))[0] != "0:00"
+  tab.press("z")
+  wait(6ms)
+  expect tab.bounding_box(sign_of("Trams")).x < 0.0
+  tab.click("Stop")
+  wait(1s)
+  expect tab.is_disabled("Last result") and counts(tab)[0] == 1079
+
+  tab.click("Run a trial")
+  tab.click("Skip")
+  wait(12ms)
+  tab.lose_gpu(missing_for: 1s)
+  wait(5s)
+  expect 480 <= read_card(tab).score() <= 650 and counts(tab)[0] == 1079
 }

@@ -3,9 +3,12 @@ import icons { Icon }
 import widgets/shortcuts
 import widgets/tooltips
 import ./life/market { most_stalls }
+import ./life/trial
 import ./life/walkways { most_walkways }
 import ./life/weather { most_showers }
+import ./pointer
 import ./stage
+import ./trials
 
 table Command  | label: Str     | keys: Str {
   play         | "Play"         | "p"
@@ -43,10 +46,15 @@ pub view Controls() {
         " or R turns the yellow walkway. Touch another to choose it."
       </p>
     }
-    <Slider label="Drizzle" level={stage.drizzle} most={100} on.slide={stage.set_drizzle(value)}/>
+    <Slider
+      label="Drizzle"
+      level={if trials.is_running { trial.drizzle } else { stage.drizzle }}
+      most={100}
+      on.slide={stage.set_drizzle(value)}
+    />
     <Slider
       label="Showers"
-      level={stage.showers}
+      level={if trials.is_running { trial.showers } else { stage.showers }}
       most={most_showers}
       on.slide={stage.set_showers(value)}
     />
@@ -75,14 +83,57 @@ pub view Controls() {
       <Button command={:zoom_out}><Icon name={icons.zoom_out}/></Button>
       <Button command={:zoom_in}><Icon name={icons.zoom_in}/></Button>
     </div>
+    <TrialButtons/>
     <tooltips.Tooltips/>
   </footer>
+}
+
+view TrialButtons() {
+  // Another finger may still be holding something.
+  fn run_trial() {
+    pointer.let_go()
+    trials.run()
+  }
+
+  <div class="buttons trial" tabindex="-1">
+    if trials.is_running {
+      <button
+        class="small"
+        autofocus
+        aria-pressed={trials.mode == :skipping}
+        on.click={trials.skip()}
+      >
+        "Skip"
+      </button>
+      <button class="small" on.click={trials.stop()}>"Stop"</button>
+    } else {
+      <button class="primary small" on.click={run_trial()}>"Run a trial"</button>
+    }
+    <button
+      id="last-result"
+      class="ghost icon"
+      aria-label="Last result"
+      data-tip="Last result"
+      aria-expanded={trials.is_card_open}
+      disabled={trials.latest is none}
+      on.click={trials.show_card(not trials.is_card_open)}
+    >
+      <Icon name={icons.clipboard_list}/>
+    </button>
+  </div>
 }
 
 view Slider(label: Str, level: Int, most: Int, on.slide: Int) {
   <label>
     {label}
-    <input type="range" min="0" max={most} value={level} on.input={on.slide(value)}/>
+    <input
+      type="range"
+      min="0"
+      max={most}
+      value={level}
+      disabled={trials.is_running}
+      on.input={on.slide(value)}
+    />
   </label>
 }
 

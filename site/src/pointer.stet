@@ -100,6 +100,8 @@ pub fn release_key(event: KeyEvent) {
   if event.key == "Tab" { @is_using_keys = true }
 }
 
+pub fn let_go() { @grip = none }
+
 pub fn lose_focus() { (@is_using_keys, @grip) = (false, none) }
 
 fn crosshair_point() -> Vec2 { stage.camera.point_at(@crosshair * stage.camera.window) }

@@ -25,6 +25,7 @@ pub data Figure {
 }
 
 pub data Scene {
+  is_trial: Bool,
   time: F32,
   hour: F32,
   boats: List<Boat>,
@@ -43,6 +44,7 @@ const exit_colors: List<Rgb> = Exit.all.map(paint.color_of)
 
 pub fn Scene.of(seen: World) -> Scene {
   Scene {
+    is_trial: seen.is_trial,
     time: F32(seen.ticks % clock_ticks) * tick_seconds,
     hour: seen.hour(),
     boats: seen.ferries.map(boat_of),

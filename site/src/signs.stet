@@ -1,14 +1,25 @@
 // The words that are laid over the picture: the heading, its counts, and a sign on each gate and
 // ferry.
 import shading { Vec2, vec2 }
+import ./life/trial
 import ./meters
 import ./rules/plan { Exit }
 import ./stage
+import ./trials
 
 pub view Heading() {
   <header>
     <h1>"Umbrellas off the Ferry"</h1>
-    <p>"Drag a cloud, a stall or a walkway. Tap someone to follow them."</p>
+    if trials.progress is some(progress) {
+      <p class="progress" role="timer">
+        "Trial "
+        <b>{on_the_clock(progress.seconds)}</b>
+        " of {on_the_clock(trial.longest_seconds)}, with "
+        <b>{progress.score.with_commas()}</b>" dry so far"
+      </p>
+    } else {
+      <p>"Drag a cloud, stall or walkway. Tap someone to follow them."</p>
+    }
     if stage.tally is some(tally) {
       <dl>
         <Count label="landed" number={tally.landed}/>
@@ -21,6 +32,8 @@ pub view Heading() {
     }
   </header>
 }
+
+fn on_the_clock(seconds: Int) -> Text { "{seconds / 60}:{(seconds % 60).zero_pad(2)}" }
 
 view Count(label: Str, number: Int) {
   <div><dt>{label}</dt><dd>{number.with_commas()}</dd></div>

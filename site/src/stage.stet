@@ -17,6 +17,7 @@ import ./portrait { Portrait }
 import ./props { Placed }
 import ./scene { Scene }
 import ./tally { Tally }
+import ./trials
 
 pub var has_gpu: Bool? = none
 pub var is_paused = Window.matches_media("(prefers-reduced-motion: reduce)")
@@ -39,7 +40,7 @@ var last_walkway: Size = 0
 var turns: List<Size> = []
 
 // The one that Turn turns is the last to be added or touched, or the newest if that one has gone.
-pub live chosen_walkway: Size? = if @walkway_count == 0 {
+pub live chosen_walkway: Size? = if @walkway_count == 0 or trials.is_running {
   none
 } else {
   min(@last_walkway, @walkway_count - 1)
@@ -75,6 +76,7 @@ pub fn turn_walkway() {
 }
 
 pub fn prop_under(at: Vec2) -> Placed? {
+  if trials.is_running { return none }
   latest = try @shown
   props.under(at, latest.showers, latest.counters, latest.walkways, @camera.view().size.x / 8)
 }
@@ -130,7 +132,7 @@ fn animate(edit square: Engine, canvas: HTMLCanvasElement) {
   (picture, lost_before) = (Picture(), @gpus_lost)
   var last_frame = await Window.next_frame(), ticks_due = 0.0
   loop {
-    now = await Window.next_frame()
+    now = await trials.next_frame(edit square)
     if @gpus_lost != lost_before { return }
     seconds = (now - last_frame) / 1000.0
     ticks_due += ticks_in(seconds)
@@ -142,7 +144,10 @@ fn animate(edit square: Engine, canvas: HTMLCanvasElement) {
     (@tally, @portrait) = (square.tally(), square.portrait())
     aim_camera(canvas, seconds)
     latest = square.scene()
-    picture.draw(canvas, @camera.view(), latest, @chosen_walkway, ticks, F32(1.0 - ticks_due))
+
+    // A skip goes too fast for the pavement to follow, so that takes a second at each frame.
+    passed = if trials.mode == :skipping { ticks_per_second } else { ticks }
+    picture.draw(canvas, @camera.view(), latest, @chosen_walkway, passed, F32(1.0 - ticks_due))
     @shown = latest
   }
 }
@@ -169,6 +174,7 @@ fn pass_on_wishes(edit square: Engine) {
   if @held is some(held) { square.place(held) }
   if not pointer.is_dragging { @held = none }
   for which in replace(edit @turns, []) { square.turn_walkway(which) }
+  trials.keep_up(edit square)
   match @choice.take() {
     some(:nearest_to(at)) => square.follow(at)
     some(:nobody) => square.follow(none)

@@ -39,7 +39,7 @@ pub fn Picture.draw(
     fixed_lamps() + scene.boats.flat_map(boats.deck_lamps) + scene.counters.map(stalls.lamp_of)
   figures = gpu.Buffer.of(scene.figures)
   light = Light(edit frame, scene, lamps, figures, pixel)
-  dryness = wetness.update(edit frame, figures, scene.roofs, light, F32(ticks))
+  dryness = wetness.update(edit frame, figures, scene, light, F32(ticks))
   frame.render_to_screen(black, (edit pass) => {
     pass.camera = camera
     pass.fill(dot => ground_color(dot.position_2d(), light, dryness))

@@ -5,9 +5,9 @@ import graphics { Frame, Texture }
 import shading { Camera2d, Quad, Vec2, noise, rgb, saturate, smoothstep, vec2 }
 import ../life/steering { canopy_radius }
 import ../life/world { tick_seconds }
-import ../meters { Outline }
+import ../meters
 import ../rules/geometry
-import ../scene { Figure }
+import ../scene { Figure, Scene }
 import ./light { Light }
 import ./paint
 
@@ -20,17 +20,21 @@ const paved_area = Camera2d {
 pub fn update(
   edit frame: Frame,
   figures: gpu.Buffer<Figure>,
-  covers: [Outline],
+  scene: Scene,
   light: Light,
   ticks: F32,
 ) -> Texture {
   seconds = ticks * tick_seconds
-  frame.render_to_persistent_texture(0, 1152, 552, (edit pass, before) => {
+
+  // A trial starts on a pavement of its own, so the everyday one is kept as it was.
+  layer = if scene.is_trial { 1 } else { 0 }
+  kept: F32 = if scene.is_trial and scene.time <= seconds { 0 } else { 1 }
+  frame.render_to_persistent_texture(layer, 1152, 552, (edit pass, before) => {
     pass.camera = paved_area
     pass.fill(dot => {
       (was, rain) = (before.load(dot.column(), dot.row()), light.rain_at(dot.position_2d()))
-      streak = was.r - (0.15 + rain * 0.12) * seconds
-      rgb(saturate(streak), saturate(was.g + (0.07 - rain * 0.6) * seconds), 0)
+      streak = was.r * kept - (0.15 + rain * 0.12) * seconds
+      rgb(saturate(streak), saturate(was.g * kept + (0.07 - rain * 0.6) * seconds), 0)
     })
 
     pass.draw_quads(
@@ -40,7 +44,7 @@ pub fn update(
       (dot, figure) => rgb(swept_by(figure, ticks, dot.position_2d()), 0, 0).opaque(),
     )
     pass.draw_quads(
-      gpu.Buffer.of(covers),
+      gpu.Buffer.of(scene.roofs),
       :max,
       cover => paint.quad_around(cover, 0.3),
       (dot, cover) => rgb(0, smoothstep(0.3, -0.3, cover.distance(dot.position_2d())), 0).opaque(),

@@ -1,5 +1,4 @@
 import shading { vec2 }
-import ../meters
 
 fn Trial.finish(edit self) -> List<Outcomes> {
   while not @is_over() { @tick() }
