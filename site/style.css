@@ -17,7 +17,7 @@ canvas.dragging { cursor: grabbing; }
 }
 
 .controls {
-  inset: auto 0.5rem 0.6rem;
+  inset: auto 0.5rem 0.35rem;
   max-width: 68rem;
   margin-inline: auto;
   display: flex;
@@ -25,7 +25,7 @@ canvas.dragging { cursor: grabbing; }
   justify-content: center;
   align-items: center;
   gap: 0 1.2rem;
-  padding-block: 0.3rem;
+  padding-block: 0.2rem;
 }
 .controls .buttons { display: flex; align-items: center; }
 .controls .trial { gap: 0.3rem; width: 9.5rem; outline: none; }

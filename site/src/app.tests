@@ -1,7 +1,10 @@
 import shading { Rgb, Vec2, rgb, vec2 }
-import test_tabs { BoundingBox, BrowserTab, becomes_true, css, open_blank_tab, open_tab, wait }
+import test_tabs {
+  BoundingBox, BrowserTab, becomes_true, css, open_blank_tab, open_tab, role, wait,
+}
 import ./engine
 import ./scene { Figure, Scene }
+import ./camera
 
 with test_tabs
 
@@ -824,4 +827,154 @@ test "the page goes on working during a skip, which can be stopped or outlast th
   tab.lose_gpu(missing_for: 1s)
   wait(5s)
   expect 480 <= read_card(tab).score() <= 650 and counts(tab)[0] == 1079
+}
+
+// ## On a phone and a laptop
+
+// The camera of a window that's zoomed right out.
+fn zoomed_out(width: Int, height: Int) -> camera.Camera {
+  var widest = camera.Camera()
+  widest.resize(vec2(F32(width), F32(height)))
+  widest.zoom_by(0.01)
+  widest
+}
+
+fn is_inside(box: BoundingBox, width: Int, height: Int) -> Bool {
+  0.0 <= box.x <= F64(width) - box.width and 0.0 <= box.y <= F64(height) - box.height
+}
+
+fn expect_all_in_reach(tab: BrowserTab, width: Int, height: Int) {
+  wait(40ms)
+  for boxes in ["input, button", ".controls, .result, .portrait, header dl"].map(
+    selector => tab.bounding_boxes(css(selector))
+  ) {
+    for box in boxes {
+      expect is_inside(box, width, height) and box.width >= 24.0
+      expect boxes.count(other => other.overlaps(box)) == 1
+    }
+  }
+}
+
+fn expect_gates_and_ferries_in_sight(tab: BrowserTab, width: Int, height: Int) {
+  expect can_read_every_sign(tab, width, height)
+  (widest, covers) = (
+    zoomed_out(width, height),
+    tab.bounding_boxes(css("header h1, header p, header dl, .controls")),
+  )
+  gates = [vec2(0.5, 19.5), vec2(22, 1.5), vec2(48, 1.5), vec2(74, 1.5), vec2(95.5, 21.5)]
+  for (center, half_size) in gates.map(at => (at, vec2(2, 1.5)))
+      + [vec2(26, 49.1), vec2(70, 49.1)].map(at => (at, vec2(18, 4))) {
+    (corner, far) = (widest.pixel_of(center - half_size), widest.pixel_of(center + half_size))
+    box = BoundingBox {
+      x: F64(corner.x),
+      y: F64(corner.y),
+      width: F64(far.x - corner.x),
+      height: F64(far.y - corner.y),
+    }
+
+    expect is_inside(box, width, height) and not covers.any(cover => cover.overlaps(box))
+  }
+}
+
+// This looks with the mouse, whose cursor shows where there's something to pick up.
+fn has_prop_at(tab: BrowserTab, pixel: Vec2) -> Bool {
+  wait(40ms)
+  tab.point_at(css("canvas"), F64(pixel.x), F64(pixel.y))
+  tab.count(css("canvas.can-drag")) == 1
+}
+
+// Touches a slider a share of the way along.
+fn touch_slider(tab: BrowserTab, name: Str, share: F64) {
+  box = tab.bounding_box(name)
+  tab.finger_down(name, 8.0 + (box.width - 16.0) * share, box.height / 2.0)
+  tab.finger_up()
+  wait(40ms)
+}
+
+test "with only a finger, a walkway is added, turned and moved, and a trial skipped and read" {
+  set_time_limit(2880s)
+  (width, height) = each((390, 780), (1280, 720))
+  (tab, widest) = (open_undrawn(width: width, height: height), zoomed_out(width, height))
+  for _ in 0..3 { tab.tap("Zoom out") }
+  touch_slider(tab, "Showers", 0.0)
+  touch_slider(tab, "Walkways", 0.125)
+  expect tab.value("Walkways") == "1"
+  tab.tap("Turn walkway")
+  wait(40ms)
+  (from, to) = (widest.pixel_of(vec2(53, 32.5)), widest.pixel_of(vec2(75, 38)))
+  tab.finger_down(css("canvas"), F64(from.x), F64(from.y))
+  tab.finger_move(css("canvas"), F64(to.x), F64(to.y))
+  tab.finger_up()
+  expect has_prop_at(tab, widest.pixel_of(vec2(65, 38))) and not has_prop_at(tab, from)
+  expect_all_in_reach(tab, width, height)
+  expect_gates_and_ferries_in_sight(tab, width, height)
+
+  tab.tap("Run a trial")
+  expect_all_in_reach(tab, width, height)
+  expect_gates_and_ferries_in_sight(tab, width, height)
+  wait(1s)  // Any sooner, and it would be taken for a double tap on Run.
+  tab.tap("Skip")
+  figures = read_card(tab)
+  tab.tap("Close the result")
+  expect_gates_and_ferries_in_sight(tab, width, height)
+
+  // The card is read whole even with someone's portrait up.
+  jetty = widest.pixel_of(vec2(70, 43))
+  tab.finger_down(css("canvas"), F64(jetty.x), F64(jetty.y))
+  tab.finger_up()
+  tab.tap("Last result")
+  expect_all_in_reach(tab, width, height)
+  expect read_card(tab) == figures and tab.count(css(".portrait")) == 1
+  whole = tab.bounding_box(css(".result"))
+  for part in tab.bounding_boxes(css(".result :is(h2, dl, th, td, p)")) {
+    expect whole.x <= part.x <= whole.x + whole.width - part.width
+    expect whole.y <= part.y <= whole.y + whole.height - part.height
+  }
+}
+
+fn tab_to(tab: BrowserTab, target: Str, key: Str = "tab") {
+  for _ in 0..15 {
+    if not tab.is_focused(target) { tab.press(key) }
+  }
+
+  expect tab.is_focused(target)
+}
+
+test "with only the keys, a walkway is added, turned and moved, and a trial skipped and stopped" {
+  set_time_limit(2880s)
+  (width, height) = each((390, 780), (1280, 720))
+  (tab, widest) = (open_undrawn(width: width, height: height), zoomed_out(width, height))
+  for _ in 0..3 { tab.press("x") }
+  tab_to(tab, "Showers")
+  tab.press("home")
+  tab_to(tab, "Walkways")
+  tab.press("right")
+  tab.press("r")
+  wait(40ms)
+
+  // The crosshair starts at (48, 28.5), and an arrow moves it by a 63rd of the window's height.
+  stride = widest.view().size.y / 63
+  tab_to(tab, css("canvas"), key: "shift+tab")
+  for _ in 0..(4 / stride).round().to_int_clamped() { tab.press("down") }
+  tab.press("space")
+  for _ in 0..(28 / stride).round().to_int_clamped() { tab.press("right") }
+  tab.press("space")
+  expect [vec2(72, 32.5), vec2(80, 32.5)].all(at => has_prop_at(tab, widest.pixel_of(at)))
+  expect not has_prop_at(tab, widest.pixel_of(vec2(48, 32.5)))
+
+  tab_to(tab, "Run a trial")
+  tab.press("enter")
+  expect tab.is_focused("Skip")
+  tab.press("enter")
+  figures = read_card(tab)
+  expect tab.is_focused(css(".result"))
+  tab.press("escape")
+  expect tab.count(css(".result")) == 0 and tab.is_focused(role(:button, "Last result"))
+  tab.press("shift+tab")
+  tab.press("enter")
+  tab_to(tab, "Stop")
+  tab.press("enter")
+  tab_to(tab, role(:button, "Last result"))
+  tab.press("enter")
+  expect read_card(tab) == figures
 }
