@@ -978,3 +978,39 @@ test "with only the keys, a walkway is added, turned and moved, and a trial skip
   tab.press("enter")
   expect read_card(tab) == figures
 }
+
+test "a change that's made in the same frame as Stop or Run isn't lost" {
+  set_time_limit(720s)
+  tab = open_undrawn()
+  tab.click("Run a trial")
+  wait(1s)
+
+  // The page draws no frame while it looks for another GPU.
+  tab.lose_gpu(missing_for: 1s)
+  wait(100ms)
+  tab.click("Stop")
+  tab.type("Walkways", "1")
+  tab.click("Run a trial")
+  wait(3s)
+  expect tab.value("Walkways") == "1" and counts(tab)[0] == 0
+}
+
+test "a trial is drawn on a fresh pavement, and the everyday one comes back with its streaks" {
+  set_time_limit(2880s)
+  tab = open_square()
+  quay = List.filled_by(12, k => vec2(24 + F32(k) * 0.4, 39))
+  tab.set_frame_rate(8)
+  tab.click("Play")
+  wait(400ms)
+  tab.click("Pause")
+  wait(130ms)
+  everyday = quay.map(at => seen(tab, at))
+  tab.click("Run a trial")
+  wait(130ms)
+  empty = quay.map(at => seen(tab, at))
+  expect empty.all(color => color.r < 90) and everyday.any(color => color.r > 110)
+  expect shows_first_stall(tab, vec2(17.5, 27))
+  tab.click("Stop")
+  wait(130ms)
+  expect quay.map(at => seen(tab, at)) == everyday
+}

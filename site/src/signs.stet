@@ -5,12 +5,11 @@ import ./life/trial
 import ./meters
 import ./rules/plan { Exit }
 import ./stage
-import ./trials
 
 pub view Heading() {
   <header>
     <h1>"Umbrellas off the Ferry"</h1>
-    if trials.progress is some(progress) {
+    if stage.progress is some(progress) {
       <p class="progress" role="timer">
         "Trial "
         <b>{on_the_clock(progress.seconds)}</b>

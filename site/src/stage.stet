@@ -7,7 +7,7 @@ import shading { Vec2, vec2 }
 import extra/gestures { Motion }
 import ./camera { Camera }
 import ./draw/picture { Picture }
-import ./engine { Engine }
+import ./engine { Engine, Progress }
 import ./life/market { StallCount }
 import ./life/walkways { WalkwayCount }
 import ./life/weather { Percent, ShowerCount }
@@ -29,6 +29,7 @@ pub var walkway_count: WalkwayCount = 0
 pub var camera = Camera()
 pub var tally: Tally? = none
 pub var portrait: Portrait? = none
+pub var progress: Progress? = none
 pub var uncovered: Band? = none
 
 var gpus_lost = 0
@@ -141,7 +142,7 @@ fn animate(edit square: Engine, canvas: HTMLCanvasElement) {
     ticks_due -= F64(ticks)
     pass_on_wishes(edit square)
     square.advance(ticks)
-    (@tally, @portrait) = (square.tally(), square.portrait())
+    (@tally, @portrait, @progress) = (square.tally(), square.portrait(), square.progress())
     aim_camera(canvas, seconds)
     latest = square.scene()
 
@@ -166,15 +167,16 @@ fn aim_camera(canvas: HTMLCanvasElement, seconds: F64) {
 }
 
 // A var can't hold the engine, so handlers leave what the viewer asked for in vars until the next
-// frame.
+// frame. The square takes no changes during a trial, so they go after one ends and before one starts.
 fn pass_on_wishes(edit square: Engine) {
+  trials.wind_up(edit square)
   square.set_weather(@showers, @drizzle)
   square.set_stalls(@stalls)
   @walkway_count = square.set_walkways(@walkway_count)
   if @held is some(held) { square.place(held) }
   if not pointer.is_dragging { @held = none }
   for which in replace(edit @turns, []) { square.turn_walkway(which) }
-  trials.keep_up(edit square)
+  trials.start_if_due(edit square)
   match @choice.take() {
     some(:nearest_to(at)) => square.follow(at)
     some(:nobody) => square.follow(none)

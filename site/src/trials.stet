@@ -1,5 +1,5 @@
 // The page's part in a trial: starting, skipping and stopping it, and keeping its result.
-import ./engine { Engine, Progress }
+import ./engine { Engine }
 import ./report { Report }
 
 pub type Mode = everyday | watching | skipping
@@ -10,7 +10,6 @@ const longest_burst = 20ms
 const most_ticks_in_a_burst = 150
 
 pub var mode = Mode.everyday
-pub var progress: Progress? = none
 pub var latest: Report? = none
 pub var is_card_open = false
 pub live is_running = @mode != :everyday
@@ -30,17 +29,17 @@ pub fn stop() { (@mode, @is_start_due) = (:everyday, false) }
 
 pub fn show_card(is_open: Bool) { @is_card_open = is_open }
 
-// Brings the engine into line with what the viewer has asked for, and takes the result if there is
-// one.
-pub fn keep_up(edit square: Engine) {
-  if @is_start_due { square.start_trial() }
-  if not @is_running { square.stop_trial() }
-  @is_start_due = false
+// Goes back to the everyday square if the trial has been stopped, or takes its result if it's over.
+pub fn wind_up(edit square: Engine) {
+  if @is_start_due or not @is_running { square.stop_trial() }
   if square.finish_trial() is some(gates) {
     (@mode, @latest, @is_card_open) = (:everyday, Report.of(gates, @latest), true)
   }
+}
 
-  @progress = square.progress()
+pub fn start_if_due(edit square: Engine) {
+  if @is_start_due { square.start_trial() }
+  @is_start_due = false
 }
 
 // Waits for the next frame, and returns its time. A trial that's being skipped runs on meanwhile,
