@@ -167,7 +167,8 @@ fn aim_camera(canvas: HTMLCanvasElement, seconds: F64) {
 }
 
 // A var can't hold the engine, so handlers leave what the viewer asked for in vars until the next
-// frame. The square takes no changes during a trial, so they go after one ends and before one starts.
+// frame. The square takes no changes during a trial, so they go after one ends and before one
+// starts.
 fn pass_on_wishes(edit square: Engine) {
   trials.wind_up(edit square)
   square.set_weather(@showers, @drizzle)

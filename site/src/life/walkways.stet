@@ -26,9 +26,7 @@ pub type Walkways { pub readonly roofs: List<Shape> = [] }
   claim every a in 0..@roofs.size {
     every b in 0..@roofs.size { a == b or are_apart(@roofs[a], @roofs[b]) }
   }
-  claim every roof in @roofs {
-    every fixture in fixtures { not fixture.overlaps_box(roof) }
-  }
+  claim every roof in @roofs { overlaps_no_fixture(roof) }
 
 pub fn Walkways.new() -> Walkways { Walkways {} }
 
@@ -133,6 +131,14 @@ spec fn is_4_by_12(roof: Shape) -> Bool {
 spec fn is_ashore(roof: Shape) -> Bool {
   5_000 + roof.half_width <= roof.center.x <= 91_000 - roof.half_width
     and 6_000 + roof.half_depth <= roof.center.y <= 42_000 - roof.half_depth
+}
+
+spec fn overlaps_no_fixture(roof: Shape) -> Bool {
+  (every arcade in plan.arcades { not arcade.overlaps_box(roof) })
+    and (every awning in plan.awnings { not awning.overlaps_box(roof) })
+    and (every tree in plan.trees { not tree.overlaps_box(roof) })
+    and (every bed in plan.flower_beds { not bed.overlaps_box(roof) })
+    and not plan.fountain.overlaps_box(roof)
 }
 
 spec fn changes_only(which: Size, now: [Shape], before: [Shape]) -> Bool {
