@@ -3,10 +3,12 @@
 A rainy waterfront from above. Two ferries take turns to land two thousand commuters each, and every one has a destination, a deadline and some dislike of rain. Umbrellas take the color of their owner's exit. They bloom in the open, snap shut in a crush, and leave dry streaks on the pavement. People who have none tuck in beside a stranger, where their shoulder glows, or go the long way under the awnings, or wait out a shower, or run. A day and a night pass in eight minutes.
 
 - **Drag a cloud or a market stall.** Narrow a lane and watch the umbrellas fold, or bar it and watch the queue grow.
+- **Add up to eight covered walkways,** and drag them to where people need a roof. The Turn button, or R, turns the one with the yellow frame.
+- **Run a trial** to score your layout against the same thousand people and the same weather every time. Watch it, Skip to its result, or Stop it. The clipboard button opens the last result again.
 - **Tap someone** to follow them to their gate.
-- **Slide** the drizzle and the number of showers and stalls. With no drizzle the square dries, and showers paint it wet again.
+- **Slide** the drizzle and the number of showers, stalls and walkways. With no drizzle the square dries, and showers paint it wet again.
 - **Scroll or pinch** to zoom, and drag the ground to pan. A tall window opens on a slice of the square, and any window zooms out until the whole waterfront is in view, and no further. P pauses, F fast forwards, and Z and X zoom. If your device asks for reduced motion, the page opens paused.
-- **With only a keyboard,** Tab brings up a crosshair. The arrows move it, faster with Shift, and pan at the window's edge. Space picks up or puts down a cloud or a stall, and Enter follows someone.
+- **With only a keyboard,** Tab brings up a crosshair. The arrows move it, faster with Shift, and pan at the window's edge. Space picks up or puts down a cloud, a stall or a walkway, and Enter follows someone. Picking up a walkway chooses it for R.
 
 It's written in Stet, and needs a browser that has WebGPU.
 
@@ -16,7 +18,7 @@ It's written in Stet, and needs a browser that has WebGPU.
 
 ## Its rules
 
-The people are kept in a `Crowd`, in whole millimeters, and other code can only change that through its methods. The page changes it only by `World.tick`, which gives each person one turn. The claims are on those two, and on the `Market`, which keeps the stalls.
+The people are kept in a `Crowd`, in whole millimeters, and other code can only change that through its methods. The page changes it only by `World.tick`, which gives each person one turn. The claims are on those two, on the `Market` and the `Walkways`, which keep the layout, and on a `Trial`, which has a `World` of its own.
 
 - Counters may touch, and canopies may overlap, but counters may not.
 - A dragged stall goes exactly where it's dragged if it can stand there, whatever lies between. Otherwise it stops short on the line from where it stood, within 10 cm of what's in its way.
@@ -63,8 +65,16 @@ Trials:
   - The counts that the page is given of those who've landed, are in the square and have gone always add up.
 - **Nobody walks into a stall.** No step ends with someone touching a counter that they were clear of. A step is refused only for that, a wall or the water.
 - **No two counters ever overlap,** however stalls are dragged, added or packed away. Neither a drag nor the slider moves another stall, and the market has as many as the slider asks for.
-- **Only people with no umbrella, no host and no roof get wetter** as they take a step. A roof is an awning, an arcade or a stall's canopy, where it stands at that tick.
-- **The geometry under those rules.** A circle is "clear of" a shape exactly when it reaches no part of it, and no spot is under two canopies that "don't overlap".
+- **Only people with no umbrella, no host and no roof get wetter** as they take a step. A roof is an awning, an arcade, a walkway or a stall's canopy, where it stands at that tick.
+- **No walkway overlaps what it may not,** however walkways are added, dragged or turned. Each is 4 by 12 meters and wholly in the square. None of that moves another walkway, and sliding down removes only the newest.
+- **A trial counts each of its 1,000 people once.**
+  - They're all aboard or have landed, and no more come. Its figures add up to 1,000, and each gate's dry, wet and late add up to those who've left by it.
+  - Counting someone out makes them late exactly when their deadline has passed, and otherwise dry exactly when they're under 25% soaked.
+  - It starts with the stalls and walkways that it's given, and they never move. It's over exactly when all have left or its clock reaches four minutes, and then a tick changes nothing.
+  - It runs on the same `World.tick`, so all of the rules above hold in it.
+- **Nothing changes the everyday square while a trial is set up, run or ended.**
+- **A result's score is its number dry.** Given the last result, its previous score, its best and whether it's a new best are as the rules say.
+- **The geometry under those rules.** A circle is "clear of" a shape exactly when it reaches no part of it, no spot is under two canopies that "don't overlap", and a walkway that "doesn't overlap" a thing has no part inside it.
 
 ### Where the proofs stop
 
@@ -73,7 +83,7 @@ Trials:
 - Strangers matter only at the moment of opening. After that a stranger may pass under a canopy, or walk beside it, without being its guest or being kept dry.
 - They look at where a step ends, and not at the way there. They don't keep bodies apart.
 - A stall can be dropped on someone. Their umbrella shuts at the next tick, and they may walk out on any side, so a barricade can let through those whom it touched as it was placed.
-- They end at the world's state and those three counts, and say nothing of what's drawn.
+- They end at the world's state, those three counts and a trial's figures, and say nothing of what's drawn.
 
 ### Only tested
 
@@ -81,9 +91,11 @@ Trials:
 - That people do land, open umbrellas, share them for seconds at a time and get counted out, that the ferries come back, and that landing resumes when a full square has room.
 - That nothing but their step wets anyone, that the rain does wet those who have no cover, and how fast.
 - Where a dragged stall or a new one ends up, and that there's always a place for a new one.
+- Where a dragged, new or turned walkway ends up, against a plain model. No layout is known that leaves no place for one, so that case is tested with more than eight.
+- That the same layout always gets the same result, and that every trial has the same people and weather. Also that the one who's counted out is the one who left, which gate those who aren't out are listed under, and that the page keeps the last result and none from a stopped trial.
 - That steps are too short to cross a wall or a counter, that someone who's pinched between two stalls gets out, and that someone gives up an umbrella that's taken within a fifth of a second.
 - That nobody stays under a counter that they could walk out of, or among the stalls if they could get away. That's tried on random heaps, against a slow model that tries every walk, and on a few with a crowd under them.
-- All of the behavior: finding routes, swerving, queuing, hurrying, waiting under roofs, choosing a host and when to fold.
+- All of the behavior: finding routes, swerving, queuing, hurrying, going out of their way for roofs and waiting under them, choosing a host and when to fold.
 - That the scene has each person, canopy and stall where the rules do, and the counts of umbrellas, guests and latecomers. The picture can lag a little: a folded canopy takes up to five ticks, a sixth of a second, to shrink, and may brush another meanwhile.
 - The weather, the camera, the mouse, the wheel, pinching, the keys, carrying on after the GPU is lost, and what the page shows. Its tests run the shaders and look in the picture for each kind of thing.
 
@@ -94,9 +106,9 @@ It's all in site/src.
 | | |
 |-|-|
 | rules/ | The plan of the square and the proved rules. Start with crowd.stet. |
-| life/ | What people want and how they move, with the ferries, the weather and the market. world.stet ticks it all, and has the claims about a whole tick. escapes.stet finds the ways out from under the stalls. |
-| engine.stet | Runs the world as Wasm, and gives the page a `Scene`, a `Tally` and a `Portrait`. |
+| life/ | What people want and how they move, with the ferries, the weather, the market and the walkways. world.stet ticks it all, and has the claims about a whole tick. escapes.stet finds the ways out from under the stalls, and trial.stet runs a trial. |
+| engine.stet | Runs the everyday world or a trial as Wasm, and gives the page a `Scene`, a `Tally` and a `Portrait`. |
 | draw/ | The shaders, which picture.stet calls from the ground up. There are no images. |
-| app.stet | The page. stage.stet has its state and its frame loop, and pointer.stet its input. |
+| app.stet | The page. stage.stet has its state and its frame loop, pointer.stet its input, and trials.stet its part in a trial. |
 
-The page uses Stet's look, icons, tooltips, shortcuts and extra/gestures. It leaves out extra/zoomable, which enlarges markup, because here a zoom moves the camera so that the shaders stay sharp, and a drag has to be able to pick things up.
+The page uses Stet's look, icons, tooltips, shortcuts, extra/gestures and extra/data_table. It leaves out extra/zoomable, which enlarges markup, because here a zoom moves the camera so that the shaders stay sharp, and a drag has to be able to pick things up. It leaves out widgets/dialog for a trial's card, because that's modal and closes at a click outside, and the card has to stay while the viewer rearranges the square or starts another trial.
