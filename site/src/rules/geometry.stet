@@ -127,14 +127,6 @@ pub proof fn no_overlap_means_no_part_shared(shape: Shape, box: Shape, part: Spo
   }
 
   clear_of_one(shape, part, 0)
-  smaller_square(
-    max((box.center.x - shape.center.x).abs() - shape.half_width - box.half_width, 0),
-    max((part.x - shape.center.x).abs() - shape.half_width, 0),
-  )
-  smaller_square(
-    max((box.center.y - shape.center.y).abs() - shape.half_depth - box.half_depth, 0),
-    max((part.y - shape.center.y).abs() - shape.half_depth, 0),
-  )
 }
 
 proof fn same_square(a: Int, b: Int) {
