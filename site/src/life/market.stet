@@ -98,6 +98,30 @@ pub fn Market.move(edit self, which: Size, to: Vec2) {
   @counters[which].center = center
 }
 
+// Stands the stalls as they are in `best`. Any beyond its number are extra, and are left standing.
+pub fn Market.put_back(edit self, best: Market) {
+  // Each of the best is exactly where it was, and keeps its place in the order, and so its color.
+  claim @counters.size == max(best.counters.size, (old @counters).size)
+  claim every k, counter in best.counters { @counters[k] == counter }
+
+  // An extra one moves only if it's in the way of one of those.
+  claim every k in best.counters.size..(old @counters).size {
+    @counters[k] == (old @counters)[k]
+      or any counter in best.counters { not are_apart(counter, (old @counters)[k]) }
+  }
+
+  extras = copy @counters[min(best.counters.size, @counters.size)..]
+
+  // Those that can stay go in first, so that one that steps aside takes nobody's place.
+  @counters = best.counters + extras.filter(extra => not extra.overlaps_any(best.counters))
+  for k, extra in extras {
+    if extra.overlaps_any(best.counters) {
+      center = @nearest_room(extra.center)
+      @counters.insert(best.counters.size + k, Shape { ..extra, center })
+    }
+  }
+}
+
 // Counters may touch, but not overlap.
 fn Market.has_room_at(self, spot: Spot, except: Size? = none) -> Bool {
   claim result

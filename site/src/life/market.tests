@@ -109,3 +109,62 @@ test "a new stall finds a slot that it only just fits" {
   expect market.counters[6].center.x == 39_137
     and (market.counters[6].center.y - 34_000).abs() < 500
 }
+
+test "stalls are put back even into each other's places, and those that were packed away return" {
+  var market = Market()
+  market.move(0, vec2(12, 20))
+  market.move(1, vec2(17.5, 27))
+  market.move(0, vec2(24.5, 27))
+  market.set(each(0, 2, first_stalls))
+  market.put_back(Market())
+  expect market == Market()
+}
+
+test "an extra stall that's in the way of the best steps aside, and one that touches it stays" {
+  var market = Market()
+  market.set(9)
+  market.move(0, vec2(12, 20))
+  market.move(6, vec2(17.5, 27.5))
+  market.move(7, vec2(17.5, 29.7))
+  market.move(8, vec2(17.5 - 3.8, 27))
+  before = market.counters
+  market.put_back(Market())
+  expect market.counters[..6] == Market().counters and market.counters[7..] == before[7..]
+
+  // The south side is nearer, but the next extra one has that.
+  expect market.counters[6].center.y == 24_800
+    and (market.counters[6].center.x - 17_500).abs() < 250
+}
+
+fn huddled(count: StallCount, around: Vec2, edit rng: Rng) -> Market {
+  var market = Market()
+  market.set(count)
+  for k in 0..count { market.move(k, somewhere_near(around, 6, edit rng)) }
+  market
+}
+
+test "the best goes back exactly, and an extra stall stays or else takes the nearest place" (
+  seed: Int,
+) {
+  var rng = random.new(seed)
+  huddle = somewhere_near(vec2(48, 24), 20, edit rng)
+  best = huddled(rng.below(most_stalls + 1), huddle, edit rng)
+  before = huddled(rng.below(most_stalls + 1), huddle, edit rng)
+  var market = copy before
+  market.put_back(best)
+  expect market.counters.size == max(best.counters.size, before.counters.size)
+  expect market.counters[..best.counters.size] == best.counters
+  for k in best.counters.size..market.counters.size {
+    var others = copy market.counters
+    (was, at) = (before.outlines()[k].center, meters.point(others.remove(k).center))
+    expect fits(at, others) and (at == was) == fits(was, best.counters)
+    for _ in 0..200 {
+      rival = somewhere_near(was, (at - was).length(), edit rng)
+      if fits(rival, others) { expect (at - was).length() <= (rival - was).length() + 0.5 }
+    }
+  }
+
+  once = market
+  market.put_back(best)
+  expect market == once
+}

@@ -42,6 +42,11 @@ pub fn Shape.overlaps_box(self, box: Shape) -> Bool {
   max(across, 0) * max(across, 0) + max(down, 0) * max(down, 0) < @rounding * @rounding
 }
 
+// Whether a box overlaps any of some shapes.
+pub fn Shape.overlaps_any(self, shapes: [Shape]) -> Bool {
+  shapes.any(shape => shape.overlaps_box(self))
+}
+
 // How far west or east of the shape's center a box that overlaps it would have to be, to be clear.
 pub fn Shape.clearance_for(self, box: Shape) -> Int {
   down = max((box.center.y - @center.y).abs() - @half_depth - box.half_depth, 0)
