@@ -53,7 +53,7 @@ Putting back the best:
 - The best layout is that of the trial whose score the card gives as Best, whichever trial the card is about. A tie or a stopped trial doesn't replace it, nothing that's moved afterward changes it, and reloading forgets it.
 - "Put back best" returns each of its stalls and walkways at once to exactly where it stood, with its color or its direction. Those that were packed away come back, in their old order. It's disabled while a trial runs.
 - If more stalls or walkways stand than the best had, the newest are extra, and stay where they are.
-- Nothing may overlap, so an extra one that's in the way of the best steps aside to the nearest place where it can stand, and keeps its turn to be packed away. A walkway is turned only if there's no place for it as it runs, and packed away only if there's none either way.
+- Nothing may overlap, so an extra one that's in the way of the best steps aside to the nearest place where it can stand, and keeps its turn to be packed away. A walkway still runs the same way. If there were no place for it, it would be taken down and added afresh, as by the slider.
 - The sliders then show how many stand, the card closes, and anything that was being held is let go. The yellow frame stays on the walkway that has it.
 - People react as they do to a drag. No count or score changes, and nor do the weather, the view, who's followed or the pause.
 - With the best put back and nothing extra standing, a trial gives every figure that the best one gave.

@@ -63,6 +63,29 @@ pub fn Walkways.turn(edit self, which: Size) {
   @roofs[which] = @nearest_room(turned, except: which) else return
 }
 
+// Stands the walkways as they are in `best`. Any beyond its number are extra, and are left standing
+// unless the square has no room for them.
+pub fn Walkways.put_back(edit self, best: Walkways) {
+  // Each of the best is exactly where it was, runs the way it ran and keeps its place in the order.
+  claim best.roofs.size <= @roofs.size <= max(best.roofs.size, (old @roofs).size)
+  claim every k, roof in best.roofs { @roofs[k] == roof }
+
+  // An extra one moves only if it's in the way of one of those.
+  claim every k in best.roofs.size..(old @roofs).size {
+    @roofs.has((old @roofs)[k]) or any roof in best.roofs { not are_apart(roof, (old @roofs)[k]) }
+  }
+
+  extras = copy @roofs[min(best.roofs.size, @roofs.size)..]
+
+  // Those that can stay go in first, so that one that steps aside takes nobody's place.
+  @roofs = best.roofs + extras.filter(extra => not extra.overlaps_any(best.roofs))
+  var place = best.roofs.size
+  for extra in extras {
+    if extra.overlaps_any(best.roofs) { @roofs.insert(place, @nearest_room(extra) else continue) }
+    place += 1
+  }
+}
+
 // Tries each row of millimeters, outward from the wanted one, so it finds even a slot with nothing
 // to spare.
 fn Walkways.nearest_room(self, wanted: Shape, except: Size? = none) -> Shape? {

@@ -166,3 +166,73 @@ test "in a square that's full of walkways there's no place for another, and a tu
   all.turn(0)
   expect all == before
 }
+
+test "a walkway that was turned, moved or packed away is put back as it ran" {
+  var best = Walkways()
+  best.set(3)
+  best.put(0, vec2(20, 30))
+  best.turn(0)
+  var all = copy best
+  all.turn(0)
+  all.put(0, vec2(74, 15))
+  all.put(1, vec2(20, 30))
+  all.set(each(0, 2, 3))
+  all.put_back(best)
+  expect all == best and all.roofs[0] == plan.box(14_000, 28_000, 26_000, 32_000)
+}
+
+test "an extra walkway that's in the way of the best steps aside, and one that touches it stays" {
+  var best = Walkways()
+  best.set(1)
+  var all = copy best
+  all.put(0, vec2(20, 30))
+  all.set(2)
+  all.put(1, vec2(47, 32.5))
+  all.set(3)
+  all.put(2, vec2(40.5, 32.5))
+  all.set(4)
+  all.put(3, vec2(56, 32.5))
+  all.put_back(best)
+
+  // The west side is nearer, but the next extra one leaves too little of it.
+  expect all.outlines().map(roof => roof.center)
+    == [vec2(48, 32.5), vec2(52, 32.5), vec2(40.5, 32.5), vec2(56, 32.5)]
+}
+
+test "the best goes back exactly, and an extra walkway stays or else takes the nearest place" (
+  seed: Int,
+) {
+  var rng = random.new(seed)
+  best = scattered(rng.below(most_walkways + 1), edit rng)
+  before = scattered(rng.below(most_walkways + 1), edit rng)
+  var all = copy before
+  all.put_back(best)
+  expect all.roofs.size == max(best.roofs.size, before.roofs.size)
+  expect all.roofs[..best.roofs.size] == best.roofs
+  for k in best.roofs.size..all.roofs.size {
+    var others = copy all.roofs
+    roof = others.remove(k)
+    expect (roof == before.roofs[k]) == fits(before.roofs[k], best.roofs)
+    expect_nearest(roof, before.roofs[k], others)
+  }
+
+  once = all
+  all.put_back(best)
+  expect all == once
+}
+
+// This goes past the slider's end too.
+test "an extra walkway that has no place left is taken down, and the best still goes back" {
+  var best = Walkways()
+  while best.nearest_room(new_roof) is some(roof) { best.roofs.push(roof) }
+  var all = copy best
+  for _ in 0..2 {
+    all.roofs.push(all.nearest_room(plan.box(42_000, 30_500, 54_000, 34_500)) else panic("full"))
+  }
+
+  // The first extra one stands where the first of the best did, and the second is in nobody's way.
+  all.roofs.swap(0, best.roofs.size)
+  staying = all.roofs[best.roofs.size + 1]
+  all.put_back(best)
+  expect all.roofs == best.roofs + [staying]
+}
