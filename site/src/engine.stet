@@ -1,10 +1,10 @@
 // The page's way in to the world. This module runs as Wasm, where the World stays, so only what's
 // asked for here is copied out.
 import shading { Vec2 }
-import ./life/market { StallCount }
+import ./life/market { Market, StallCount }
 import ./life/outcomes { Outcomes }
 import ./life/trial { Trial }
-import ./life/walkways { WalkwayCount }
+import ./life/walkways { WalkwayCount, Walkways }
 import ./life/weather { Percent, ShowerCount }
 import ./life/world { World, ticks_per_second }
 import ./portrait { Portrait }
@@ -19,15 +19,23 @@ claim never uses Crowd.step except [World.tick]
 claim never uses Crowd.open except [World.tick]
 claim never uses Crowd.join except [World.tick]
 
+// Where each stall and walkway stands, in the order that they were added.
+data Layout { market: Market, walkways: Walkways }
+
 // `world` is the everyday square.
-pub unique type Engine { world: World, trial: Trial? = none }
+pub unique type Engine { world: World, trial: Trial? = none, best: Layout? = none }
   // Whatever the page asks for during a trial, the everyday square stays exactly as it was.
   claim every method {
     if old @trial is not none or @trial is not none { identical(@world, old @world) }
   }
+  // Nothing that's moved or put back changes what's remembered.
+  claim every method except [keep_as_best] { identical(@best, old @best) }
 
 // A trial's clock, and its score so far.
 pub data Progress { seconds: Int, score: Int }
+
+// How many stalls and walkways a layout has.
+pub data LayoutSize { stalls: StallCount, walkways: WalkwayCount }
 
 // The world gets a head start, so that the first picture is of a busy square.
 export fn start() -> Engine {
@@ -91,6 +99,28 @@ export fn Engine.place(edit self, held: Placed) {
   }
 }
 
+export fn Engine.put_back_best(edit self) {
+  // If no more stand than the best had, the square has just its layout.
+  claim if @trial is none and @best is some(best) {
+    (old @world.market.counters.size > best.market.counters.size
+        or @world.market.counters == best.market.counters)
+      and (old @world.walkways.roofs.size > best.walkways.roofs.size
+        or @world.walkways.roofs == best.walkways.roofs)
+  }
+
+  // It changes nobody, no count, and neither the weather, the time nor who's followed.
+  claim identical(@world.crowd, old @world.crowd) and identical(@world.walkers, old @world.walkers)
+  claim identical(@world.leavers, old @world.leavers)
+    and identical(@world.ferries, old @world.ferries)
+  claim identical(@world.weather, old @world.weather) and @world.ticks == old @world.ticks
+  claim identical(@world.followed, old @world.followed)
+
+  if @trial is none and @best is some(best) {
+    @world.market.put_back(best.market)
+    @world.walkways.put_back(best.walkways)
+  }
+}
+
 // ## Trials
 
 export fn Engine.start_trial(edit self) { @trial = Trial(@world.market, @world.walkways) }
@@ -108,4 +138,14 @@ export fn Engine.progress(self) -> Progress? {
 export fn Engine.finish_trial(edit self) -> List<Outcomes>? {
   if @is_mid_trial() { return none }
   (try @trial.take()).outcomes()
+}
+
+// Remembers the everyday square's layout. Just after a trial, that's the one that was tried, with
+// its stalls in the order that gives them their colors.
+export fn Engine.keep_as_best(edit self) -> LayoutSize {
+  claim @best is some(best) and best.market == @world.market and best.walkways == @world.walkways
+  claim identical(@world, old @world)
+
+  @best = Layout { market: @world.market, walkways: @world.walkways }
+  LayoutSize { stalls: @world.market.counters.size, walkways: @world.walkways.roofs.size }
 }

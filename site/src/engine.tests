@@ -4,6 +4,9 @@ test "whatever is done during a trial, the everyday square carries on as if ther
   set_time_limit(600s)
   is_stopped = each(true, false)
   var tried = start(), untried = start()
+  tried.set_stalls(7)
+  _ = tried.keep_as_best()
+  tried.set_stalls(6)
   tried.set_weather(6, 100)
   untried.set_weather(6, 100)
   expect tried.set_walkways(1) == 1 and untried.set_walkways(1) == 1
@@ -16,6 +19,7 @@ test "whatever is done during a trial, the everyday square carries on as if ther
   tried.set_stalls(0)
   tried.turn_walkway(0)
   expect tried.set_walkways(5) == 1
+  tried.put_back_best()
   for prop in [props.Prop.shower(0), :stall(0), :walkway(0)] {
     tried.place(Placed { prop, center: vec2(20, 33) })
   }
@@ -36,4 +40,55 @@ test "whatever is done during a trial, the everyday square carries on as if ther
   }
 
   expect tried.scene() == untried.scene()
+}
+
+fn Engine.cover_and_bar_jetties(edit self) {
+  _ = @set_walkways(1)
+  @place(Placed { prop: :walkway(0), center: vec2(70, 36) })
+  @place(Placed { prop: :stall(0), center: vec2(26, 40.9) })
+}
+
+test "people react to a layout that's put back just as if its parts had been dragged there" {
+  set_time_limit(600s)
+  var dragged = start(), restored = start(), untouched = start()
+  dragged.cover_and_bar_jetties()
+  restored.cover_and_bar_jetties()
+  expect restored.keep_as_best() == LayoutSize { stalls: 6, walkways: 1 }
+  restored.place(Placed { prop: :stall(0), center: vec2(17.5, 27) })
+  expect restored.set_walkways(0) == 0 and restored.scene() == untouched.scene()
+  restored.put_back_best()
+  expect restored.tally() == untouched.tally() and restored.scene() == dragged.scene()
+  dragged.advance(150)
+  restored.advance(150)
+  untouched.advance(150)
+  expect restored.tally() == dragged.tally() and restored.scene() == dragged.scene()
+  expect restored.scene().figures != untouched.scene().figures
+}
+
+fn Engine.try_layout(edit self) -> List<Outcomes> {
+  @start_trial()
+  @advance(10_000)
+  @finish_trial() else panic("a trial takes at most four minutes")
+}
+
+test "once the extras that were in its way are packed away, the best gives every figure again" {
+  set_time_limit(600s)
+  var square = start()
+  _ = square.set_walkways(2)
+  square.turn_walkway(1)
+  (best, figures) = (square.scene(), square.try_layout())
+  _ = square.keep_as_best()
+  square.place(Placed { prop: :stall(0), center: vec2(12, 20) })
+  square.place(Placed { prop: :walkway(0), center: vec2(74, 15) })
+  square.turn_walkway(1)
+  square.set_stalls(7)
+  square.place(Placed { prop: :stall(6), center: vec2(17.5, 27) })
+  expect square.set_walkways(3) == 3 and square.scene().walkways[2].center == vec2(48, 32.5)
+  square.put_back_best()
+  expect (square.scene().counters.size, square.scene().walkways.size) == (7, 3)
+  square.advance(30)
+  square.set_stalls(6)
+  expect square.set_walkways(2) == 2
+  expect (square.scene().counters, square.scene().walkways) == (best.counters, best.walkways)
+  expect square.try_layout() == figures
 }
