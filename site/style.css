@@ -103,7 +103,9 @@ header dd, .sign { font-variant-numeric: tabular-nums; }
 .result dd { margin: 0; font-weight: 600; }
 .result :is(th, td) { height: auto; padding: 0.25rem 0.5rem; }
 .result tbody tr:last-child { font-weight: 700; }
-.result p { margin: 0.5rem 0 0; color: var(--muted-foreground); font-size: 0.75rem; }
+.result footer { display: flex; align-items: center; gap: 0.6rem; margin-top: 0.5rem; }
+.result footer button { flex: none; }
+.result p { margin: 0; color: var(--muted-foreground); font-size: 0.75rem; }
 
 .crosshair {
   position: fixed;

@@ -1014,3 +1014,98 @@ test "a trial is drawn on a fresh pavement, and the everyday one comes back with
   wait(130ms)
   expect quay.map(at => seen(tab, at)) == everyday
 }
+
+// ## Putting back the best
+
+const canopy = vec2(2.8, 2)
+
+// Whether something has its four edges just there, to within 10 cm. Rain can be picked up too, so
+// this needs a clear sky.
+fn stands_at(tab: BrowserTab, center: Vec2, half_size: Vec2) -> Bool {
+  [vec2(1, 0), vec2(-1, 0), vec2(0, 1), vec2(0, -1)].all(side => {
+    edge = center + half_size * side + vec2(4, 3)
+    has_prop_at(tab, (edge - side * 0.1) * 10) and not has_prop_at(tab, (edge + side * 0.1) * 10)
+  })
+}
+
+fn slide(tab: BrowserTab, name: Str, level: Int) {
+  tab.type(name, "{level}")
+  wait(40ms)
+}
+
+fn standing(tab: BrowserTab) -> (Text, Text) { (tab.value("Stalls"), tab.value("Walkways")) }
+
+// Runs a trial, and gets its card out of the way.
+fn try_layout(tab: BrowserTab) -> Figures {
+  figures = skip_a_trial(tab)
+  tab.click("Close the result")
+  figures
+}
+
+fn put_back_best(tab: BrowserTab) {
+  if tab.count(css(".result")) == 0 { tab.click("Last result") }
+  tab.click("Put back best")
+  expect tab.count(css(".result")) == 0
+  wait(40ms)
+}
+
+test "the best is put back after a worse trial, changes no score, and gives every figure again" {
+  set_time_limit(2880s)
+  tab = open_undrawn()
+  slide(tab, "Showers", 0)
+  first = try_layout(tab)
+  drag(tab, vec2(44.3, 13), vec2(48, 7.1))
+  worse = skip_a_trial(tab)
+  expect (first.score(), worse.score(), worse.previous, worse.best) == (592, 585, "592", 592)
+  put_back_best(tab)
+  expect stands_at(tab, vec2(44.3, 13), canopy) and not stands_at(tab, vec2(48, 7.1), canopy)
+  tab.click("Last result")
+  expect read_card(tab) == worse
+  expect skip_a_trial(tab) == Figures { ..first, previous: "585", is_new_best: false }
+}
+
+test "extra stalls and walkways are left standing when the best is put back" {
+  set_time_limit(2880s)
+  tab = open_undrawn()
+  slide(tab, "Showers", 0)
+  first = try_layout(tab)
+  slide(tab, "Stalls", 8)
+  slide(tab, "Walkways", 1)
+  drag(tab, vec2(17.5, 27), vec2(12, 20))
+  expect stands_at(tab, vec2(12, 20), canopy)
+  put_back_best(tab)
+  expect [vec2(17.5, 27), vec2(39, 34), vec2(57, 34)].all(at => stands_at(tab, at, canopy))
+  expect stands_at(tab, vec2(48, 32.5), north_to_south) and standing(tab) == ("8", "1")
+
+  // This one is now in the way.
+  drag(tab, vec2(17.5, 27), vec2(12, 20))
+  drag(tab, vec2(39, 34), vec2(17.5, 27.5))
+  put_back_best(tab)
+  expect standing(tab) == ("8", "1") and has_prop_at(tab, (vec2(17.5, 31.1) + vec2(4, 3)) * 10)
+  slide(tab, "Stalls", 6)
+  slide(tab, "Walkways", 0)
+  again = skip_a_trial(tab)
+  expect again.score() == 592 and again.rows == first.rows
+}
+
+test "the best can't be put back during a trial, and one that's stopped doesn't replace it" {
+  set_time_limit(2880s)
+  tab = open_undrawn()
+  slide(tab, "Showers", 0)
+  expect try_layout(tab).score() == 592
+  drag(tab, vec2(17.5, 27), vec2(12, 20))
+  tab.click("Run a trial")
+  tab.click("Last result")
+  wait(40ms)
+  expect tab.is_disabled("Put back best")
+  tab.click("Stop")
+  expect stands_at(tab, vec2(12, 20), canopy) and not tab.is_disabled("Put back best")
+  put_back_best(tab)
+  expect stands_at(tab, vec2(17.5, 27), canopy)
+
+  // It works while the page plays too, and leaves it playing.
+  drag(tab, vec2(17.5, 27), vec2(12, 20))
+  tab.click("Play")
+  put_back_best(tab)
+  expect stands_at(tab, vec2(17.5, 27), canopy) and is_running(tab)
+}

@@ -5,6 +5,7 @@ import extra/data_table
 import ./life/outcomes { Outcomes }
 import ./report { Report }
 import ./rules/plan { Exit }
+import ./stage
 import ./trials
 
 data Row { gate: Text, dry: Int, wet: Int, late: Int, not_out: Int }
@@ -18,6 +19,11 @@ fn row_of(gate: Str, counted: Outcomes) -> Row {
 fn close() {
   trials.show_card(false)
   Window.focus("last-result")
+}
+
+fn put_back_best() {
+  stage.put_back_best()
+  close()
 }
 
 pub view ResultCard(report: Report) {
@@ -45,6 +51,11 @@ pub view ResultCard(report: Report) {
     </dl>
     if report.is_new_best { <span class="badge primary">"New best"</span> }
     <data_table.Table table={@table} label="How people left, by gate" cards={false}/>
-    <p>"Dry is on time and under 25% soaked. Anyone late is only counted as late."</p>
+    <footer>
+      <p>"Dry is on time and under 25% soaked. Anyone late is only counted as late."</p>
+      <button class="small" disabled={trials.is_running} on.click={put_back_best()}>
+        "Put back best"
+      </button>
+    </footer>
   </section>
 }

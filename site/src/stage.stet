@@ -39,6 +39,7 @@ var held: Placed? = none
 var choice: Choice? = none
 var last_walkway: Size = 0
 var turns: List<Size> = []
+var is_best_due = false
 
 // The one that Turn turns is the last to be added or touched, or the newest if that one has gone.
 pub live chosen_walkway: Size? = if @walkway_count == 0 or trials.is_running {
@@ -74,6 +75,21 @@ pub fn choose_walkway(which: Size) { @last_walkway = which }
 
 pub fn turn_walkway() {
   if @chosen_walkway is some(which) { @turns.push(which) }
+}
+
+// The best goes back ahead of the next frame's other wishes, so this drops those that it undoes.
+pub fn put_back_best() {
+  best = trials.best_size else return
+  pointer.let_go()
+  @is_best_due = true
+  @last_walkway = @chosen_walkway else @last_walkway
+  (@stalls, @walkway_count) = (max(@stalls, best.stalls), max(@walkway_count, best.walkways))
+  @turns.retain(which => which >= best.walkways)
+  match @held?.prop {
+    some(:stall(which)) if which < best.stalls => @held = none
+    some(:walkway(which)) if which < best.walkways => @held = none
+    else => {}
+  }
 }
 
 pub fn prop_under(at: Vec2) -> Placed? {
@@ -171,6 +187,7 @@ fn aim_camera(canvas: HTMLCanvasElement, seconds: F64) {
 // starts.
 fn pass_on_wishes(edit square: Engine) {
   trials.wind_up(edit square)
+  if replace(edit @is_best_due, false) { square.put_back_best() }
   square.set_weather(@showers, @drizzle)
   square.set_stalls(@stalls)
   @walkway_count = square.set_walkways(@walkway_count)
