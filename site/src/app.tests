@@ -1019,12 +1019,14 @@ test "a trial is drawn on a fresh pavement, and the everyday one comes back with
 
 const canopy = vec2(2.8, 2)
 
+fn has_prop_on(tab: BrowserTab, point: Vec2) -> Bool { has_prop_at(tab, (point + vec2(4, 3)) * 10) }
+
 // Whether something has its four edges just there, to within 10 cm. Rain can be picked up too, so
 // this needs a clear sky.
 fn stands_at(tab: BrowserTab, center: Vec2, half_size: Vec2) -> Bool {
   [vec2(1, 0), vec2(-1, 0), vec2(0, 1), vec2(0, -1)].all(side => {
-    edge = center + half_size * side + vec2(4, 3)
-    has_prop_at(tab, (edge - side * 0.1) * 10) and not has_prop_at(tab, (edge + side * 0.1) * 10)
+    edge = center + half_size * side
+    has_prop_on(tab, edge - side * 0.1) and not has_prop_on(tab, edge + side * 0.1)
   })
 }
 
@@ -1081,7 +1083,7 @@ test "extra stalls and walkways are left standing when the best is put back" {
   drag(tab, vec2(17.5, 27), vec2(12, 20))
   drag(tab, vec2(39, 34), vec2(17.5, 27.5))
   put_back_best(tab)
-  expect standing(tab) == ("8", "1") and has_prop_at(tab, (vec2(17.5, 31.1) + vec2(4, 3)) * 10)
+  expect standing(tab) == ("8", "1") and has_prop_on(tab, vec2(17.5, 31.1))
   slide(tab, "Stalls", 6)
   slide(tab, "Walkways", 0)
   again = skip_a_trial(tab)
@@ -1108,4 +1110,173 @@ test "the best can't be put back during a trial, and one that's stopped doesn't 
   tab.click("Play")
   put_back_best(tab)
   expect stands_at(tab, vec2(17.5, 27), canopy) and is_running(tab)
+}
+
+const eight_places = [
+  vec2(15, 36), vec2(26, 36), vec2(37, 36), vec2(59, 36), vec2(70, 36), vec2(81, 36), vec2(48, 12),
+  vec2(22, 12),
+]
+
+fn open_with_eight_walkways() -> BrowserTab {
+  tab = open_undrawn()
+  slide(tab, "Showers", 0)
+  for k, at in eight_places {
+    slide(tab, "Walkways", k + 1)
+    drag(tab, vec2(48, 32.5), at)
+  }
+
+  tab
+}
+
+// A drag of a pixel or two would be a tap, so this one goes further and comes back.
+fn nudge(tab: BrowserTab, from: Vec2, to: Vec2) {
+  point_at(tab, from)
+  tab.pointer_down()
+  point_at(tab, from + vec2(3, 0))
+  point_at(tab, to)
+  tab.pointer_up()
+  wait(40ms)
+}
+
+// Draws the square, and reads the colors at some places.
+fn glimpse(tab: BrowserTab, places: [Vec2]) -> List<Rgb> {
+  let_pass(tab, 40ms)
+  colors = places.map(at => seen(tab, at))
+  tab.set_gpu_drawing(false)
+  colors
+}
+
+test "what was turned, moved or packed away comes back in its old order and colors" {
+  set_time_limit(2880s)
+  tab = open_with_eight_walkways()
+  stripes = engine.start().scene().counters.map(stall => stall.center + vec2(0.4, -0.7))
+  colors = glimpse(tab, stripes)
+  best = try_layout(tab)
+  expect best.score() == 723
+  nudge(tab, vec2(26, 36), vec2(26, 36))
+  tab.click("Turn walkway")
+  expect stands_at(tab, vec2(26, 37), east_to_west)
+  drag(tab, vec2(37, 36), vec2(74, 12))
+  expect stands_at(tab, vec2(74, 12), north_to_south)
+  slide(tab, "Walkways", 3)
+  slide(tab, "Stalls", 2)
+  put_back_best(tab)
+  expect standing(tab) == ("6", "8") and glimpse(tab, stripes) == colors
+  let_pass(tab, 40ms)
+  for k, at in eight_places {
+    expect shows_walkway(tab, at, north_to_south, is_chosen: k == 2)
+  }
+
+  tab.set_gpu_drawing(false)
+  expect try_layout(tab).rows == best.rows
+  slide(tab, "Walkways", 7)
+  for k, at in eight_places { expect has_prop_on(tab, at) == (k < 7) }
+}
+
+test "a tie doesn't replace the best, which can be put back again and again" {
+  set_time_limit(2880s)
+  tab = open_with_eight_walkways()
+  expect try_layout(tab).score() == 723
+  nudge(tab, vec2(22, 12), vec2(22.2, 12))
+  expect stands_at(tab, vec2(22.2, 12), north_to_south)
+  tie = skip_a_trial(tab)
+  expect tie.score() == 723 and not tie.is_new_best
+  put_back_best(tab)
+  expect stands_at(tab, vec2(22, 12), north_to_south)
+  drag(tab, vec2(22, 12), vec2(74, 12))
+  expect stands_at(tab, vec2(74, 12), north_to_south)
+  put_back_best(tab)
+  expect stands_at(tab, vec2(22, 12), north_to_south)
+}
+
+test "a higher score replaces the best" {
+  set_time_limit(2880s)
+  tab = open_undrawn()
+  slide(tab, "Showers", 0)
+  drag(tab, vec2(44.3, 13), vec2(48, 7.1))
+  expect try_layout(tab).score() == 585
+  drag(tab, vec2(48, 7.1), vec2(44.3, 13))
+  expect try_layout(tab).is_new_best
+  slide(tab, "Stalls", 0)
+  put_back_best(tab)
+  expect stands_at(tab, vec2(44.3, 13), canopy)
+}
+
+test "putting back the best leaves the pause, the counts, the weather, the view and who's followed" {
+  set_time_limit(2880s)
+  tab = open_undrawn()
+  expect try_layout(tab).score() == 592
+  slide(tab, "Drizzle", 100)
+  slide(tab, "Showers", 6)
+  point_at(tab, vec2(26, 43))
+  tab.pointer_down()
+  tab.pointer_up()
+
+  // The camera closes in on them, and then it's zoomed out to reach the stall.
+  wait(6s)
+  for _ in 0..3 { tab.press("x") }
+  wait(6s)
+  (everywhere, signs) =
+    (List.filled_by(40, k => vec2(10 + F32(k) * 2, 20 + F32(k % 8) * 3)), sign_boxes(tab))
+  colors = glimpse(tab, everywhere + [vec2(17.9, 26.3), vec2(12.4, 19.3)])
+  drag(tab, vec2(17.5, 27), vec2(12, 20))
+  expect glimpse(tab, [vec2(17.9, 26.3), vec2(12.4, 19.3)]) != colors[40..]
+  words = tab.screen()
+  for _ in 0..2 {
+    put_back_best(tab)
+    wait(1s)
+    expect tab.screen() == words and sign_boxes(tab) == signs
+    expect glimpse(tab, everywhere + [vec2(17.9, 26.3), vec2(12.4, 19.3)]) == colors
+  }
+
+  expect tab.is_visible("Play") and (counts(tab)[0], counts(tab)[2]) == (1079, 167)
+  expect (tab.value("Drizzle"), tab.value("Showers")) == ("100", "6")
+  expect tab.count(css(".portrait")) == 1
+}
+
+// The page draws no frame while it looks for another GPU.
+fn within_one_frame(tab: BrowserTab, steps: fn()) {
+  tab.lose_gpu(missing_for: 1s)
+  wait(100ms)
+  steps()
+  wait(3s)
+}
+
+test "putting back the best undoes what came before it in the same frame, and not what came after" {
+  set_time_limit(2880s)
+  tab = open_undrawn()
+  slide(tab, "Showers", 0)
+  slide(tab, "Walkways", 1)
+  _ = try_layout(tab)
+  slide(tab, "Stalls", 7)
+  within_one_frame(tab, () => {
+    tab.click("Turn walkway")
+    drag(tab, vec2(17.5, 27), vec2(12, 20))
+    tab.type("Walkways", "0")
+    put_back_best(tab)
+  })
+
+  expect stands_at(tab, vec2(17.5, 27), canopy) and stands_at(tab, vec2(48, 32.5), north_to_south)
+  within_one_frame(tab, () => {
+    drag(tab, vec2(39, 34), vec2(12, 20))
+    put_back_best(tab)
+    tab.click("Turn walkway")
+  })
+
+  expect stands_at(tab, vec2(12, 20), canopy) and stands_at(tab, vec2(48, 32.5), east_to_west)
+  within_one_frame(tab, () => {
+    put_back_best(tab)
+    tab.type("Stalls", "2")
+  })
+
+  expect standing(tab) == ("2", "1") and not has_prop_on(tab, vec2(72.5, 24))
+
+  // A finger that's still on a stall lets go of it.
+  tab.finger_down(css("canvas"), 215.0, 300.0)
+  tab.finger_move(css("canvas"), 160.0, 230.0)
+  wait(40ms)
+  put_back_best(tab)
+  tab.finger_move(css("canvas"), 150.0, 230.0)
+  tab.finger_up()
+  expect stands_at(tab, vec2(17.5, 27), canopy)
 }
