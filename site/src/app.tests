@@ -1280,3 +1280,44 @@ test "putting back the best undoes what came before it in the same frame, and no
   tab.finger_up()
   expect stands_at(tab, vec2(17.5, 27), canopy)
 }
+
+test "on a phone and a laptop, the button covers nothing, and works by a finger and by the keys" {
+  set_time_limit(2880s)
+  (width, height) = each((390, 780), (1280, 720))
+  (tab, widest) = (open_undrawn(width: width, height: height), zoomed_out(width, height))
+  for _ in 0..3 { tab.tap("Zoom out") }
+  touch_slider(tab, "Showers", 0.0)
+  _ = skip_a_trial(tab)
+  expect_all_in_reach(tab, width, height)
+  whole = tab.bounding_box(css(".result"))
+  parts = tab.bounding_boxes(css(".result :is(h2, dl, .badge, table, p, button)"))
+  expect parts.size == 7 and parts.has(tab.bounding_box("Put back best"))
+  for part in parts {
+    expect whole.x <= part.x <= whole.x + whole.width - part.width
+    expect whole.y <= part.y <= whole.y + whole.height - part.height
+  }
+
+  expect parts.count(part => part.overlaps(tab.bounding_box("Put back best"))) == 1
+
+  tab.tap("Close the result")
+  (home, away) = (widest.pixel_of(vec2(17.5, 27)), widest.pixel_of(vec2(12, 20)))
+  tab.finger_down(css("canvas"), F64(home.x), F64(home.y))
+  tab.finger_move(css("canvas"), F64(away.x), F64(away.y))
+  tab.finger_up()
+  expect has_prop_at(tab, away) and not has_prop_at(tab, home)
+  tab.tap("Last result")
+  tab.tap("Put back best")
+  expect has_prop_at(tab, home) and not has_prop_at(tab, away)
+
+  for key in ["enter", "space"] {
+    tab_to(tab, "Stalls", key: "shift+tab")
+    tab.press("home")
+    expect not has_prop_at(tab, home)
+    tab_to(tab, role(:button, "Last result"))
+    tab.press("enter")
+    tab_to(tab, "Put back best")
+    tab.press(key)
+    expect has_prop_at(tab, home) and standing(tab) == ("6", "0")
+    expect tab.count(css(".result")) == 0 and tab.is_focused(role(:button, "Last result"))
+  }
+}
