@@ -100,12 +100,17 @@ export fn Engine.place(edit self, held: Placed) {
 }
 
 export fn Engine.put_back_best(edit self) {
-  // If no more stand than the best had, the square has just its layout.
+  // The square has the best layout, and after that only as many as were extra.
   claim if @trial is none and @best is some(best) {
-    (old @world.market.counters.size > best.market.counters.size
-        or @world.market.counters == best.market.counters)
-      and (old @world.walkways.roofs.size > best.walkways.roofs.size
-        or @world.walkways.roofs == best.walkways.roofs)
+    (every k, counter in best.market.counters { @world.market.counters[k] == counter })
+      and @world.market.counters.size
+        == max(best.market.counters.size, old @world.market.counters.size)
+  }
+
+  claim if @trial is none and @best is some(best) {
+    (every k, roof in best.walkways.roofs { @world.walkways.roofs[k] == roof })
+      and @world.walkways.roofs.size
+        <= max(best.walkways.roofs.size, old @world.walkways.roofs.size)
   }
 
   // It changes nobody, no count, and neither the weather, the time nor who's followed.

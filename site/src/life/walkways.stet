@@ -80,7 +80,12 @@ pub fn Walkways.put_back(edit self, best: Walkways) {
   // Those that can stay go in first, so that one that steps aside takes nobody's place.
   @roofs = best.roofs + extras.filter(extra => not extra.overlaps_any(best.roofs))
   var place = best.roofs.size
-  for extra in extras {
+  for k, extra in extras {
+    invariant best.roofs.size <= place <= best.roofs.size + k
+    invariant @roofs.size == place + extras[k..].count(later => not later.overlaps_any(best.roofs))
+    invariant every j, roof in best.roofs { @roofs[j] == roof }
+    invariant every other in extras { @roofs.has(other) or other.overlaps_any(best.roofs) }
+
     if extra.overlaps_any(best.roofs) { @roofs.insert(place, @nearest_room(extra) else continue) }
     place += 1
   }
