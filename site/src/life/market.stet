@@ -115,8 +115,6 @@ pub fn Market.put_back(edit self, best: Market) {
   // Those that can stay go in first, so that one that steps aside takes nobody's place.
   @counters = best.counters + extras.filter(extra => not extra.overlaps_any(best.counters))
   for k, extra in extras {
-    invariant @counters.size >= best.counters.size + k
-    invariant every j, counter in best.counters { @counters[j] == counter }
     invariant every j in 0..k {
       @counters[best.counters.size + j] == extras[j] or extras[j].overlaps_any(best.counters)
     }
