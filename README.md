@@ -5,6 +5,7 @@ A rainy waterfront from above. Two ferries take turns to land two thousand commu
 - **Drag a cloud or a market stall.** Narrow a lane and watch the umbrellas fold, or bar it and watch the queue grow.
 - **Add up to eight covered walkways,** and drag them to where people need a roof. The Turn button, or R, turns the one with the yellow frame.
 - **Run a trial** to score your layout against the same thousand people and the same weather every time. Watch it, Skip to its result, or Stop it. The clipboard button opens the last result again.
+- **Put back best,** on the result's card, returns the stalls and walkways to where they stood for your best score.
 - **Tap someone** to follow them to their gate.
 - **Slide** the drizzle and the number of showers, stalls and walkways. With no drizzle the square dries, and showers paint it wet again.
 - **Scroll or pinch** to zoom, and drag the ground to pan. A tall window opens on a slice of the square, and any window zooms out until the whole waterfront is in view, and no further. P pauses, F fast forwards, and Z and X zoom. If your device asks for reduced motion, the page opens paused.
@@ -84,6 +85,11 @@ Putting back the best:
   - It runs on the same `World.tick`, so all of the rules above hold in it.
 - **Nothing changes the everyday square while a trial is set up, run or ended.**
 - **A result's score is its number dry.** Given the last result, its previous score, its best and whether it's a new best are as the rules say.
+- **Putting back the best restores the layout that's remembered, exactly.**
+  - Each of its stalls and walkways has its old place, direction and position in the order. If nothing extra stood, the square has just that layout.
+  - An extra one moves only if it overlaps one of those, and no stall is lost. The rules against overlapping hold afterward.
+  - It changes no person and no count, and neither the weather, the time nor who's followed.
+  - Nothing changes the remembered layout but remembering another. That this happens just when a trial is a new best is only tested.
 - **The geometry under those rules.** A circle is "clear of" a shape exactly when it reaches no part of it, no spot is under two canopies that "don't overlap", and a walkway that "doesn't overlap" a thing has no part inside it.
 
 ### Where the proofs stop
@@ -103,6 +109,7 @@ Putting back the best:
 - Where a dragged stall or a new one ends up, and that there's always a place for a new one.
 - Where a dragged, new or turned walkway ends up, against a plain model. No layout is known that leaves no place for one, so that case is tested with more than eight.
 - That the same layout always gets the same result, and that every trial has the same people and weather. Also that the one who's counted out is the one who left, which gate those who aren't out are listed under, and that the page keeps the last result and none from a stopped trial.
+- That the best, once put back, gives every figure again, that no score changes, and that people react as they do to a drag. Also where an extra stall or walkway steps aside to, against a plain model, that such a walkway is left standing, and that extra walkways keep their order.
 - That steps are too short to cross a wall or a counter, that someone who's pinched between two stalls gets out, and that someone gives up an umbrella that's taken within a fifth of a second.
 - That nobody stays under a counter that they could walk out of, or among the stalls if they could get away. That's tried on random heaps, against a slow model that tries every walk, and on a few with a crowd under them.
 - All of the behavior: finding routes, swerving, queuing, hurrying, going out of their way for roofs and waiting under them, choosing a host and when to fold.
@@ -117,7 +124,7 @@ It's all in site/src.
 |-|-|
 | rules/ | The plan of the square and the proved rules. Start with crowd.stet. |
 | life/ | What people want and how they move, with the ferries, the weather, the market and the walkways. world.stet ticks it all, and has the claims about a whole tick. escapes.stet finds the ways out from under the stalls, and trial.stet runs a trial. |
-| engine.stet | Runs the everyday world or a trial as Wasm, and gives the page a `Scene`, a `Tally` and a `Portrait`. |
+| engine.stet | Runs the everyday world or a trial as Wasm, remembers the best layout, and gives the page a `Scene`, a `Tally` and a `Portrait`. |
 | draw/ | The shaders, which picture.stet calls from the ground up. There are no images. |
 | app.stet | The page. stage.stet has its state and its frame loop, pointer.stet its input, and trials.stet its part in a trial. |
 
