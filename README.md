@@ -61,45 +61,49 @@ Putting back the best:
 
 ### Proved
 
+Here a *wall* is anything fixed that's in people's way: a building, a tree's planter, a flower bed, the fountain or the water's edge. A *tick* is a thirtieth of a second, in which each person takes one *step*.
+
 - **An umbrella opens only where there's room for it.**
-  - There's one way to open one. It works exactly when the owner is uncovered and the umbrella would reach no wall, no stall's counter, no other open umbrella and no part of anyone else, who is taken to be 44 cm across. The stalls that count are the market's, as they stand at that tick.
+  - There's one way to open one. It works exactly when the owner has none up and is nobody's guest, and the umbrella would reach no wall, no stall's counter, no other open umbrella and no part of anyone else. People are taken to be 44 cm across, and the stalls to be where they stand at that tick.
   - No two open umbrellas ever overlap, and none reaches over a wall. After every tick, none is over a counter.
-  - A step leaves one up exactly when it's clear of walls, counters and other umbrellas. Nothing that one person does opens or folds anyone else's.
-- **An umbrella shelters at most one guest.** A guest is always within reach of an open umbrella, and nobody else is its guest.
+  - An open umbrella stays up through a step exactly when it ends clear of walls, counters and other umbrellas. Nothing that one person does opens or folds anyone else's.
+- **An umbrella shelters at most one guest.** A guest is always within reach of an open umbrella, which means at least a shoulder under it, and nobody else is its guest.
 - **A guest leaves when the shared route stops bringing them closer.**
   - Whoever is a guest after a tick is strictly nearer to their own gate than before it, in a straight line.
   - A guest's step keeps their place exactly when it gets them closer and ends within reach. A host's step keeps the guest exactly when the umbrella stays up and within reach.
   - Someone whose step gets them no closer also forgets the umbrella that they were making for.
 - **Everyone who lands is either in the square or counted at an exit.**
-  - They're counted out only at their own exit, and until then they never stand in anything that the plan marks as a wall or as water.
+  - They're counted out only at their own exit, and until then they never stand in a wall or in the water.
   - Everyone who boards a ferry is still aboard or has landed, on every crossing and however full the square is. No ferry sails away with anyone aboard.
-  - The counts that the page is given of those who've landed, are in the square and have gone always add up.
-- **Nobody walks into a stall.** No step ends with someone touching a counter that they were clear of. A step is refused only for that, a wall or the water.
+  - The number who've landed, as it's given to the page, is always the number in the square plus the number gone.
+- **Nobody walks into a stall.** No step ends with any part of someone in a counter that they were clear of. A step is refused only for that, a wall or the water.
 - **No two counters ever overlap,** however stalls are dragged, added or packed away. Neither a drag nor the slider moves another stall, and the market has as many as the slider asks for.
 - **Only people with no umbrella, no host and no roof get wetter** as they take a step. A roof is an awning, an arcade, a walkway or a stall's canopy, where it stands at that tick.
-- **No walkway overlaps what it may not,** however walkways are added, dragged or turned. Each is 4 by 12 meters and wholly in the square. None of that moves another walkway, and sliding down removes only the newest.
+- **No walkway overlaps another, an arcade, an awning, a tree, a flower bed or the fountain.** Each is 4 by 12 meters and wholly in the square. Adding, dragging or turning one moves no other, and sliding down removes only the newest.
 - **A trial counts each of its 1,000 people once.**
   - They're all aboard or have landed, and no more come. Its figures add up to 1,000, and each gate's dry, wet and late add up to those who've left by it.
-  - Counting someone out makes them late exactly when their deadline has passed, and otherwise dry exactly when they're under 25% soaked.
+  - Someone who leaves is counted as late exactly when their time has run out, and otherwise as dry exactly when they're under 25% soaked. That their time runs down properly is only tested.
   - It starts with the stalls and walkways that it's given, and they never move. It's over exactly when all have left or its clock reaches four minutes, and then a tick changes nothing.
   - It runs on the same `World.tick`, so all of the rules above hold in it.
 - **Nothing changes the everyday square while a trial is set up, run or ended.**
-- **A result's score is its number dry.** Given the last result, its previous score, its best and whether it's a new best are as the rules say.
+- **A result's score is its number dry.** Its Previous is the score of the result before, and its Best is the higher of its own score and that one's Best. It's a new best exactly when it's the first, or beats that Best.
 - **Putting back the best restores the layout that's remembered, exactly.**
   - Each of its stalls and walkways has its old place, direction and position in the order. If nothing extra stood, the square has just that layout.
-  - An extra one moves only if it overlaps one of those, and no stall is lost. The rules against overlapping hold afterward.
+  - No stall is lost, and the rules against overlapping hold afterward.
+  - An extra one moves only if it overlaps one of the best's. That's proved of the part that puts stalls or walkways back, and only tested of the button as a whole.
   - It changes no person and no count, and neither the weather, the time nor who's followed.
   - Nothing changes the remembered layout but remembering another. That this happens just when a trial is a new best is only tested.
-- **The geometry under those rules.** A circle is "clear of" a shape exactly when it reaches no part of it, no spot is under two canopies that "don't overlap", and a walkway that "doesn't overlap" a thing has no part inside it.
+- **"Clear of" and "overlap" mean what they say.** A body or an umbrella is clear of a thing exactly when it reaches no part of it. No spot is under two umbrellas that don't overlap, and a walkway has no part inside a thing that it doesn't overlap.
 
 ### Where the proofs stop
 
 - They're about ticks that finish. That a tick doesn't panic is only tested. It checks as it runs that indexes are in range, and that anyone whom it looks up is in the square.
-- They say what happens when someone tries something, and not that anyone tries. A world where nobody landed, opened an umbrella, shared one or got wet would keep them all.
+- They say what happens when someone tries something, and not that anyone tries. A world where nobody landed, opened an umbrella, shared one, got wet or found the way to their gate would keep them all.
+- They start after the controls. That a drag, a slider or a button asks for the right change and no other is only tested, and so is that a trial is given the layout that's on the screen.
 - Strangers matter only at the moment of opening. After that a stranger may pass under a canopy, or walk beside it, without being its guest or being kept dry.
 - They look at where a step ends, and not at the way there. They don't keep bodies apart.
 - A stall can be dropped on someone. Their umbrella shuts at the next tick, and they may walk out on any side, so a barricade can let through those whom it touched as it was placed.
-- They end at the world's state, those three counts and a trial's figures, and say nothing of what's drawn.
+- They end at the world's state, the counts of landed, in the square and gone, and a trial's figures. They say nothing of what's drawn.
 
 ### Only tested
 
