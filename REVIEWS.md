@@ -35,3 +35,50 @@ The two 90 cm trials and the crowds in the corners were seen on the page, and th
 - **32 minutes of the everyday square,** partly in the heaviest rain, with nobody left stuck. Also a square that was filled to 3,000 behind barricades, and drained when they were packed away.
 
 Nothing was tried on a real phone or a real GPU.
+
+## 2027-01-08, second review, at 5bf28dd
+
+Two more bugs were found. Both are in finding the way, and neither needs a narrow gap. The bug above is still there, since no code has changed. To lay out stalls as below, slide Showers to 0 first, so that no cloud is picked up instead.
+
+### Bug: people can't find a wide way that winds
+
+**Input.** Slide Stalls to 9, and put them at (89.1, 18.5), (89.1, 22.1), (89.1, 25), (85.2, 18.1), (85.4, 27.3), (83, 22), (81.2, 25.9), (80.7, 19.4) and (77.4, 24.9). That makes a winding passage to the Buses, which opens at about (78, 22) and is nowhere under 1.4 m wide. Run a trial, and skip it.
+
+**The right answer.** People walk round to the opening, and through. README.md says that they need a gap of about 45 cm, and this is three times that. Without the stall at (77.4, 24.9), which only adds a bend at the opening, all 154 who are bound for the Buses get out by the same passage.
+
+**What it did.** The Buses' row reads 0 dry, 2 wet, 0 late and 152 not out, and the trial scores 485. They press against the south side of the stalls, as if the lane were barred.
+
+- It isn't the crush. Someone who's alone at (81, 40), with no rain, walks to (83.27, 27.17) and is still there five minutes later.
+- The everyday square silts up. After seven minutes the Buses have counted 219 and the Trams 1,495, and 2,265 are in the square.
+- It happens at other gates too. A way to the Old Town that's 1.5 m wide lets out none of its 146, with stalls at (23.9, 7.1), (34.4, 7.1), (19.7, 8.8), (15.8, 10.5), (11.9, 8.7), (21.5, 13.5), (17.4, 15.6), (13.7, 17.9), (10.7, 14.6), (9.5, 17.2) and (6.9, 15).
+- These layouts were found by a search, so it takes a viewer who sets out to build a maze. Of 17 such mazes, each with a way of 1.3 m or more, 11 left from 21 to 154 people behind.
+
+### Bug: someone stands for good in an open corner between two stalls
+
+**Input.** Slide Stalls to 11, and put them corner to corner in a diagonal row: (12, 34), (15.8, 31.8), and so on by 3.8 east and 2.2 north, to (50, 12). Run a trial.
+
+**The right answer.** All 1,000 get out, since the row is open at both ends and bars nothing. README.md says that it's someone who's "boxed in on every side" who stays put, and that nobody stays "among the stalls if they could get away".
+
+**What it did.** The trial runs its whole four minutes, and the Station's row has 2 not out. They stand at (36.94, 19.94) and (48.34, 13.34), each in a corner that's wide open to the southeast, with nobody else in the square. At 3:30, the first one's card says "Running for it" and "86 s late". Ten minutes later neither has moved.
+
+- Two stalls are enough. With only those at (34.8, 20.8) and (38.6, 18.6), someone who's alone at (36.94, 19.94) and bound for the Station hasn't moved after five minutes. From (37.3, 20.3) they're out in 16 seconds.
+- The corners needn't touch. It was also seen where they were 30 cm apart.
+- It left one or two people behind in 8 of 271 layouts of rows and clusters.
+
+The trials of the nine stalls and of the diagonal row, the crowd at the Buses and that person's card were seen on the page. The rest was seen by running the same world natively, which gave the page's figures for both trials.
+
+### For the owner to decide
+
+- **Touching a walkway to choose it also follows someone.** The bar says "Touch another to choose it". At 390 by 780, one such tap picked a passer-by and zoomed in on them, and no gate was left in view. A test expects a tap there to follow someone, so it looks deliberate.
+- **Holding P down flips between pause and play** at each repeat of the key, so a long press can end either way.
+- **On a phone that's held sideways,** at 844 by 390, the result's card covers the close button of the followed person's card.
+
+### What else was tried, and held
+
+- **On the page,** in Chromium with a software GPU and real time: double clicks across "Run a trial", a drag that's let go over the bar, the right button during a drag, a capital P, and the shortcuts after the focused button has gone or been disabled.
+- **Five minutes of random use,** 1,360 drags, pinches, keys, slides and buttons, with trials among them. Nothing was logged as an error.
+- **Three of the proved rules, on the page itself,** in some 6,500 frames of that use. In what was sent to the GPU, no two fully open umbrellas overlapped, and every guest was within reach of one. The heading's landed was always those in the square plus those gone.
+- **92 trials with one stall moved** to another's corner, or beside a lane, a flower bed or the fountain. Everyone got out.
+- **Ten minutes of the everyday square** with no rain, and ten with the most rain and eight walkways. Neither silted up.
+
+Nothing was tried on a real phone or a real GPU.
