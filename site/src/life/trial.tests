@@ -1,4 +1,5 @@
 import shading { vec2 }
+import ../meters
 
 fn Trial.finish(edit self) -> List<Outcomes> {
   while not @is_over() { @tick() }
@@ -7,9 +8,13 @@ fn Trial.finish(edit self) -> List<Outcomes> {
 
 fn stalls_at(places: [Vec2]) -> Market {
   var stalls = Market()
-  stalls.set(places.size)
-  for k, at in places { stalls.move(k, at) }
-  expect stalls.outlines().map(counter => counter.center) == places
+  stalls.set(0)
+  for k, at in places {
+    stalls.set(k + 1)
+    stalls.move(k, at)
+  }
+
+  expect stalls.counters.map(counter => counter.center) == places.map(meters.nearest_spot)
   stalls
 }
 
@@ -162,4 +167,27 @@ test "a trial's figures are those of the people who left, each at their own gate
   // The Old Town's lane is barred.
   seen[Int(Exit.old_town)].not_out = aboard[Int(Exit.old_town)].not_out
   expect trial.outcomes() == seen and headcounts(seen) == headcounts(aboard)
+}
+
+// ## Getting through
+
+fn not_out_with(places: [Vec2]) -> List<Int> {
+  var trial = Trial(stalls_at(places), Walkways())
+  trial.finish().map(gate => gate.not_out)
+}
+
+const maze_at_the_buses = [
+  vec2(89.1, 18.5), vec2(89.1, 22.1), vec2(89.1, 25), vec2(85.2, 18.1), vec2(85.4, 27.3),
+  vec2(83, 22), vec2(81.2, 25.9), vec2(80.7, 19.4), vec2(77.4, 24.9),
+]
+
+const maze_at_the_old_town = [
+  vec2(23.9, 7.1), vec2(34.4, 7.1), vec2(19.7, 8.8), vec2(15.8, 10.5), vec2(11.9, 8.7),
+  vec2(21.5, 13.5), vec2(17.4, 15.6), vec2(13.7, 17.9), vec2(10.7, 14.6), vec2(9.5, 17.2),
+  vec2(6.9, 15),
+]
+
+test "everyone finds a wide way that winds" {
+  set_time_limit(600s)
+  expect not_out_with(each(maze_at_the_buses[..], maze_at_the_old_town[..])) == [0, 0, 0, 0, 0]
 }
