@@ -8,7 +8,9 @@ pub const columns = geometry.width / cell_millimeters
 pub const rows = geometry.depth / cell_millimeters
 pub const cell_count = columns * rows
 
-const unreached: F32 = 1e6
+// No way that's open takes this much effort, however it winds.
+pub const barred: F32 = 20_000
+const unreached: F32 = 1e9
 
 pub type RouteMap { to_go: List<F32> } where to_go.size == cell_count
 
@@ -22,17 +24,23 @@ pub fn middle_of(cell: Int) -> Vec2 {
 
 // `effort` is what it takes to cross each cell. This is the fast sweeping method, whose routes run
 // at any angle. A sweep settles those that head one way, and two rounds are enough for the square's
-// bends.
+// own bends. Stalls can make any number more, so it goes on while it finds much better ways.
 pub fn RouteMap.toward(gate: Spot, effort: [F32]) -> RouteMap {
   require effort.size == cell_count
 
-  var to_go = List.filled(cell_count, unreached)
+  var to_go = List.filled(cell_count, unreached), turn = 0, is_improving = true
   to_go[cell_of(gate)] = 0
-  for turn in 0..8 { sweep(edit to_go, effort, turn % 2 == 0, turn % 4 < 2) }
+  while turn < 8 or is_improving {
+    is_improving = sweep(edit to_go, effort, turn % 2 == 0, turn % 4 < 2)
+    turn += 1
+  }
+
   RouteMap { to_go }
 }
 
-fn sweep(edit to_go: [F32], effort: [F32], is_eastward: Bool, is_southward: Bool) {
+// Returns whether it found a much better way from anywhere.
+fn sweep(edit to_go: [F32], effort: [F32], is_eastward: Bool, is_southward: Bool) -> Bool {
+  var is_improving = false
   for row in 1..rows - 1 {
     start = (if is_southward { row } else { rows - 1 - row }) * columns
     for column in 1..columns - 1 {
@@ -40,10 +48,19 @@ fn sweep(edit to_go: [F32], effort: [F32], is_eastward: Bool, is_southward: Bool
       across = lesser(to_go[cell - 1], to_go[cell + 1])
       down = lesser(to_go[cell - columns], to_go[cell + columns])
       if lesser(across, down) + effort[cell] * 0.7 < to_go[cell] {
-        to_go[cell] = lesser(to_go[cell], by_way_of(across, down, effort[cell]))
+        if lower(edit to_go[cell], by_way_of(across, down, effort[cell])) { is_improving = true }
       }
     }
   }
+
+  is_improving
+}
+
+// Keeps the lesser of two efforts, and returns whether the new one is much less.
+fn lower(edit to_go: F32, other: F32) -> Bool {
+  is_much_less = other < to_go * 0.9
+  to_go = lesser(to_go, other)
+  is_much_less
 }
 
 // The effort from a cell, given that from its best neighbor on each axis.

@@ -3,14 +3,14 @@ import shading { Vec2, smoothstep }
 import ../meters { Outline }
 import ../rules/plan
 import ./market
-import ./route_map { cell_count, cell_of, middle_of }
+import ./route_map { barred, cell_count, cell_of, middle_of }
 
 const walls: List<Outline> = plan.obstacles.map(meters.outline)
 const fixed_roofs: List<Outline> = (plan.awnings + plan.arcades).map(meters.outline)
 
 // A solid thing is costly but not impossible to cross, so those whose way is barred still have a
-// route, and queue at the barricade.
-const solid_effort = 300
+// route, and queue at the barricade. One cell of it outweighs any way round.
+const solid_effort = 2 * barred
 
 // One cell of the route maps. `effort` is what it takes to cross when nobody is about.
 pub data Patch { effort: F32 = 1, is_roofed: Bool = false }

@@ -26,7 +26,7 @@ test "a walkway roofs the ground and is in nobody's way, until it's taken away" 
 // The efforts of a maze that fills the map, and the cell at the middle of each of its rooms. Every
 // room is joined to every other, by just one way.
 fn maze_of(room_size: Int, edit rng: Rng) -> (List<F32>, List<Int>) {
-  var effort = List.filled(cell_count, F32(solid_effort))
+  var effort = List.filled(cell_count, solid_effort)
   var rooms: List<Int> = [2 * columns + 2], trail = copy rooms
   effort[rooms[0]] = 1
   while trail.last() is some(room) {
