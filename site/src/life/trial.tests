@@ -1,21 +1,9 @@
 import shading { vec2 }
-import ../meters
+import ./mazes { stalls_at }
 
 fn Trial.finish(edit self) -> List<Outcomes> {
   while not @is_over() { @tick() }
   @outcomes()
-}
-
-fn stalls_at(places: [Vec2]) -> Market {
-  var stalls = Market()
-  stalls.set(0)
-  for k, at in places {
-    stalls.set(k + 1)
-    stalls.move(k, at)
-  }
-
-  expect stalls.counters.map(counter => counter.center) == places.map(meters.nearest_spot)
-  stalls
 }
 
 fn walkways_at(places: [Vec2]) -> Walkways {
@@ -190,4 +178,13 @@ const maze_at_the_old_town = [
 test "everyone finds a wide way that winds" {
   set_time_limit(600s)
   expect not_out_with(each(maze_at_the_buses[..], maze_at_the_old_town[..])) == [0, 0, 0, 0, 0]
+}
+
+test "everyone walks round a diagonal row of stalls" {
+  set_time_limit(600s)
+  shift = F32(each(0, 3)) / 10
+  row = List.filled_by(11, k => vec2(12 + F32(k) * 3.8, 34 - F32(k) * 2.2) + shift)
+  var trial = Trial(stalls_at(row), Walkways())
+  expect trial.finish().all(gate => gate.not_out == 0)
+    and trial.world.ticks < 240 * ticks_per_second
 }

@@ -1,5 +1,6 @@
 import ../rules/geometry { East, South, Spot }
 import ../rules/plan { Exit }
+import ./mazes
 
 fn World.run(edit self, seconds: Int) {
   for _ in 0..seconds * ticks_per_second { @tick() }
@@ -709,4 +710,24 @@ test "with walkways flying about a busy square, nobody who's under one gets wett
   }
 
   expect sheltered > 10_000
+}
+
+// ## Getting through
+
+// A world with no ferries and nobody in it, whose routes have heard of the stalls.
+fn empty_with(stalls: Market) -> World {
+  var world = World(15)
+  world.ferries.clear()
+  world.weather.set(0, 0)
+  world.market = stalls
+  world.run(2)
+  world
+}
+
+test "someone in the open corner between two stalls walks round them" {
+  set_time_limit(180s)
+  var world = empty_with(mazes.stalls_at([vec2(34.8, 20.8), vec2(38.6, 18.6)]))
+  _ = world.crowd.land(Spot { x: 36_940, y: 19_940 }, :station)
+  world.run(60)
+  expect world.crowd.exited[Int(Exit.station)] == 1
 }
