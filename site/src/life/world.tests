@@ -731,3 +731,35 @@ test "someone in the open corner between two stalls walks round them" {
   world.run(60)
   expect world.crowd.exited[Int(Exit.station)] == 1
 }
+
+test "the slow model measures a gap to the millimeter, and sees only the lane that it narrows" {
+  counters = mazes.stalls_at([vec2(45.85, 7.1), vec2(50.15, 7.1)]).counters
+  jetty = Spot { x: 26_000, y: 45_000 }
+  expect mazes.has_way(counters, jetty, Exit.station.gate(), 500)
+  expect Exit.all.filter(exit => not mazes.has_way(counters, jetty, exit.gate(), 501)) == [:station]
+}
+
+// They're few and far apart, and all go one way, so that nobody is jostled out of a corner.
+fn leave_corners_of_maze(seed: Int) {
+  var rng = random.new(seed)
+  var world = empty_with(mazes.draw_maze([0.001, 0.001, 0.2, 0.4, 1.3], edit rng))
+  goal = Exit.all[rng.below(exit_count)]
+  for _ in 0..20 {
+    start = mazes.draw_corner(world.market.counters, edit rng)
+    if mazes.has_way(world.market.counters, start, goal.gate(), 1200)
+        and world.bodies().all(other => (other.at - meters.point(start)).length() > 1) {
+      id = world.crowd.land(start, goal) else panic("there's room")
+      world.walkers[id] = Walker(world.person(id), edit rng)
+    }
+  }
+
+  while world.crowd.present() > 0 {
+    expect world.ticks < 240 * ticks_per_second
+    world.tick()
+  }
+}
+
+test "from any corner of any maze, whoever has a way to their gate gets there" (seed: Int) {
+  set_time_limit(600s)
+  leave_corners_of_maze(seed)
+}
