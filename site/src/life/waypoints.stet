@@ -1,0 +1,148 @@
+// Places round the stalls, and the straight walks between them. The cells of the route maps are
+// too coarse to see an alley, but these are exact.
+import math
+import shading { Vec2, vec2 }
+import ../meters { Outline }
+import ../rules/crowd { body_radius }
+import ../rules/geometry { Shape, Spot }
+import ../rules/plan
+
+// In meters. It's enough to go from any waypoint of a stall to the next, or from under it to any.
+const longest_leg: F32 = 6
+
+// How far from a counter the nearest waypoints are, and how near to anything a leg may pass, in
+// meters. Steps are rounded, so a leg needs a little to spare when it's begun, or it could be given
+// up and taken again for ever.
+const hug = meters.length(body_radius + 5)
+const first_berth = meters.length(body_radius + 3)
+const last_berth = meters.length(body_radius)
+
+// Efforts are in meters of walking.
+const leg_effort: F32 = 0.05     // For each leg, so that nobody lingers at a waypoint.
+const trespass_effort: F32 = 20  // For cutting through a counter that only touches them.
+
+data Solid { shape: Shape, outline: Outline }
+pub data Leg { from: Size, to: Size, effort: F32 }
+
+// A waypoint, and the effort of going on from it to somewhere.
+pub data Stop { at: Spot, to_go: F32 }
+
+pub type Waypoints {
+  pub readonly counters: List<Shape>,
+  pub readonly spots: List<Spot>,
+  pub readonly legs: List<Leg> = [],
+  solids: List<Solid>,
+}
+
+pub fn Waypoints.new(counters: List<Shape>) -> Waypoints {
+  solids = (counters + plan.obstacles).map(shape => Solid { shape, outline: meters.outline(shape) })
+  spots = counters
+    .flat_map(counter => waypoints_round(counter) + nooks_round(counter, solids))
+    .filter(at => plan.has_space_for(at, body_radius))
+  var all = Waypoints { counters, spots, solids }
+  for from, start in spots {
+    for to, end in spots {
+      effort = all.effort_between(start, end, first_berth) else continue
+      all.legs.push(Leg { from, to, effort })
+    }
+  }
+
+  all
+}
+
+// Two hug each corner, for squeezing round it. The rest stand far enough off that the route maps
+// can tell if they're on open ground.
+fn waypoints_round(counter: Shape) -> List<Spot> {
+  Outline { center, half_size, .. } = meters.outline(counter)
+  quarter = [
+    half_size + vec2(hug, hug * 0.42),
+    half_size + vec2(hug * 0.42, hug),
+    half_size + vec2(0.6, 0.6),
+    vec2(half_size.x + 0.6, half_size.y / 2),
+    vec2(half_size.x / 2, half_size.y + 0.6),
+  ]
+  meters.quarters.flat_map(
+    side => quarter.map(offset => meters.nearest_spot(center + offset * side))
+  )
+}
+
+// The ends of each stretch of a counter's rim that has standing room. A pocket among the stalls may
+// have no other waypoint.
+fn nooks_round(counter: Shape, solids: [Solid]) -> List<Spot> {
+  outline = meters.outline(counter)
+  neighbors = solids.filter(
+    solid => solid.shape != counter
+      and solid.outline.is_near(outline.center, outline.half_size.x + 2 * hug)
+  )
+  quarter = quarter_of_rim(outline.half_size)
+  var nooks = List<Spot>()
+  for side in meters.quarters {
+    rim = quarter.map(offset => outline.center + offset * side)
+    has_room =
+      rim.map(at => neighbors.all(solid => solid.outline.distance(at) >= first_berth + 0.001))
+    for k in 1..rim.size {
+      if has_room[k] != has_room[k - 1] {
+        nooks.push(meters.nearest_spot(rim[if has_room[k] { k } else { k - 1 }]))
+      }
+    }
+  }
+
+  nooks
+}
+
+// Points a centimeter apart or less, from the middle of one side round the corner to the next.
+fn quarter_of_rim(half_size: Vec2) -> List<Vec2> {
+  List.filled_by(200, k => vec2(half_size.x * F32(k) / 200, half_size.y + hug))
+    + List.filled_by(40, k => half_size + shading.direction(F32(40 - k) / 160 * math.tau) * hug)
+    + List.filled_by(201, k => vec2(half_size.x + hug, half_size.y * F32(200 - k) / 200))
+}
+
+// The effort of walking in a straight line. There's none if that's too far, or if it would come
+// within `berth` of anything that it starts clear of.
+fn Waypoints.effort_between(self, from: Spot, to: Spot, berth: F32) -> F32? {
+  (start, end) = (meters.point(from), meters.point(to))
+  (middle, length) = (start.mix(end, 0.5), (end - start).length())
+  if length > longest_leg { return none }
+
+  var effort = length + leg_effort
+  for solid in @solids {
+    if not solid.outline.is_near(middle, length / 2 + berth) { continue }
+    (gap, first_gap) = (solid.outline.distance_to_line(start, end), solid.outline.distance(start))
+    if gap < min(berth, first_gap - 0.0001) and solid.shape.is_clear_of(from, body_radius) {
+      return none
+    }
+
+    if gap <= 0 and first_gap > 0 { effort += trespass_effort }
+  }
+
+  effort
+}
+
+// Lowers the effort from each stop to that of the best way on from it.
+pub fn settle(edit stops: [Stop], legs: [Leg]) {
+  var is_settled = false
+  while not is_settled {
+    is_settled = true
+    for leg in legs {
+      effort = leg.effort + stops[leg.to].to_go
+      if effort < stops[leg.from].to_go {
+        stops[leg.from].to_go = effort
+        is_settled = false
+      }
+    }
+  }
+}
+
+// The best stop to make for, and the effort of the whole way. That's where someone stands if no stop
+// is better than staying `here`.
+pub fn Waypoints.best_way(self, here: Stop, stops: [Stop], last_stop: Spot?) -> (Spot, F32) {
+  var best = here.at, least = here.to_go
+  for stop in stops {
+    if stop.to_go >= least { continue }
+    berth = if last_stop == stop.at { last_berth } else { first_berth }
+    effort = @effort_between(here.at, stop.at, berth) else continue
+    if effort + stop.to_go < least { (best, least) = (stop.at, effort + stop.to_go) }
+  }
+
+  (best, least)
+}
