@@ -14,8 +14,8 @@ import ./waypoints { Stop, Waypoints }
 const roomy = 550
 
 // Efforts are in meters of walking.
-const cramped_effort: F32 = 15   // For stopping short of roomy ground.
-const barred_effort: F32 = 200   // For each gate that's out of reach, if their own is.
+const cramped_effort: F32 = 15  // For stopping short of roomy ground.
+const barred_effort: F32 = 200  // For each gate that's out of reach, if their own is.
 const impossible: F32 = 1e6
 
 // From a spot to its own cell, which comes first, and to the eight round it.
@@ -31,7 +31,7 @@ pub type Escapes {
 }
 
 pub fn Escapes.new(counters: List<Shape>, terrain: Terrain) -> Escapes {
-  var escapes = Escapes { waypoints: Waypoints(counters), regions: regions_of(terrain) }
+  var escapes = Escapes { waypoints: Waypoints(counters, terrain), regions: regions_of(terrain) }
   escapes.stops = Exit.all.map(goal => escapes.stops_toward(goal))
   escapes
 }

@@ -43,7 +43,9 @@ pub fn draw_maze(gaps: [F32], edit rng: Rng) -> Market {
     solids = walls + stalls.counters
     stalls.set(k + 1)
     for _ in 0..100 {
-      beside = meters.outline(solids[if rng.chance(0.6) { solids.size - 1 } else { rng.below(solids.size) }])
+      beside = meters.outline(
+        solids[if rng.chance(0.6) { solids.size - 1 } else { rng.below(solids.size) }]
+      )
       room = beside.half_size + stalls.outlines()[k].half_size
       toward = landmark + anywhere_within(vec2(11, 9), edit rng)
       touching = toward.max(beside.center - room).min(beside.center + room)
@@ -74,8 +76,10 @@ pub fn draw_corner(counters: [Shape], edit rng: Rng) -> Spot {
   solids = counters + plan.obstacles
   var spot = draw_spot(counters, edit rng)
   for k in 1..300 {
-    other = meters.nearest_spot(meters.point(spot) + anywhere_within(vec2(8, 8) / F32(k + 15), edit rng))
-    if are_clear_of(solids, other, 250) and second_nearest(solids, other) < second_nearest(solids, spot) {
+    other =
+      meters.nearest_spot(meters.point(spot) + anywhere_within(vec2(8, 8) / F32(k + 15), edit rng))
+    if are_clear_of(solids, other, 250)
+        and second_nearest(solids, other) < second_nearest(solids, spot) {
       spot = other
     }
   }
@@ -106,7 +110,12 @@ pub fn has_way(counters: [Shape], from: Spot, to: Spot, width: Int) -> Bool {
       for next, solid in solids {
         if gap_between(solids[k], solid) >= F64(width) { continue }
         is_next_odd = (is_odd[k] == true) != (crossings(solids[k], solid, from, to) % 2 == 1)
-        if is_odd[next] is none { ahead.push(next) } else if is_odd[next] != is_next_odd { return false }
+        if is_odd[next] is none {
+          ahead.push(next)
+        } else if is_odd[next] != is_next_odd {
+          return false
+        }
+
         is_odd[next] = is_next_odd
       }
     }

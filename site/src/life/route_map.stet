@@ -2,6 +2,7 @@
 import shading { Vec2, abs, sqrt, vec2 }
 import ../meters
 import ../rules/geometry { Spot }
+import ./waypoints { Leg, Stop, Waypoints, longest_leg }
 
 const cell_millimeters = 500
 pub const columns = geometry.width / cell_millimeters
@@ -12,7 +13,11 @@ pub const cell_count = columns * rows
 pub const barred: F32 = 20_000
 const unreached: F32 = 1e9
 
-pub type RouteMap { to_go: List<F32> } where to_go.size == cell_count
+// In meters. Someone on open ground only turns off it for a waypoint that's this near.
+const turning_off: F32 = 1.5
+
+// `to_go` has the effort from each cell, and `stops` from each waypoint that there was at the time.
+pub type RouteMap { to_go: List<F32>, stops: List<Stop> } where to_go.size == cell_count
 
 pub fn cell_of(spot: Spot) -> Int {
   spot.y / cell_millimeters * columns + spot.x / cell_millimeters
@@ -22,10 +27,20 @@ pub fn middle_of(cell: Int) -> Vec2 {
   (vec2(F32(cell % columns), F32(cell / columns)) + 0.5) * meters.length(cell_millimeters)
 }
 
+// A waypoint for a new map, where it takes so much effort to go the length of a cell.
+pub fn new_stop(at: Spot, effort: F32) -> Stop {
+  Stop { at, to_go: unreached, rate: effort / meters.length(cell_millimeters) }
+}
+
 // `effort` is what it takes to cross each cell. This is the fast sweeping method, whose routes run
 // at any angle. A sweep settles those that head one way, and two rounds are enough for the square's
 // own bends. Stalls can make any number more, so it goes on while it finds much better ways.
-pub fn RouteMap.toward(gate: Spot, effort: [F32]) -> RouteMap {
+pub fn RouteMap.toward(
+  gate: Spot,
+  effort: [F32],
+  take stops: List<Stop> = [],
+  passages: [Leg] = [],
+) -> RouteMap {
   require effort.size == cell_count
 
   var to_go = List.filled(cell_count, unreached), turn = 0, is_improving = true
@@ -35,7 +50,12 @@ pub fn RouteMap.toward(gate: Spot, effort: [F32]) -> RouteMap {
     turn += 1
   }
 
-  RouteMap { to_go }
+  for edit stop in stops {
+    if effort[cell_of(stop.at)] < barred { stop.to_go = to_go[cell_of(stop.at)] }
+  }
+
+  waypoints.settle(edit stops, passages)
+  RouteMap { to_go, stops }
 }
 
 // Returns whether it found a much better way from anywhere.
@@ -85,4 +105,12 @@ pub fn RouteMap.direction_at(self, spot: Spot) -> Vec2 {
 fn RouteMap.downhill(self, cell: Int, stride: Int) -> F32 {
   (before, here, after) = (@to_go[cell - stride], @to_go[cell], @to_go[cell + stride])
   if before < after { -max(here - before, 0) } else { max(here - after, 0) }
+}
+
+// The waypoint to make for, if that's a better way to the gate than from cell to cell.
+pub fn RouteMap.waypoint_from(self, spot: Spot, last: Spot?, around: Waypoints) -> Spot? {
+  here = Stop { at: spot, to_go: lesser(@to_go[cell_of(spot)], barred) }
+  within = if last is none and here.to_go < barred { turning_off } else { longest_leg }
+  (best, _) = around.best_way(here, @stops, last, within: within)
+  if best == spot { none } else { best }
 }

@@ -4,6 +4,7 @@ import ../rules/crowd { Person }
 import ../rules/plan { Exit, exit_count }
 import ./route_map { RouteMap, cell_count, cell_of, columns, middle_of }
 import ./terrain { Terrain }
+import ./waypoints { Waypoints }
 import ./weather { Weather }
 
 // The quick way to an exit goes round throngs. The dry way also goes round showers, and under
@@ -12,6 +13,10 @@ pub table Way | dread_of_rain: F32 {
   quick       | 0
   dry         | 5
 }
+
+// Going by waypoints is as much effort as brushing along a wall, so people keep to open ground if
+// that's as good.
+const squeezing_effort = 2
 
 // `crowding` is how many people there have lately been to the square meter, in each cell.
 pub type Routes { crowding: List<F32>, maps: List<List<RouteMap>>, turn: Int = 0 }
@@ -23,17 +28,26 @@ pub fn Routes.new(terrain: Terrain) -> Routes {
 }
 
 // Works out one map again. They take turns, so that no frame has to wait for them all.
-pub fn Routes.refresh_next(edit self, terrain: Terrain, weather: Weather, people: [Person?]) {
+pub fn Routes.refresh_next(
+  edit self,
+  terrain: Terrain,
+  around: Waypoints,
+  weather: Weather,
+  people: [Person?],
+) {
   (way, exit) = (Way.all[@turn / exit_count], Exit.all[@turn % exit_count])
   @turn = (@turn + 1) % (Way.all.size * exit_count)
   @count_heads(people)
-  effort = List.filled_by(cell_count, cell => {
-    patch = terrain.patches[cell]
-    rain = if way == :quick or patch.is_roofed { 0 } else { weather.rain_at(middle_of(cell)) }
-    patch.effort + @crowding[cell] * 0.6 + rain * way.dread_of_rain
+  bother = List.filled_by(cell_count, cell => {
+    is_dry = way == :quick or terrain.patches[cell].is_roofed
+    rain = if is_dry { 0 } else { weather.rain_at(middle_of(cell)) }
+    @crowding[cell] * 0.6 + rain * way.dread_of_rain
   })
 
-  @maps[Int(way)][Int(exit)] = RouteMap.toward(exit.gate(), effort)
+  effort = List.filled_by(cell_count, cell => terrain.patches[cell].effort + bother[cell])
+  stops = around.spots.map(at => route_map.new_stop(at, squeezing_effort + bother[cell_of(at)]))
+  @maps[Int(way)][Int(exit)] =
+    RouteMap.toward(exit.gate(), effort, stops: stops, passages: around.passages)
 }
 
 // Each person is spread over the 25 cells round them, which come to 6.25 square meters.
@@ -51,6 +65,4 @@ fn Routes.count_heads(edit self, people: [Person?]) {
   }
 }
 
-pub fn Routes.direction_for(self, person: Person, way: Way) -> Vec2 {
-  @maps[Int(way)][Int(person.goal)].direction_at(person.at)
-}
+pub fn Routes.map_for(self, goal: Exit, way: Way) -> read RouteMap { @maps[Int(way)][Int(goal)] }

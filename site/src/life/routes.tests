@@ -5,7 +5,7 @@ fn follow(routes: Routes, start: Vec2, goal: Exit, way: Way = :quick) -> List<Ve
   var path = List<Vec2>(), at = start
   while not goal.is_reached_from(meters.nearest_spot(at)) {
     expect path.size < 500
-    at += routes.direction_for(Person { at: meters.nearest_spot(at), goal }, way) * 0.25
+    at += routes.map_for(goal, way).direction_at(meters.nearest_spot(at)) * 0.25
     path.push(at)
   }
 
@@ -28,7 +28,10 @@ test "a route bends round a throng" {
   var routes = Routes(ground)
   expect follow(routes, start, :offices).any(at => (at - middle).length() < 0.5)
   throng = List.filled(40, some(Person { at: meters.nearest_spot(middle), goal: :trams }))
-  for _ in 0..20 { routes.refresh_next(ground, Weather(), throng) }
+  for _ in 0..20 {
+    routes.refresh_next(ground, Waypoints([], ground), Weather(), throng)
+  }
+
   expect follow(routes, start, :offices).all(at => (at - middle).length() > 0.9)
 }
 
@@ -36,7 +39,10 @@ test "the dry way turns aside for an arcade, and the quick way doesn't" {
   (ground, start) = (Terrain(), shading.vec2(27, 40))
   var routes = Routes(ground), downpour = Weather()
   downpour.set(0, 100)
-  for _ in 0..10 { routes.refresh_next(ground, downpour, []) }
+  for _ in 0..10 {
+    routes.refresh_next(ground, Waypoints([], ground), downpour, [])
+  }
+
   expect follow(routes, start, :old_town, :quick).count(at => ground.is_roofed(at)) == 0
   expect follow(routes, start, :old_town, :dry).count(at => ground.is_roofed(at)) > 40
 }

@@ -103,9 +103,15 @@ pub fn tuck_in(me: Body, host: Body) -> Vec2 {
 }
 
 // Slides someone out of whatever they've walked into. Someone who's inside a thing already, as when
-// a stall is dropped on them, is left to walk out.
-pub fn keep_out_of(solids: [Outline], from: Vec2, take at: Vec2) -> Vec2 {
-  margin = body_radius + 0.02
+// a stall is dropped on them, is left to walk out. Someone who's squeezing through keeps less
+// distance, or one side of a gap would push them into the other.
+pub fn keep_out_of(
+  solids: [Outline],
+  from: Vec2,
+  take at: Vec2,
+  is_squeezing: Bool = false,
+) -> Vec2 {
+  margin = body_radius + (if is_squeezing { 0.003 } else { 0.02 })
 
   // What they aren't touching yet has the last word, since the crowd would refuse a step into it.
   for is_touching in [true, false] {

@@ -1,6 +1,7 @@
 // What's solid and what's roofed, with the stalls and the walkways where they stand now.
 import shading { Vec2, smoothstep }
 import ../meters { Outline }
+import ../rules/geometry { Spot }
 import ../rules/plan
 import ./market
 import ./route_map { barred, cell_count, cell_of, middle_of }
@@ -12,8 +13,18 @@ const fixed_roofs: List<Outline> = (plan.awnings + plan.arcades).map(meters.outl
 // route, and queue at the barricade. One cell of it outweighs any way round.
 const solid_effort = 2 * barred
 
-// One cell of the route maps. `effort` is what it takes to cross when nobody is about.
-pub data Patch { effort: F32 = 1, is_roofed: Bool = false }
+// A place is tight if there's less than this many meters between two solid things. A cell is too
+// coarse to tell which way is open there, so people look for waypoints too.
+const tight_breadth = 3
+
+// One cell of the route maps. `effort` is what it takes to cross when nobody is about, and
+// `clearance` is how far it is from anything solid, if that's near.
+pub data Patch {
+  effort: F32 = 1,
+  clearance: F32 = tight_breadth,
+  is_tight: Bool = false,
+  is_roofed: Bool = false,
+}
 
 // `unfurnished` is kept so that something can be dragged without surveying the walls again.
 pub type Terrain {
@@ -43,13 +54,18 @@ pub fn Terrain.furnish(edit self, counters: List<Outline>, walkways: List<Outlin
 
 // Routes give corners a little room.
 fn Patch.among(self, solids: [Outline], roofs: [Outline], at: Vec2) -> Patch {
-  var nearest: F32 = 1
+  var nearest: F32 = tight_breadth, breadth: F32 = tight_breadth
   for solid in solids {
-    if solid.is_near(at, 1) { nearest = min(nearest, solid.distance(at)) }
+    if not solid.is_near(at, tight_breadth) { continue }
+    distance = max(solid.distance(at), 0)
+    breadth = min(breadth, distance + min(nearest, @clearance))
+    nearest = min(nearest, distance)
   }
 
   Patch {
     effort: @effort + (if nearest < 0.24 { solid_effort } else { smoothstep(1, 0, nearest) }),
+    clearance: min(nearest, @clearance),
+    is_tight: @is_tight or breadth < tight_breadth,
     is_roofed: @is_roofed or roofs.any(roof => roof.is_near(at, 0)),
   }
 }
@@ -57,6 +73,8 @@ fn Patch.among(self, solids: [Outline], roofs: [Outline], at: Vec2) -> Patch {
 pub fn Patch.is_blocked(self) -> Bool { @effort >= solid_effort }
 
 pub fn Terrain.is_blocked(self, at: Vec2) -> Bool { @patch_at(at).is_blocked() }
+
+pub fn Terrain.is_tight(self, spot: Spot) -> Bool { @patches[cell_of(spot)].is_tight }
 
 pub fn Terrain.is_roofed(self, at: Vec2) -> Bool { @patch_at(at).is_roofed }
 

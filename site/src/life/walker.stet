@@ -18,6 +18,7 @@ pub data Walker {
   fumbling: F32 = 0,  // Seconds until they'll try the umbrella again.
   host: Id? = none,   // Whose umbrella they're under, or are making for.
   is_waiting: Bool = false,
+  waypoint: Spot? = none,  // Their next stop, if they're threading a tight place toward their gate.
   escaping_to: Spot? = none,  // Their next stop, if they're getting out from among the stalls.
   velocity: Vec2 = vec2(0, -1),
   facing: Vec2 = vec2(0, -1),
@@ -48,10 +49,16 @@ pub fn Walker.spare_seconds(self, person: Person) -> F32 {
 // From 0 for a stroll to 1 for a run.
 pub fn Walker.hurry(self, person: Person) -> F32 { smoothstep(3, -6, @spare_seconds(person)) }
 
-// How they'd walk if they had the square to themselves. Nobody keeps exactly to the best route.
+// How they'd walk if they had the square to themselves. Nobody keeps exactly to the best route,
+// unless it's a tight one.
 pub fn Walker.wanted_velocity(self, person: Person, route: Vec2) -> Vec2 {
   if @is_waiting { return Vec2.zero() }
-  wander = (noise(vec2(@walked * 0.12, @luck * 500)) - 0.5) * 0.6
+  wander = if @waypoint is none {
+    (noise(vec2(@walked * 0.12, @luck * 500)) - 0.5) * 0.6
+  } else {
+    0
+  }
+
   drag: F32 = if person.is_open() { 0.92 } else { 1 }
   route.rotate(vec2(1, wander).normalize_or_zero()) * (@pace * drag * (1 + @hurry(person) * 0.9))
 }

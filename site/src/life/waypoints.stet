@@ -4,11 +4,12 @@ import math
 import shading { Vec2, vec2 }
 import ../meters { Outline }
 import ../rules/crowd { body_radius }
-import ../rules/geometry { Shape, Spot }
+import ../rules/geometry { Shape, Spot, are_clear_of }
 import ../rules/plan
+import ./terrain { Terrain }
 
 // In meters. It's enough to go from any waypoint of a stall to the next, or from under it to any.
-const longest_leg: F32 = 6
+pub const longest_leg: F32 = 6
 
 // How far from a counter the nearest waypoints are, and how near to anything a leg may pass, in
 // meters. Steps are rounded, so a leg needs a little to spare when it's begun, or it could be given
@@ -24,26 +25,31 @@ const trespass_effort: F32 = 20  // For cutting through a counter that only touc
 data Solid { shape: Shape, outline: Outline }
 pub data Leg { from: Size, to: Size, effort: F32 }
 
-// A waypoint, and the effort of going on from it to somewhere.
-pub data Stop { at: Spot, to_go: F32 }
+// A waypoint, and the effort of going on from it to somewhere. `rate` is the effort of each meter
+// that's walked toward it.
+pub data Stop { at: Spot, to_go: F32, rate: F32 = 1 }
 
+// `passages` are the legs that start in a tight place, and aren't under a counter.
 pub type Waypoints {
   pub readonly counters: List<Shape>,
   pub readonly spots: List<Spot>,
   pub readonly legs: List<Leg> = [],
+  pub readonly passages: List<Leg> = [],
   solids: List<Solid>,
 }
 
-pub fn Waypoints.new(counters: List<Shape>) -> Waypoints {
+pub fn Waypoints.new(counters: List<Shape>, terrain: Terrain) -> Waypoints {
   solids = (counters + plan.obstacles).map(shape => Solid { shape, outline: meters.outline(shape) })
   spots = counters
     .flat_map(counter => waypoints_round(counter) + nooks_round(counter, solids))
     .filter(at => plan.has_space_for(at, body_radius))
   var all = Waypoints { counters, spots, solids }
   for from, start in spots {
+    is_in_passage = terrain.is_tight(start) and are_clear_of(counters, start, body_radius)
     for to, end in spots {
       effort = all.effort_between(start, end, first_berth) else continue
       all.legs.push(Leg { from, to, effort })
+      if is_in_passage { all.passages.push(Leg { from, to, effort }) }
     }
   }
 
@@ -118,13 +124,15 @@ fn Waypoints.effort_between(self, from: Spot, to: Spot, berth: F32) -> F32? {
   effort
 }
 
+fn Stop.effort_after(self, walk: F32) -> F32 { walk * @rate + @to_go }
+
 // Lowers the effort from each stop to that of the best way on from it.
 pub fn settle(edit stops: [Stop], legs: [Leg]) {
   var is_settled = false
   while not is_settled {
     is_settled = true
     for leg in legs {
-      effort = leg.effort + stops[leg.to].to_go
+      effort = stops[leg.to].effort_after(leg.effort)
       if effort < stops[leg.from].to_go {
         stops[leg.from].to_go = effort
         is_settled = false
@@ -133,15 +141,22 @@ pub fn settle(edit stops: [Stop], legs: [Leg]) {
   }
 }
 
-// The best stop to make for, and the effort of the whole way. That's where someone stands if no stop
-// is better than staying `here`.
-pub fn Waypoints.best_way(self, here: Stop, stops: [Stop], last_stop: Spot?) -> (Spot, F32) {
+// The best stop to make for, of those `within` so many meters, and the effort of the whole way.
+// That's where someone stands if no stop is better than staying `here`.
+pub fn Waypoints.best_way(
+  self,
+  here: Stop,
+  stops: [Stop],
+  last_stop: Spot?,
+  within: F32 = longest_leg,
+) -> (Spot, F32) {
   var best = here.at, least = here.to_go
   for stop in stops {
-    if stop.to_go >= least { continue }
+    length = (meters.point(stop.at) - meters.point(here.at)).length()
+    if length > within or stop.effort_after(length) >= least { continue }
     berth = if last_stop == stop.at { last_berth } else { first_berth }
-    effort = @effort_between(here.at, stop.at, berth) else continue
-    if effort + stop.to_go < least { (best, least) = (stop.at, effort + stop.to_go) }
+    effort = stop.effort_after(@effort_between(here.at, stop.at, berth) else continue)
+    if effort < least { (best, least) = (stop.at, effort) }
   }
 
   (best, least)

@@ -14,6 +14,7 @@ import ./manners
 import ./market { Market }
 import ./neighbors { Body, Neighbors }
 import ./outcomes { Outcomes }
+import ./route_map { RouteMap }
 import ./routes { Routes }
 import ./steering
 import ./terrain { Terrain }
@@ -130,7 +131,7 @@ pub fn World.tick(edit self) {
   if @ticks % ticks_per_route == 0 {
     @terrain.furnish(@market.outlines(), @walkways.outlines())
     if not @escapes.is_for(@market.counters) { @escapes = Escapes(@market.counters, @terrain) }
-    @routes.refresh_next(@terrain, @weather, @crowd.people)
+    @routes.refresh_next(@terrain, @escapes.waypoints, @weather, @crowd.people)
   }
 
   everyone = Neighbors.of(@bodies())
@@ -189,8 +190,21 @@ pub fn World.person(self, id: Id) -> Person {
   @crowd.people[id] else panic("nobody in the square has this id")
 }
 
+fn World.map_of(self, id: Id) -> read RouteMap {
+  @routes.map_for(@person(id).goal, manners.way_for(@person(id), @walkers[id]))
+}
+
 fn World.route_of(self, id: Id) -> Vec2 {
-  @routes.direction_for(@person(id), manners.way_for(@person(id), @walkers[id]))
+  at = @person(id).at
+  waypoint = @walkers[id].waypoint else return @map_of(id).direction_at(at)
+  (meters.point(waypoint) - meters.point(at)).normalize_or_zero()
+}
+
+fn World.next_waypoint(self, id: Id) -> Spot? {
+  (at, last) = (@person(id).at, @walkers[id].waypoint)
+  if last is none and not @terrain.is_tight(at) { return none }
+  if not are_clear_of(@market.counters, at, body_radius) { return none }
+  @map_of(id).waypoint_from(at, last, @escapes.waypoints)
 }
 
 fn World.think(edit self, me: Body, nearby: [Body]) {
@@ -255,8 +269,10 @@ fn World.walk(edit self, me: Body, nearby: [Body]) {
   }
 
   person = @person(me.id)
+  @walkers[me.id].waypoint = @next_waypoint(me.id)
   last_stop = @walkers[me.id].escaping_to
-  is_caught = last_stop is not none or @escapes.is_caught(person.at)
+  is_caught =
+    @walkers[me.id].waypoint is none and (last_stop is not none or @escapes.is_caught(person.at))
   stop = if is_caught { @escapes.next_stop(person, last_stop) } else { none }
   (wish, velocity) = if stop is some(next) {
     @escape(me, next, nearby)
@@ -289,7 +305,9 @@ fn World.stroll(self, me: Body, nearby: [Body]) -> (Spot, Vec2) {
   }
 
   moved = steering.steer(me, wanted, nearby, tick_seconds, insists: @walkers[me.id].insists())
-  (meters.nearest_spot(steering.keep_out_of(@terrain.solids, me.at, moved.at)), moved.velocity)
+  is_squeezing = @walkers[me.id].waypoint is not none
+  slid = steering.keep_out_of(@terrain.solids, me.at, moved.at, is_squeezing: is_squeezing)
+  (meters.nearest_spot(slid), moved.velocity)
 }
 
 // The same for someone who's getting out from among the stalls. Being slid aside could cost them
