@@ -1,4 +1,5 @@
 import shading { vec2 }
+import ../meters
 import ./mazes { stalls_at }
 
 fn Trial.finish(edit self) -> List<Outcomes> {
@@ -187,4 +188,43 @@ test "everyone walks round a diagonal row of stalls" {
   var trial = Trial(stalls_at(row), Walkways())
   expect trial.finish().all(gate => gate.not_out == 0)
     and trial.world.ticks < 240 * ticks_per_second
+}
+
+// The page's opening layout, with its last two stalls across the Station's lane. The gap and its
+// middle are in centimeters.
+fn trial_of_gap(gap: Int, middle: Int) -> Trial {
+  var stalls = Market()
+  stalls.move(4, vec2(F32(middle - gap / 2 - 190) / 100, 7.1))
+  stalls.move(5, vec2(F32(middle + gap / 2 + 190) / 100, 7.1))
+  expect stalls.counters[5].center.x - stalls.counters[4].center.x == 3800 + gap * 10
+  Trial(stalls, Walkways())
+}
+
+fn Trial.lets_out(edit self, exit: Exit, people: Int) -> Bool {
+  while not @is_over() and @world.crowd.exited[Int(exit)] < people { @tick() }
+  @world.crowd.exited[Int(exit)] >= people
+}
+
+test "at least 240 file through a gap of 90 cm, wherever it lies" {
+  set_time_limit(600s)
+  var trial = trial_of_gap(90, 4750 + 10 * each(0..=10))
+  expect trial.lets_out(:station, 240)
+}
+
+test "at least 150 file through a gap of 50 cm, wherever it lies" {
+  set_time_limit(600s)
+  var trial = trial_of_gap(50, each(4800, 4750, 4775, 4820, 4850))
+  expect trial.lets_out(:station, 150)
+}
+
+test "nobody gets through a gap of 40 cm, and they queue at the stalls" {
+  set_time_limit(600s)
+  var trial = trial_of_gap(40, 4800)
+  expect trial.finish()[Int(Exit.station)] == Outcomes { not_out: 332 }
+  queue =
+    trial.world.crowd.people.filter_map(slot => slot).filter(person => person.goal == :station)
+  expect queue.size == 332
+    and queue.all(
+      person => person.at.y > 6000 and (meters.point(person.at) - vec2(48, 7.1)).length() < 15
+    )
 }

@@ -763,3 +763,15 @@ test "from any corner of any maze, whoever has a way to their gate gets there" (
   set_time_limit(600s)
   leave_corners_of_maze(seed)
 }
+
+test "someone goes through a gap in a long row of stalls, and not round it, wherever the gap lies" {
+  set_time_limit(180s)
+  (half_gap, middle) = (F32(each(25, 45)) / 100, 70 + F32(each(0..5)) / 10)
+  row = List
+    .filled_by(4, k => half_gap + 1.9 + 3.8 * F32(k))
+    .flat_map(offset => [vec2(middle - offset, 30), vec2(middle + offset, 30)])
+  var world = empty_with(mazes.stalls_at(row))
+  _ = world.crowd.land(Spot { x: 72_000, y: 38_000 }, :offices)
+  world.run(12)
+  expect world.person(0).at.y < 28_000
+}
