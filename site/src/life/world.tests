@@ -739,14 +739,17 @@ test "the slow model measures a gap to the millimeter, and sees only the lane th
   expect Exit.all.filter(exit => not mazes.has_way(counters, jetty, exit.gate(), 501)) == [:station]
 }
 
+// In meters. Stalls are placed to the nearest millimeter, so these leave one to spare.
+const gaps: List<F32> = [0.001, 0.001, 0.2, 0.4, 0.438, 0.501, 0.501, 0.501, 0.6, 0.9, 1.3]
+
 // They're few and far apart, and all go one way, so that nobody is jostled out of a corner.
 fn leave_corners_of_maze(seed: Int) {
   var rng = random.new(seed)
-  var world = empty_with(mazes.draw_maze([0.001, 0.001, 0.2, 0.4, 1.3], edit rng))
+  var world = empty_with(mazes.draw_maze(gaps, edit rng))
   goal = Exit.all[rng.below(exit_count)]
   for _ in 0..20 {
     start = mazes.draw_corner(world.market.counters, edit rng)
-    if mazes.has_way(world.market.counters, start, goal.gate(), 1200)
+    if mazes.has_way(world.market.counters, start, goal.gate(), 500)
         and world.bodies().all(other => (other.at - meters.point(start)).length() > 1) {
       id = world.crowd.land(start, goal) else panic("there's room")
       world.walkers[id] = Walker(world.person(id), edit rng)
@@ -759,7 +762,9 @@ fn leave_corners_of_maze(seed: Int) {
   }
 }
 
-test "from any corner of any maze, whoever has a way to their gate gets there" (seed: Int) {
+test "from any corner of any maze, whoever has a way of 50 cm to their gate gets there" (
+  seed: Int,
+) {
   set_time_limit(600s)
   leave_corners_of_maze(seed)
 }
