@@ -1,6 +1,6 @@
-// The ways out from under the stalls, and from the alleys between them. The route maps are too
-// coarse to see an alley, and would lead people through counters that they can't step into. So
-// here people go in straight lines, from one waypoint to the next, until they're on open ground.
+// The ways out from under the stalls, and from the alleys between them for those who have no way to
+// their gate. The route maps would lead them through counters that they can't step into. So here
+// people go in straight lines, from one waypoint to the next, until they're on open ground.
 import shading { Vec2, vec2 }
 import ../meters
 import ../rules/crowd { Person, body_radius }
@@ -22,8 +22,9 @@ const impossible: F32 = 1e6
 const round_about: List<Vec2> =
   List.filled_by(9, k => vec2(F32((k + 1) % 3 - 1), F32((k / 3 + 1) % 3 - 1)) * 0.5)
 
-// Two cells of the route maps have the same region if open ground joins them to each other and to a
-// gate. `stops` has the effort of getting out from each waypoint, for those bound for each exit.
+// Two cells of the route maps have the same region if open ground or a passage joins them to each
+// other and to a gate. `stops` has the effort of getting out from each waypoint, for those bound
+// for each exit.
 pub type Escapes {
   pub readonly waypoints: Waypoints,
   regions: List<Exit?>,
@@ -31,7 +32,8 @@ pub type Escapes {
 }
 
 pub fn Escapes.new(counters: List<Shape>, terrain: Terrain) -> Escapes {
-  var escapes = Escapes { waypoints: Waypoints(counters, terrain), regions: regions_of(terrain) }
+  around = Waypoints(counters, terrain)
+  var escapes = Escapes { regions: regions_of(terrain, around), waypoints: around }
   escapes.stops = Exit.all.map(goal => escapes.stops_toward(goal))
   escapes
 }
@@ -39,21 +41,36 @@ pub fn Escapes.new(counters: List<Shape>, terrain: Terrain) -> Escapes {
 pub fn Escapes.is_for(self, counters: [Shape]) -> Bool { @waypoints.counters == counters }
 
 // A region is named after the first exit that it leads to.
-fn regions_of(terrain: Terrain) -> List<Exit?> {
+fn regions_of(terrain: Terrain, around: Waypoints) -> List<Exit?> {
   var regions: List<Exit?> = List.filled(cell_count, none), ahead = List<Int>()
+  var is_joined = List.filled(around.spots.size, false)
   for exit in Exit.all {
     ahead.push(cell_of(exit.gate()))
-    while ahead.pop() is some(cell) {
-      if regions[cell] is not none or terrain.patches[cell].is_blocked() { continue }
-      regions[cell] = exit
-      if cell % columns > 0 { ahead.push(cell - 1) }
-      if cell % columns < columns - 1 { ahead.push(cell + 1) }
-      if cell >= columns { ahead.push(cell - columns) }
-      if cell < cell_count - columns { ahead.push(cell + columns) }
+    while not ahead.is_empty() {
+      flood(edit regions, edit ahead, exit, terrain)
+      for leg in around.passages {
+        if not is_joined[leg.from]
+            and (is_joined[leg.to] or regions[cell_of(around.spots[leg.to])] == exit) {
+          is_joined[leg.from] = true
+          ahead.push(cell_of(around.spots[leg.from]))
+        }
+      }
     }
   }
 
   regions
+}
+
+// Names all the open ground that's joined to the cells `ahead`.
+fn flood(edit regions: [Exit?], edit ahead: List<Int>, exit: Exit, terrain: Terrain) {
+  while ahead.pop() is some(cell) {
+    if regions[cell] is not none or terrain.patches[cell].is_blocked() { continue }
+    regions[cell] = exit
+    if cell % columns > 0 { ahead.push(cell - 1) }
+    if cell % columns < columns - 1 { ahead.push(cell + 1) }
+    if cell >= columns { ahead.push(cell - columns) }
+    if cell < cell_count - columns { ahead.push(cell + columns) }
+  }
 }
 
 fn Escapes.stops_toward(self, goal: Exit) -> List<Stop> {

@@ -13,6 +13,10 @@ pub const cell_count = columns * rows
 pub const barred: F32 = 20_000
 const unreached: F32 = 1e9
 
+// In meters. It's more than the walk to a waypoint from anywhere in its cell, so whoever is led to
+// that cell finds it better to go on than to stay.
+const across_a_cell: F32 = 0.8
+
 // In meters. Someone on open ground only turns off it for a waypoint that's this near.
 const turning_off: F32 = 1.5
 
@@ -47,14 +51,10 @@ pub fn RouteMap.toward(
   to_go[cell_of(gate)] = 0
   while turn < 8 or is_improving {
     is_improving = sweep(edit to_go, effort, turn % 2 == 0, turn % 4 < 2)
+    if thread(edit to_go, effort, edit stops, passages) { is_improving = true }
     turn += 1
   }
 
-  for edit stop in stops {
-    if effort[cell_of(stop.at)] < barred { stop.to_go = to_go[cell_of(stop.at)] }
-  }
-
-  waypoints.settle(edit stops, passages)
   RouteMap { to_go, stops }
 }
 
@@ -71,6 +71,24 @@ fn sweep(edit to_go: [F32], effort: [F32], is_eastward: Bool, is_southward: Bool
         if lower(edit to_go[cell], by_way_of(across, down, effort[cell])) { is_improving = true }
       }
     }
+  }
+
+  is_improving
+}
+
+// The same for the ways that turn off open ground at one waypoint, and come back to it at another.
+fn thread(edit to_go: [F32], effort: [F32], edit stops: [Stop], passages: [Leg]) -> Bool {
+  for edit stop in stops {
+    cell = cell_of(stop.at)
+    if effort[cell] < barred { stop.to_go = lesser(stop.to_go, to_go[cell]) }
+  }
+
+  waypoints.settle(edit stops, passages)
+  var is_improving = false
+  for stop in stops {
+    cell = cell_of(stop.at)
+    if effort[cell] >= barred or stop.to_go >= barred { continue }
+    if lower(edit to_go[cell], stop.effort_after(across_a_cell)) { is_improving = true }
   }
 
   is_improving

@@ -17,6 +17,10 @@ const solid_effort = 2 * barred
 // coarse to tell which way is open there, so people look for waypoints too.
 const tight_breadth = 3
 
+// With less than this, whether a cell fitted would depend on where the gap lay. So none does, and
+// the only way through is by the waypoints.
+const narrow_breadth = 1
+
 // One cell of the route maps. `effort` is what it takes to cross when nobody is about, and
 // `clearance` is how far it is from anything solid, if that's near.
 pub data Patch {
@@ -62,8 +66,9 @@ fn Patch.among(self, solids: [Outline], roofs: [Outline], at: Vec2) -> Patch {
     nearest = min(nearest, distance)
   }
 
+  is_blocked = nearest < 0.24 or breadth < narrow_breadth
   Patch {
-    effort: @effort + (if nearest < 0.24 { solid_effort } else { smoothstep(1, 0, nearest) }),
+    effort: @effort + (if is_blocked { solid_effort } else { smoothstep(1, 0, nearest) }),
     clearance: min(nearest, @clearance),
     is_tight: @is_tight or breadth < tight_breadth,
     is_roofed: @is_roofed or roofs.any(roof => roof.is_near(at, 0)),

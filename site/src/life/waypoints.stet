@@ -124,7 +124,7 @@ fn Waypoints.effort_between(self, from: Spot, to: Spot, berth: F32) -> F32? {
   effort
 }
 
-fn Stop.effort_after(self, walk: F32) -> F32 { walk * @rate + @to_go }
+pub fn Stop.effort_after(self, walk: F32) -> F32 { walk * @rate + @to_go }
 
 // Lowers the effort from each stop to that of the best way on from it.
 pub fn settle(edit stops: [Stop], legs: [Leg]) {

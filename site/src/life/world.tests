@@ -780,3 +780,14 @@ test "someone goes through a gap in a long row of stalls, and not round it, wher
   world.run(12)
   expect world.person(0).at.y < 28_000
 }
+
+// If the gap were shut, they'd have to come out on the square's side.
+test "someone under a barricade that has a gap comes out by the nearer side, and goes through it" {
+  set_time_limit(180s)
+  var world = empty_with(mazes.stalls_at([vec2(45.85, 7.1), vec2(50.15, 7.1)]))
+  _ = world.crowd.land(Spot { x: 45_850, y: 6_300 }, :trams)
+  while world.is_under_a_counter(0) { world.tick() }
+  expect world.person(0).at.y < 6_000
+  world.run(60)
+  expect world.crowd.exited[Int(Exit.trams)] == 1
+}
