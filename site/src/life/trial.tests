@@ -228,3 +228,9 @@ test "nobody gets through a gap of 40 cm, and they queue at the stalls" {
       person => person.at.y > 6000 and (meters.point(person.at) - vec2(48, 7.1)).length() < 15
     )
 }
+
+test "those who are bound for other gates don't stay wedged in the queue at a barricade" {
+  set_time_limit(600s)
+  var trial = trial_of_gap(each(0, 40), 4800)
+  expect trial.finish().map(gate => gate.not_out) == [0, 0, 332, 0, 0]
+}

@@ -791,3 +791,17 @@ test "someone under a barricade that has a gap comes out by the nearer side, and
   world.run(60)
   expect world.crowd.exited[Int(Exit.trams)] == 1
 }
+
+test "people who meet head on in an alley of 50 cm get past each other" {
+  set_time_limit(180s)
+  var world = empty_with(mazes.stalls_at([
+    vec2(45.85, 7.1), vec2(45.85, 9.3), vec2(50.15, 7.1), vec2(50.15, 9.3),
+  ]))
+  for k in 0..each(1, 5) {
+    _ = world.crowd.land(Spot { x: 48_000, y: 5_500 - k * 600 }, :trams)
+    _ = world.crowd.land(Spot { x: 48_000, y: 11_000 + k * 600 }, :station)
+  }
+
+  world.run(90)
+  expect world.crowd.present() == 0
+}
