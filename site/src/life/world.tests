@@ -805,3 +805,27 @@ test "people who meet head on in an alley of 50 cm get past each other" {
   world.run(90)
   expect world.crowd.present() == 0
 }
+
+// Sixty people of every kind start all over a maze. Some may have no way out, and get in the way.
+fn crowd_through_maze(seed: Int) {
+  var rng = random.new(seed)
+  var world = empty_with(mazes.draw_maze(gaps, edit rng)), with_a_way = List<Id>()
+  world.weather.set(0, rng.below(2) * 100)
+  counters = copy world.market.counters
+  for _ in 0..60 {
+    (start, goal) = (mazes.draw_spot(counters, edit rng), Exit.all[rng.below(exit_count)])
+    id = world.crowd.land(start, goal) else panic("there's room")
+    world.walkers[id] = Walker(world.person(id), edit rng)
+    if mazes.has_way(counters, start, goal.gate(), 500) { with_a_way.push(id) }
+  }
+
+  while with_a_way.any(id => world.crowd.people[id] is not none) {
+    expect world.ticks < 300 * ticks_per_second
+    world.tick()
+  }
+}
+
+test "in a crowded maze, whoever has a way of 50 cm gets there, whoever else is in it" (seed: Int) {
+  set_time_limit(600s)
+  crowd_through_maze(seed)
+}
