@@ -114,9 +114,20 @@ fn lesser(a: F32, b: F32) -> F32 {
 }
 
 pub fn RouteMap.direction_at(self, spot: Spot) -> Vec2 {
-  column = (spot.x / cell_millimeters).clamp(1, columns - 2)
-  cell = (spot.y / cell_millimeters).clamp(1, rows - 2) * columns + column
+  cell = inner_cell_of(spot)
   vec2(@downhill(cell, 1), @downhill(cell, columns)).normalize_or_zero()
+}
+
+// Whether there's a way to the gate. Someone who brushes a wall may be in a cell that counts as
+// solid, so this looks at those beside it too.
+pub fn RouteMap.is_open_from(self, spot: Spot) -> Bool {
+  [0, -1, 1, -columns, columns].any(stride => @to_go[inner_cell_of(spot) + stride] < barred)
+}
+
+// The nearest cell that has a neighbor on every side.
+fn inner_cell_of(spot: Spot) -> Int {
+  (spot.y / cell_millimeters).clamp(1, rows - 2) * columns
+    + (spot.x / cell_millimeters).clamp(1, columns - 2)
 }
 
 // Only the lower neighbor counts, so a wall on the other side doesn't throw the direction off.

@@ -20,6 +20,8 @@ pub data Walker {
   is_waiting: Bool = false,
   waypoint: Spot? = none,  // Their next stop, if they're threading a tight place toward their gate.
   escaping_to: Spot? = none,  // Their next stop, if they're getting out from among the stalls.
+  heading: Vec2 = vec2(0, 0),  // The way to their gate, unless they have none or aren't taking it.
+  headway: F32 = 1,  // How many meters a second they've lately gone that way.
   velocity: Vec2 = vec2(0, -1),
   facing: Vec2 = vec2(0, -1),
   last_step: Vec2 = vec2(0, 0),
@@ -66,9 +68,12 @@ pub fn Walker.wanted_velocity(self, person: Person, route: Vec2) -> Vec2 {
 // Everyone presses on for a moment now and then, or those who meet in a gap would defer for ever.
 pub fn Walker.insists(self) -> Bool { fract(@seconds_left / 10 + @luck) < 0.08 }
 
+pub fn Walker.is_held_up(self) -> Bool { @headway < 0.2 and @heading != Vec2.zero() }
+
 pub fn Walker.stride(edit self, step: Vec2, velocity: Vec2, seconds: F32) {
   (@last_step, @velocity) = (step, velocity)
   @facing = (@facing + velocity * (seconds * 5)).normalize() else @facing
+  @headway = mix(@headway, step.dot(@heading) / seconds, seconds / 2)
   @walked += step.length()
   @seconds_left -= seconds
 }

@@ -207,6 +207,19 @@ fn World.next_waypoint(self, id: Id) -> Spot? {
   @map_of(id).waypoint_from(at, last, @escapes.waypoints)
 }
 
+fn World.next_escape(self, id: Id) -> Spot? {
+  (person, walker) = (@person(id), @walkers[id])
+  if walker.waypoint is not none { return none }
+  if walker.escaping_to is none and not @escapes.is_caught(person.at) { return none }
+  @escapes.next_stop(person, walker.escaping_to)
+}
+
+// Whether someone has a way to their gate, and isn't waiting out the rain.
+fn World.is_under_way(self, id: Id) -> Bool {
+  not @walkers[id].is_waiting
+    and (@walkers[id].waypoint is not none or @map_of(id).is_open_from(@person(id).at))
+}
+
 fn World.think(edit self, me: Body, nearby: [Body]) {
   claim is_unmoved(@crowd.people[me.id], (old @crowd.people)[me.id])
   claim leaves_others_be(me.id, @crowd, old @crowd)
@@ -270,14 +283,12 @@ fn World.walk(edit self, me: Body, nearby: [Body]) {
 
   person = @person(me.id)
   @walkers[me.id].waypoint = @next_waypoint(me.id)
-  last_stop = @walkers[me.id].escaping_to
-  is_caught =
-    @walkers[me.id].waypoint is none and (last_stop is not none or @escapes.is_caught(person.at))
-  stop = if is_caught { @escapes.next_stop(person, last_stop) } else { none }
+  (route, stop) = (@route_of(me.id), @next_escape(me.id))
+  @walkers[me.id].heading = if stop is none and @is_under_way(me.id) { route } else { Vec2.zero() }
   (wish, velocity) = if stop is some(next) {
     @escape(me, next, nearby)
   } else {
-    @stroll(me, nearby)
+    @stroll(me, route, nearby)
   }
 
   @walkers[me.id].escaping_to = stop
@@ -297,15 +308,24 @@ fn World.is_roofed(self, spot: Spot) -> Bool {
 }
 
 // Where someone would step next on their way to their gate, and how fast they'd be going.
-fn World.stroll(self, me: Body, nearby: [Body]) -> (Spot, Vec2) {
+fn World.stroll(self, me: Body, route: Vec2, nearby: [Body]) -> (Spot, Vec2) {
+  walker = @walkers[me.id]
   wanted = if nearby.first_where(other => other.id == me.host) is some(host) {
     steering.tuck_in(me, host)
   } else {
-    @walkers[me.id].wanted_velocity(@person(me.id), @route_of(me.id))
+    walker.wanted_velocity(@person(me.id), route)
   }
 
-  moved = steering.steer(me, wanted, nearby, tick_seconds, insists: @walkers[me.id].insists())
-  is_squeezing = @walkers[me.id].waypoint is not none
+  // Someone who's held up still queues behind those who are going their way, but edges past the
+  // rest. Two could never pass in an alley otherwise, nor anyone get out of a barricade's queue.
+  moved = if walker.is_held_up() {
+    queue = nearby.filter(other => @walkers[other.id].heading.dot(walker.heading) > 0)
+    steering.steer(me, wanted, queue, tick_seconds, insists: walker.insists())
+  } else {
+    steering.steer(me, wanted, nearby, tick_seconds, insists: walker.insists())
+  }
+
+  is_squeezing = walker.waypoint is not none
   slid = steering.keep_out_of(@terrain.solids, me.at, moved.at, is_squeezing: is_squeezing)
   (meters.nearest_spot(slid), moved.velocity)
 }
