@@ -234,3 +234,9 @@ test "those who are bound for other gates don't stay wedged in the queue at a ba
   var trial = trial_of_gap(each(0, 40), 4800)
   expect trial.finish().map(gate => gate.not_out) == [0, 0, 332, 0, 0]
 }
+
+test "nobody slips between a stall's corner and a house's that are 42 cm apart" {
+  set_time_limit(600s)
+  var trial = Trial(stalls_at([vec2(21.3, 7.4)]), Walkways())
+  expect trial.finish()[Int(Exit.old_town)] == Outcomes { not_out: 146 }
+}
