@@ -1,3 +1,4 @@
+import math
 import ../rules/geometry { East, South, Spot }
 import ../rules/plan { Exit }
 import ./mazes
@@ -819,13 +820,36 @@ fn crowd_through_maze(seed: Int) {
     if mazes.has_way(counters, start, goal.gate(), 500) { with_a_way.push(id) }
   }
 
+  first = copy world.crowd.people
   while with_a_way.any(id => world.crowd.people[id] is not none) {
     expect world.ticks < 300 * ticks_per_second
     world.tick()
   }
+
+  for id, slot in first {
+    was = slot else continue
+    expect mazes.has_way(counters, was.at, world.crowd.people[id]?.at else was.goal.gate(), 440)
+  }
 }
 
-test "in a crowded maze, whoever has a way of 50 cm gets there, whoever else is in it" (seed: Int) {
+test "in a crowded maze, a way of 50 cm gets anyone there, and nobody takes one under 44" (
+  seed: Int,
+) {
   set_time_limit(600s)
   crowd_through_maze(seed)
+}
+
+// A gap between two corners has no depth, so a single step could cross it.
+test "however a stall's corner is set by a house's, a rush never gets through less than 44 cm" (
+  seed: Int,
+) {
+  set_time_limit(600s)
+  var rng = random.new(seed)
+  (gap, angle) = (F32(rng.between(400, 438)) / 1000, F32(rng.between(5, 85)) / 360 * math.tau)
+  offset = shading.direction(angle) * gap
+  var world = rush_at([
+    if rng.chance(0.5) { vec2(21.6 - offset.x, 7.1 + offset.y) } else { vec2(22.4, 7.1) + offset },
+  ])
+  world.run(15)
+  expect world.crowd.present() == 100 and world.bodies().all(body => body.at.y > 6)
 }
