@@ -14,6 +14,7 @@ import ./manners
 import ./market { Market }
 import ./neighbors { Body, Neighbors }
 import ./outcomes { Outcomes }
+import ./pinches
 import ./route_map { RouteMap }
 import ./routes { Routes }
 import ./steering
@@ -292,7 +293,8 @@ fn World.walk(edit self, me: Body, nearby: [Body]) {
   }
 
   @walkers[me.id].escaping_to = stop
-  @crowd.step(me.id, wish, @market.counters)
+  is_pinched = pinches.is_crossed(person.at, wish, @market.counters)
+  @crowd.step(me.id, if is_pinched { person.at } else { wish }, @market.counters)
 
   // The crowd has parted a guest who got no closer, but they'd still steer for the host's shoulder.
   if not person.is_brought_closer_by(@person(me.id).at) { @walkers[me.id].host = none }
