@@ -1,5 +1,4 @@
 // The ways across the square, which shift as it fills and empties.
-import shading { Vec2 }
 import ../rules/crowd { Person }
 import ../rules/plan { Exit, exit_count }
 import ./route_map { RouteMap, cell_count, cell_of, columns, middle_of }

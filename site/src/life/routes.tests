@@ -1,8 +1,14 @@
+import shading
 import ../meters
 
 // The places that someone passes, a quarter of a meter apart, by following the route to its end.
-fn follow(routes: Routes, start: Vec2, goal: Exit, way: Way = :quick) -> List<Vec2> {
-  var path = List<Vec2>(), at = start
+fn follow(
+  routes: Routes,
+  start: shading.Vec2,
+  goal: Exit,
+  way: Way = :quick,
+) -> List<shading.Vec2> {
+  var path = List<shading.Vec2>(), at = start
   while not goal.is_reached_from(meters.nearest_spot(at)) {
     expect path.size < 500
     at += routes.map_for(goal, way).direction_at(meters.nearest_spot(at)) * 0.25
