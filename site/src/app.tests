@@ -855,16 +855,25 @@ fn expect_all_in_reach(tab: BrowserTab, width: Int, height: Int) {
   }
 }
 
+fn middle_of(box: BoundingBox) -> Vec2 {
+  vec2(F32(box.x + box.width / 2.0), F32(box.y + box.height / 2.0))
+}
+
+// Where a place is in the window, going by the signs of three gates.
+fn pixel_by_signs(tab: BrowserTab, point: Vec2) -> Vec2 {
+  [trams, old_town, _, offices, ..] = sign_boxes(tab).map(middle_of) else panic("there are seven")
+  vec2(old_town.x, trams.y) + (point - vec2(22, 19.5)) * (offices.x - old_town.x) / 52
+}
+
 fn expect_gates_and_ferries_in_sight(tab: BrowserTab, width: Int, height: Int) {
   expect can_read_every_sign(tab, width, height)
-  (widest, covers) = (
-    zoomed_out(width, height),
-    tab.bounding_boxes(css("header h1, header p, header dl, .controls")),
-  )
+  covers = tab.bounding_boxes(css("header h1, header p, header dl, .controls"))
+  origin = pixel_by_signs(tab, vec2(0, 0))
+  scale = (pixel_by_signs(tab, vec2(100, 0)).x - origin.x) / 100
   gates = [vec2(0.5, 19.5), vec2(22, 1.5), vec2(48, 1.5), vec2(74, 1.5), vec2(95.5, 21.5)]
   for (center, half_size) in gates.map(at => (at, vec2(2, 1.5)))
       + [vec2(26, 49.1), vec2(70, 49.1)].map(at => (at, vec2(18, 4))) {
-    (corner, far) = (widest.pixel_of(center - half_size), widest.pixel_of(center + half_size))
+    (corner, far) = (origin + (center - half_size) * scale, origin + (center + half_size) * scale)
     box = BoundingBox {
       x: F64(corner.x),
       y: F64(corner.y),
@@ -1320,4 +1329,58 @@ test "on a phone and a laptop, the button covers nothing, and works by a finger 
     expect has_prop_at(tab, home) and standing(tab) == ("6", "0")
     expect tab.count(css(".result")) == 0 and tab.is_focused(role(:button, "Last result"))
   }
+}
+
+// ## On a phone that's held sideways
+
+fn tap_at(tab: BrowserTab, pixel: Vec2) {
+  tab.finger_down(css("canvas"), F64(pixel.x), F64(pixel.y))
+  tab.finger_up()
+  wait(40ms)
+}
+
+fn expect_result_whole(tab: BrowserTab) {
+  whole = tab.bounding_box(css(".result"))
+  parts = tab.bounding_boxes(css(".result :is(h2, dl, .badge, tr, p, button)"))
+  expect parts.size == 13 and parts.has(tab.bounding_box("Put back best"))
+  for part in parts {
+    expect whole.x <= part.x <= whole.x + whole.width - part.width
+    expect whole.y <= part.y <= whole.y + whole.height - part.height
+  }
+
+  expect parts.count(part => part.overlaps(tab.bounding_box("Put back best"))) == 1
+}
+
+test "zoomed right out, every gate, ferry and control is in sight, with walkways or without" {
+  set_time_limit(720s)
+  (width, height) = each((844, 390), (780, 390), (667, 375), (390, 780), (1280, 720))
+  tab = open_undrawn(width: width, height: height)
+  for _ in 0..3 { tab.tap("Zoom out") }
+  for walkways in [0, 2, 0] {
+    slide(tab, "Walkways", walkways)
+    expect_gates_and_ferries_in_sight(tab, width, height)
+    expect_all_in_reach(tab, width, height)
+  }
+}
+
+test "in a short window the result is read whole, and the person's card waits until it's closed" {
+  set_time_limit(2880s)
+  (width, height) = each((844, 390), (780, 390), (667, 375))
+  tab = open_undrawn(width: width, height: height)
+  slide(tab, "Walkways", 2)
+  figures = skip_a_trial(tab)
+  expect_result_whole(tab)
+  expect_all_in_reach(tab, width, height)
+  tab.tap("Close the result")
+  tap_at(tab, pixel_by_signs(tab, vec2(70, 40)))
+  expect tab.is_visible("Stop following")
+
+  tab.tap("Last result")
+  expect read_card(tab) == figures and not tab.is_visible("Stop following")
+  expect_result_whole(tab)
+  tab.tap("Close the result")
+  expect_all_in_reach(tab, width, height)
+  tab.tap("Stop following")
+  wait(40ms)
+  expect tab.count(css(".portrait")) == 0
 }
