@@ -1384,3 +1384,34 @@ test "in a short window the result is read whole, and the person's card waits un
   wait(40ms)
   expect tab.count(css(".portrait")) == 0
 }
+
+// Windows from a small phone's to a desktop's, either way up.
+fn windows() -> List<(Int, Int)> {
+  heights = [340, 375, 430, 500, 560, 600, 660, 720, 780, 1000]
+  [360, 430, 640, 667, 740, 844, 932, 1024, 1180, 1366, 1920]
+    .flat_map(width => heights.map(height => (width, height)))
+    .filter(((width, height)) => width >= 640 or height >= 660)
+}
+
+test "in a window of any shape, nothing hides a gate, a ferry, a control or a part of either card" {
+  set_time_limit(2880s)
+  tab = open_undrawn()
+  slide(tab, "Walkways", 2)
+  _ = try_layout(tab)
+  for (width, height) in windows() {
+    tab.resize(width, height)
+    wait(50ms)
+    for _ in 0..3 { tab.press("x") }
+    expect_gates_and_ferries_in_sight(tab, width, height)
+  }
+
+  tap_at(tab, pixel_by_signs(tab, vec2(70, 40)))
+  tab.click("Last result")
+  expect tab.is_visible("Stop following")
+  for (width, height) in windows() {
+    tab.resize(width, height)
+    wait(50ms)
+    expect_all_in_reach(tab, width, height)
+    expect_result_whole(tab)
+  }
+}
