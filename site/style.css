@@ -125,3 +125,31 @@ header dd, .sign { font-variant-numeric: tabular-nums; }
   .controls input { flex: none; width: 100%; }
   .keys { top: 7rem; bottom: auto; }
 }
+
+/* Where the two cards could meet, the person's waits until the result is closed. */
+@media (max-width: 62rem) and (max-height: 48rem), (max-height: 35rem) {
+  main:has(.result) .portrait { display: none; }
+}
+
+/* On a phone that's held sideways, the bar is one row, and the result's table is beside its words. */
+@media (max-height: 35rem) and (min-width: 35rem) {
+  .controls { gap: 0 0.5rem; padding-inline: 0.5rem; }
+  .controls label { flex: 1 1 3.4rem; flex-direction: column; gap: 0; font-size: 0.72rem; line-height: 1.2; }
+  .controls input { flex: none; width: 100%; }
+  .controls .icon { width: 2.25rem; min-width: 0; }
+  .controls .trial { width: 9rem; }
+
+  .result {
+    display: grid;
+    grid-template: auto auto auto 1fr / 14.5rem 1fr;
+    column-gap: 0.8rem;
+    width: min(35rem, 100% - 1rem);
+    padding-block: 0.5rem;
+  }
+  .result > * { grid-column: 1; }
+  .result > button { grid-area: 1 / 1 / 2 / 2; top: -0.3rem; right: 0; }
+  .result > :has(table) { grid-area: 1 / 2 / -1; }
+  .result .badge { justify-self: start; }
+  .result :is(th, td) { padding: 0.1rem 0.4rem; line-height: 1.3; }
+  .result footer { grid-row: 4; align-self: end; }
+}

@@ -288,7 +288,7 @@ test "a pinch zooms about the fingers, and the wheel about the pointer" {
 
 test "whichever finger spreads a pinch, and however far, the ground stays under the other" {
   set_time_limit(720s)
-  tab = open_square()
+  tab = open_square(height: 700)  // This opens zoomed right out, so X goes back to it.
   tab.set_gpu_drawing(false)
   for (from, to) in [(300.0, 340.0), (360.0, 560.0), (210.0, 60.0), (160.0, 110.0)] {
     tab.finger_down(css("canvas"), 260.0, 300.0)
@@ -1213,11 +1213,13 @@ test "a higher score replaces the best" {
 
 test "putting back the best leaves the pause, the counts, the weather, the view and who's followed" {
   set_time_limit(2880s)
-  tab = open_undrawn()
+
+  // This window opens zoomed right out, with everything 3.5 m lower than `pixel_of` has it.
+  (tab, lower) = (open_undrawn(height: 700), vec2(0, 3.5))
   expect try_layout(tab).score() == 592
   slide(tab, "Drizzle", 100)
   slide(tab, "Showers", 6)
-  point_at(tab, vec2(26, 43))
+  point_at(tab, vec2(26, 43) + lower)
   tab.pointer_down()
   tab.pointer_up()
 
@@ -1227,15 +1229,16 @@ test "putting back the best leaves the pause, the counts, the weather, the view 
   wait(6s)
   (everywhere, signs) =
     (List.filled_by(40, k => vec2(10 + F32(k) * 2, 20 + F32(k % 8) * 3)), sign_boxes(tab))
-  colors = glimpse(tab, everywhere + [vec2(17.9, 26.3), vec2(12.4, 19.3)])
-  drag(tab, vec2(17.5, 27), vec2(12, 20))
-  expect glimpse(tab, [vec2(17.9, 26.3), vec2(12.4, 19.3)]) != colors[40..]
+  stripes = [vec2(17.9, 26.3) + lower, vec2(12.4, 19.3) + lower]
+  colors = glimpse(tab, everywhere + stripes)
+  drag(tab, vec2(17.5, 27) + lower, vec2(12, 20) + lower)
+  expect glimpse(tab, stripes) != colors[40..]
   words = tab.screen()
   for _ in 0..2 {
     put_back_best(tab)
     wait(1s)
     expect tab.screen() == words and sign_boxes(tab) == signs
-    expect glimpse(tab, everywhere + [vec2(17.9, 26.3), vec2(12.4, 19.3)]) == colors
+    expect glimpse(tab, everywhere + stripes) == colors
   }
 
   expect tab.is_visible("Play") and (counts(tab)[0], counts(tab)[2]) == (1079, 167)

@@ -5,7 +5,7 @@ import graphics
 import page
 import shading { Vec2, vec2 }
 import extra/gestures { Motion }
-import ./camera { Camera }
+import ./camera { Band, Camera }
 import ./draw/picture { Picture }
 import ./engine { Engine, Progress }
 import ./life/market { StallCount }
@@ -30,7 +30,7 @@ pub var camera = Camera()
 pub var tally: Tally? = none
 pub var portrait: Portrait? = none
 pub var progress: Progress? = none
-pub var uncovered: Band? = none
+pub var uncovered: Band? = none  // The rows of pixels between the heading and the controls.
 
 var gpus_lost = 0
 var screen: HTMLCanvasElement? = none
@@ -47,9 +47,6 @@ pub live chosen_walkway: Size? = if @walkway_count == 0 or trials.is_running {
 } else {
   min(@last_walkway, @walkway_count - 1)
 }
-
-// The rows of pixels between the heading and the controls.
-pub data Band { top: F32, bottom: F32 }
 
 // Whom the viewer has just asked to follow.
 type Choice = nobody | nearest_to(Vec2)
@@ -172,11 +169,18 @@ fn animate(edit square: Engine, canvas: HTMLCanvasElement) {
 // The camera holds still during a drag, or the ground would slide under the prop.
 fn aim_camera(canvas: HTMLCanvasElement, seconds: F64) {
   graphics.resize_to_display(canvas)
-  @camera.resize(vec2(F32(canvas.client_width), F32(canvas.client_height)))
+  var between_words: Band? = none
   if page.rect("header") is some(heading) and page.rect(".controls") is some(bar) {
     @uncovered = Band { top: F32(heading.height), bottom: F32(bar.y) }
+    if page.rect("header dl") is some(counts) {
+      between_words = Band { top: F32(counts.y + counts.height), bottom: F32(bar.y) }
+    }
   }
 
+  @camera.resize(
+    vec2(F32(canvas.client_width), F32(canvas.client_height)),
+    uncovered: between_words,
+  )
   if @portrait is some(someone) and someone.doing != :arrived and not pointer.is_dragging {
     @camera.chase(someone.at, F32(seconds))
   }
