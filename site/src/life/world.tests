@@ -853,3 +853,38 @@ test "however a stall's corner is set by a house's, a rush never gets through le
   world.run(15)
   expect world.crowd.present() == 100 and world.bodies().all(body => body.at.y > 6)
 }
+
+// A search of two thousand mazes found these. The ways turn round the corner of a house, of a jetty
+// and of a flower bed, and the last passes the mouth of an alley that's 444 mm wide.
+test "the mazes that have caught someone out before" {
+  set_time_limit(180s)
+  for (stalls, start, goal) in [
+    (
+      [vec2(22.38, 7.601), vec2(20.631, 10.351), vec2(18.589, 13.052), vec2(16.463, 7.916)],
+      vec2(23.316, 11.039),
+      Exit.old_town,
+    ),
+    (
+      [vec2(36.836, 40.474), vec2(40.836, 40.187), vec2(39.196, 37.986), vec2(43.638, 37.699)],
+      vec2(39.489, 41.726),
+      Exit.old_town,
+    ),
+    (
+      [vec2(40.982, 40.399), vec2(40.916, 37.499), vec2(54.647, 40.899), vec2(36.946, 37.757)],
+      vec2(51.701, 41.504),
+      Exit.offices,
+    ),
+    (
+      [vec2(31.003, 17.101), vec2(27.202, 14.9), vec2(22.958, 14.4), vec2(23.943, 17.101)],
+      vec2(25.079, 15.432),
+      Exit.old_town,
+    ),
+  ] {
+    var world = empty_with(mazes.stalls_at(stalls))
+    _ = world.crowd.land(meters.nearest_spot(start), goal)
+    while world.crowd.exited.sum() == 0 {
+      expect world.ticks < 120 * ticks_per_second
+      world.tick()
+    }
+  }
+}
