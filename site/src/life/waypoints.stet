@@ -22,6 +22,10 @@ const last_berth = meters.length(body_radius)
 const leg_effort: F32 = 0.05     // For each leg, so that nobody lingers at a waypoint.
 const trespass_effort: F32 = 20  // For cutting through a counter that only touches them.
 
+// A way may also turn round something fixed, if that's within this many millimeters of a counter.
+const beside_a_counter = 1500
+const wall_corners: List<Spot> = plan.obstacles.flat_map(corners_of)
+
 data Solid { shape: Shape, outline: Outline }
 pub data Leg { from: Size, to: Size, effort: F32 }
 
@@ -40,9 +44,9 @@ pub type Waypoints {
 
 pub fn Waypoints.new(counters: List<Shape>, terrain: Terrain) -> Waypoints {
   solids = (counters + plan.obstacles).map(shape => Solid { shape, outline: meters.outline(shape) })
-  spots = counters
-    .flat_map(counter => waypoints_round(counter) + nooks_round(counter, solids))
-    .filter(at => plan.has_space_for(at, body_radius))
+  round_stalls = counters.flat_map(counter => waypoints_round(counter) + nooks_round(counter, solids))
+  round_walls = wall_corners.filter(at => not are_clear_of(counters, at, beside_a_counter))
+  spots = (round_stalls + round_walls).filter(at => plan.has_space_for(at, body_radius))
   var all = Waypoints { counters, spots, solids }
   for from, start in spots {
     is_in_passage = terrain.is_tight(start) and are_clear_of(counters, start, body_radius)
@@ -70,6 +74,18 @@ fn waypoints_round(counter: Shape) -> List<Spot> {
   meters.quarters.flat_map(
     side => quarter.map(offset => meters.nearest_spot(center + offset * side))
   )
+}
+
+// The corners of a polygon that hugs a shape, and strays so little that it fits in a gap of 50 cm.
+fn corners_of(shape: Shape) -> List<Spot> {
+  Outline { center, half_size, rounding } = meters.outline(shape)
+  count = if shape.rounding == 0 { 2 } else { 8 }
+  turn = math.tau / 4 / F32(count)
+  quarter = List.filled_by(
+    count,
+    k => half_size + shading.direction((F32(k) + 0.5) * turn) * ((rounding + hug) / (turn / 2).cos()),
+  )
+  meters.quarters.flat_map(side => quarter.map(offset => meters.nearest_spot(center + offset * side)))
 }
 
 // The ends of each stretch of a counter's rim that has standing room. A pocket among the stalls may
@@ -104,7 +120,7 @@ fn quarter_of_rim(half_size: Vec2) -> List<Vec2> {
 }
 
 // The effort of walking in a straight line. There's none if that's too far, or if it would come
-// within `berth` of anything that it starts clear of.
+// within `berth` of anything that it starts clear of. If it starts nearer, it mustn't touch it.
 fn Waypoints.effort_between(self, from: Spot, to: Spot, berth: F32) -> F32? {
   (start, end) = (meters.point(from), meters.point(to))
   (middle, length) = (start.mix(end, 0.5), (end - start).length())
@@ -114,7 +130,7 @@ fn Waypoints.effort_between(self, from: Spot, to: Spot, berth: F32) -> F32? {
   for solid in @solids {
     if not solid.outline.is_near(middle, length / 2 + berth) { continue }
     (gap, first_gap) = (solid.outline.distance_to_line(start, end), solid.outline.distance(start))
-    if gap < min(berth, first_gap - 0.0001) and solid.shape.is_clear_of(from, body_radius) {
+    if gap < (if first_gap < berth { last_berth - 0.0001 } else { berth }) and solid.shape.is_clear_of(from, body_radius) {
       return none
     }
 

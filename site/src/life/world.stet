@@ -329,7 +329,9 @@ fn World.stroll(self, me: Body, route: Vec2, nearby: [Body]) -> (Spot, Vec2) {
 
   is_squeezing = walker.waypoint is not none
   slid = steering.keep_out_of(@terrain.solids, me.at, moved.at, is_squeezing: is_squeezing)
-  (meters.nearest_spot(slid), moved.velocity)
+  is_wedged = is_squeezing
+    and not crowd.can_step(@person(me.id).at, meters.nearest_spot(slid), @market.counters)
+  (meters.nearest_spot(if is_wedged { moved.at } else { slid }), moved.velocity)
 }
 
 // The same for someone who's getting out from among the stalls. Being slid aside could cost them
