@@ -888,3 +888,14 @@ test "the mazes that have caught someone out before" {
     }
   }
 }
+
+test "someone who runs at a gap between corners with millimeters to spare doesn't dither there" {
+  set_time_limit(180s)
+  (east, south) = each((0.134, 0.433), (0.433, 0.134), (0.32, 0.32))
+  second = vec2(48.8 + F32(east), 9.3 + F32(south))
+  var world = empty_with(mazes.stalls_at([vec2(45, 7.1), second, second + vec2(3.8, -2.2)]))
+  _ = world.crowd.land(Spot { x: each(42_000, 46_000), y: 14_000 }, :station)
+  world.walkers[0].seconds_left = 0
+  world.run(15)
+  expect world.crowd.exited[Int(Exit.station)] == 1
+}
