@@ -61,14 +61,19 @@ pub fn make_for(
   insists: Bool,
 ) -> Body {
   wanted = at_most((point - me.at) / seconds, pace)
-  heading = wanted.normalize_or_zero()
-  velocity = heading * shading.clamp(me.velocity.dot(heading), 0, wanted.length())
+  velocity = kept_toward(wanted, me.velocity)
 
   // A gap may only take one at a time, so they give way to those who're nearer to the point, and to
   // nobody else. Two can't pass in an alley unless one of them shoves through now and then.
   ahead =
     others.filter(other => not insists and (other.at - point).length() < (me.at - point).length())
   steer(Body { ..me, velocity }, wanted, ahead, seconds)
+}
+
+// As much of a velocity as is wanted, in the direction that's wanted.
+pub fn kept_toward(wanted: Vec2, velocity: Vec2) -> Vec2 {
+  heading = wanted.normalize_or_zero()
+  heading * shading.clamp(velocity.dot(heading), 0, wanted.length())
 }
 
 // This is what an umbrella costs everyone else.

@@ -310,12 +310,19 @@ fn World.is_roofed(self, spot: Spot) -> Bool {
 }
 
 // Where someone would step next on their way to their gate, and how fast they'd be going.
-fn World.stroll(self, me: Body, route: Vec2, nearby: [Body]) -> (Spot, Vec2) {
-  walker = @walkers[me.id]
-  wanted = if nearby.first_where(other => other.id == me.host) is some(host) {
+fn World.stroll(self, body: Body, route: Vec2, nearby: [Body]) -> (Spot, Vec2) {
+  var me = copy body
+  (person, walker) = (@person(me.id), @walkers[me.id])
+  var wanted = if nearby.first_where(other => other.id == me.host) is some(host) {
     steering.tuck_in(me, host)
   } else {
-    walker.wanted_velocity(@person(me.id), route)
+    walker.wanted_velocity(person, route)
+  }
+
+  // A leg may have only millimeters to spare, so whoever is left alone keeps exactly to it.
+  if walker.waypoint is some(point) {
+    wanted = steering.at_most(wanted, (meters.point(point) - me.at).length() / tick_seconds)
+    me.velocity = steering.kept_toward(wanted, me.velocity)
   }
 
   // Someone who's held up still queues behind those who are going their way, but edges past the
@@ -328,10 +335,11 @@ fn World.stroll(self, me: Body, route: Vec2, nearby: [Body]) -> (Spot, Vec2) {
   }
 
   is_squeezing = walker.waypoint is not none
-  slid = steering.keep_out_of(@terrain.solids, me.at, moved.at, is_squeezing: is_squeezing)
-  is_wedged = is_squeezing
-    and not crowd.can_step(@person(me.id).at, meters.nearest_spot(slid), @market.counters)
-  (meters.nearest_spot(if is_wedged { moved.at } else { slid }), moved.velocity)
+  slid = meters.nearest_spot(
+    steering.keep_out_of(@terrain.solids, me.at, moved.at, is_squeezing: is_squeezing)
+  )
+  is_wedged = is_squeezing and not crowd.can_step(person.at, slid, @market.counters)
+  (if is_wedged { meters.nearest_spot(moved.at) } else { slid }, moved.velocity)
 }
 
 // The same for someone who's getting out from among the stalls. Being slid aside could cost them
