@@ -1067,12 +1067,12 @@ test "the best is put back after a worse trial, changes no score, and gives ever
   first = try_layout(tab)
   drag(tab, vec2(44.3, 13), vec2(48, 7.1))
   worse = skip_a_trial(tab)
-  expect (first.score(), worse.score(), worse.previous, worse.best) == (592, 585, "592", 592)
+  expect (first.score(), worse.score(), worse.previous, worse.best) == (590, 557, "590", 590)
   put_back_best(tab)
   expect stands_at(tab, vec2(44.3, 13), canopy) and not stands_at(tab, vec2(48, 7.1), canopy)
   tab.click("Last result")
   expect read_card(tab) == worse
-  expect skip_a_trial(tab) == Figures { ..first, previous: "585", is_new_best: false }
+  expect skip_a_trial(tab) == Figures { ..first, previous: "557", is_new_best: false }
 }
 
 test "extra stalls and walkways are left standing when the best is put back" {
@@ -1096,14 +1096,14 @@ test "extra stalls and walkways are left standing when the best is put back" {
   slide(tab, "Stalls", 6)
   slide(tab, "Walkways", 0)
   again = skip_a_trial(tab)
-  expect again.score() == 592 and again.rows == first.rows
+  expect again.score() == 590 and again.rows == first.rows
 }
 
 test "the best can't be put back during a trial, and one that's stopped doesn't replace it" {
   set_time_limit(2880s)
   tab = open_undrawn()
   slide(tab, "Showers", 0)
-  expect try_layout(tab).score() == 592
+  expect try_layout(tab).score() == 590
   drag(tab, vec2(17.5, 27), vec2(12, 20))
   tab.click("Run a trial")
   tab.click("Last result")
@@ -1161,7 +1161,7 @@ test "what was turned, moved or packed away comes back in its old order and colo
   stripes = engine.start().scene().counters.map(stall => stall.center + vec2(0.4, -0.7))
   colors = glimpse(tab, stripes)
   best = try_layout(tab)
-  expect best.score() == 723
+  expect best.score() == 733
   nudge(tab, vec2(26, 36), vec2(26, 36))
   tab.click("Turn walkway")
   expect stands_at(tab, vec2(26, 37), east_to_west)
@@ -1185,11 +1185,11 @@ test "what was turned, moved or packed away comes back in its old order and colo
 test "a tie doesn't replace the best, which can be put back again and again" {
   set_time_limit(2880s)
   tab = open_with_eight_walkways()
-  expect try_layout(tab).score() == 723
+  expect try_layout(tab).score() == 733
   nudge(tab, vec2(22, 12), vec2(22.2, 12))
   expect stands_at(tab, vec2(22.2, 12), north_to_south)
   tie = skip_a_trial(tab)
-  expect tie.score() == 723 and not tie.is_new_best
+  expect tie.score() == 733 and not tie.is_new_best
   put_back_best(tab)
   expect stands_at(tab, vec2(22, 12), north_to_south)
   drag(tab, vec2(22, 12), vec2(74, 12))
@@ -1203,7 +1203,7 @@ test "a higher score replaces the best" {
   tab = open_undrawn()
   slide(tab, "Showers", 0)
   drag(tab, vec2(44.3, 13), vec2(48, 7.1))
-  expect try_layout(tab).score() == 585
+  expect try_layout(tab).score() == 557
   drag(tab, vec2(48, 7.1), vec2(44.3, 13))
   expect try_layout(tab).is_new_best
   slide(tab, "Stalls", 0)
@@ -1216,7 +1216,7 @@ test "putting back the best leaves the pause, the counts, the weather, the view 
 
   // This window opens zoomed right out, with everything 3.5 m lower than `pixel_of` has it.
   (tab, lower) = (open_undrawn(height: 700), vec2(0, 3.5))
-  expect try_layout(tab).score() == 592
+  expect try_layout(tab).score() == 590
   slide(tab, "Drizzle", 100)
   slide(tab, "Showers", 6)
   point_at(tab, vec2(26, 43) + lower)

@@ -40,7 +40,8 @@ test "about half stay dry as the square opens, and eight walkways keep at least 
   var bare = Trial(Market(), Walkways()), covered = Trial(Market(), walkways_at(over_the_jetties))
   aboard = bare.outcomes()
   (first, second) = (bare.finish(), covered.finish())
-  expect 480 <= first.sum(gate => gate.dry) <= 650
+  expect (first.sum(gate => gate.dry) - 592).abs() <= 30
+  expect (second.sum(gate => gate.dry) - 723).abs() <= 30
   expect first.all(gate => gate.not_out == 0) and headcounts(first).sum() == 1000
   expect second.sum(gate => gate.dry) >= first.sum(gate => gate.dry) + 60
   expect headcounts(first) == headcounts(aboard) and headcounts(second) == headcounts(aboard)
