@@ -1418,3 +1418,29 @@ test "in a window of any shape, nothing hides a gate, a ferry, a control or a pa
     expect_result_whole(tab)
   }
 }
+
+// ## Choosing a walkway
+
+test "a tap that moves the yellow frame follows nobody, and one on the framed walkway does" {
+  set_time_limit(720s)
+  tab = open_undrawn(width: 390, height: 780)
+  slide(tab, "Showers", 0)
+  slide(tab, "Walkways", 2)
+  first_view = sign_boxes(tab)
+  tap_at(tab, pixel_by_signs(tab, vec2(48, 34)))
+  wait(1s)
+  expect tab.count(css(".portrait")) == 0 and sign_boxes(tab) == first_view
+
+  tap_at(tab, pixel_by_signs(tab, vec2(48, 34)))
+  wait(8s)
+  followed = tab.texts(css(".portrait"))
+  expect followed.size == 1
+  for _ in 0..3 { tab.press("x") }
+  tap_at(tab, pixel_by_signs(tab, vec2(44, 30)))
+  wait(1s)
+  expect tab.texts(css(".portrait")) == followed
+
+  // That tap moved the frame, so this one follows someone else.
+  tap_at(tab, pixel_by_signs(tab, vec2(44, 30)))
+  expect tab.count(css(".portrait")) == 1 and tab.texts(css(".portrait")) != followed
+}
