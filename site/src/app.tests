@@ -1,3 +1,4 @@
+import random
 import shading { Rgb, Vec2, rgb, vec2 }
 import test_tabs {
   BoundingBox, BrowserTab, becomes_true, css, open_blank_tab, open_tab, role, wait,
@@ -1443,4 +1444,50 @@ test "a tap that moves the yellow frame follows nobody, and one on the framed wa
   // That tap moved the frame, so this one follows someone else.
   tap_at(tab, pixel_by_signs(tab, vec2(44, 30)))
   expect tab.count(css(".portrait")) == 1 and tab.texts(css(".portrait")) != followed
+}
+
+// There are people near the south end of each of these.
+const by_the_jetties = [vec2(26, 36), vec2(59, 36), vec2(70, 36)]
+
+test "any run of taps and clicks on walkways follows someone just when the frame stays put" {
+  set_time_limit(720s)
+  tab = open_undrawn(width: 1280, height: 720)
+  slide(tab, "Showers", 0)
+  for k, at in by_the_jetties[..] + [vec2(81, 36)] {
+    slide(tab, "Walkways", k + 1)
+    (from, to) = (pixel_by_signs(tab, vec2(48, 32.5)), pixel_by_signs(tab, at))
+    tab.finger_down(css("canvas"), F64(from.x), F64(from.y))
+    tab.finger_move(css("canvas"), F64(to.x), F64(to.y))
+    tab.finger_up()
+    wait(40ms)
+  }
+
+  // The one that was touched last is packed away, so the frame goes to the newest.
+  slide(tab, "Walkways", 3)
+  var framed = 2, rng = random.new(1)
+  for turn in 0..24 {
+    which = if turn == 0 { framed } else { rng.below(3) }
+    pixel = pixel_by_signs(tab, by_the_jetties[which] + vec2(0, 5))
+    if rng.chance(0.5) {
+      tap_at(tab, pixel)
+    } else {
+      tab.point_at(css("canvas"), F64(pixel.x), F64(pixel.y))
+      tab.pointer_down()
+      tab.pointer_up()
+      wait(40ms)
+    }
+
+    expect tab.count(css(".portrait")) == (if which == framed { 1 } else { 0 })
+    if which == framed { tab.click("Stop following") }
+    tab.press("x")
+    framed = which
+  }
+
+  // Enter follows someone on any walkway. The crosshair starts at (48, 28.5).
+  tab.focus(css("canvas"))
+  for _ in 0..12 { tab.press("down") }
+  for _ in 0..(if framed == 1 { 22 } else { 11 }) { tab.press("right") }
+  tab.press("enter")
+  wait(40ms)
+  expect tab.count(css(".portrait")) == 1
 }
