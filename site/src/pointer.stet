@@ -5,7 +5,8 @@ import ./props { Placed, Prop }
 import ./stage
 
 // `offset` goes from the pointer to the prop's center, so that it doesn't jump when it's picked up.
-data Grip { prop: Prop, offset: Vec2 }
+// `is_choosing` is whether picking it up moved the yellow frame.
+data Grip { prop: Prop, offset: Vec2, is_choosing: Bool }
 
 var fingers = gestures.Pointers()
 var grip: Grip? = none
@@ -29,7 +30,7 @@ pub fn press(event: PointerEvent) {
 }
 
 fn pick_up(at: Vec2) {
-  @grip = stage.prop_under(at).map(found => Grip { prop: found.prop, offset: found.center - at })
+  @grip = stage.prop_under(at).map(found => Grip { prop: found.prop, offset: found.center - at, is_choosing: found.prop is :walkway(which) and stage.chosen_walkway != which })
   if @grip?.prop is some(:walkway(which)) { stage.choose_walkway(which) }
 }
 
@@ -49,7 +50,8 @@ pub fn move(event: PointerEvent) {
 }
 
 pub fn lift(event: PointerEvent) {
-  if @fingers.lift(event) { stage.follow(point_of(event)) }
+  is_choosing = @grip?.is_choosing else false
+  if @fingers.lift(event) and not is_choosing { stage.follow(point_of(event)) }
   @grip = none
 }
 
