@@ -899,3 +899,14 @@ test "someone who runs at a gap between corners with millimeters to spare doesn'
   world.run(15)
   expect world.crowd.exited[Int(Exit.station)] == 1
 }
+
+// The waypoint at (67.998, 14.31) is 2 mm from the next cell, and people wander by their luck.
+test "nobody keeps turning back for a waypoint that they've just passed" {
+  set_time_limit(180s)
+  var world =
+    empty_with(mazes.stalls_at([vec2(70.498, 13.76), vec2(66.22, 11.407), vec2(72.697, 16.237)]))
+  _ = world.crowd.land(Spot { x: 68_000, y: 14_318 }, :buses)
+  world.walkers[0] = Walker { luck: F32(each(0..12)) / 12, velocity: Vec2.zero() }
+  world.run(3)
+  expect not world.person(0).at.is_within(2_000, Spot { x: 68_000, y: 14_318 })
+}
