@@ -2,7 +2,7 @@
 import shading { Vec2, abs, sqrt, vec2 }
 import ../meters
 import ../rules/geometry { Spot }
-import ./waypoints { Leg, Stop, Waypoints, longest_leg }
+import ./waypoints { Leg, Stop, Waypoints }
 
 const cell_millimeters = 500
 pub const columns = geometry.width / cell_millimeters
@@ -21,7 +21,8 @@ const across_a_cell: F32 = 0.8
 const turning_off: F32 = 1.5
 
 // `to_go` has the effort from each cell, and `stops` from each waypoint that there was at the time.
-pub type RouteMap { to_go: List<F32>, stops: List<Stop> } where to_go.size == cell_count
+// `turnings` are the stops that are worth leaving open ground for, since a passage leads on.
+pub type RouteMap { to_go: List<F32>, stops: List<Stop>, turnings: List<Stop> } where to_go.size == cell_count
 
 pub fn cell_of(spot: Spot) -> Int {
   spot.y / cell_millimeters * columns + spot.x / cell_millimeters
@@ -55,7 +56,8 @@ pub fn RouteMap.toward(
     turn += 1
   }
 
-  RouteMap { to_go, stops }
+  turnings = stops.filter(stop => stop.to_go < lesser(to_go[cell_of(stop.at)], barred))
+  RouteMap { to_go, stops, turnings }
 }
 
 // Returns whether it found a much better way from anywhere.
@@ -139,7 +141,11 @@ fn RouteMap.downhill(self, cell: Int, stride: Int) -> F32 {
 // The waypoint to make for, if that's a better way to the gate than from cell to cell.
 pub fn RouteMap.waypoint_from(self, spot: Spot, last: Spot?, around: Waypoints) -> Spot? {
   here = Stop { at: spot, to_go: lesser(@to_go[cell_of(spot)], barred) }
-  within = if last is none and here.to_go < barred { turning_off } else { longest_leg }
-  (best, _) = around.best_way(here, @stops, last, within: within)
+  (best, _) = if last is none and here.to_go < barred {
+    around.best_way(here, @turnings, last, within: turning_off)
+  } else {
+    around.best_way(here, @stops, last)
+  }
+
   if best == spot { none } else { best }
 }

@@ -9,7 +9,7 @@ import ../rules/plan
 import ./terrain { Terrain }
 
 // In meters. It's enough to go from any waypoint of a stall to the next, or from under it to any.
-pub const longest_leg: F32 = 6
+const longest_leg: F32 = 6
 
 // How far from a counter the nearest waypoints are, and how near to anything a leg may pass, in
 // meters. Steps are rounded, so a leg needs a little to spare when it's begun, or it could be given
