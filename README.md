@@ -8,7 +8,7 @@ A rainy waterfront from above. Two ferries take turns to land two thousand commu
 - **Put back best,** on the result's card, returns the stalls and walkways to where they stood for your best score.
 - **Tap someone** to follow them to their gate.
 - **Slide** the drizzle and the number of showers, stalls and walkways. With no drizzle the square dries, and showers paint it wet again.
-- **Scroll or pinch** to zoom, and drag the ground to pan. A tall window opens on a slice of the square, and any window zooms out until the whole waterfront is in view, and no further. P pauses, F fast forwards, and Z and X zoom. If your device asks for reduced motion, the page opens paused.
+- **Scroll or pinch** to zoom, and drag the ground to pan. A tall window opens on a slice of the square, and any window zooms out until the whole waterfront is in view, with the gates and the docked ferries clear of the heading and the bar, and no further. A short one, such as a phone's held sideways, opens that way. P pauses, F fast forwards, and Z and X zoom. If your device asks for reduced motion, the page opens paused.
 - **With only a keyboard,** Tab brings up a crosshair. The arrows move it, faster with Shift, and pan at the window's edge. Space picks up or puts down a cloud, a stall or a walkway, and Enter follows someone. Picking up a walkway chooses it for R.
 
 It's written in Stet, and needs a browser that has WebGPU.
@@ -22,8 +22,11 @@ It's written in Stet, and needs a browser that has WebGPU.
 The people are kept in a `Crowd`, in whole millimeters, and other code can only change that through its methods. The page changes it only by `World.tick`, which gives each person one turn. The claims are on those two, on the `Market` and the `Walkways`, which keep the layout, and on a `Trial`, which has a `World` of its own.
 
 - Counters may touch, and canopies may overlap, but counters may not.
-- A dragged stall goes exactly where it's dragged if it can stand there, whatever lies between. Otherwise it stops short on the line from where it stood, within 10 cm of what's in its way.
+- A dragged stall goes exactly where it's dragged if it can stand there, whatever lies between. Otherwise it stops short on the line from where it stood, within 10 cm of what's in its way. Against something round, such as a tree's planter or the fountain, a counter's corner can stand up to half a meter inside it.
 - A stall that the slider adds takes its usual pitch if it can stand there, and otherwise the nearest place where it can, to within half a meter.
+- Whoever has a way to their gate that's at least 50 cm wide all along gets there in the end, wherever it lies and however it winds. A trial may be over before a long queue has filed through. People weigh a gap against going round, and queue at the stalls if there's no way.
+- Unless a stall was put on them, nobody gets through a gap that's narrower than they are.
+- Someone who has a way but is held up for some seconds edges past those who aren't going their way, as when two meet in an alley.
 - Someone who's under a counter walks out by a side that has room for them, within 15 seconds if nobody's in their way, and carries on to their gate. People are 44 cm across, and need a gap of about 45. They pick a side from which they can reach their gate, if there is one, and find their way along an alley between stalls too.
 - Someone who's boxed in on every side stays put, and counted, until a way opens.
 - A stranger who passes under a canopy isn't its guest, and gets wet.
@@ -37,6 +40,7 @@ Walkways:
 - It stands wholly in the square. It may touch, but not overlap, another walkway, an arcade, an awning, a tree, a flower bed or the fountain. A tree is its planter, as it is for stalls and people, so its boughs may hang over the glass. Stalls may stand under it.
 - It's dragged as a stall is. A new one runs north to south at (48, 32.5), and a turned one keeps its center. If it can't stand there it takes the nearest place where it can, and if there's none, nothing changes and the slider goes back to how many stand. Sliding down removes the newest.
 - Turn turns the walkway that was last added or touched, which has a yellow frame.
+- A tap or a click that moves the frame does only that. One on the walkway that already has it follows someone there, and so does Enter, or any tap during a trial.
 - A cloud is picked up first, then a stall, then a walkway, and then the rain round a cloud.
 
 Trials:
@@ -47,6 +51,7 @@ Trials:
 - It ends when all have left, or after four minutes of its own time. Each person is then **dry** (left on time, under 25% soaked), **wet** (left on time, 25% or more), **late** (left after their deadline) or **not out** (in the square or aboard). The score is the number dry.
 - The best so far includes the trial that has just finished. The first to finish is a new best, and a tie isn't. One that's stopped counts for nothing, and reloading forgets the scores.
 - Pause and fast forward belong to the page, so a trial that's run while it's paused waits for Play or Skip.
+- In a window that's too small for both cards, the followed person's waits until the result is closed.
 - When a trial ends or is stopped, the everyday square carries on exactly where it was.
 
 Putting back the best:
@@ -76,7 +81,7 @@ Here a *wall* is anything fixed that's in people's way: a building, a tree's pla
   - They're counted out only at their own exit, and until then they never stand in a wall or in the water.
   - Everyone who boards a ferry is still aboard or has landed, on every crossing and however full the square is. No ferry sails away with anyone aboard.
   - The number who've landed, as it's given to the page, is always the number in the square plus the number gone.
-- **Nobody walks into a stall.** No step ends with any part of someone in a counter that they were clear of. A step is refused only for that, a wall or the water.
+- **Nobody walks into a stall.** No step ends with any part of someone in a counter that they were clear of. The crowd refuses a step only for that, a wall or the water. That nobody tries one across too narrow a gap is only tested.
 - **No two counters ever overlap,** however stalls are dragged, added or packed away. Neither a drag nor the slider moves another stall, and the market has as many as the slider asks for.
 - **Only people with no umbrella, no host and no roof get wetter** as they take a step. A roof is an awning, an arcade, a walkway or a stall's canopy, where it stands at that tick.
 - **No walkway overlaps another, an arcade, an awning, a tree, a flower bed or the fountain.** Each is 4 by 12 meters and wholly in the square. Adding, dragging or turning one moves no other, and sliding down removes only the newest.
@@ -116,9 +121,10 @@ Here a *wall* is anything fixed that's in people's way: a building, a tree's pla
 - That the best, once put back, gives every figure again, that no score changes, and that people react as they do to a drag. Also where an extra stall or walkway steps aside to, against a plain model, that such a walkway is left standing, and that extra walkways keep their order.
 - That steps are too short to cross a wall or a counter, that someone who's pinched between two stalls gets out, and that someone gives up an umbrella that's taken within a fifth of a second.
 - That nobody stays under a counter that they could walk out of, or among the stalls if they could get away. That's tried on random heaps, against a slow model that tries every walk, and on a few with a crowd under them.
+- That whoever has a way of 50 cm gets there, and that nobody gets through less than 44. That's tried on random mazes, with a few people and with a crowd, against a slow model that measures every gap. Also how many file through a gap in a trial.
 - All of the behavior: finding routes, swerving, queuing, hurrying, going out of their way for roofs and waiting under them, choosing a host and when to fold.
 - That the scene has each person, canopy and stall where the rules do, and the counts of umbrellas, guests and latecomers. The picture can lag a little: a folded canopy takes up to five ticks, a sixth of a second, to shrink, and may brush another meanwhile.
-- The weather, the camera, the mouse, the wheel, pinching, the keys, carrying on after the GPU is lost, and what the page shows. Its tests run the shaders and look in the picture for each kind of thing.
+- The weather, the camera, the mouse, the wheel, pinching, the keys, carrying on after the GPU is lost, and what the page shows, in a hundred shapes of window. Its tests run the shaders and look in the picture for each kind of thing.
 
 ## The code
 
@@ -127,7 +133,7 @@ It's all in site/src.
 | | |
 |-|-|
 | rules/ | The plan of the square and the proved rules. Start with crowd.stet. |
-| life/ | What people want and how they move, with the ferries, the weather, the market and the walkways. world.stet ticks it all, and has the claims about a whole tick. escapes.stet finds the ways out from under the stalls, and trial.stet runs a trial. |
+| life/ | What people want and how they move, with the ferries, the weather, the market and the walkways. world.stet ticks it all, and has the claims about a whole tick. route_map.stet finds the ways over open ground and, by waypoints.stet, through tight places. escapes.stet finds those out from under the stalls, and trial.stet runs a trial. |
 | engine.stet | Runs the everyday world or a trial as Wasm, remembers the best layout, and gives the page a `Scene`, a `Tally` and a `Portrait`. |
 | draw/ | The shaders, which picture.stet calls from the ground up. There are no images. |
 | app.stet | The page. stage.stet has its state and its frame loop, pointer.stet its input, and trials.stet its part in a trial. |

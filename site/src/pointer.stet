@@ -30,7 +30,12 @@ pub fn press(event: PointerEvent) {
 }
 
 fn pick_up(at: Vec2) {
-  @grip = stage.prop_under(at).map(found => Grip { prop: found.prop, offset: found.center - at, is_choosing: found.prop is :walkway(which) and stage.chosen_walkway != which })
+  @grip = stage.prop_under(at).map(found => Grip {
+    prop: found.prop,
+    offset: found.center - at,
+    is_choosing: found.prop is :walkway(which) and stage.chosen_walkway != which,
+  })
+
   if @grip?.prop is some(:walkway(which)) { stage.choose_walkway(which) }
 }
 

@@ -22,7 +22,8 @@ const turning_off: F32 = 1.5
 
 // `to_go` has the effort from each cell, and `stops` from each waypoint that there was at the time.
 // `turnings` are the stops that are worth leaving open ground for, since a passage leads on.
-pub type RouteMap { to_go: List<F32>, stops: List<Stop>, turnings: List<Stop> } where to_go.size == cell_count
+pub type RouteMap { to_go: List<F32>, stops: List<Stop>, turnings: List<Stop> }
+  where to_go.size == cell_count
 
 pub fn cell_of(spot: Spot) -> Int {
   spot.y / cell_millimeters * columns + spot.x / cell_millimeters

@@ -44,7 +44,8 @@ pub type Waypoints {
 
 pub fn Waypoints.new(counters: List<Shape>, terrain: Terrain) -> Waypoints {
   solids = (counters + plan.obstacles).map(shape => Solid { shape, outline: meters.outline(shape) })
-  round_stalls = counters.flat_map(counter => waypoints_round(counter) + nooks_round(counter, solids))
+  round_stalls =
+    counters.flat_map(counter => waypoints_round(counter) + nooks_round(counter, solids))
   round_walls = wall_corners.filter(at => not are_clear_of(counters, at, beside_a_counter))
   spots = (round_stalls + round_walls).filter(at => plan.has_space_for(at, body_radius))
   var all = Waypoints { counters, spots, solids }
@@ -83,9 +84,12 @@ fn corners_of(shape: Shape) -> List<Spot> {
   turn = math.tau / 4 / F32(count)
   quarter = List.filled_by(
     count,
-    k => half_size + shading.direction((F32(k) + 0.5) * turn) * ((rounding + hug) / (turn / 2).cos()),
+    k => half_size
+      + shading.direction((F32(k) + 0.5) * turn) * ((rounding + hug) / (turn / 2).cos()),
   )
-  meters.quarters.flat_map(side => quarter.map(offset => meters.nearest_spot(center + offset * side)))
+  meters.quarters.flat_map(
+    side => quarter.map(offset => meters.nearest_spot(center + offset * side))
+  )
 }
 
 // The ends of each stretch of a counter's rim that has standing room. A pocket among the stalls may
@@ -130,7 +134,8 @@ fn Waypoints.effort_between(self, from: Spot, to: Spot, berth: F32) -> F32? {
   for solid in @solids {
     if not solid.outline.is_near(middle, length / 2 + berth) { continue }
     (gap, first_gap) = (solid.outline.distance_to_line(start, end), solid.outline.distance(start))
-    if gap < (if first_gap < berth { last_berth - 0.0001 } else { berth }) and solid.shape.is_clear_of(from, body_radius) {
+    if gap < (if first_gap < berth { last_berth - 0.0001 } else { berth })
+        and solid.shape.is_clear_of(from, body_radius) {
       return none
     }
 
