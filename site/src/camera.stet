@@ -87,7 +87,7 @@ fn Camera.fitted_rows(self) -> Band? {
   (first, last) = (gates_top - room_for_gates, ferries_bottom + room_for_ferries)
   scale = max((last - first) / max(band.bottom - band.top, @window.y / 4), snug_scale)
   top = (first + last - (band.top + band.bottom) * scale) / 2
-  Band { top, bottom: top + @window.y * scale }
+  Band { top, bottom: max(top + @window.y * scale, home.y + waterfront.y / 2) }
 }
 
 // The window's height in meters when it's zoomed right out.
