@@ -583,7 +583,7 @@ test "a walkway is added, turned and dragged over the stalls, and stops at the f
   set_time_limit(2880s)
   tab = open_square()
   expect tab.value("Walkways") == "0" and tab.is_disabled("Turn walkway")
-  expect (counts(tab)[0], counts(tab)[2]) == (1079, 167)
+  expect (counts(tab)[0], counts(tab)[2]) == (1086, 168)
   tab.type("Walkways", "1")
   wait(20ms)
   expect shows_walkway(tab, vec2(48, 32.5), north_to_south)
@@ -706,7 +706,7 @@ test "a skipped trial leaves the square as it was, and a watched one gives the s
   first = skip_a_trial(tab)
   expect 480 <= first.score() <= 650 and first.rows[5][3] == 0
   expect (first.previous, first.best, first.is_new_best) == ("none", first.score(), true)
-  expect (counts(tab)[0], counts(tab)[2]) == (1079, 167)
+  expect (counts(tab)[0], counts(tab)[2]) == (1086, 168)
 
   // Whatever it shows next is what a square that had no trial shows, within a tick or two.
   var untried = engine.start()
@@ -792,7 +792,7 @@ test "walkways make a new best, a stopped trial leaves no result, and barricades
   tab.click("Pause")
   tab.click("Stop")
   wait(40ms)
-  expect tab.count(css(".result, .progress")) == 0 and counts(tab)[0] == 1079
+  expect tab.count(css(".result, .progress")) == 0 and counts(tab)[0] == 1086
   tab.click("Last result")
   expect read_card(tab) == covered
 
@@ -820,14 +820,14 @@ test "the page goes on working during a skip, which can be stopped or outlast th
   expect tab.bounding_box(sign_of("Trams")).x < 0.0
   tab.click("Stop")
   wait(1s)
-  expect tab.is_disabled("Last result") and counts(tab)[0] == 1079
+  expect tab.is_disabled("Last result") and counts(tab)[0] == 1086
 
   tab.click("Run a trial")
   tab.click("Skip")
   wait(12ms)
   tab.lose_gpu(missing_for: 1s)
   wait(5s)
-  expect 480 <= read_card(tab).score() <= 650 and counts(tab)[0] == 1079
+  expect 480 <= read_card(tab).score() <= 650 and counts(tab)[0] == 1086
 }
 
 // ## On a phone and a laptop
@@ -1242,7 +1242,7 @@ test "putting back the best leaves the pause, the counts, the weather, the view 
     expect glimpse(tab, everywhere + stripes) == colors
   }
 
-  expect tab.is_visible("Play") and (counts(tab)[0], counts(tab)[2]) == (1079, 167)
+  expect tab.is_visible("Play") and (counts(tab)[0], counts(tab)[2]) == (1086, 168)
   expect (tab.value("Drizzle"), tab.value("Showers")) == ("100", "6")
   expect tab.count(css(".portrait")) == 1
 }
