@@ -124,7 +124,7 @@ Here a *wall* is anything fixed that's in people's way: a building, a tree's pla
 - That whoever has a way of 50 cm gets there, and that nobody gets through less than 44. That's tried on random mazes, with a few people and with a crowd, against a slow model that measures every gap. Also how many file through a gap in a trial.
 - All of the behavior: finding routes, swerving, queuing, hurrying, going out of their way for roofs and waiting under them, choosing a host and when to fold.
 - That the scene has each person, canopy and stall where the rules do, and the counts of umbrellas, guests and latecomers. The picture can lag a little: a folded canopy takes up to five ticks, a sixth of a second, to shrink, and may brush another meanwhile.
-- The weather, the camera, the mouse, the wheel, pinching, the keys, carrying on after the GPU is lost, and what the page shows, in a hundred shapes of window. Its tests run the shaders and look in the picture for each kind of thing.
+- The weather, the camera, the mouse, the wheel, pinching, the keys, carrying on after the GPU is lost, and what the page shows, in some fifty shapes of window. Its tests run the shaders and look in the picture for each kind of thing.
 
 ## The code
 

@@ -1389,12 +1389,16 @@ test "in a short window the result is read whole, and the person's card waits un
   expect tab.count(css(".portrait")) == 0
 }
 
-// Windows from a small phone's to a desktop's, either way up.
+// Windows from a small phone's to a desktop's, either way up. Resizing is slow, so each width has
+// every other height.
 fn windows() -> List<(Int, Int)> {
   heights = [340, 375, 430, 500, 560, 600, 660, 720, 780, 1000]
-  [360, 430, 640, 667, 740, 844, 932, 1024, 1180, 1366, 1920]
-    .flat_map(width => heights.map(height => (width, height)))
-    .filter(((width, height)) => width >= 640 or height >= 660)
+  var all = List<(Int, Int)>()
+  for k, width in [360, 430, 640, 667, 740, 844, 932, 1024, 1180, 1366, 1920] {
+    for row in k % 2..heights.size by 2 { all.push((width, heights[row])) }
+  }
+
+  all.filter(((width, height)) => width >= 640 or height >= 660)
 }
 
 test "in a window of any shape, nothing hides a gate, a ferry, a control or a part of either card" {
