@@ -1008,7 +1008,10 @@ test "a change that's made in the same frame as Stop or Run isn't lost" {
 test "a trial is drawn on a fresh pavement, and the everyday one comes back with its streaks" {
   set_time_limit(2880s)
   tab = open_square()
-  quay = List.filled_by(12, k => vec2(24 + F32(k) * 0.4, 39))
+  umbrellas = in_the_open(engine.start().scene())
+    .filter(figure => figure.bloom == 1 and 24 < figure.at.x < 30)
+    .map(figure => figure.at)
+  quay = List.filled_by(12, k => vec2(24 + F32(k) * 0.4, 39)) + umbrellas
   tab.set_frame_rate(8)
   tab.click("Play")
   wait(400ms)
