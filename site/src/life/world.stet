@@ -327,8 +327,11 @@ fn World.stroll(self, body: Body, route: Vec2, nearby: [Body]) -> (Spot, Vec2) {
 
   // Someone who's held up still queues behind those who are going their way, but edges past the
   // rest. Two could never pass in an alley otherwise, nor anyone get out of a barricade's queue.
+  // In a tight place they shove past anyone now and then, or two could jam in the mouth of a gap.
   moved = if walker.is_held_up() {
-    queue = nearby.filter(other => @walkers[other.id].heading.dot(walker.heading) > 0)
+    shoves = walker.insists() and walker.waypoint is not none
+    queue =
+      nearby.filter(other => not shoves and @walkers[other.id].heading.dot(walker.heading) > 0)
     steering.steer(me, wanted, queue, tick_seconds, insists: walker.insists())
   } else {
     steering.steer(me, wanted, nearby, tick_seconds, insists: walker.insists())

@@ -910,3 +910,8 @@ test "nobody keeps turning back for a waypoint that they've just passed" {
   world.run(3)
   expect not world.person(0).at.is_within(2_000, Spot { x: 68_000, y: 14_318 })
 }
+
+test "two who reach the mouth of an alley together don't jam in it" {
+  set_time_limit(180s)
+  leave_corners_of_maze(8)
+}
