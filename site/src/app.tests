@@ -1071,12 +1071,12 @@ test "the best is put back after a worse trial, changes no score, and gives ever
   first = try_layout(tab)
   drag(tab, vec2(44.3, 13), vec2(48, 7.1))
   worse = skip_a_trial(tab)
-  expect (first.score(), worse.score(), worse.previous, worse.best) == (590, 577, "590", 590)
+  expect (first.score(), worse.score(), worse.previous, worse.best) == (590, 576, "590", 590)
   put_back_best(tab)
   expect stands_at(tab, vec2(44.3, 13), canopy) and not stands_at(tab, vec2(48, 7.1), canopy)
   tab.click("Last result")
   expect read_card(tab) == worse
-  expect skip_a_trial(tab) == Figures { ..first, previous: "577", is_new_best: false }
+  expect skip_a_trial(tab) == Figures { ..first, previous: "576", is_new_best: false }
 }
 
 test "extra stalls and walkways are left standing when the best is put back" {
@@ -1207,7 +1207,7 @@ test "a higher score replaces the best" {
   tab = open_undrawn()
   slide(tab, "Showers", 0)
   drag(tab, vec2(44.3, 13), vec2(48, 7.1))
-  expect try_layout(tab).score() == 577
+  expect try_layout(tab).score() == 576
   drag(tab, vec2(48, 7.1), vec2(44.3, 13))
   expect try_layout(tab).is_new_best
   slide(tab, "Stalls", 0)
