@@ -1,22 +1,11 @@
-// Layouts of stalls for the tests, and a slow model of who has a way through them.
+// Random mazes of stalls, and a slow model of who has a way through them.
 import random { Rng }
 import shading { Vec2, vec2 }
 import ../meters
 import ../rules/geometry { Shape, Spot, are_clear_of }
 import ../rules/plan { Exit }
+import ./layouts { stalls_at }
 import ./market { Market }
-
-pub fn stalls_at(places: [Vec2]) -> Market {
-  var stalls = Market()
-  stalls.set(0)
-  for k, at in places {
-    stalls.set(k + 1)
-    stalls.move(k, at)
-  }
-
-  expect stalls.counters.map(counter => counter.center) == places.map(meters.nearest_spot)
-  stalls
-}
 
 // ## Drawing a maze
 

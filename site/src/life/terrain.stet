@@ -11,7 +11,7 @@ const fixed_roofs: List<Outline> = (plan.awnings + plan.arcades).map(meters.outl
 
 // A solid thing is costly but not impossible to cross, so those whose way is barred still have a
 // route, and queue at the barricade. One cell of it outweighs any way round.
-const solid_effort = 2 * barred
+pub const solid_effort = 2 * barred
 
 // A place is tight if there's less than this many meters between two solid things. A cell is too
 // coarse to tell which way is open there, so people look for waypoints too.

@@ -1,27 +1,11 @@
 import shading { vec2 }
 import ../meters
-import ./mazes { stalls_at }
+import ./layouts { across_the_jetties, eight_walkways, stalls_at, walkways_at }
 
 fn Trial.finish(edit self) -> List<Outcomes> {
   while not @is_over() { @tick() }
   @outcomes()
 }
-
-fn walkways_at(places: [Vec2]) -> Walkways {
-  var all = Walkways()
-  for k, at in places {
-    all.set(k + 1)
-    all.move(k, at)
-  }
-
-  expect all.outlines().map(roof => roof.center) == places
-  all
-}
-
-const over_the_jetties = [
-  vec2(15, 36), vec2(26, 36), vec2(37, 36), vec2(59, 36), vec2(70, 36), vec2(81, 36), vec2(48, 12),
-  vec2(22, 12),
-]
 
 fn headcounts(gates: [Outcomes]) -> List<Int> {
   gates.map(gate => gate.dry + gate.wet + gate.late + gate.not_out)
@@ -37,7 +21,7 @@ test "a trial starts empty, with 500 on each ferry, a drizzle of 35 and two show
 
 test "about half stay dry as the square opens, and eight walkways keep at least 60 more dry" {
   set_time_limit(600s)
-  var bare = Trial(Market(), Walkways()), covered = Trial(Market(), walkways_at(over_the_jetties))
+  var bare = Trial(Market(), Walkways()), covered = Trial(Market(), walkways_at(eight_walkways))
   aboard = bare.outcomes()
   (first, second) = (bare.finish(), covered.finish())
   expect (first.sum(gate => gate.dry) - 592).abs() <= 30
@@ -50,8 +34,7 @@ test "about half stay dry as the square opens, and eight walkways keep at least 
 
 test "with every jetty barred, a trial ends at four minutes with nobody out" {
   set_time_limit(600s)
-  barricades = stalls_at([15, 26, 37, 59, 70, 81].map(x => vec2(F32(x), 40.9)))
-  var trial = Trial(barricades, walkways_at(over_the_jetties))
+  var trial = Trial(stalls_at(across_the_jetties), walkways_at(eight_walkways))
   aboard = trial.outcomes()
   expect trial.finish() == aboard and aboard.sum(gate => gate.not_out) == 1000
   expect trial.world.ticks == 240 * ticks_per_second
@@ -63,8 +46,8 @@ test "a layout gets the same result whichever stall or walkway is where, and who
 
   // People have to squeeze between these to get off a jetty, and so brush both at once.
   stalls = [vec2(23.87, 40.9), vec2(28.13, 40.8)]
-  var first = Trial(stalls_at(stalls), walkways_at(over_the_jetties))
-  var second = Trial(stalls_at(stalls.reversed()), walkways_at(over_the_jetties.reversed()))
+  var first = Trial(stalls_at(stalls), walkways_at(eight_walkways))
+  var second = Trial(stalls_at(stalls.reversed()), walkways_at(eight_walkways.reversed()))
   while not first.is_over() {
     if first.world.ticks is 100 | 300 | 500 { second.follow(vec2(26, 43)) }
     first.tick()

@@ -1,11 +1,6 @@
 import random { Rng }
 import shading { vec2 }
-
-// Drags a walkway to a place where it can stand.
-fn Walkways.put(edit self, which: Size, at: Vec2) {
-  @move(which, at)
-  expect @roofs[which].center == meters.nearest_spot(at)
-}
+import ./layouts { put_walkway }
 
 test "a new walkway turns about its center, goes where it's dragged, and stops at the fountain" {
   var all = Walkways()
@@ -26,7 +21,7 @@ test "a walkway that's added or turned where it can't stand moves aside, and mov
   second = all.roofs[1]
   expect 4 <= (meters.point(second.center) - vec2(48, 32.5)).length() <= 4.5
   expect fits(second, all.roofs[..1]) and second.half_depth == 6_000
-  all.put(0, vec2(26, 36))
+  put_walkway(edit all, 0, vec2(26, 36))
   all.turn(0)
   expect all.roofs == [plan.box(20_000, 35_000, 32_000, 39_000), second]
   all.set(1)
@@ -147,9 +142,9 @@ test "a new or a turned walkway takes the nearest place where it can stand" (see
 test "a new walkway finds a slot that it only just fits" {
   var all = Walkways()
   all.set(2)
-  all.put(1, vec2(20, 30))
-  all.put(0, vec2(48.137 - 4, 32.5))
-  all.put(1, vec2(48.137 + 4, 32.5))
+  put_walkway(edit all, 1, vec2(20, 30))
+  put_walkway(edit all, 0, vec2(48.137 - 4, 32.5))
+  put_walkway(edit all, 1, vec2(48.137 + 4, 32.5))
   all.set(3)
   expect all.roofs[2].center == Spot { x: 48_137, y: 32_500 }
 }
@@ -170,12 +165,12 @@ test "in a square that's full of walkways there's no place for another, and a tu
 test "a walkway that was turned, moved or packed away is put back as it ran" {
   var best = Walkways()
   best.set(3)
-  best.put(0, vec2(20, 30))
+  put_walkway(edit best, 0, vec2(20, 30))
   best.turn(0)
   var all = copy best
   all.turn(0)
-  all.put(0, vec2(74, 15))
-  all.put(1, vec2(20, 30))
+  put_walkway(edit all, 0, vec2(74, 15))
+  put_walkway(edit all, 1, vec2(20, 30))
   all.set(each(0, 2, 3))
   all.put_back(best)
   expect all == best and all.roofs[0] == plan.box(14_000, 28_000, 26_000, 32_000)
@@ -185,13 +180,10 @@ test "an extra walkway that's in the way of the best steps aside, and one that t
   var best = Walkways()
   best.set(1)
   var all = copy best
-  all.put(0, vec2(20, 30))
-  all.set(2)
-  all.put(1, vec2(47, 32.5))
-  all.set(3)
-  all.put(2, vec2(40.5, 32.5))
-  all.set(4)
-  all.put(3, vec2(56, 32.5))
+  put_walkway(edit all, 0, vec2(20, 30))
+  put_walkway(edit all, 1, vec2(47, 32.5))
+  put_walkway(edit all, 2, vec2(40.5, 32.5))
+  put_walkway(edit all, 3, vec2(56, 32.5))
   all.put_back(best)
 
   // The west side is nearer, but the next extra one leaves too little of it.

@@ -1,6 +1,7 @@
 import math
 import ../rules/geometry { East, South, Spot }
 import ../rules/plan { Exit }
+import ./layouts { first_stalls_at, stalls_at, walkways_at }
 import ./mazes
 
 fn World.run(edit self, seconds: Int) {
@@ -188,13 +189,6 @@ test "someone who's pinched between two stalls gets out, whichever of them was m
   expect (meters.point(world.person(0).at) - vec2(20, 33)).length() > 5
 }
 
-fn World.put_stalls(edit self, places: [Vec2]) {
-  for k, at in places {
-    @market.move(k, at)
-    expect @market.counters[k].center == meters.nearest_spot(at)
-  }
-}
-
 fn World.is_under_a_counter(self, id: Id) -> Bool {
   not are_clear_of(@market.counters, @person(id).at, crowd.body_radius)
 }
@@ -214,7 +208,7 @@ const block = [vec2(20, 33), vec2(23.8, 33), vec2(27.6, 33), vec2(23.8, 30.8)]
 test "someone under a block of stalls leaves by the side that's open, and goes on to their gate" {
   set_time_limit(180s)
   var world = alone_at(vec2(23.8, 33), :station)
-  world.put_stalls(block)
+  world.market = first_stalls_at(block)
   while world.is_under_a_counter(0) {
     expect world.ticks < 15 * ticks_per_second
     world.tick()
@@ -228,7 +222,7 @@ test "someone under a block of stalls leaves by the side that's open, and goes o
 test "someone who's boxed in stays put and counted, until a way opens" {
   set_time_limit(180s)
   var world = alone_at(vec2(23.8, 33), :station)
-  world.put_stalls(block + [vec2(23.8, 35.2)])
+  world.market = first_stalls_at(block + [vec2(23.8, 35.2)])
   world.run(60)
   expect (meters.point(world.person(0).at) - vec2(23.8, 33)).length() < 0.3
   expect (world.crowd.present(), world.crowd.exited.sum()) == (1, 0)
@@ -241,7 +235,7 @@ test "nobody is left under a block of stalls that's put down on the busy square"
   set_time_limit(600s)
   var world = World(1)
   world.run(40)  // This is the page as it opens.
-  world.put_stalls([
+  world.market = first_stalls_at([
     vec2(20, 9), vec2(23.8, 9), vec2(20, 11.2), vec2(23.8, 11.2), vec2(20, 13.4), vec2(23.8, 13.4),
   ])
   expect world.bodies().count(body => world.is_under_a_counter(body.id)) > 5
@@ -255,7 +249,7 @@ test "someone under a barricade comes out on their gate's side, unless it only b
     each((7.9, Exit.old_town, true), (6.3, Exit.trams, true), (8.3, Exit.old_town, false))
   var world = alone_at(vec2(22, F32(y)), goal)
   world.walkers[0].velocity = Vec2.zero()
-  world.put_stalls([vec2(22, 7.1)])
+  world.market = first_stalls_at([vec2(22, 7.1)])
   world.run(30)
   expect (world.crowd.exited.sum() == 1) == gets_there
 }
@@ -264,7 +258,7 @@ test "someone who's under two stalls leaves through the one that isn't boxed in"
   set_time_limit(180s)
   var world = alone_at(vec2(23.8, 34), :station)
   world.walkers[0].velocity = Vec2.zero()
-  world.put_stalls(block + [vec2(23.8, 35.2)])
+  world.market = first_stalls_at(block + [vec2(23.8, 35.2)])
   world.run(15)
   expect not world.is_under_a_counter(0)
 }
@@ -274,7 +268,8 @@ test "someone in an alley between stalls finds its end, if it's 45 cm wide or mo
   half_gap = F32(each(225, 250, 350, 450)) / 1000
   var world = alone_at(vec2(23.8, 33), :station)
   (north, south) = (31.9 - half_gap, 34.1 + half_gap)
-  world.put_stalls([vec2(22, north), vec2(25.8, north), vec2(22, south), vec2(25.8, south)])
+  world.market =
+    first_stalls_at([vec2(22, north), vec2(25.8, north), vec2(22, south), vec2(25.8, south)])
   world.run(15)
   expect world.person(0).at.y < 28_000
 }
@@ -629,13 +624,6 @@ test "with stalls flying about, nobody leaps or walks into a counter, and no can
   expect brushes > 10
 }
 
-fn World.add_walkway(edit self, at: Vec2) {
-  newest = @walkways.roofs.size
-  @walkways.set(newest + 1)
-  @walkways.move(newest, at)
-  expect @walkways.roofs[newest].center == meters.nearest_spot(at)
-}
-
 // They have no umbrella, and ten minutes to spare.
 fn caught_short_of_the_station() -> World {
   var world = downpour_on([vec2(48, 17)])
@@ -647,7 +635,7 @@ fn caught_short_of_the_station() -> World {
 
 test "someone waits dry under a walkway, and goes on through the rain once it's packed away" {
   var world = caught_short_of_the_station()
-  world.add_walkway(vec2(48, 12))
+  world.walkways = walkways_at([vec2(48, 12)])
   world.run(30)
   expect world.walkers[0].is_waiting and world.walkways.roofs[0].covers(world.person(0).at)
   expect world.walkers[0].soaking == 0
@@ -666,7 +654,7 @@ test "a walkway that's put over an owner and their guest folds the umbrella, and
   var world = four_in_the_rain()
   for _ in 0..ticks_per_second + each(0..12) { world.tick() }
   expect world.person(1).cover == crowd.Cover.guest_of(0)
-  world.add_walkway(vec2(world.bodies()[0].at.x, 32.5))
+  world.walkways = walkways_at([vec2(world.bodies()[0].at.x, 32.5)])
   world.run(1)
   expect world.person(0).cover is :bare and world.person(1).cover is :bare
   expect world.walkers[1].host is none
@@ -677,7 +665,7 @@ test "someone who minds the rain goes out of their way for a walkway, wherever i
   walkway = vec2(each(17, 25), 26)
   var world = downpour_on([]), ticks_under = 0
   world.market.set(0)
-  world.add_walkway(vec2(42 - walkway.x, 26))
+  world.walkways = walkways_at([vec2(42 - walkway.x, 26)])
   world.run(2)
   world.walkways.move(0, walkway)
   world.run(2)
@@ -727,14 +715,14 @@ fn empty_with(stalls: Market) -> World {
 
 test "someone in the open corner between two stalls walks round them" {
   set_time_limit(180s)
-  var world = empty_with(mazes.stalls_at([vec2(34.8, 20.8), vec2(38.6, 18.6)]))
+  var world = empty_with(stalls_at([vec2(34.8, 20.8), vec2(38.6, 18.6)]))
   _ = world.crowd.land(Spot { x: 36_940, y: 19_940 }, :station)
   world.run(60)
   expect world.crowd.exited[Int(Exit.station)] == 1
 }
 
 test "the slow model measures a gap to the millimeter, and sees only the lane that it narrows" {
-  counters = mazes.stalls_at([vec2(45.85, 7.1), vec2(50.15, 7.1)]).counters
+  counters = stalls_at([vec2(45.85, 7.1), vec2(50.15, 7.1)]).counters
   jetty = Spot { x: 26_000, y: 45_000 }
   expect mazes.has_way(counters, jetty, Exit.station.gate(), 500)
   expect Exit.all.filter(exit => not mazes.has_way(counters, jetty, exit.gate(), 501)) == [:station]
@@ -776,7 +764,7 @@ test "someone goes through a gap in a long row of stalls, and not round it, wher
   row = List
     .filled_by(4, k => half_gap + 1.9 + 3.8 * F32(k))
     .flat_map(offset => [vec2(middle - offset, 30), vec2(middle + offset, 30)])
-  var world = empty_with(mazes.stalls_at(row))
+  var world = empty_with(stalls_at(row))
   _ = world.crowd.land(Spot { x: 72_000, y: 38_000 }, :offices)
   world.run(12)
   expect world.person(0).at.y < 28_000
@@ -785,7 +773,7 @@ test "someone goes through a gap in a long row of stalls, and not round it, wher
 // If the gap were shut, they'd have to come out on the square's side.
 test "someone under a barricade that has a gap comes out by the nearer side, and goes through it" {
   set_time_limit(180s)
-  var world = empty_with(mazes.stalls_at([vec2(45.85, 7.1), vec2(50.15, 7.1)]))
+  var world = empty_with(stalls_at([vec2(45.85, 7.1), vec2(50.15, 7.1)]))
   _ = world.crowd.land(Spot { x: 45_850, y: 6_300 }, :trams)
   while world.is_under_a_counter(0) { world.tick() }
   expect world.person(0).at.y < 6_000
@@ -795,9 +783,8 @@ test "someone under a barricade that has a gap comes out by the nearer side, and
 
 test "people who meet head on in an alley of 50 cm get past each other" {
   set_time_limit(180s)
-  var world = empty_with(mazes.stalls_at([
-    vec2(45.85, 7.1), vec2(45.85, 9.3), vec2(50.15, 7.1), vec2(50.15, 9.3),
-  ]))
+  var world =
+    empty_with(stalls_at([vec2(45.85, 7.1), vec2(45.85, 9.3), vec2(50.15, 7.1), vec2(50.15, 9.3)]))
   for k in 0..each(1, 5) {
     _ = world.crowd.land(Spot { x: 48_000, y: 5_500 - k * 600 }, :trams)
     _ = world.crowd.land(Spot { x: 48_000, y: 11_000 + k * 600 }, :station)
@@ -880,7 +867,7 @@ test "the mazes that have caught someone out before" {
       Exit.old_town,
     ),
   ] {
-    var world = empty_with(mazes.stalls_at(stalls))
+    var world = empty_with(stalls_at(stalls))
     _ = world.crowd.land(meters.nearest_spot(start), goal)
     while world.crowd.exited.sum() == 0 {
       expect world.ticks < 120 * ticks_per_second
@@ -893,7 +880,7 @@ test "someone who runs at a gap between corners with millimeters to spare doesn'
   set_time_limit(180s)
   (east, south) = each((0.134, 0.433), (0.433, 0.134), (0.32, 0.32))
   second = vec2(48.8 + F32(east), 9.3 + F32(south))
-  var world = empty_with(mazes.stalls_at([vec2(45, 7.1), second, second + vec2(3.8, -2.2)]))
+  var world = empty_with(stalls_at([vec2(45, 7.1), second, second + vec2(3.8, -2.2)]))
   _ = world.crowd.land(Spot { x: each(42_000, 46_000), y: 14_000 }, :station)
   world.walkers[0].seconds_left = 0
   world.run(15)
@@ -904,7 +891,7 @@ test "someone who runs at a gap between corners with millimeters to spare doesn'
 test "nobody keeps turning back for a waypoint that they've just passed" {
   set_time_limit(180s)
   var world =
-    empty_with(mazes.stalls_at([vec2(70.498, 13.76), vec2(66.22, 11.407), vec2(72.697, 16.237)]))
+    empty_with(stalls_at([vec2(70.498, 13.76), vec2(66.22, 11.407), vec2(72.697, 16.237)]))
   _ = world.crowd.land(Spot { x: 68_000, y: 14_318 }, :buses)
   world.walkers[0] = Walker { luck: F32(each(0..12)) / 12, velocity: Vec2.zero() }
   world.run(3)
