@@ -4,6 +4,9 @@ import test_tabs {
   BoundingBox, BrowserTab, becomes_true, css, open_blank_tab, open_tab, role, wait,
 }
 import ./engine
+import ./life/figures {
+  eight_walkways_score, narrowed_lane_score, opening_gone, opening_landed, opening_score,
+}
 import ./scene { Figure, Scene }
 import ./camera
 
@@ -583,7 +586,7 @@ test "a walkway is added, turned and dragged over the stalls, and stops at the f
   set_time_limit(2880s)
   tab = open_square()
   expect tab.value("Walkways") == "0" and tab.is_disabled("Turn walkway")
-  expect (counts(tab)[0], counts(tab)[2]) == (1086, 168)
+  expect (counts(tab)[0], counts(tab)[2]) == (opening_landed, opening_gone)
   tab.type("Walkways", "1")
   wait(20ms)
   expect shows_walkway(tab, vec2(48, 32.5), north_to_south)
@@ -706,7 +709,7 @@ test "a skipped trial leaves the square as it was, and a watched one gives the s
   first = skip_a_trial(tab)
   expect 480 <= first.score() <= 650 and first.rows[5][3] == 0
   expect (first.previous, first.best, first.is_new_best) == ("none", first.score(), true)
-  expect (counts(tab)[0], counts(tab)[2]) == (1086, 168)
+  expect (counts(tab)[0], counts(tab)[2]) == (opening_landed, opening_gone)
 
   // Whatever it shows next is what a square that had no trial shows, within a tick or two.
   var untried = engine.start()
@@ -792,7 +795,7 @@ test "walkways make a new best, a stopped trial leaves no result, and barricades
   tab.click("Pause")
   tab.click("Stop")
   wait(40ms)
-  expect tab.count(css(".result, .progress")) == 0 and counts(tab)[0] == 1086
+  expect tab.count(css(".result, .progress")) == 0 and counts(tab)[0] == opening_landed
   tab.click("Last result")
   expect read_card(tab) == covered
 
@@ -820,14 +823,14 @@ test "the page goes on working during a skip, which can be stopped or outlast th
   expect tab.bounding_box(sign_of("Trams")).x < 0.0
   tab.click("Stop")
   wait(1s)
-  expect tab.is_disabled("Last result") and counts(tab)[0] == 1086
+  expect tab.is_disabled("Last result") and counts(tab)[0] == opening_landed
 
   tab.click("Run a trial")
   tab.click("Skip")
   wait(12ms)
   tab.lose_gpu(missing_for: 1s)
   wait(5s)
-  expect 480 <= read_card(tab).score() <= 650 and counts(tab)[0] == 1086
+  expect 480 <= read_card(tab).score() <= 650 and counts(tab)[0] == opening_landed
 }
 
 // ## On a phone and a laptop
@@ -1071,12 +1074,14 @@ test "the best is put back after a worse trial, changes no score, and gives ever
   first = try_layout(tab)
   drag(tab, vec2(44.3, 13), vec2(48, 7.1))
   worse = skip_a_trial(tab)
-  expect (first.score(), worse.score(), worse.previous, worse.best) == (590, 576, "590", 590)
+  expect (first.score(), worse.score(), worse.previous, worse.best)
+    == (opening_score, narrowed_lane_score, "{opening_score}", opening_score)
   put_back_best(tab)
   expect stands_at(tab, vec2(44.3, 13), canopy) and not stands_at(tab, vec2(48, 7.1), canopy)
   tab.click("Last result")
   expect read_card(tab) == worse
-  expect skip_a_trial(tab) == Figures { ..first, previous: "576", is_new_best: false }
+  expect skip_a_trial(tab)
+    == Figures { ..first, previous: "{narrowed_lane_score}", is_new_best: false }
 }
 
 test "extra stalls and walkways are left standing when the best is put back" {
@@ -1100,14 +1105,14 @@ test "extra stalls and walkways are left standing when the best is put back" {
   slide(tab, "Stalls", 6)
   slide(tab, "Walkways", 0)
   again = skip_a_trial(tab)
-  expect again.score() == 590 and again.rows == first.rows
+  expect again.score() == opening_score and again.rows == first.rows
 }
 
 test "the best can't be put back during a trial, and one that's stopped doesn't replace it" {
   set_time_limit(2880s)
   tab = open_undrawn()
   slide(tab, "Showers", 0)
-  expect try_layout(tab).score() == 590
+  expect try_layout(tab).score() == opening_score
   drag(tab, vec2(17.5, 27), vec2(12, 20))
   tab.click("Run a trial")
   tab.click("Last result")
@@ -1165,7 +1170,7 @@ test "what was turned, moved or packed away comes back in its old order and colo
   stripes = engine.start().scene().counters.map(stall => stall.center + vec2(0.4, -0.7))
   colors = glimpse(tab, stripes)
   best = try_layout(tab)
-  expect best.score() == 733
+  expect best.score() == eight_walkways_score
   nudge(tab, vec2(26, 36), vec2(26, 36))
   tab.click("Turn walkway")
   expect stands_at(tab, vec2(26, 37), east_to_west)
@@ -1189,11 +1194,11 @@ test "what was turned, moved or packed away comes back in its old order and colo
 test "a tie doesn't replace the best, which can be put back again and again" {
   set_time_limit(2880s)
   tab = open_with_eight_walkways()
-  expect try_layout(tab).score() == 733
+  expect try_layout(tab).score() == eight_walkways_score
   nudge(tab, vec2(22, 12), vec2(22.2, 12))
   expect stands_at(tab, vec2(22.2, 12), north_to_south)
   tie = skip_a_trial(tab)
-  expect tie.score() == 733 and not tie.is_new_best
+  expect tie.score() == eight_walkways_score and not tie.is_new_best
   put_back_best(tab)
   expect stands_at(tab, vec2(22, 12), north_to_south)
   drag(tab, vec2(22, 12), vec2(74, 12))
@@ -1207,7 +1212,7 @@ test "a higher score replaces the best" {
   tab = open_undrawn()
   slide(tab, "Showers", 0)
   drag(tab, vec2(44.3, 13), vec2(48, 7.1))
-  expect try_layout(tab).score() == 576
+  expect try_layout(tab).score() == narrowed_lane_score
   drag(tab, vec2(48, 7.1), vec2(44.3, 13))
   expect try_layout(tab).is_new_best
   slide(tab, "Stalls", 0)
@@ -1220,7 +1225,7 @@ test "putting back the best leaves the pause, the counts, the weather, the view 
 
   // This window opens zoomed right out, with everything 3.5 m lower than `pixel_of` has it.
   (tab, lower) = (open_undrawn(height: 700), vec2(0, 3.5))
-  expect try_layout(tab).score() == 590
+  expect try_layout(tab).score() == opening_score
   slide(tab, "Drizzle", 100)
   slide(tab, "Showers", 6)
   point_at(tab, vec2(26, 43) + lower)
@@ -1245,7 +1250,8 @@ test "putting back the best leaves the pause, the counts, the weather, the view 
     expect glimpse(tab, everywhere + stripes) == colors
   }
 
-  expect tab.is_visible("Play") and (counts(tab)[0], counts(tab)[2]) == (1086, 168)
+  expect tab.is_visible("Play")
+    and (counts(tab)[0], counts(tab)[2]) == (opening_landed, opening_gone)
   expect (tab.value("Drizzle"), tab.value("Showers")) == ("100", "6")
   expect tab.count(css(".portrait")) == 1
 }

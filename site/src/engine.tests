@@ -1,4 +1,5 @@
 import shading { vec2 }
+import ./life/figures { opening_gone, opening_landed }
 
 test "whatever is done during a trial, the everyday square carries on as if there'd been none" {
   set_time_limit(600s)
@@ -32,7 +33,7 @@ test "whatever is done during a trial, the everyday square carries on as if ther
   expect tried.finish_trial().map(gates => outcomes.total(gates).dry) == score
   expect (score is none) == is_stopped and tried.progress() is none and tried.portrait() is none
 
-  expect (tried.tally().landed, tried.tally().exited.sum()) == (1086, 168)
+  expect (tried.tally().landed, tried.tally().exited.sum()) == (opening_landed, opening_gone)
   for _ in 0..150 {
     tried.advance(1)
     untried.advance(1)

@@ -1,5 +1,6 @@
 import shading { vec2 }
 import ../meters
+import ./figures
 import ./layouts { across_the_jetties, eight_walkways, stalls_at, walkways_at }
 
 fn Trial.finish(edit self) -> List<Outcomes> {
@@ -24,8 +25,8 @@ test "about half stay dry as the square opens, and eight walkways keep at least 
   var bare = Trial(Market(), Walkways()), covered = Trial(Market(), walkways_at(eight_walkways))
   aboard = bare.outcomes()
   (first, second) = (bare.finish(), covered.finish())
-  expect (first.sum(gate => gate.dry) - 592).abs() <= 30
-  expect (second.sum(gate => gate.dry) - 723).abs() <= 30
+  expect first.sum(gate => gate.dry) == figures.opening_score
+  expect second.sum(gate => gate.dry) == figures.eight_walkways_score
   expect first.all(gate => gate.not_out == 0) and headcounts(first).sum() == 1000
   expect second.sum(gate => gate.dry) >= first.sum(gate => gate.dry) + 60
   expect headcounts(first) == headcounts(aboard) and headcounts(second) == headcounts(aboard)
