@@ -1,6 +1,7 @@
 // The ways out from under the stalls, and from the alleys between them for those who have no way to
 // their gate. The route maps would lead them through counters that they can't step into. So here
 // people go in straight lines, from one waypoint to the next, until they're on open ground.
+// waypoints.stet says what efforts and penalties are.
 import shading { Vec2, vec2 }
 import ../meters
 import ../rules/crowd { Person, body_radius }
@@ -13,10 +14,10 @@ import ./waypoints { Stop, Waypoints }
 // Someone whose middle is this many millimeters from every counter is out of any alley.
 const roomy = 550
 
-// Efforts are in meters of walking.
-const cramped_effort: F32 = 15  // For stopping short of roomy ground.
-const barred_effort: F32 = 200  // For each gate that's out of reach, if their own is.
-const impossible: F32 = 1e6
+// The penalties for where an escape ends. Each is far more than the one before.
+const cramped_penalty: F32 = 15           // It's short of roomy ground.
+const cut_off_penalty: F32 = 200          // For each gate that's out of reach, if their own is.
+const under_a_counter_penalty: F32 = 1e6  // Any other end is better.
 
 // From a spot to its own cell, which comes first, and to the eight round it.
 const round_about: List<Vec2> =
@@ -74,20 +75,20 @@ fn flood(edit regions: [Exit?], edit ahead: List<Int>, exit: Exit, terrain: Terr
 }
 
 fn Escapes.stops_toward(self, goal: Exit) -> List<Stop> {
-  var stops = @waypoints.spots.map(at => Stop { at, to_go: @effort_of_stopping(at, goal) })
+  var stops = @waypoints.spots.map(at => Stop { at, to_go: @penalty_for_stopping(at, goal) })
   waypoints.settle(edit stops, @waypoints.legs)
   stops
 }
 
 // The best place to come out is on open ground that leads to one's own gate. Failing that, it's
 // wherever the fewest gates are barred, which is the square and not a pocket among the stalls.
-fn Escapes.effort_of_stopping(self, at: Spot, goal: Exit) -> F32 {
-  if not are_clear_of(@waypoints.counters, at, body_radius) { return impossible }
+fn Escapes.penalty_for_stopping(self, at: Spot, goal: Exit) -> F32 {
+  if not are_clear_of(@waypoints.counters, at, body_radius) { return under_a_counter_penalty }
   if not @leads_to(at, goal) {
-    return barred_effort * F32(Exit.all.count(exit => not @leads_to(at, exit)))
+    return cut_off_penalty * F32(Exit.all.count(exit => not @leads_to(at, exit)))
   }
 
-  if are_clear_of(@waypoints.counters, at, roomy) { 0 } else { cramped_effort }
+  if are_clear_of(@waypoints.counters, at, roomy) { 0 } else { cramped_penalty }
 }
 
 fn Escapes.leads_to(self, at: Spot, exit: Exit) -> Bool {
@@ -106,15 +107,15 @@ pub fn Escapes.is_caught(self, at: Spot) -> Bool {
 // once they're as far out as they can get.
 pub fn Escapes.next_stop(self, person: Person, last_stop: Spot?) -> Spot? {
   (stop, effort) = @best_way(person.at, person.goal, last_stop)
-  if stop == person.at and effort < impossible { none } else { stop }
+  if stop == person.at and effort < under_a_counter_penalty { none } else { stop }
 }
 
 pub fn Escapes.has_way_to(self, goal: Exit, from: Spot) -> Bool {
-  @best_way(from, goal, none).1 < barred_effort
+  @best_way(from, goal, none).1 < cut_off_penalty
 }
 
 // The first stop, and the effort of the whole way.
 fn Escapes.best_way(self, from: Spot, goal: Exit, last_stop: Spot?) -> (Spot, F32) {
-  here = Stop { at: from, to_go: @effort_of_stopping(from, goal) }
+  here = Stop { at: from, to_go: @penalty_for_stopping(from, goal) }
   @waypoints.best_way(here, @stops[Int(goal)], last_stop)
 }

@@ -67,7 +67,7 @@ pub fn wants_to_wait(
   at = meters.point(person.at)
   way_for(person, walker) == :dry
     and rain_outside * walker.dislike > 0.24
-    and terrain.is_roofed(at - route * 0.3)
-    and terrain.is_roofed(at)
-    and not terrain.is_roofed(at + route * (1 + walker.luck * 9))
+    and terrain.seems_roofed(at - route * 0.3)
+    and terrain.seems_roofed(at)
+    and not terrain.seems_roofed(at + route * (1 + walker.luck * 9))
 }

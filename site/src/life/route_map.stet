@@ -1,17 +1,33 @@
 // A map of the effort that it takes to reach one exit from anywhere. People walk downhill on it.
+// waypoints.stet says what efforts and rates are.
 import shading { Vec2, abs, sqrt, vec2 }
 import ../meters
 import ../rules/geometry { Spot }
 import ./waypoints { Leg, Stop, Waypoints }
 
 const cell_millimeters = 500
+const cell_width = meters.length(cell_millimeters)
 pub const columns = geometry.width / cell_millimeters
 pub const rows = geometry.depth / cell_millimeters
 pub const cell_count = columns * rows
 
 // No way that's open takes this much effort, however it winds.
-pub const barred: F32 = 20_000
-const unreached: F32 = 1e9
+const longest_open_way: F32 = 10_000
+
+// A solid thing is costly but not impossible to cross, so those whose way is barred still have a
+// route, and queue at the barricade. One cell of it outweighs any way round.
+pub const solid_rate = 2 * longest_open_way / cell_width
+
+// What a cell or a stop starts with. It's more than any way takes, even through solid things.
+const not_yet_known: F32 = 1e9
+
+// `by_way_of` adds at least 1/√2 of a cell's own effort to its best neighbor's. So a sweep can skip
+// the square root where even this much, which is a little less, would be no better.
+const least_share_added: F32 = 0.7
+
+// A way is much better if it takes less than this share of the effort. Smaller gains mostly smooth
+// a route that's known already, which isn't worth the time of another sweep.
+const much_better: F32 = 0.9
 
 // In meters. It's more than the walk to a waypoint from anywhere in its cell, so whoever is led to
 // that cell finds it better to go on than to stay.
@@ -30,39 +46,37 @@ pub fn cell_of(spot: Spot) -> Int {
 }
 
 pub fn middle_of(cell: Int) -> Vec2 {
-  (vec2(F32(cell % columns), F32(cell / columns)) + 0.5) * meters.length(cell_millimeters)
+  (vec2(F32(cell % columns), F32(cell / columns)) + 0.5) * cell_width
 }
 
-// A waypoint for a new map, where it takes so much effort to go the length of a cell.
-pub fn new_stop(at: Spot, effort: F32) -> Stop {
-  Stop { at, to_go: unreached, rate: effort / meters.length(cell_millimeters) }
-}
+// A waypoint for a new map.
+pub fn new_stop(at: Spot, rate: F32) -> Stop { Stop { at, to_go: not_yet_known, rate } }
 
-// `effort` is what it takes to cross each cell. This is the fast sweeping method, whose routes run
-// at any angle. A sweep settles those that head one way, and two rounds are enough for the square's
-// own bends. Stalls can make any number more, so it goes on while it finds much better ways.
+// `rates` has one for each cell. This is the fast sweeping method, whose routes run at any angle. A
+// sweep settles those that head one way, and two rounds are enough for the square's own bends.
+// Stalls can make any number more, so it goes on while it finds much better ways.
 pub fn RouteMap.toward(
   gate: Spot,
-  effort: [F32],
+  rates: [F32],
   take stops: List<Stop> = [],
   passages: [Leg] = [],
 ) -> RouteMap {
-  require effort.size == cell_count
+  require rates.size == cell_count
 
-  var to_go = List.filled(cell_count, unreached), turn = 0, is_improving = true
+  var to_go = List.filled(cell_count, not_yet_known), turn = 0, is_improving = true
   to_go[cell_of(gate)] = 0
   while turn < 8 or is_improving {
-    is_improving = sweep(edit to_go, effort, turn % 2 == 0, turn % 4 < 2)
-    if thread(edit to_go, effort, edit stops, passages) { is_improving = true }
+    is_improving = sweep(edit to_go, rates, turn % 2 == 0, turn % 4 < 2)
+    if thread(edit to_go, rates, edit stops, passages) { is_improving = true }
     turn += 1
   }
 
-  turnings = stops.filter(stop => stop.to_go < lesser(to_go[cell_of(stop.at)], barred))
+  turnings = stops.filter(stop => stop.to_go < lesser(to_go[cell_of(stop.at)], longest_open_way))
   RouteMap { to_go, stops, turnings }
 }
 
 // Returns whether it found a much better way from anywhere.
-fn sweep(edit to_go: [F32], effort: [F32], is_eastward: Bool, is_southward: Bool) -> Bool {
+fn sweep(edit to_go: [F32], rates: [F32], is_eastward: Bool, is_southward: Bool) -> Bool {
   var is_improving = false
   for row in 1..rows - 1 {
     start = (if is_southward { row } else { rows - 1 - row }) * columns
@@ -70,8 +84,9 @@ fn sweep(edit to_go: [F32], effort: [F32], is_eastward: Bool, is_southward: Bool
       cell = start + (if is_eastward { column } else { columns - 1 - column })
       across = lesser(to_go[cell - 1], to_go[cell + 1])
       down = lesser(to_go[cell - columns], to_go[cell + columns])
-      if lesser(across, down) + effort[cell] * 0.7 < to_go[cell] {
-        if lower(edit to_go[cell], by_way_of(across, down, effort[cell])) { is_improving = true }
+      effort = rates[cell] * cell_width
+      if lesser(across, down) + effort * least_share_added < to_go[cell] {
+        if lower(edit to_go[cell], by_way_of(across, down, effort)) { is_improving = true }
       }
     }
   }
@@ -80,31 +95,31 @@ fn sweep(edit to_go: [F32], effort: [F32], is_eastward: Bool, is_southward: Bool
 }
 
 // The same for the ways that turn off open ground at one waypoint, and come back to it at another.
-fn thread(edit to_go: [F32], effort: [F32], edit stops: [Stop], passages: [Leg]) -> Bool {
+fn thread(edit to_go: [F32], rates: [F32], edit stops: [Stop], passages: [Leg]) -> Bool {
   for edit stop in stops {
     cell = cell_of(stop.at)
-    if effort[cell] < barred { stop.to_go = lesser(stop.to_go, to_go[cell]) }
+    if rates[cell] < solid_rate { stop.to_go = lesser(stop.to_go, to_go[cell]) }
   }
 
   waypoints.settle(edit stops, passages)
   var is_improving = false
   for stop in stops {
     cell = cell_of(stop.at)
-    if effort[cell] >= barred or stop.to_go >= barred { continue }
+    if rates[cell] >= solid_rate or stop.to_go >= longest_open_way { continue }
     if lower(edit to_go[cell], stop.effort_after(across_a_cell)) { is_improving = true }
   }
 
   is_improving
 }
 
-// Keeps the lesser of two efforts, and returns whether the new one is much less.
+// Keeps the lesser of two efforts, and returns whether the new one is much better.
 fn lower(edit to_go: F32, other: F32) -> Bool {
-  is_much_less = other < to_go * 0.9
+  is_much_better = other < to_go * much_better
   to_go = lesser(to_go, other)
-  is_much_less
+  is_much_better
 }
 
-// The effort from a cell, given that from its best neighbor on each axis.
+// The effort from a cell, given that from its best neighbor on each axis and that of crossing it.
 fn by_way_of(across: F32, down: F32, effort: F32) -> F32 {
   gap = abs(across - down)
   if gap >= effort { return lesser(across, down) + effort }
@@ -124,7 +139,9 @@ pub fn RouteMap.direction_at(self, spot: Spot) -> Vec2 {
 // Whether there's a way to the gate. Someone who brushes a wall may be in a cell that counts as
 // solid, so this looks at those beside it too.
 pub fn RouteMap.is_open_from(self, spot: Spot) -> Bool {
-  [0, -1, 1, -columns, columns].any(stride => @to_go[inner_cell_of(spot) + stride] < barred)
+  [0, -1, 1, -columns, columns].any(
+    stride => @to_go[inner_cell_of(spot) + stride] < longest_open_way
+  )
 }
 
 // The nearest cell that has a neighbor on every side.
@@ -141,8 +158,8 @@ fn RouteMap.downhill(self, cell: Int, stride: Int) -> F32 {
 
 // The waypoint to make for, if that's a better way to the gate than from cell to cell.
 pub fn RouteMap.waypoint_from(self, spot: Spot, last: Spot?, around: Waypoints) -> Spot? {
-  here = Stop { at: spot, to_go: lesser(@to_go[cell_of(spot)], barred) }
-  (best, _) = if last is none and here.to_go < barred {
+  here = Stop { at: spot, to_go: lesser(@to_go[cell_of(spot)], longest_open_way) }
+  (best, _) = if last is none and here.to_go < longest_open_way {
     around.best_way(here, @turnings, last, within: turning_off)
   } else {
     around.best_way(here, @stops, last)

@@ -1,5 +1,4 @@
 import random { Rng }
-import ./terrain { solid_effort }
 
 test "on even ground, the route runs straight at the gate" {
   gate = Spot { x: 48_250, y: 20_250 }
@@ -11,19 +10,19 @@ test "on even ground, the route runs straight at the gate" {
   }
 }
 
-// The efforts of a maze that fills the map, and the cell at the middle of each of its rooms. Every
+// The rates of a maze that fills the map, and the cell at the middle of each of its rooms. Every
 // room is joined to every other, by just one way.
 fn maze_of(room_size: Int, edit rng: Rng) -> (List<F32>, List<Int>) {
-  var effort = List.filled(cell_count, solid_effort)
+  var rates = List.filled(cell_count, solid_rate)
   var rooms: List<Int> = [2 * columns + 2], trail = copy rooms
-  effort[rooms[0]] = 1
+  rates[rooms[0]] = 1
   while trail.last() is some(room) {
     strides = [1, -1, columns, -columns].filter(stride => {
       (column, row) = (
         room % columns + stride % columns * room_size,
         room / columns + stride / columns * room_size,
       )
-      0 < column < columns - 1 and 0 < row < rows - 1 and effort[room + stride * room_size] > 1
+      0 < column < columns - 1 and 0 < row < rows - 1 and rates[room + stride * room_size] > 1
     })
 
     if strides.is_empty() {
@@ -32,24 +31,24 @@ fn maze_of(room_size: Int, edit rng: Rng) -> (List<F32>, List<Int>) {
     }
 
     stride = strides[rng.below(strides.size)]
-    for k in 1..=room_size { effort[room + stride * k] = 1 }
+    for k in 1..=room_size { rates[room + stride * k] = 1 }
     rooms.push(room + stride * room_size)
     trail.push(room + stride * room_size)
   }
 
-  (effort, rooms)
+  (rates, rooms)
 }
 
 test "however a way winds, the route follows it to the gate, and never leads into a wall" (
   seed: Int,
 ) {
   var rng = random.new(seed)
-  (effort, rooms) = maze_of(rng.between(4, 30), edit rng)
+  (rates, rooms) = maze_of(rng.between(4, 30), edit rng)
   (gate, start) = (rooms[rng.below(rooms.size)], rooms[rng.below(rooms.size)])
-  map = RouteMap.toward(meters.nearest_spot(middle_of(gate)), effort)
+  map = RouteMap.toward(meters.nearest_spot(middle_of(gate)), rates)
   var cell = start, passed = Set<Int>()
   while cell != gate {
-    expect effort[cell] == 1 and not passed.has(cell)
+    expect rates[cell] == 1 and not passed.has(cell)
     passed.add(cell)
     cell = cell_of(
       meters.nearest_spot(

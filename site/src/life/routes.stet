@@ -7,7 +7,7 @@ import ./waypoints { Waypoints }
 import ./weather { Weather }
 
 // The quick way to an exit goes round throngs. The dry way also goes round showers, and under
-// roofs.
+// roofs. `dread_of_rain` is what the heaviest rain adds to a cell's rate.
 pub table Way | dread_of_rain: F32 {
   quick       | 0
   dry         | 5
@@ -15,14 +15,14 @@ pub table Way | dread_of_rain: F32 {
 
 // Going by waypoints is as much effort as brushing along a wall, so people keep to open ground if
 // that's as good.
-const squeezing_effort = 2
+const squeezing_rate = 2
 
 // `crowding` is how many people there have lately been to the square meter, in each cell.
 pub type Routes { crowding: List<F32>, maps: List<List<RouteMap>>, turn: Int = 0 }
 
 pub fn Routes.new(terrain: Terrain) -> Routes {
-  effort = terrain.patches.map(patch => patch.effort)
-  shortest = Exit.all.map(exit => RouteMap.toward(exit.gate(), effort))
+  rates = terrain.patches.map(patch => patch.rate)
+  shortest = Exit.all.map(exit => RouteMap.toward(exit.gate(), rates))
   Routes { crowding: List.filled(cell_count, F32(0)), maps: List.filled(Way.all.size, shortest) }
 }
 
@@ -38,15 +38,15 @@ pub fn Routes.refresh_next(
   @turn = (@turn + 1) % (Way.all.size * exit_count)
   @count_heads(people)
   bother = List.filled_by(cell_count, cell => {
-    is_dry = way == :quick or terrain.patches[cell].is_roofed
+    is_dry = way == :quick or terrain.patches[cell].seems_roofed
     rain = if is_dry { 0 } else { weather.rain_at(middle_of(cell)) }
     @crowding[cell] * 0.6 + rain * way.dread_of_rain
   })
 
-  effort = List.filled_by(cell_count, cell => terrain.patches[cell].effort + bother[cell])
-  stops = around.spots.map(at => route_map.new_stop(at, squeezing_effort + bother[cell_of(at)]))
+  rates = List.filled_by(cell_count, cell => terrain.patches[cell].rate + bother[cell])
+  stops = around.spots.map(at => route_map.new_stop(at, squeezing_rate + bother[cell_of(at)]))
   @maps[Int(way)][Int(exit)] =
-    RouteMap.toward(exit.gate(), effort, stops: stops, passages: around.passages)
+    RouteMap.toward(exit.gate(), rates, stops: stops, passages: around.passages)
 }
 
 // Each person is spread over the 25 cells round them, which come to 6.25 square meters.

@@ -49,6 +49,6 @@ test "the dry way turns aside for an arcade, and the quick way doesn't" {
     routes.refresh_next(ground, Waypoints([], ground), downpour, [])
   }
 
-  expect follow(routes, start, :old_town, :quick).count(at => ground.is_roofed(at)) == 0
-  expect follow(routes, start, :old_town, :dry).count(at => ground.is_roofed(at)) > 40
+  expect follow(routes, start, :old_town, :quick).count(at => ground.seems_roofed(at)) == 0
+  expect follow(routes, start, :old_town, :dry).count(at => ground.seems_roofed(at)) > 40
 }

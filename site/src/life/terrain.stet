@@ -1,17 +1,18 @@
-// What's solid and what's roofed, with the stalls and the walkways where they stand now.
+// What people take to be solid and roofed when they plan. It goes by cells of half a meter, and
+// hears that a stall or a walkway has moved only every few ticks.
 import shading { Vec2, smoothstep }
 import ../meters { Outline }
 import ../rules/geometry { Spot }
 import ../rules/plan
 import ./market
-import ./route_map { barred, cell_count, cell_of, middle_of }
+import ./route_map { cell_count, cell_of, middle_of, solid_rate }
 
 const walls: List<Outline> = plan.obstacles.map(meters.outline)
 const fixed_roofs: List<Outline> = (plan.awnings + plan.arcades).map(meters.outline)
 
-// A solid thing is costly but not impossible to cross, so those whose way is barred still have a
-// route, and queue at the barricade. One cell of it outweighs any way round.
-pub const solid_effort = 2 * barred
+// A cell is blocked if its middle is nearer than this to something solid, in meters. It's as near
+// as `steering.keep_out_of` lets someone's middle come: half a body, and 2 cm to spare.
+const least_clearance: F32 = 0.24
 
 // A place is tight if there's less than this many meters between two solid things. A cell is too
 // coarse to tell which way is open there, so people look for waypoints too.
@@ -21,13 +22,13 @@ const tight_breadth = 3
 // the only way through is by the waypoints.
 const narrow_breadth = 1
 
-// One cell of the route maps. `effort` is what it takes to cross when nobody is about, and
-// `clearance` is how far it is from anything solid, if that's near.
+// One cell of the route maps. `rate` is for crossing it when nobody is about, and `clearance` is
+// how far its middle is from anything solid, if that's near.
 pub data Patch {
-  effort: F32 = 1,
+  rate: F32 = 1,
   clearance: F32 = tight_breadth,
   is_tight: Bool = false,
-  is_roofed: Bool = false,
+  seems_roofed: Bool = false,
 }
 
 // `unfurnished` is kept so that something can be dragged without surveying the walls again.
@@ -66,21 +67,23 @@ fn Patch.among(self, solids: [Outline], roofs: [Outline], at: Vec2) -> Patch {
     nearest = min(nearest, distance)
   }
 
-  is_blocked = nearest < 0.24 or breadth < narrow_breadth
+  is_blocked = nearest < least_clearance or breadth < narrow_breadth
   Patch {
-    effort: @effort + (if is_blocked { solid_effort } else { smoothstep(1, 0, nearest) }),
+    rate: @rate + (if is_blocked { solid_rate } else { smoothstep(1, 0, nearest) }),
     clearance: min(nearest, @clearance),
     is_tight: @is_tight or breadth < tight_breadth,
-    is_roofed: @is_roofed or roofs.any(roof => roof.is_near(at, 0)),
+    seems_roofed: @seems_roofed or roofs.any(roof => roof.is_near(at, 0)),
   }
 }
 
-pub fn Patch.is_blocked(self) -> Bool { @effort >= solid_effort }
+pub fn Patch.is_blocked(self) -> Bool { @rate >= solid_rate }
 
 pub fn Terrain.is_blocked(self, at: Vec2) -> Bool { @patch_at(at).is_blocked() }
 
 pub fn Terrain.is_tight(self, spot: Spot) -> Bool { @patches[cell_of(spot)].is_tight }
 
-pub fn Terrain.is_roofed(self, at: Vec2) -> Bool { @patch_at(at).is_roofed }
+// Whether the middle of the cell was under a roof when the terrain last heard. People act on this,
+// but it's the exact `World.is_roofed` that keeps them dry.
+pub fn Terrain.seems_roofed(self, at: Vec2) -> Bool { @patch_at(at).seems_roofed }
 
 fn Terrain.patch_at(self, at: Vec2) -> Patch { @patches[cell_of(meters.nearest_spot(at))] }

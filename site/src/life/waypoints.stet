@@ -1,5 +1,9 @@
 // Places round the stalls, and the straight walks between them. The cells of the route maps are
 // too coarse to see an alley, but these are exact.
+//
+// Here, in the route maps and in the escapes, an *effort* is in meters of easy walking. A *rate* is
+// the effort of going one meter, so it's 1 on open ground. A *penalty* is an effort that's added to
+// put people off something.
 import math
 import shading { Vec2, vec2 }
 import ../meters { Outline }
@@ -18,19 +22,26 @@ const hug = meters.length(body_radius + 5)
 const first_berth = meters.length(body_radius + 3)
 const last_berth = meters.length(body_radius)
 
-// Efforts are in meters of walking.
-const leg_effort: F32 = 0.05     // For each leg, so that nobody lingers at a waypoint.
-const trespass_effort: F32 = 20  // For cutting through a counter that only touches them.
+// This is just over tan 22.5°, which puts two waypoints on an octagon round a counter's corner. So
+// the leg between them passes it no nearer than `hug`.
+const octagon_offset: F32 = 0.42
+
+// In meters. It's far enough from a counter that the route maps can tell if that's open ground.
+const stand_off: F32 = 0.6
+
+const leg_penalty: F32 = 0.05     // For each leg, so that nobody lingers at a waypoint.
+const trespass_penalty: F32 = 20  // For cutting through a counter that only touches them.
 
 // A way may also turn round something fixed, if that's within this many millimeters of a counter.
 const beside_a_counter = 1500
 const wall_corners: List<Spot> = plan.obstacles.flat_map(corners_of)
 
 data Solid { shape: Shape, outline: Outline }
+
+// A straight walk between two waypoints. `effort` is its length and its penalties, at a rate of 1.
 pub data Leg { from: Size, to: Size, effort: F32 }
 
-// A waypoint, and the effort of going on from it to somewhere. `rate` is the effort of each meter
-// that's walked toward it.
+// A waypoint, and the effort of going on from it to somewhere. `rate` is for walking toward it.
 pub data Stop { at: Spot, to_go: F32, rate: F32 = 1 }
 
 // `passages` are the legs that start in a tight place, and aren't under a counter.
@@ -61,16 +72,15 @@ pub fn Waypoints.new(counters: List<Shape>, terrain: Terrain) -> Waypoints {
   all
 }
 
-// Two hug each corner, for squeezing round it. The rest stand far enough off that the route maps
-// can tell if they're on open ground.
+// Two hug each corner, for squeezing round it. The rest stand off from the counter.
 fn waypoints_round(counter: Shape) -> List<Spot> {
   Outline { center, half_size, .. } = meters.outline(counter)
   quarter = [
-    half_size + vec2(hug, hug * 0.42),
-    half_size + vec2(hug * 0.42, hug),
-    half_size + vec2(0.6, 0.6),
-    vec2(half_size.x + 0.6, half_size.y / 2),
-    vec2(half_size.x / 2, half_size.y + 0.6),
+    half_size + vec2(hug, hug * octagon_offset),
+    half_size + vec2(hug * octagon_offset, hug),
+    half_size + vec2(stand_off, stand_off),
+    vec2(half_size.x + stand_off, half_size.y / 2),
+    vec2(half_size.x / 2, half_size.y + stand_off),
   ]
   meters.quarters.flat_map(
     side => quarter.map(offset => meters.nearest_spot(center + offset * side))
@@ -130,7 +140,7 @@ fn Waypoints.effort_between(self, from: Spot, to: Spot, berth: F32) -> F32? {
   (middle, length) = (start.mix(end, 0.5), (end - start).length())
   if length > longest_leg { return none }
 
-  var effort = length + leg_effort
+  var effort = length + leg_penalty
   for solid in @solids {
     if not solid.outline.is_near(middle, length / 2 + berth) { continue }
     (gap, first_gap) = (solid.outline.distance_to_line(start, end), solid.outline.distance(start))
@@ -139,7 +149,7 @@ fn Waypoints.effort_between(self, from: Spot, to: Spot, berth: F32) -> F32? {
       return none
     }
 
-    if gap <= 0 and first_gap > 0 { effort += trespass_effort }
+    if gap <= 0 and first_gap > 0 { effort += trespass_penalty }
   }
 
   effort

@@ -227,7 +227,7 @@ fn World.think(edit self, me: Body, nearby: [Body]) {
 
   (person, route) = (@person(me.id), @route_of(me.id))
   edit walker = @walkers[me.id]
-  walker.rain = if @terrain.is_roofed(me.at) { 0 } else { @weather.rain_at(me.at) }
+  walker.rain = if @terrain.seems_roofed(me.at) { 0 } else { @weather.rain_at(me.at) }
   walker.press = shading.mix(walker.press, manners.press_on(me, nearby, @terrain), 0.3)
   walker.is_waiting =
     manners.wants_to_wait(person, walker, route, @terrain, @weather.rain_at(me.at))
@@ -305,6 +305,7 @@ fn World.walk(edit self, me: Body, nearby: [Body]) {
   @walkers[me.id].weather(@person(me.id), tick_seconds)
 }
 
+// This is exact and up to date, unlike `Terrain.seems_roofed`.
 fn World.is_roofed(self, spot: Spot) -> Bool {
   @market.is_roofed(spot) or @walkways.is_roofed(spot) or plan.is_roofed(spot)
 }

@@ -121,7 +121,7 @@ test "people wait out a downpour under cover, and move on when it ends" {
   world.weather.set(0, 100)
   world.run(30)
   waiting = world.bodies().filter(body => world.walkers[body.id].is_waiting)
-  expect waiting.count(body => world.terrain.is_roofed(body.at) and body.velocity.length() < 0.5)
+  expect waiting.count(body => world.terrain.seems_roofed(body.at) and body.velocity.length() < 0.5)
     > 50
   world.weather.set(0, 0)
   world.run(1)
