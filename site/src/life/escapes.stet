@@ -5,7 +5,7 @@
 import shading { Vec2, vec2 }
 import ../meters
 import ../rules/crowd { Person, body_radius }
-import ../rules/geometry { Shape, Spot, are_clear_of }
+import ../rules/geometry { Spot, are_clear_of }
 import ../rules/plan { Exit, exit_count }
 import ./route_map { cell_count, cell_of, columns }
 import ./terrain { Terrain }
@@ -25,21 +25,14 @@ const round_about: List<Vec2> =
 
 // Two cells of the route maps have the same region if open ground or a passage joins them to each
 // other and to a gate. `stops` has the effort of getting out from each waypoint, for those bound
-// for each exit.
-pub type Escapes {
-  pub readonly waypoints: Waypoints,
-  regions: List<Exit?>,
-  stops: List<List<Stop>> = [],
-}
+// for each exit. Each method has to be given the waypoints that these were made from.
+pub type Escapes { regions: List<Exit?>, stops: List<List<Stop>> = [] }
 
-pub fn Escapes.new(counters: List<Shape>, terrain: Terrain) -> Escapes {
-  around = Waypoints(counters, terrain)
-  var escapes = Escapes { regions: regions_of(terrain, around), waypoints: around }
-  escapes.stops = Exit.all.map(goal => escapes.stops_toward(goal))
+pub fn Escapes.new(around: Waypoints, terrain: Terrain) -> Escapes {
+  var escapes = Escapes { regions: regions_of(terrain, around) }
+  escapes.stops = Exit.all.map(goal => escapes.stops_toward(goal, around))
   escapes
 }
-
-pub fn Escapes.is_for(self, counters: [Shape]) -> Bool { @waypoints.counters == counters }
 
 // A region is named after the first exit that it leads to.
 fn regions_of(terrain: Terrain, around: Waypoints) -> List<Exit?> {
@@ -74,21 +67,21 @@ fn flood(edit regions: [Exit?], edit ahead: List<Int>, exit: Exit, terrain: Terr
   }
 }
 
-fn Escapes.stops_toward(self, goal: Exit) -> List<Stop> {
-  var stops = @waypoints.spots.map(at => Stop { at, to_go: @penalty_for_stopping(at, goal) })
-  waypoints.settle(edit stops, @waypoints.legs)
+fn Escapes.stops_toward(self, goal: Exit, around: Waypoints) -> List<Stop> {
+  var stops = around.spots.map(at => Stop { at, to_go: @penalty_for_stopping(at, goal, around) })
+  waypoints.settle(edit stops, around.legs)
   stops
 }
 
 // The best place to come out is on open ground that leads to one's own gate. Failing that, it's
 // wherever the fewest gates are barred, which is the square and not a pocket among the stalls.
-fn Escapes.penalty_for_stopping(self, at: Spot, goal: Exit) -> F32 {
-  if not are_clear_of(@waypoints.counters, at, body_radius) { return under_a_counter_penalty }
+fn Escapes.penalty_for_stopping(self, at: Spot, goal: Exit, around: Waypoints) -> F32 {
+  if not are_clear_of(around.counters, at, body_radius) { return under_a_counter_penalty }
   if not @leads_to(at, goal) {
     return cut_off_penalty * F32(Exit.all.count(exit => not @leads_to(at, exit)))
   }
 
-  if are_clear_of(@waypoints.counters, at, roomy) { 0 } else { cramped_penalty }
+  if are_clear_of(around.counters, at, roomy) { 0 } else { cramped_penalty }
 }
 
 fn Escapes.leads_to(self, at: Spot, exit: Exit) -> Bool {
@@ -96,8 +89,8 @@ fn Escapes.leads_to(self, at: Spot, exit: Exit) -> Bool {
 }
 
 // Whether someone is under a counter, or has no open ground within a cell of them.
-pub fn Escapes.is_caught(self, at: Spot) -> Bool {
-  not are_clear_of(@waypoints.counters, at, body_radius)
+pub fn Escapes.is_caught(self, at: Spot, around: Waypoints) -> Bool {
+  not are_clear_of(around.counters, at, body_radius)
     or round_about.all(
       offset => @regions[cell_of(meters.nearest_spot(meters.point(at) + offset))] is none
     )
@@ -105,17 +98,23 @@ pub fn Escapes.is_caught(self, at: Spot) -> Bool {
 
 // Where someone should make for next. That's where they stand if they're boxed in, and it's none
 // once they're as far out as they can get.
-pub fn Escapes.next_stop(self, person: Person, last_stop: Spot?) -> Spot? {
-  (stop, effort) = @best_way(person.at, person.goal, last_stop)
+pub fn Escapes.next_stop(self, person: Person, last_stop: Spot?, around: Waypoints) -> Spot? {
+  (stop, effort) = @best_way(person.at, person.goal, last_stop, around)
   if stop == person.at and effort < under_a_counter_penalty { none } else { stop }
 }
 
-pub fn Escapes.has_way_to(self, goal: Exit, from: Spot) -> Bool {
-  @best_way(from, goal, none).1 < cut_off_penalty
+pub fn Escapes.has_way_to(self, goal: Exit, from: Spot, around: Waypoints) -> Bool {
+  @best_way(from, goal, none, around).1 < cut_off_penalty
 }
 
 // The first stop, and the effort of the whole way.
-fn Escapes.best_way(self, from: Spot, goal: Exit, last_stop: Spot?) -> (Spot, F32) {
-  here = Stop { at: from, to_go: @penalty_for_stopping(from, goal) }
-  @waypoints.best_way(here, @stops[Int(goal)], last_stop)
+fn Escapes.best_way(
+  self,
+  from: Spot,
+  goal: Exit,
+  last_stop: Spot?,
+  around: Waypoints,
+) -> (Spot, F32) {
+  here = Stop { at: from, to_go: @penalty_for_stopping(from, goal, around) }
+  around.best_way(here, @stops[Int(goal)], last_stop)
 }

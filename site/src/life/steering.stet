@@ -50,27 +50,8 @@ pub fn steer(me: Body, wanted: Vec2, others: [Body], seconds: F32, insists: Bool
   Body { ..me, at: me.at + velocity * seconds + at_most(jostle, 0.08), velocity }
 }
 
-// The same for someone who's picking their way to a point. They keep none of their momentum but
-// what's toward it, so left alone they go in a straight line, and don't overshoot.
-pub fn make_for(
-  me: Body,
-  point: Vec2,
-  pace: F32,
-  others: [Body],
-  seconds: F32,
-  insists: Bool,
-) -> Body {
-  wanted = at_most((point - me.at) / seconds, pace)
-  velocity = kept_toward(wanted, me.velocity)
-
-  // A gap may only take one at a time, so they give way to those who're nearer to the point, and to
-  // nobody else. Two can't pass in an alley unless one of them shoves through now and then.
-  ahead =
-    others.filter(other => not insists and (other.at - point).length() < (me.at - point).length())
-  steer(Body { ..me, velocity }, wanted, ahead, seconds)
-}
-
-// As much of a velocity as is wanted, in the direction that's wanted.
+// As much of a velocity as is wanted, in the direction that's wanted. Someone who keeps no other
+// momentum goes in a straight line.
 pub fn kept_toward(wanted: Vec2, velocity: Vec2) -> Vec2 {
   heading = wanted.normalize_or_zero()
   heading * shading.clamp(velocity.dot(heading), 0, wanted.length())

@@ -5,6 +5,11 @@ import ../meters
 import ../rules/crowd { Id, Person }
 import ../rules/geometry { Spot }
 
+// Where someone who's among the stalls is going in a straight line. They're either threading a
+// tight place toward their gate, or escaping from under a counter or from an alley that leads
+// nowhere.
+pub type NextStop = threading(Spot) | escaping(Spot)
+
 pub data Walker {
   luck: F32 = 0,            // From 0 to 1. It settles their looks and their small habits.
   pace: F32 = 1.5,          // Meters a second, when they're in no hurry.
@@ -18,10 +23,9 @@ pub data Walker {
   fumbling: F32 = 0,  // Seconds until they'll try the umbrella again.
   host: Id? = none,   // Whose umbrella they're under, or are making for.
   is_waiting: Bool = false,
-  waypoint: Spot? = none,  // Their next stop, if they're threading a tight place toward their gate.
-  escaping_to: Spot? = none,  // Their next stop, if they're getting out from among the stalls.
-  heading: Vec2 = vec2(0, 0),  // The way to their gate, unless they have none or aren't taking it.
-  headway: F32 = 1,  // How many meters a second they've lately gone that way.
+  next_stop: NextStop? = none,  // There's none on open ground.
+  heading: Vec2 = vec2(0, 0),   // The way to their gate, unless they have none or aren't taking it.
+  headway: F32 = 1,             // How many meters a second they've lately gone that way.
   velocity: Vec2 = vec2(0, -1),
   facing: Vec2 = vec2(0, -1),
   last_step: Vec2 = vec2(0, 0),
@@ -55,7 +59,7 @@ pub fn Walker.hurry(self, person: Person) -> F32 { smoothstep(3, -6, @spare_seco
 // unless it's a tight one.
 pub fn Walker.wanted_velocity(self, person: Person, route: Vec2) -> Vec2 {
   if @is_waiting { return Vec2.zero() }
-  wander = if @waypoint is none {
+  wander = if @next_stop is none {
     (noise(vec2(@walked * 0.12, @luck * 500)) - 0.5) * 0.6
   } else {
     0

@@ -1,4 +1,5 @@
 // The whole waterfront, which moves on a tick at a time. It knows nothing of the page or the GPU.
+// This file has the tick and the claims about it. Its parts choose where each person tries to step.
 import random { Rng }
 import shading { Vec2, vec2 }
 import ../meters
@@ -19,9 +20,12 @@ import ./route_map { RouteMap }
 import ./routes { Routes }
 import ./steering
 import ./terrain { Terrain }
-import ./walker { Walker }
+import ./walker { NextStop, Walker }
 import ./walkways { Walkways }
+import ./waypoints { Waypoints }
 import ./weather { Weather }
+
+part wayfinding, footwork
 
 pub const ticks_per_second = 30
 pub const tick_seconds: F32 = 1 / F32(ticks_per_second)
@@ -50,6 +54,7 @@ pub type World {
   pub walkways: Walkways,
   pub readonly terrain: Terrain,
   pub readonly followed: Followed? = none,
+  waypoints: Waypoints,
   routes: Routes,
   escapes: Escapes,
   rng: Rng,
@@ -69,6 +74,7 @@ pub type World {
 
 pub fn World.new(seed: Int) -> World {
   terrain = Terrain()
+  around = Waypoints([], terrain)
   World {
     crowd: Crowd(),
     walkers: List.filled(capacity, Walker {}),
@@ -76,7 +82,8 @@ pub fn World.new(seed: Int) -> World {
     market: Market(),
     walkways: Walkways(),
     routes: Routes(terrain),
-    escapes: Escapes([], terrain),
+    escapes: Escapes(around, terrain),
+    waypoints: around,
     terrain,
     rng: random.new(seed),
     // The Petrel is half empty to begin with, so that the two take turns to sail.
@@ -129,12 +136,7 @@ pub fn World.tick(edit self) {
     for edit boat in @ferries { boat.step(tick_seconds) }
   }
 
-  if @ticks % ticks_per_route == 0 {
-    @terrain.furnish(@market.outlines(), @walkways.outlines())
-    if not @escapes.is_for(@market.counters) { @escapes = Escapes(@market.counters, @terrain) }
-    @routes.refresh_next(@terrain, @escapes.waypoints, @weather, @crowd.people)
-  }
-
+  if @ticks % ticks_per_route == 0 { @survey() }
   everyone = Neighbors.of(@bodies())
   var nearby = List<Body>()
   for turn, me in everyone.bodies {
@@ -189,36 +191,6 @@ fn World.bodies(self) -> List<Body> {
 
 pub fn World.person(self, id: Id) -> Person {
   @crowd.people[id] else panic("nobody in the square has this id")
-}
-
-fn World.map_of(self, id: Id) -> read RouteMap {
-  @routes.map_for(@person(id).goal, manners.way_for(@person(id), @walkers[id]))
-}
-
-fn World.route_of(self, id: Id) -> Vec2 {
-  at = @person(id).at
-  waypoint = @walkers[id].waypoint else return @map_of(id).direction_at(at)
-  (meters.point(waypoint) - meters.point(at)).normalize_or_zero()
-}
-
-fn World.next_waypoint(self, id: Id) -> Spot? {
-  (at, last) = (@person(id).at, @walkers[id].waypoint)
-  if last is none and not @terrain.is_tight(at) { return none }
-  if not are_clear_of(@market.counters, at, body_radius) { return none }
-  @map_of(id).waypoint_from(at, last, @escapes.waypoints)
-}
-
-fn World.next_escape(self, id: Id) -> Spot? {
-  (person, walker) = (@person(id), @walkers[id])
-  if walker.waypoint is not none { return none }
-  if walker.escaping_to is none and not @escapes.is_caught(person.at) { return none }
-  @escapes.next_stop(person, walker.escaping_to)
-}
-
-// Whether someone has a way to their gate, and isn't waiting out the rain.
-fn World.is_under_way(self, id: Id) -> Bool {
-  not @walkers[id].is_waiting
-    and (@walkers[id].waypoint is not none or @map_of(id).is_open_from(@person(id).at))
 }
 
 fn World.think(edit self, me: Body, nearby: [Body]) {
@@ -282,19 +254,12 @@ fn World.walk(edit self, me: Body, nearby: [Body]) {
       and has_no_roof(now.at, @market.counters, @walkways.roofs)
   }
 
-  person = @person(me.id)
-  @walkers[me.id].waypoint = @next_waypoint(me.id)
-  (route, stop) = (@route_of(me.id), @next_escape(me.id))
-  @walkers[me.id].heading = if stop is none and @is_under_way(me.id) { route } else { Vec2.zero() }
-  (wish, velocity) = if stop is some(next) {
-    @escape(me, next, nearby)
-  } else {
-    @stroll(me, route, nearby)
-  }
-
-  @walkers[me.id].escaping_to = stop
-  is_pinched = pinches.is_crossed(person.at, wish, @market.counters)
-  @crowd.step(me.id, if is_pinched { person.at } else { wish }, @market.counters)
+  (person, last_stop) = (@person(me.id), @walkers[me.id].next_stop)
+  @walkers[me.id].next_stop = @find_next_stop(me.id)
+  route = @route_of(me.id)
+  @walkers[me.id].heading = if @is_under_way(me.id) { route } else { Vec2.zero() }
+  (wish, velocity) = @next_step(me, route, nearby, last_stop)
+  @crowd.step(me.id, wish, @market.counters)
 
   // The crowd has parted a guest who got no closer, but they'd still steer for the host's shoulder.
   if not person.is_brought_closer_by(@person(me.id).at) { @walkers[me.id].host = none }
@@ -308,60 +273,6 @@ fn World.walk(edit self, me: Body, nearby: [Body]) {
 // This is exact and up to date, unlike `Terrain.seems_roofed`.
 fn World.is_roofed(self, spot: Spot) -> Bool {
   @market.is_roofed(spot) or @walkways.is_roofed(spot) or plan.is_roofed(spot)
-}
-
-// Where someone would step next on their way to their gate, and how fast they'd be going.
-fn World.stroll(self, body: Body, route: Vec2, nearby: [Body]) -> (Spot, Vec2) {
-  var me = copy body
-  (person, walker) = (@person(me.id), @walkers[me.id])
-  var wanted = if nearby.first_where(other => other.id == me.host) is some(host) {
-    steering.tuck_in(me, host)
-  } else {
-    walker.wanted_velocity(person, route)
-  }
-
-  // A leg may have only millimeters to spare, so whoever is left alone keeps exactly to it.
-  if walker.waypoint is some(point) {
-    wanted = steering.at_most(wanted, (meters.point(point) - me.at).length() / tick_seconds)
-    me.velocity = steering.kept_toward(wanted, me.velocity)
-  }
-
-  // Someone who's held up still queues behind those who are going their way, but edges past the
-  // rest. Two could never pass in an alley otherwise, nor anyone get out of a barricade's queue.
-  // In a tight place they shove past anyone now and then, or two could jam in the mouth of a gap.
-  moved = if walker.is_held_up() {
-    shoves = walker.insists() and walker.waypoint is not none
-    queue =
-      nearby.filter(other => not shoves and @walkers[other.id].heading.dot(walker.heading) > 0)
-    steering.steer(me, wanted, queue, tick_seconds, insists: walker.insists())
-  } else {
-    steering.steer(me, wanted, nearby, tick_seconds, insists: walker.insists())
-  }
-
-  is_squeezing = walker.waypoint is not none
-  slid = meters.nearest_spot(
-    steering.keep_out_of(@terrain.solids, me.at, moved.at, is_squeezing: is_squeezing)
-  )
-  is_wedged = is_squeezing and not crowd.can_step(person.at, slid, @market.counters)
-  (if is_wedged { meters.nearest_spot(moved.at) } else { slid }, moved.velocity)
-}
-
-// The same for someone who's getting out from among the stalls. Being slid aside could cost them
-// their one way out, so they mostly keep straight on.
-fn World.escape(self, me: Body, stop: Spot, nearby: [Body]) -> (Spot, Vec2) {
-  (person, walker, counters) = (@person(me.id), @walkers[me.id], @market.counters)
-  moved =
-    steering.make_for(me, meters.point(stop), walker.pace, nearby, tick_seconds, walker.insists())
-  straight = meters.nearest_spot(moved.at)
-  slid = meters.nearest_spot(steering.keep_out_of(@terrain.solids, me.at, moved.at))
-
-  // Someone whom a stall has only just brushed is slid clear, and doesn't cut through it.
-  is_freed = not are_clear_of(counters, person.at, body_radius)
-    and are_clear_of(counters, slid, body_radius)
-    and plan.has_space_for(slid, body_radius)
-    and (walker.escaping_to is none or @escapes.has_way_to(person.goal, slid))
-  is_stopped = not crowd.can_step(person.at, straight, counters)
-  (if is_freed or is_stopped { slid } else { straight }, moved.velocity)
 }
 
 fn World.see_out(edit self, id: Id) {
