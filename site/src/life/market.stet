@@ -4,7 +4,7 @@ import shading { Vec2, vec2 }
 import ../meters { Outline }
 import ../rules/geometry { Shape, Spot, are_apart }
 import ../rules/plan
-import ./dragging
+import ./placing
 
 pub const most_stalls = 12
 pub const first_stalls = 6
@@ -46,20 +46,25 @@ pub fn Market.set(edit self, stalls: StallCount) {
   claim every k in 0..min(stalls, (old @counters).size) { @counters[k] == (old @counters)[k] }
 
   @counters.truncate(stalls)
-  for k in @counters.size..stalls { @add_near(meters.nearest_spot(pitches[k])) }
-}
+  for k in @counters.size..stalls {
+    pitch = meters.nearest_spot(pitches[k])
+    center = if has_room_at(pitch, @counters) {
+      pitch
+    } else {
+      nearest_room_on_grid(pitch, @counters)
+    }
 
-fn Market.add_near(edit self, pitch: Spot) {
-  center = if @has_room_at(pitch) { pitch } else { @nearest_room(pitch) }
-  @counters.push(Shape { center, half_width, half_depth })
+    @counters.push(counter_at(center))
+  }
 }
 
 // Tries a grid of places, with extra lines where a stall would just touch another or the square's
-// edge. Those find a slot that it only just fits.
-fn Market.nearest_room(self, pitch: Spot) -> Spot {
-  claim @has_room_at(result)
+// edge. Those find a slot that it only just fits. Unlike a walkway's search this isn't exact, and
+// there's always a place, since stalls are small and few.
+fn nearest_room_on_grid(pitch: Spot, others: [Shape]) -> Spot {
+  claim has_room_at(result, others)
 
-  (square, centers) = (plan.square, @counters.map(counter => counter.center))
+  (square, centers) = (plan.square, others.map(counter => counter.center))
   columns = lines(square.center.x, square.half_width, centers.map(at => Int(at.x)), half_width)
   rows = lines(square.center.y, square.half_depth, centers.map(at => Int(at.y)), half_depth)
   var best: Spot? = none
@@ -70,7 +75,7 @@ fn Market.nearest_room(self, pitch: Spot) -> Spot {
         continue
       }
 
-      if @has_room_at(spot) { best = spot }
+      if has_room_at(spot, others) { best = spot }
     }
   }
 
@@ -94,7 +99,8 @@ pub fn Market.move(edit self, which: Size, to: Vec2) {
 
   if which >= @counters.size { return }
   from = @counters[which].center
-  center = dragging.stop_at(from, to, spot => @has_room_at(spot, except: which)) else return
+  center =
+    placing.stop_at(from, to, spot => has_room_at(spot, @counters, except: which)) else return
   @counters[which].center = center
 }
 
@@ -110,47 +116,31 @@ pub fn Market.put_back(edit self, best: Market) {
       or any counter in best.counters { not are_apart(counter, (old @counters)[k]) }
   }
 
-  extras = copy @counters[min(best.counters.size, @counters.size)..]
-
-  // Those that can stay go in first, so that one that steps aside takes nobody's place.
-  @counters = best.counters + extras.filter(extra => not extra.overlaps_any(best.counters))
-  for k, extra in extras {
-    invariant every j in 0..k {
-      @counters[best.counters.size + j] == extras[j] or extras[j].overlaps_any(best.counters)
-    }
-
-    invariant @counters[best.counters.size + k..]
-      == extras[k..].filter(later => not later.overlaps_any(best.counters))
-
-    if extra.overlaps_any(best.counters) {
-      center = @nearest_room(extra.center)
-      @counters.insert(best.counters.size + k, Shape { ..extra, center })
-    }
-  }
+  @counters = placing.put_back(
+    best.counters,
+    @counters,
+    (extra, others) => nearest_room_on_grid(extra.center, others),
+  )
 }
 
-// Counters may touch, but not overlap.
-fn Market.has_room_at(self, spot: Spot, except: Size? = none) -> Bool {
-  claim result
-    == (can_stand_at(spot) and every k, other in @counters {
-      except == k or are_apart(other, Shape { center: spot, half_width, half_depth })
-    })
+fn counter_at(center: Spot) -> Shape { Shape { center, half_width, half_depth } }
 
-  for k, other in @counters {
-    if except != k
-        and (other.center.x - spot.x).abs() < 2 * half_width
-        and (other.center.y - spot.y).abs() < 2 * half_depth {
-      return false
-    }
+// Counters may touch, but not overlap.
+fn has_room_at(spot: Spot, others: [Shape], except: Size? = none) -> Bool {
+  spec are_counters = every other in others { other.rounding == 0 }
+  claim if are_counters {
+    result
+      == (can_stand_at(spot) and every k, other in others {
+        except == k or are_apart(other, Shape { center: spot, half_width, half_depth })
+      })
   }
 
-  can_stand_at(spot)
+  placing.in_the_way_of(counter_at(spot), others, except) is none and can_stand_at(spot)
 }
 
 // A stall can be pushed right across the mouth of a lane or a jetty, but not into one.
 fn can_stand_at(spot: Spot) -> Bool {
-  (spot.x - plan.square.center.x).abs() + half_width <= plan.square.half_width
-    and (spot.y - plan.square.center.y).abs() + half_depth <= plan.square.half_depth
+  placing.is_in_square(counter_at(spot))
     and [half_depth - half_width, half_width - half_depth].all(
       end => plan.has_space_for(Spot { ..spot, x: spot.x + end }, half_depth)
     )

@@ -3,7 +3,7 @@ import shading { Vec2 }
 import ../meters { Outline }
 import ../rules/geometry { Shape, Spot, are_apart }
 import ../rules/plan
-import ./dragging
+import ./placing
 
 pub const most_walkways = 8
 
@@ -37,7 +37,9 @@ pub fn Walkways.set(edit self, count: WalkwayCount) {
   claim every k in 0..min(count, (old @roofs).size) { @roofs[k] == (old @roofs)[k] }
 
   @roofs.truncate(count)
-  while @roofs.size < count { @roofs.push(@nearest_room(new_roof) else return) }
+  while @roofs.size < count {
+    @roofs.push(exact_nearest_room(new_roof, @roofs) else return)
+  }
 }
 
 // Wheels a walkway as near to `to` as it can stand, on the line from where it is. It may have been
@@ -46,10 +48,10 @@ pub fn Walkways.move(edit self, which: Size, to: Vec2) {
   claim changes_only(which, @roofs, old @roofs)
 
   roof = @roofs.get(which) else return
-  center = dragging.stop_at(
+  center = placing.stop_at(
     roof.center,
     to,
-    spot => @has_room_for(Shape { ..roof, center: spot }, except: which),
+    spot => has_room_for(Shape { ..roof, center: spot }, @roofs, which),
   ) else return
   @roofs[which].center = center
 }
@@ -60,7 +62,7 @@ pub fn Walkways.turn(edit self, which: Size) {
 
   roof = @roofs.get(which) else return
   turned = Shape { ..roof, half_width: roof.half_depth, half_depth: roof.half_width }
-  @roofs[which] = @nearest_room(turned, except: which) else return
+  @roofs[which] = exact_nearest_room(turned, @roofs, except: which) else return
 }
 
 // Stands the walkways as they are in `best`. Any beyond its number are extra, and are left standing
@@ -75,27 +77,18 @@ pub fn Walkways.put_back(edit self, best: Walkways) {
     @roofs.has((old @roofs)[k]) or any roof in best.roofs { not are_apart(roof, (old @roofs)[k]) }
   }
 
-  extras = copy @roofs[min(best.roofs.size, @roofs.size)..]
-
-  // Those that can stay go in first, so that one that steps aside takes nobody's place.
-  @roofs = best.roofs + extras.filter(extra => not extra.overlaps_any(best.roofs))
-  var place = best.roofs.size
-  for k, extra in extras {
-    invariant best.roofs.size <= place <= best.roofs.size + k
-    invariant @roofs.size == place + extras[k..].count(later => not later.overlaps_any(best.roofs))
-    invariant every j, roof in best.roofs { @roofs[j] == roof }
-    invariant every other in extras { @roofs.has(other) or other.overlaps_any(best.roofs) }
-
-    if extra.overlaps_any(best.roofs) { @roofs.insert(place, @nearest_room(extra) else continue) }
-    place += 1
-  }
+  @roofs = placing.put_back(
+    best.roofs,
+    @roofs,
+    (extra, others) => exact_nearest_room(extra, others)?.center,
+  )
 }
 
 // Tries each row of millimeters, outward from the wanted one, so it finds even a slot with nothing
-// to spare.
-fn Walkways.nearest_room(self, wanted: Shape, except: Size? = none) -> Shape? {
+// to spare. Unlike a stall, a walkway is large enough that there might be no place for it.
+fn exact_nearest_room(wanted: Shape, others: [Shape], except: Size? = none) -> Shape? {
   claim if result is some(roof) {
-    roof == Shape { ..wanted, center: roof.center } and @has_room_for(roof, except)
+    roof == Shape { ..wanted, center: roof.center } and has_room_for(roof, others, except)
   }
 
   var best: Shape? = none, least = Int.max_value()
@@ -103,7 +96,7 @@ fn Walkways.nearest_room(self, wanted: Shape, except: Size? = none) -> Shape? {
     if rows_away * rows_away >= least { break }
     for y in [wanted.center.y - rows_away, wanted.center.y + rows_away] {
       for heading in [-1, 1] {
-        roof = @slide_along(y, heading, wanted, except) else continue
+        roof = slide_along(y, heading, wanted, others, except) else continue
         distance = roof.center.distance_squared(wanted.center)
         if distance < least { (best, least) = (roof, distance) }
       }
@@ -114,33 +107,24 @@ fn Walkways.nearest_room(self, wanted: Shape, except: Size? = none) -> Shape? {
 }
 
 // Slides a roof west or east along a row, past one thing after another, until it has room.
-fn Walkways.slide_along(self, y: Int, heading: Int, wanted: Shape, except: Size?) -> Shape? {
+fn slide_along(y: Int, heading: Int, wanted: Shape, others: [Shape], except: Size?) -> Shape? {
   (middle, leeway) = (plan.square.center.x, plan.square.half_width - wanted.half_width)
   var x: Int = wanted.center.x.clamp(middle - leeway, middle + leeway)
   loop {
     center = Spot { x: try geometry.East.of(x), y: try geometry.South.of(y) }
     roof = Shape { ..wanted, center }
-    if not is_in_square(roof) { return none }
-    thing = @in_the_way_of(roof, except) else return roof
+    if not placing.is_in_square(roof) { return none }
+    thing = in_the_way_of(roof, others, except) else return roof
     x = thing.center.x + heading * thing.clearance_for(roof)
   }
 }
 
-fn Walkways.has_room_for(self, roof: Shape, except: Size?) -> Bool {
-  is_in_square(roof) and @in_the_way_of(roof, except) is none
+fn has_room_for(roof: Shape, others: [Shape], except: Size?) -> Bool {
+  placing.is_in_square(roof) and in_the_way_of(roof, others, except) is none
 }
 
-fn Walkways.in_the_way_of(self, roof: Shape, except: Size?) -> Shape? {
-  for k, other in @roofs {
-    if except != k and other.overlaps_box(roof) { return other }
-  }
-
-  fixtures.first_where(fixture => fixture.overlaps_box(roof))
-}
-
-fn is_in_square(roof: Shape) -> Bool {
-  (roof.center.x - plan.square.center.x).abs() + roof.half_width <= plan.square.half_width
-    and (roof.center.y - plan.square.center.y).abs() + roof.half_depth <= plan.square.half_depth
+fn in_the_way_of(roof: Shape, others: [Shape], except: Size?) -> Shape? {
+  placing.in_the_way_of(roof, others, except) else placing.in_the_way_of(roof, fixtures, none)
 }
 
 pub fn Walkways.outlines(self) -> List<Outline> { @roofs.map(meters.outline) }

@@ -153,7 +153,7 @@ test "a new walkway finds a slot that it only just fits" {
 test "in a square that's full of walkways there's no place for another, and a turn does nothing" {
   var all = Walkways()
   for wanted in [new_roof, plan.box(42_000, 30_500, 54_000, 34_500)] {
-    while all.nearest_room(wanted) is some(roof) { all.roofs.push(roof) }
+    while exact_nearest_room(wanted, all.roofs) is some(roof) { all.roofs.push(roof) }
     expect_nearest(none, wanted, all.roofs)
   }
 
@@ -216,10 +216,12 @@ test "the best goes back exactly, and an extra walkway stays or else takes the n
 // This goes past the slider's end too.
 test "an extra walkway that has no place left is taken down, and the best still goes back" {
   var best = Walkways()
-  while best.nearest_room(new_roof) is some(roof) { best.roofs.push(roof) }
+  while exact_nearest_room(new_roof, best.roofs) is some(roof) { best.roofs.push(roof) }
   var all = copy best
   for _ in 0..2 {
-    all.roofs.push(all.nearest_room(plan.box(42_000, 30_500, 54_000, 34_500)) else panic("full"))
+    all.roofs.push(
+      exact_nearest_room(plan.box(42_000, 30_500, 54_000, 34_500), all.roofs) else panic("full")
+    )
   }
 
   // The first extra one stands where the first of the best did, and the second is in nobody's way.
