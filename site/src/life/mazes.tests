@@ -148,3 +148,10 @@ fn nearest_in(solid: Shape, spot: Spot) -> Spot {
 fn is_left_of(from: Spot, to: Spot, spot: Spot) -> Bool {
   (to.x - from.x) * (spot.y - from.y) < (to.y - from.y) * (spot.x - from.x)
 }
+
+test "the slow model measures a gap to the millimeter, and sees only the lane that it narrows" {
+  counters = stalls_at([vec2(45.85, 7.1), vec2(50.15, 7.1)]).counters
+  jetty = Spot { x: 26_000, y: 45_000 }
+  expect has_way(counters, jetty, Exit.station.gate(), 500)
+  expect Exit.all.filter(exit => not has_way(counters, jetty, exit.gate(), 501)) == [:station]
+}
