@@ -130,3 +130,31 @@ test "people who meet head on in an alley of 50 cm get past each other" {
   world.run(90)
   expect world.crowd.present() == 0
 }
+
+// The mouth is at (54.5, 38.9), between the first two stalls. These two once jostled each other
+// back from it for good.
+test "two who reach the mouth of an alley together don't jam in it" {
+  set_time_limit(180s)
+  var world = square_with(stalls_at([
+    vec2(52.253, 37.626), vec2(56.653, 37.616), vec2(54.901, 40.726), vec2(58.968, 40.317),
+    vec2(56.034, 34.925), vec2(41.145, 40.3), vec2(41, 37.662), vec2(45.238, 37.194),
+    vec2(41.643, 34.594),
+  ]))
+  from_the_east = Walker {
+    luck: 0.13879925,
+    pace: 1.319715,
+    seconds_left: 129.94861,
+    dislike: 0.4005659,
+  }
+
+  from_the_west = Walker {
+    luck: 0.5981649,
+    pace: 1.284559,
+    seconds_left: 99.377495,
+    dislike: 0.94175774,
+  }
+
+  world.put_someone(vec2(56.122, 39.171), :old_town, walker: from_the_east)
+  world.put_someone(vec2(52.951, 38.982), :old_town, walker: from_the_west)
+  world.run_until(240, now => now.crowd.present() == 0)
+}

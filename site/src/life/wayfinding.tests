@@ -1,5 +1,5 @@
 import ../rules/plan { Exit }
-import ./heaps { Reach, draw_heap, reach_of, right_away }
+import ./heaps { Reach, draw_heap, jams, reach_of, right_away, traps }
 import ./layouts { first_stalls_at, stalls_at }
 import ./mazes
 
@@ -42,12 +42,15 @@ test "nobody keeps turning back for a waypoint that they've just passed" {
 const gaps: List<F32> = [0.001, 0.001, 0.2, 0.4, 0.438, 0.501, 0.501, 0.501, 0.6, 0.9, 1.3]
 
 // Someone whose temperament and deadline are drawn as a passenger's are.
-fn put_passenger(edit world: World, at: Spot, goal: Exit, edit rng: Rng) {
-  world.put_someone(meters.point(at), goal, walker: Walker(Person { at, goal }, edit rng))
+fn World.put_passenger(edit self, at: Spot, goal: Exit, edit rng: Rng) {
+  @put_someone(meters.point(at), goal, walker: Walker(Person { at, goal }, edit rng))
 }
 
 // They're few and far apart, and all go one way, so that nobody is jostled out of a corner.
-fn leave_corners_of_maze(seed: Int) {
+test "from any corner of any maze, whoever has a way of 50 cm to their gate gets there" (
+  seed: Int,
+) {
+  set_time_limit(600s)
   var rng = random.new(seed)
   var world = square_with(mazes.draw_maze(gaps, edit rng))
   goal = Exit.all[rng.below(exit_count)]
@@ -55,29 +58,25 @@ fn leave_corners_of_maze(seed: Int) {
     start = mazes.draw_corner(world.market.counters, edit rng)
     if mazes.has_way(world.market.counters, start, goal.gate(), 500)
         and world.bodies().all(other => (other.at - meters.point(start)).length() > 1) {
-      put_passenger(edit world, start, goal, edit rng)
+      world.put_passenger(start, goal, edit rng)
     }
   }
 
   world.run_until(240, now => now.crowd.present() == 0)
 }
 
-test "from any corner of any maze, whoever has a way of 50 cm to their gate gets there" (
+// Sixty people of every kind start all over a maze. Some may have no way out, and get in the way.
+test "in a crowded maze, a way of 50 cm gets anyone there, and nobody takes one under 44" (
   seed: Int,
 ) {
   set_time_limit(600s)
-  leave_corners_of_maze(seed)
-}
-
-// Sixty people of every kind start all over a maze. Some may have no way out, and get in the way.
-fn crowd_through_maze(seed: Int) {
   var rng = random.new(seed)
   var world = square_with(mazes.draw_maze(gaps, edit rng)), with_a_way = List<Id>()
   world.weather.set(0, rng.below(2) * 100)
   counters = copy world.market.counters
   for id in 0..60 {
     (start, goal) = (mazes.draw_spot(counters, edit rng), Exit.all[rng.below(exit_count)])
-    put_passenger(edit world, start, goal, edit rng)
+    world.put_passenger(start, goal, edit rng)
     if mazes.has_way(counters, start, goal.gate(), 500) { with_a_way.push(id) }
   }
 
@@ -87,13 +86,6 @@ fn crowd_through_maze(seed: Int) {
     was = slot else continue
     expect mazes.has_way(counters, was.at, world.crowd.people[id]?.at else was.goal.gate(), 440)
   }
-}
-
-test "in a crowded maze, a way of 50 cm gets anyone there, and nobody takes one under 44" (
-  seed: Int,
-) {
-  set_time_limit(600s)
-  crowd_through_maze(seed)
 }
 
 // A search of two thousand mazes found these. The ways turn round the corner of a house, of a jetty
@@ -126,11 +118,6 @@ test "the mazes that have caught someone out before" {
     world.put_someone(start, goal)
     world.run_until(120, now => now.crowd.exited.sum() == 1)
   }
-}
-
-test "two who reach the mouth of an alley together don't jam in it" {
-  set_time_limit(180s)
-  leave_corners_of_maze(8)
 }
 
 // ## Under the stalls
@@ -249,7 +236,10 @@ fn walk_out_of(heap: Market, drizzle: weather.Percent, at: Vec2, walker: Walker)
 
 // Heaps stand in the open, and against walls, the water, lanes, trees, flower beds and the
 // fountain.
-fn walk_out_of_heap(seed: Int) -> Reach {
+test "under any heap of stalls, whoever could walk out does, and gets away if they could" (
+  seed: Int,
+) {
+  set_time_limit(600s)
   var rng = random.new(seed)
   drizzle = rng.below(2) * 100
   (x, y) = rng.float32_pair()
@@ -258,38 +248,24 @@ fn walk_out_of_heap(seed: Int) -> Reach {
   under = heap.outlines()[0]
   at = under.center + (vec2(across, down) * 2 - 1) * under.half_size
   person = Person { at: meters.nearest_spot(at), goal: :buses }
-  if not plan.has_space_for(person.at, body_radius) { return :nowhere }
-  walk_out_of(heap, drizzle, at, Walker(person, edit rng))
-}
-
-test "under any heap of stalls, whoever could walk out does, and gets away if they could" (
-  seed: Int,
-) {
-  set_time_limit(600s)
-  _ = walk_out_of_heap(seed)
+  if plan.has_space_for(person.at, body_radius) {
+    _ = walk_out_of(heap, drizzle, at, Walker(person, edit rng))
+  }
 }
 
 test "the heaps that have caught someone out before" {
   set_time_limit(180s)
-
-  // These have an alley with 6 mm to spare, a notch, and a pocket that's a step off the only way.
-  expect [78, 522, 1641].all(seed => walk_out_of_heap(seed) == :away)
-
-  // These only have a small pocket to step into.
-  expect [1668, 3899].all(seed => walk_out_of_heap(seed) == :clear)
-
-  // The shortest ways out of these graze a corner.
-  expect [429, 435, 2327, 2446].all(seed => walk_out_of_heap(seed) != :nowhere)
+  trap = traps[each(0..traps.size)]
+  expect walk_out_of(stalls_at(trap.stalls), trap.drizzle, trap.at, trap.walker) == trap.reach
 }
 
 test "a crowd that has a heap put down on it doesn't jam in the gaps" {
   set_time_limit(600s)
-  seed = each(18, 20, 35, 45)
-  var world = World(seed), rng = random.new(seed)
-  world.weather.set(2, rng.below(2) * 65 + 35)
+  jam = jams[each(0..jams.size)]
+  var world = World(jam.seed)
+  world.weather.set(2, jam.drizzle)
   world.run(25)
-  (x, y) = rng.float32_pair()
-  world.market = draw_heap(vec2(14 + x * 68, 18 + y * 18), edit rng)
+  world.market = stalls_at(jam.stalls)
   world.ferries.clear()
   expect world.bodies().count(body => world.is_under_a_counter(body.id)) >= 20
   world.run(15)
