@@ -1,5 +1,6 @@
 import shading { vec2 }
 import ./life/figures { opening_gone, opening_landed }
+import ./life/layouts
 
 test "whatever is done during a trial, the everyday square carries on as if there'd been none" {
   set_time_limit(600s)
@@ -43,6 +44,19 @@ test "whatever is done during a trial, the everyday square carries on as if ther
   expect tried.scene() == untried.scene()
 }
 
+test "the opening square comes to the same counts every time that a block of stalls is put on it" {
+  set_time_limit(600s)
+  var square = start()
+  for k, at in layouts.block_by_the_old_town {
+    square.place(Placed { prop: :stall(k), center: at })
+  }
+
+  square.advance(900)
+  tally = square.tally()
+  expect (tally.landed, tally.present) == (figures.after_block_landed, figures.after_block_present)
+  expect tally.exited == figures.after_block_exited
+}
+
 fn Engine.cover_and_bar_jetties(edit self) {
   _ = @set_walkways(1)
   @place(Placed { prop: :walkway(0), center: vec2(70, 36) })
@@ -77,7 +91,7 @@ test "once the extras that were in its way are packed away, the best gives every
   var square = start()
   _ = square.set_walkways(2)
   square.turn_walkway(1)
-  (best, figures) = (square.scene(), square.try_layout())
+  (best, gates) = (square.scene(), square.try_layout())
   _ = square.keep_as_best()
   square.place(Placed { prop: :stall(0), center: vec2(12, 20) })
   square.place(Placed { prop: :walkway(0), center: vec2(74, 15) })
@@ -91,5 +105,5 @@ test "once the extras that were in its way are packed away, the best gives every
   square.set_stalls(6)
   expect square.set_walkways(2) == 2
   expect (square.scene().counters, square.scene().walkways) == (best.counters, best.walkways)
-  expect square.try_layout() == figures
+  expect square.try_layout() == gates
 }

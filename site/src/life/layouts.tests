@@ -13,6 +13,10 @@ pub const eight_walkways = [
 // A stall at each of these bars one of the jetties.
 pub const across_the_jetties: List<Vec2> = [15, 26, 37, 59, 70, 81].map(x => vec2(F32(x), 40.9))
 
+pub const block_by_the_old_town = [
+  vec2(20, 9), vec2(23.8, 9), vec2(20, 11.2), vec2(23.8, 11.2), vec2(20, 13.4), vec2(23.8, 13.4),
+]
+
 pub fn stalls_at(places: [Vec2]) -> Market {
   var stalls = Market()
   stalls.set(0)

@@ -15,6 +15,13 @@ test "a stall goes where it's dragged, but stops short of the harbor and the fou
   expect 40 < market.outlines()[1].center.y <= 40.9
 }
 
+test "a stall that's dragged at a tree can stop with a corner inside its planter" {
+  var market = Market()
+  market.move(1, vec2(13.7, 13.9))
+  expect market.counters[1].center == Spot { x: 13_725, y: 13_931 }
+  expect plan.trees[0].overlaps_box(market.counters[1])
+}
+
 test "dragging a stall that has been packed away does nothing" {
   var market = Market()
   market.move(first_stalls, vec2(26, 23))

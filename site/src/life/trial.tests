@@ -202,6 +202,15 @@ test "at least 150 file through a gap of 50 cm, wherever it lies" {
   expect trial.lets_out(:station, 150)
 }
 
+test "the queue at a gap of 50 cm outlasts a trial" {
+  set_time_limit(600s)
+  var trial = trial_of_gap(50, 4800)
+  gates = trial.finish()
+  expect trial.world.ticks == 240 * ticks_per_second
+  expect gates[Int(Exit.station)] == figures.narrow_gap_station
+  expect outcomes.total(gates) == figures.narrow_gap_total
+}
+
 test "nobody gets through a gap of 40 cm, and they queue at the stalls" {
   set_time_limit(600s)
   var trial = trial_of_gap(40, 4800)

@@ -202,9 +202,7 @@ test "nobody is left under a block of stalls that's put down on the busy square"
   set_time_limit(600s)
   var world = World(1)
   world.run(40)  // This is the page as it opens.
-  world.market = first_stalls_at([
-    vec2(20, 9), vec2(23.8, 9), vec2(20, 11.2), vec2(23.8, 11.2), vec2(20, 13.4), vec2(23.8, 13.4),
-  ])
+  world.market = stalls_at(layouts.block_by_the_old_town)
   expect world.bodies().count(body => world.is_under_a_counter(body.id)) > 5
   world.run(60)
   expect world.bodies().filter(body => world.is_under_a_counter(body.id)).map(body => body.at) == []

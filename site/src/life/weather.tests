@@ -6,6 +6,13 @@ test "it pours under a shower, and drizzles elsewhere" {
   expect weather.rain_at(vec2(90, 10)) == 0.4
 }
 
+test "a shower can't be moved out of the viewer's reach" {
+  var weather = Weather()
+  weather.move(0, vec2(-3, 0))
+  weather.move(1, vec2(99, 59))
+  expect weather.showers.map(shower => shower.center) == [vec2(0, 2), vec2(96, 54)]
+}
+
 test "showers are still over the square after an hour" {
   var weather = Weather()
   weather.set(most_showers, 0)

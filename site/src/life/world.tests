@@ -440,3 +440,14 @@ test "with stalls flying about, nobody leaps or walks into a counter, and no can
 
   expect brushes > 10
 }
+
+// ## Following
+
+test "only someone who's within 2 m of the place that's asked for is followed" {
+  var world = empty_square()
+  world.put_someone(vec2(48, 33), :station)
+  world.follow(vec2(49.9, 33))
+  expect world.followed == Followed.crossing(0)
+  world.follow(vec2(50.1, 33))
+  expect world.followed is none
+}
