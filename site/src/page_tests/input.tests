@@ -1,10 +1,10 @@
 // Moving things and the view, by the mouse, by fingers and by the keys.
 import shading { vec2 }
-import test_tabs { BrowserTab, css }
+import test_tabs { BrowserTab, css, wait }
 import ../engine
 import ./helpers {
-  column_of, drag, is_following, let_pass, open_square, pinch, pixel_of, press, shows_cloud,
-  shows_first_stall,
+  column_of, drag, is_following, let_pass, open_square, pinch, pixel_of, is_running,
+  pixels_per_meter, slide, tap, press, shows_cloud, shows_first_stall,
 }
 
 with test_tabs
@@ -70,6 +70,27 @@ test "the keys, a finger and the mouse each stop a stall short of the next, paus
   expect shows_first_stall(tab, vec2(20.7, 27))
 }
 
+test "P plays and pauses, and F turns fast forward on and off" {
+  set_time_limit(720s)
+  tab = open_square()
+  tab.press("p")
+  expect tab.is_visible("Pause") and is_running(tab)
+  tab.press("p")
+  expect tab.is_visible("Play") and not is_running(tab)
+
+  // A trial's clock shows the speed.
+  tab.click("Run a trial")
+  tab.press("p")
+  tab.press("f")
+  wait(1_100ms)
+  expect tab.attribute("Fast forward", "aria-pressed") == "true"
+  expect tab.texts(css(".progress b"))[0] == "0:03"
+  tab.press("f")
+  wait(1s)
+  expect tab.attribute("Fast forward", "aria-pressed") == "false"
+  expect tab.texts(css(".progress b"))[0] == "0:04"
+}
+
 // ## Zooming and panning
 
 test "a key zooms in, and dragging the ground pans" {
@@ -109,4 +130,21 @@ test "whichever finger spreads a pinch, and however far, the ground stays under 
     expect column_of(tab, "Station") == 260.0 + 260.0 * (to - 260.0) / (from - 260.0)
     press(tab, "x", 2)
   }
+}
+
+test "a pinch goes on following someone, and dragging the ground stops" {
+  set_time_limit(720s)
+  tab = open_square()
+  slide(tab, "Showers", 0)
+  tap(tab, vec2(70, 43), using: :finger)
+  wait(6s)
+  followed = tab.texts(css(".portrait"))
+  expect followed.size == 1 and pixels_per_meter(tab) > 29
+
+  pinch(tab, 400.0, 500.0, 550.0)
+  wait(1s)
+  expect tab.texts(css(".portrait")) == followed and pixels_per_meter(tab) > 43
+
+  drag(tab, vec2(70, 41), vec2(66, 41), using: :finger)
+  expect not is_following(tab)
 }

@@ -2,6 +2,7 @@
 import shading { vec2 }
 import test_tabs { css, wait }
 import ../engine
+import ../life/figures { opening_score, two_walkways_score }
 import ../life/layouts { across_the_jetties, eight_walkways }
 import ./helpers {
   Card, add_walkways, counts, drag, has_opening_counts, is_following, number_in, open_square,
@@ -13,6 +14,20 @@ with test_tabs
 fn counts_of(square: engine.Engine) -> List<Int> {
   tally = square.tally()
   [tally.landed, tally.present, tally.exited.sum(), tally.late, tally.umbrellas, tally.guests]
+}
+
+// This is README.md's example.
+test "the opening layout is scored, and two walkways make a new best" {
+  set_time_limit(2880s)
+  tab = open_square()
+  first = skip_a_trial(tab)
+  expect tab.is_visible("{opening_score} of 1,000 left dry")
+    and first.rows[5] == figures.opening_total
+  slide(tab, "Walkways", 2)
+  second = skip_a_trial(tab)
+  expect second.score() == two_walkways_score and second.is_new_best
+  expect (second.previous, second.best) == ("{opening_score}", two_walkways_score)
+  for k, gate in figures.two_walkways_gates { expect second.rows[k] == gate }
 }
 
 test "a skipped trial leaves the square as it was, and a watched one gives the same figures" {

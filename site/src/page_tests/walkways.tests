@@ -4,8 +4,8 @@ import shading { vec2 }
 import test_tabs { css, wait }
 import ../engine
 import ./helpers {
-  Pointer, add_walkways, drag, east_to_west, has_opening_counts, is_following, north_to_south,
-  open_square, press, seen, shows_umbrella, shows_walkway, sign_boxes, slide, tap,
+  Pointer, add_walkways, drag, east_to_west, has_opening_counts, is_following, let_pass,
+  north_to_south, open_square, press, seen, shows_umbrella, shows_walkway, sign_boxes, slide, tap,
 }
 
 with test_tabs
@@ -135,4 +135,28 @@ test "any run of taps and clicks on walkways follows someone just when the frame
   tab.press("enter")
   wait(40ms)
   expect is_following(tab)
+}
+
+test "a tap on a walkway during a trial follows someone, and leaves the frame where it was" {
+  set_time_limit(2880s)
+  tab = open_square()
+  slide(tab, "Showers", 0)
+  add_walkways(tab, [vec2(70, 36)])
+  slide(tab, "Walkways", 2)
+  tab.click("Run a trial")
+  tab.click("Play")
+  wait(10_100ms)
+  tab.click("Pause")
+  expect tab.texts(css(".progress b"))[0] == "0:10"
+  tap(tab, vec2(70, 40))
+  expect is_following(tab)
+
+  tab.click("Stop")
+  press(tab, "x", 3)
+  wait(40ms)
+  expect not is_following(tab)
+  tab.press("r")
+  let_pass(tab, 40ms)
+  expect shows_walkway(tab, vec2(48, 32.5), east_to_west)
+  expect shows_walkway(tab, vec2(70, 36), north_to_south, is_chosen: false)
 }
