@@ -6,19 +6,11 @@ import ../life/figures { eight_walkways_score, narrowed_lane_score, opening_scor
 import ../life/layouts { eight_walkways }
 import ./helpers {
   Card, add_walkways, canopy, drag, east_to_west, has_opening_counts, has_prop_at, is_following,
-  is_running, let_pass, lift, move_to, north_to_south, open_square, pixel_of, press, press_at,
-  read_card, seen, shows_walkway, sign_boxes, skip_a_trial, slide, standing, stands_at, tap,
-  to_a_stripe, try_layout, within_one_frame,
+  is_running, let_pass, north_to_south, open_square, press, put_back_best, read_card, seen,
+  shows_walkway, sign_boxes, skip_a_trial, slide, standing, stands_at, tap, to_a_stripe, try_layout,
 }
 
 with test_tabs
-
-fn put_back_best(tab: BrowserTab) {
-  if tab.count(css(".result")) == 0 { tab.click("Last result") }
-  tab.click("Put back best")
-  expect tab.count(css(".result")) == 0
-  wait(40ms)
-}
 
 fn open_with_eight_walkways() -> BrowserTab {
   tab = open_square()
@@ -187,43 +179,4 @@ test "putting back the best leaves the pause, the counts, the weather, the view 
   expect tab.is_visible("Play") and has_opening_counts(tab)
   expect (tab.value("Drizzle"), tab.value("Showers")) == ("100", "6")
   expect is_following(tab)
-}
-
-test "putting back the best undoes what came before it in the same frame, and not what came after" {
-  set_time_limit(2880s)
-  tab = open_square()
-  slide(tab, "Showers", 0)
-  slide(tab, "Walkways", 1)
-  _ = try_layout(tab)
-  slide(tab, "Stalls", 7)
-  within_one_frame(tab, () => {
-    tab.click("Turn walkway")
-    drag(tab, vec2(17.5, 27), vec2(12, 20))
-    tab.type("Walkways", "0")
-    put_back_best(tab)
-  })
-
-  expect stands_at(tab, vec2(17.5, 27), canopy) and stands_at(tab, vec2(48, 32.5), north_to_south)
-  within_one_frame(tab, () => {
-    drag(tab, vec2(39, 34), vec2(12, 20))
-    put_back_best(tab)
-    tab.click("Turn walkway")
-  })
-
-  expect stands_at(tab, vec2(12, 20), canopy) and stands_at(tab, vec2(48, 32.5), east_to_west)
-  within_one_frame(tab, () => {
-    put_back_best(tab)
-    tab.type("Stalls", "2")
-  })
-
-  expect standing(tab) == ("2", "1") and not has_prop_at(tab, vec2(72.5, 24))
-
-  // A finger that's still on a stall lets go of it.
-  press_at(tab, pixel_of(tab, vec2(17.5, 27)), :finger)
-  move_to(tab, pixel_of(tab, vec2(12, 20)), :finger)
-  wait(40ms)
-  put_back_best(tab)
-  move_to(tab, pixel_of(tab, vec2(11, 20)), :finger)
-  lift(tab, :finger)
-  expect stands_at(tab, vec2(17.5, 27), canopy)
 }

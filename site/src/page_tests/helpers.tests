@@ -319,5 +319,12 @@ pub fn try_layout(tab: BrowserTab) -> Card {
   card
 }
 
+pub fn put_back_best(tab: BrowserTab) {
+  if tab.count(css(".result")) == 0 { tab.click("Last result") }
+  tab.click("Put back best")
+  expect tab.count(css(".result")) == 0
+  wait(40ms)
+}
+
 // What the sliders say of how many stalls and walkways stand.
 pub fn standing(tab: BrowserTab) -> (Text, Text) { (tab.value("Stalls"), tab.value("Walkways")) }

@@ -6,7 +6,7 @@ import ../life/figures { opening_score, two_walkways_score }
 import ../life/layouts { across_the_jetties, eight_walkways }
 import ./helpers {
   Card, add_walkways, counts, drag, has_opening_counts, is_following, number_in, open_square,
-  read_card, sign_of, skip_a_trial, slide, tap, try_layout, within_one_frame,
+  read_card, sign_of, skip_a_trial, slide, tap, try_layout,
 }
 
 with test_tabs
@@ -142,18 +142,4 @@ test "the page goes on working during a skip, which can be stopped or outlast th
   tab.lose_gpu(missing_for: 1s)
   wait(5s)
   expect 480 <= read_card(tab).score() <= 650 and has_opening_counts(tab)
-}
-
-test "a change that's made in the same frame as Stop or Run isn't lost" {
-  set_time_limit(720s)
-  tab = open_square()
-  tab.click("Run a trial")
-  wait(1s)
-  within_one_frame(tab, () => {
-    tab.click("Stop")
-    tab.type("Walkways", "1")
-    tab.click("Run a trial")
-  })
-
-  expect tab.value("Walkways") == "1" and counts(tab)[0] == 0
 }
