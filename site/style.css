@@ -126,6 +126,8 @@ header dd, .sign { font-variant-numeric: tabular-nums; }
   .keys { top: 7rem; bottom: auto; }
 }
 
+/* Below, a height of 35rem is `short_window` in src/camera.stet, so change the two together. */
+
 /* Where the two cards could meet, the person's waits until the result is closed. */
 @media (max-width: 62rem) and (max-height: 48rem), (max-height: 35rem) {
   main:has(.result) .portrait { display: none; }

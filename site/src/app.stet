@@ -3,10 +3,11 @@ import browser
 import site
 import ./card { Card }
 import ./controls { Controls }
+import ./frames
+import ./overlay
 import ./pointer
 import ./result_card { ResultCard }
 import ./signs { Heading, Signs }
-import ./stage
 import ./trials
 
 const config = site.Config { wasm: ["site/src/engine"] }
@@ -14,15 +15,15 @@ const config = site.Config { wasm: ["site/src/engine"] }
 view Page() {
   <main
     class="dark"
-    style.--heading-bottom="{stage.uncovered?.top else 0}px"
-    style.--controls-top="{stage.uncovered?.bottom else 0}px"
+    style.--heading-bottom="{overlay.below_heading?.top else 0}px"
+    style.--controls-top="{overlay.below_heading?.bottom else 0}px"
     on.keydown={controls.press_key(event)}
   >
     <canvas
       role="application"
       tabindex="0"
       aria-label="A rainy waterfront square from above, where ferries unload crowds with bright umbrellas."
-      on.mount={stage.show_on(element)}
+      on.mount={frames.show_on(element)}
       class.can-drag={pointer.is_over_prop}
       class.dragging={pointer.is_dragging}
       on.pointerdown={pointer.press(event)}
@@ -37,7 +38,7 @@ view Page() {
     <Signs/>
     <Heading/>
     <Card/>
-    if stage.has_gpu == false {
+    if frames.has_gpu == false {
       <p class="alert no-gpu" role="alert">"This page needs a browser with WebGPU."</p>
     } else {
       <Controls/>

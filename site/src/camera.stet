@@ -13,17 +13,19 @@ const ferries_bottom: F32 = 53.1
 const room_for_gates: F32 = 2.2
 const room_for_ferries: F32 = 0.5
 
-// In pixels. A wide window that's lower than this opens zoomed right out.
+// In pixels. A wide window that's lower than this opens zoomed right out. It's the same limit as
+// the `max-height: 35rem` in style.css, which makes the bar one row, so change the two together.
 const short_window = 560
 
 // Some rows of the window or of the waterfront.
 pub data Band { top: F32, bottom: F32 }
 
-// `window` is the size of the canvas in CSS pixels, and `uncovered` is what's between the heading's
-// words and the controls. `is_closing_in` lasts from when someone is chosen until the viewer zooms.
+// `window` is the size of the canvas in CSS pixels, and `below_words` is what's between the
+// heading's words and the controls. `is_closing_in` lasts from when someone is chosen until the
+// viewer zooms.
 pub type Camera {
   pub readonly window: Vec2 = vec2(1280, 720),
-  uncovered: Band? = none,
+  below_words: Band? = none,
   center: Vec2 = home,
   zoom: F32 = 1,
   is_closing_in: Bool = false,
@@ -32,9 +34,9 @@ pub type Camera {
 pub fn Camera.new() -> Camera { Camera {} }
 
 // A view that has been zoomed right out stays so.
-pub fn Camera.resize(edit self, window: Vec2, uncovered: Band? = none) {
+pub fn Camera.resize(edit self, window: Vec2, below_words: Band? = none) {
   is_right_out = @zoom < 1 and @zoom <= @widest_zoom()
-  (@window, @uncovered) = (window.max(vec2(1, 1)), uncovered)
+  (@window, @below_words) = (window.max(vec2(1, 1)), below_words)
   @zoom = if is_right_out { @widest_zoom() } else { max(@zoom, @widest_zoom()) }
   @look_at(@center)
 }
@@ -76,7 +78,7 @@ fn Camera.snug_height(self) -> F32 { max(waterfront.x * @window.y / @window.x, w
 // If the heading or the controls would then hide a gate or a ferry, these are the rows of the
 // waterfront for the window to show instead.
 fn Camera.fitted_rows(self) -> Band? {
-  band = try @uncovered
+  band = try @below_words
   (snug_top, snug_scale) = (home.y - @snug_height() / 2, @snug_height() / @window.y)
   if snug_top + band.top * snug_scale <= gates_top
       and snug_top + band.bottom * snug_scale >= ferries_bottom {

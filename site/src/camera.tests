@@ -45,3 +45,9 @@ test "a window of any shape zooms out until the whole waterfront is in view, and
     expect view.size.x < 104.01 or view.size.y < 63.01
   }
 }
+
+const stylesheet: [u8] = embed "../style.css"
+
+test "the stylesheet takes a window to be short at the height that the camera does" {
+  expect stylesheet.contains("@media (max-height: {short_window / 16}rem)")
+}

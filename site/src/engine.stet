@@ -34,7 +34,7 @@ pub unique type Engine { world: World, trial: Trial? = none, best: Layout? = non
 // A trial's clock, and its score so far.
 pub data Progress { seconds: Int, score: Int }
 
-// How many stalls and walkways a layout has.
+// How many stalls and walkways stand.
 pub data LayoutSize { stalls: StallCount, walkways: WalkwayCount }
 
 // The world gets a head start, so that the first picture is of a busy square.
@@ -65,6 +65,10 @@ export fn Engine.tally(self) -> Tally { Tally.of(@shown()) }
 
 export fn Engine.portrait(self) -> Portrait? { Portrait.of(@shown()) }
 
+export fn Engine.layout_size(self) -> LayoutSize {
+  LayoutSize { stalls: @world.market.counters.size, walkways: @world.walkways.roofs.size }
+}
+
 export fn Engine.follow(edit self, point: Vec2?) {
   if edit @trial is some(trial) { trial.follow(point) } else { @world.follow(point) }
 }
@@ -80,10 +84,8 @@ export fn Engine.set_stalls(edit self, count: StallCount) {
   if @trial is none { @world.market.set(count) }
 }
 
-// Returns how many stand.
-export fn Engine.set_walkways(edit self, count: WalkwayCount) -> WalkwayCount {
+export fn Engine.set_walkways(edit self, count: WalkwayCount) {
   if @trial is none { @world.walkways.set(count) }
-  @world.walkways.roofs.size
 }
 
 export fn Engine.turn_walkway(edit self, which: Size) {
@@ -147,10 +149,9 @@ export fn Engine.finish_trial(edit self) -> List<Outcomes>? {
 
 // Remembers the everyday square's layout. Just after a trial, that's the one that was tried, with
 // its stalls in the order that gives them their colors.
-export fn Engine.keep_as_best(edit self) -> LayoutSize {
+export fn Engine.keep_as_best(edit self) {
   claim @best is some(best) and best.market == @world.market and best.walkways == @world.walkways
   claim identical(@world, old @world)
 
   @best = Layout { market: @world.market, walkways: @world.walkways }
-  LayoutSize { stalls: @world.market.counters.size, walkways: @world.walkways.roofs.size }
 }

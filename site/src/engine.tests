@@ -7,11 +7,13 @@ test "whatever is done during a trial, the everyday square carries on as if ther
   is_stopped = each(true, false)
   var tried = start(), untried = start()
   tried.set_stalls(7)
-  _ = tried.keep_as_best()
+  tried.keep_as_best()
   tried.set_stalls(6)
   tried.set_weather(6, 100)
   untried.set_weather(6, 100)
-  expect tried.set_walkways(1) == 1 and untried.set_walkways(1) == 1
+  tried.set_walkways(1)
+  untried.set_walkways(1)
+  expect tried.layout_size().walkways == 1 and untried.layout_size().walkways == 1
   tried.start_trial()
   expect tried.tally().landed == 0 and tried.progress() == Progress { seconds: 0, score: 0 }
   expect tried.scene().showers.size == 2 and tried.scene().walkways == untried.scene().walkways
@@ -20,7 +22,8 @@ test "whatever is done during a trial, the everyday square carries on as if ther
   tried.set_weather(0, 0)
   tried.set_stalls(0)
   tried.turn_walkway(0)
-  expect tried.set_walkways(5) == 1
+  tried.set_walkways(5)
+  expect tried.layout_size() == LayoutSize { stalls: 6, walkways: 1 }
   tried.put_back_best()
   for prop in [props.Prop.shower(0), :stall(0), :walkway(0)] {
     tried.place(Placed { prop, center: vec2(20, 33) })
@@ -58,7 +61,7 @@ test "the opening square comes to the same counts every time that a block of sta
 }
 
 fn Engine.cover_and_bar_jetties(edit self) {
-  _ = @set_walkways(1)
+  @set_walkways(1)
   @place(Placed { prop: :walkway(0), center: vec2(70, 36) })
   @place(Placed { prop: :stall(0), center: vec2(26, 40.9) })
 }
@@ -68,9 +71,11 @@ test "people react to a layout that's put back just as if its parts had been dra
   var dragged = start(), restored = start(), untouched = start()
   dragged.cover_and_bar_jetties()
   restored.cover_and_bar_jetties()
-  expect restored.keep_as_best() == LayoutSize { stalls: 6, walkways: 1 }
+  restored.keep_as_best()
+  expect restored.layout_size() == LayoutSize { stalls: 6, walkways: 1 }
   restored.place(Placed { prop: :stall(0), center: vec2(17.5, 27) })
-  expect restored.set_walkways(0) == 0 and restored.scene() == untouched.scene()
+  restored.set_walkways(0)
+  expect restored.layout_size().walkways == 0 and restored.scene() == untouched.scene()
   restored.put_back_best()
   expect restored.tally() == untouched.tally() and restored.scene() == dragged.scene()
   dragged.advance(150)
@@ -89,21 +94,23 @@ fn Engine.try_layout(edit self) -> List<Outcomes> {
 test "once the extras that were in its way are packed away, the best gives every figure again" {
   set_time_limit(600s)
   var square = start()
-  _ = square.set_walkways(2)
+  square.set_walkways(2)
   square.turn_walkway(1)
   (best, gates) = (square.scene(), square.try_layout())
-  _ = square.keep_as_best()
+  square.keep_as_best()
   square.place(Placed { prop: :stall(0), center: vec2(12, 20) })
   square.place(Placed { prop: :walkway(0), center: vec2(74, 15) })
   square.turn_walkway(1)
   square.set_stalls(7)
   square.place(Placed { prop: :stall(6), center: vec2(17.5, 27) })
-  expect square.set_walkways(3) == 3 and square.scene().walkways[2].center == vec2(48, 32.5)
+  square.set_walkways(3)
+  expect square.layout_size().walkways == 3 and square.scene().walkways[2].center == vec2(48, 32.5)
   square.put_back_best()
   expect (square.scene().counters.size, square.scene().walkways.size) == (7, 3)
   square.advance(30)
   square.set_stalls(6)
-  expect square.set_walkways(2) == 2
+  square.set_walkways(2)
+  expect square.layout_size().walkways == 2
   expect (square.scene().counters, square.scene().walkways) == (best.counters, best.walkways)
   expect square.try_layout() == gates
 }

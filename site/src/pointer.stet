@@ -1,8 +1,10 @@
 // What the viewer's mouse, fingers and keys are doing to the square.
 import shading { Vec2, vec2 }
 import extra/gestures
+import ./frames
 import ./props { Placed, Prop }
 import ./stage
+import ./wishes
 
 // `offset` goes from the pointer to the prop's center, so that it doesn't jump when it's picked up.
 // `is_choosing` is whether picking it up moved the yellow frame.
@@ -30,7 +32,7 @@ pub fn press(event: PointerEvent) {
 }
 
 fn pick_up(at: Vec2) {
-  @grip = stage.prop_under(at).map(found => Grip {
+  @grip = frames.prop_under(at).map(found => Grip {
     prop: found.prop,
     offset: found.center - at,
     is_choosing: found.prop is :walkway(which) and stage.chosen_walkway != which,
@@ -40,11 +42,11 @@ fn pick_up(at: Vec2) {
 }
 
 fn carry(grip: Grip, to: Vec2) {
-  stage.hold(Placed { prop: grip.prop, center: to + grip.offset })
+  wishes.ask(:carry(Placed { prop: grip.prop, center: to + grip.offset }))
 }
 
 pub fn move(event: PointerEvent) {
-  @is_over_prop = stage.prop_under(point_of(event)) is not none
+  @is_over_prop = frames.prop_under(point_of(event)) is not none
   motion = @fingers.move(event) else return
   if @grip is some(grip) {
     carry(grip, point_of(event))

@@ -3,6 +3,7 @@
 import shading { Vec2, vec2 }
 import ./life/trial
 import ./meters
+import ./overlay
 import ./rules/plan { Exit }
 import ./stage
 
@@ -77,7 +78,7 @@ view Sign(at: Vec2, name: Str, detail: Str, ...p) {
 
 // A sign whose place is behind the heading or the controls steps out from under them.
 fn in_sight(row: F32) -> F32 {
-  band = stage.uncovered else return row
+  band = overlay.below_heading else return row
   if not (0 <= row <= stage.camera.window.y) { return row }
   min(max(row, band.top + 4), band.bottom - 14)
 }

@@ -1,5 +1,5 @@
 // The page's part in a trial: starting, skipping and stopping it, and keeping its result.
-import ./engine { Engine, LayoutSize }
+import ./engine { Engine }
 import ./report { Report }
 
 pub type Mode = everyday | watching | skipping
@@ -11,7 +11,6 @@ const most_ticks_in_a_burst = 150
 
 pub var mode = Mode.everyday
 pub var latest: Report? = none
-pub var best_size: LayoutSize? = none
 pub var is_card_open = false
 pub live is_running = @mode != :everyday
 
@@ -35,7 +34,7 @@ pub fn wind_up(edit square: Engine) {
   if @is_start_due or not @is_running { square.stop_trial() }
   if square.finish_trial() is some(gates) {
     fresh = Report.of(gates, @latest)
-    if fresh.is_new_best { @best_size = square.keep_as_best() }
+    if fresh.is_new_best { square.keep_as_best() }
     (@mode, @latest, @is_card_open) = (:everyday, fresh, true)
   }
 }
