@@ -63,10 +63,11 @@ pub fn RouteMap.toward(
 ) -> RouteMap {
   require rates.size == cell_count
 
+  crossing = rates.map(rate => rate * cell_width)
   var to_go = List.filled(cell_count, not_yet_known), turn = 0, is_improving = true
   to_go[cell_of(gate)] = 0
   while turn < 8 or is_improving {
-    is_improving = sweep(edit to_go, rates, turn % 2 == 0, turn % 4 < 2)
+    is_improving = sweep(edit to_go, crossing, turn % 2 == 0, turn % 4 < 2)
     if thread(edit to_go, rates, edit stops, passages) { is_improving = true }
     turn += 1
   }
@@ -75,8 +76,9 @@ pub fn RouteMap.toward(
   RouteMap { to_go, stops, turnings }
 }
 
-// Returns whether it found a much better way from anywhere.
-fn sweep(edit to_go: [F32], rates: [F32], is_eastward: Bool, is_southward: Bool) -> Bool {
+// `crossing` has the effort of crossing each cell. Returns whether it found a much better way from
+// anywhere.
+fn sweep(edit to_go: [F32], crossing: [F32], is_eastward: Bool, is_southward: Bool) -> Bool {
   var is_improving = false
   for row in 1..rows - 1 {
     start = (if is_southward { row } else { rows - 1 - row }) * columns
@@ -84,9 +86,8 @@ fn sweep(edit to_go: [F32], rates: [F32], is_eastward: Bool, is_southward: Bool)
       cell = start + (if is_eastward { column } else { columns - 1 - column })
       across = lesser(to_go[cell - 1], to_go[cell + 1])
       down = lesser(to_go[cell - columns], to_go[cell + columns])
-      effort = rates[cell] * cell_width
-      if lesser(across, down) + effort * least_share_added < to_go[cell] {
-        if lower(edit to_go[cell], by_way_of(across, down, effort)) { is_improving = true }
+      if lesser(across, down) + crossing[cell] * least_share_added < to_go[cell] {
+        if lower(edit to_go[cell], by_way_of(across, down, crossing[cell])) { is_improving = true }
       }
     }
   }
